@@ -1,0 +1,45 @@
+// The sidewalk's grid. Lengths are whole millimeters, so that a close call has one exact answer.
+
+pub const lane_count = 5
+pub const middle_lane = 2
+pub const square_size = 500
+
+// A square's chalk line runs around the inside of its cell.
+pub const line_width = 26
+
+// x runs across the sidewalk from the left of lane 0, and y runs toward the horizon.
+pub data Point { x: Int, y: Int }
+
+// A place on the grid, which may or may not have a square chalked on it.
+pub data Cell { lane: Int, row: Int }
+
+pub fn Cell.center(self) -> Point {
+  Point { x: @lane * square_size + square_size / 2, y: @row * square_size + square_size / 2 }
+}
+
+pub fn Cell.shifted(self, lanes: Int, rows: Int) -> Cell {
+  Cell { lane: @lane + lanes, row: @row + rows }
+}
+
+pub fn Point.cell(self) -> Cell {
+  claim is_in_cell(Spot { x: @x, y: @y }, result)
+
+  Cell { lane: @x.floor_div(square_size), row: @y.floor_div(square_size) }
+}
+
+// A point that a claim speaks of. Its numbers have no limit, so they can't overflow.
+pub spec data Spot { x: Int, y: Int }
+
+// A cell includes its edges.
+pub spec fn is_in_cell(spot: Spot, cell: Cell) -> Bool {
+  cell.lane * square_size <= spot.x <= (cell.lane + 1) * square_size
+    and cell.row * square_size <= spot.y <= (cell.row + 1) * square_size
+}
+
+// Whether the spot would be chalk, if this cell had a square.
+pub spec fn is_on_line(spot: Spot, cell: Cell) -> Bool {
+  across = spot.x - cell.lane * square_size
+  along = spot.y - cell.row * square_size
+  far_line = square_size - line_width
+  is_in_cell(spot, cell) and not (line_width < across < far_line and line_width < along < far_line)
+}
