@@ -17,8 +17,20 @@ pub spec fn covers(marker: Marker, spot: Spot) -> Bool {
 }
 
 // Whether any part of the marker is in this cell.
+pub spec fn marks(marker: Marker, cell: Cell) -> Bool {
+  opaque
+
+  any spot: Spot { covers(marker, spot) and is_in_cell(spot, cell) }
+}
+
+pub spec fn crosses_line(marker: Marker, cell: Cell) -> Bool {
+  opaque
+
+  any spot: Spot { covers(marker, spot) and is_on_line(spot, cell) }
+}
+
 pub fn Marker.touches(self, cell: Cell) -> Bool {
-  claim result == any spot: Spot { covers(self, spot) and is_in_cell(spot, cell) }
+  claim result == marks(self, cell)
 
   nearest = @nearest_in_box(cell.center(), square_size / 2)
   prove is_in_cell(Spot { x: nearest.x, y: nearest.y }, cell)
@@ -38,45 +50,42 @@ fn Marker.nearest_in_box(self, middle: Point, half_side: Int) -> Point {
 }
 
 fn Marker.reaches(self, point: Point) -> Bool {
+  proof covers_nearer(self, Spot { x: point.x, y: point.y })
   (across, along) = (point.x - @center.x, point.y - @center.y)
   across * across + along * along <= @kind.radius * @kind.radius
 }
 
-// Whether the whole marker is inside the lines of the cell that it's in.
-pub fn Marker.is_inside_lines(self) -> Bool {
-  claim result == every spot: Spot {
-    every cell: Cell { not (covers(self, spot) and is_on_line(spot, cell)) }
-  }
+pub fn Marker.touches_line(self, cell: Cell) -> Bool {
+  claim result == crosses_line(self, cell)
 
-  proof extent_of(self)
-  home = @center.cell()
-  middle = home.center()
+  // These are the nearest points of the square's four sides.
+  middle = cell.center()
   inside = square_size / 2 - line_width
-  room = inside - @kind.radius
-
-  // If the marker has run out of room on some side, it covers that line's nearest spot.
-  spec (x, y) = (@center.x, @center.y)
-  spec left = Spot { x: min(x, middle.x - inside), y }
-  spec right = Spot { x: max(x, middle.x + inside), y }
-  spec near = Spot { x, y: min(y, middle.y - inside) }
-  spec far = Spot { x, y: max(y, middle.y + inside) }
-  prove if middle.x - x >= room { covers(self, left) and is_on_line(left, home) }
-  prove if x - middle.x >= room { covers(self, right) and is_on_line(right, home) }
-  prove if middle.y - y >= room { covers(self, near) and is_on_line(near, home) }
-  prove if y - middle.y >= room { covers(self, far) and is_on_line(far, home) }
-
-  (@center.x - middle.x).abs() < room and (@center.y - middle.y).abs() < room
+  Point { x, y } = @nearest_in_box(middle, square_size / 2)
+  (left, right) = (min(x, middle.x - inside), max(x, middle.x + inside))
+  (near, far) = (min(y, middle.y - inside), max(y, middle.y + inside))
+  prove is_on_line(Spot { x: left, y }, cell) and is_on_line(Spot { x: right, y }, cell)
+  prove is_on_line(Spot { x, y: near }, cell) and is_on_line(Spot { x, y: far }, cell)
+  @reaches(Point { x: left, y })
+    or @reaches(Point { x: right, y })
+    or @reaches(Point { x, y: near })
+    or @reaches(Point { x, y: far })
 }
 
-// A marker reaches just as far as its radius in each direction.
-proof fn extent_of(marker: Marker) {
-  spec (x, y, radius) = (marker.center.x, marker.center.y, marker.kind.radius)
-  claim every spot: Spot {
-    if covers(marker, spot) {
-      (spot.x - x).abs() <= radius and (spot.y - y).abs() <= radius
+// A marker that covers some spot also covers any that's nearer to its center.
+proof fn covers_nearer(marker: Marker, near: Spot) {
+  spec (x, y) = (marker.center.x, marker.center.y)
+  claim every far: Spot {
+    if (near.x - x).abs() <= (far.x - x).abs() and (near.y - y).abs() <= (far.y - y).abs() {
+      if covers(marker, far) { covers(marker, near) }
     }
+  } by {
+    squares_keep_order(near.x - x, far.x - x)
+    squares_keep_order(near.y - y, far.y - y)
   }
+}
 
-  claim covers(marker, Spot { x: x - radius, y }) and covers(marker, Spot { x: x + radius, y })
-  claim covers(marker, Spot { x, y: y - radius }) and covers(marker, Spot { x, y: y + radius })
+proof fn squares_keep_order(small: Int, large: Int) {
+  require small.abs() <= large.abs()
+  claim small * small <= large * large
 }

@@ -2,16 +2,16 @@ fn stone(x: Int, y: Int) -> Marker { Marker { kind: :stone, center: Point { x, y
 
 const corner = Cell { lane: 0, row: 0 }
 
-test "a stone that just grazes a line isn't inside it" {
+test "a stone that just grazes a line touches it" {
   // The line is 26 mm wide, and a stone's radius is 65 mm.
-  expect stone(92, 250).is_inside_lines() and not stone(91, 250).is_inside_lines()
-  expect stone(250, 408).is_inside_lines() and not stone(250, 409).is_inside_lines()
+  expect stone(91, 250).touches_line(corner) and not stone(92, 250).touches_line(corner)
+  expect stone(250, 409).touches_line(corner) and not stone(250, 408).touches_line(corner)
 }
 
 test "a bottle cap fits where a beanbag doesn't" {
   center = Point { x: 100, y: 250 }
-  expect Marker { kind: :cap, center }.is_inside_lines()
-  expect not Marker { kind: :beanbag, center }.is_inside_lines()
+  expect not Marker { kind: :cap, center }.touches_line(corner)
+  expect Marker { kind: :beanbag, center }.touches_line(corner)
 }
 
 test "a marker is round, so it can miss a corner that its box would touch" {
