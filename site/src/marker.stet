@@ -29,6 +29,15 @@ pub spec fn crosses_line(marker: Marker, cell: Cell) -> Bool {
   any spot: Spot { covers(marker, spot) and is_on_line(spot, cell) }
 }
 
+// A child can bend down to a marker that touches any of the cells around her own.
+pub spec fn is_within_reach(marker: Marker, cell: Cell) -> Bool {
+  opaque
+
+  x = marker.center.x.clamp((cell.lane - 1) * square_size, (cell.lane + 2) * square_size)
+  y = marker.center.y.clamp((cell.row - 1) * square_size, (cell.row + 2) * square_size)
+  covers(marker, Spot { x, y })
+}
+
 pub fn Marker.touches(self, cell: Cell) -> Bool {
   claim result == marks(self, cell)
 
@@ -37,8 +46,9 @@ pub fn Marker.touches(self, cell: Cell) -> Bool {
   @reaches(nearest)
 }
 
-// A child can bend down to a marker that touches any of the cells around her own.
 pub fn Marker.is_beside(self, cell: Cell) -> Bool {
+  claim result == is_within_reach(self, cell)
+
   @reaches(@nearest_in_box(cell.center(), square_size / 2 + square_size))
 }
 
