@@ -9,6 +9,13 @@ pub type Lie = clean | on_chalk | off_course
 
 pub data Course { squares: Map<Cell, Foot> = Map(), markers: List<Marker> = [] }
 
+// Draws a square, unless the cell has one already.
+pub fn Course.chalk(edit self, cell: Cell, foot: Foot) {
+  claim only_adds_squares(old self, self) and @squares.has(cell)
+
+  if not @squares.has(cell) { @squares[cell] = foot }
+}
+
 // Whether this cell has a square that no marker touches.
 pub fn Course.is_free(self, cell: Cell) -> Bool {
   claim result == is_open(self, cell)
@@ -40,6 +47,11 @@ pub fn Course.links(self, from: Cell, to: Cell) -> Bool {
 
 pub spec fn is_open(course: Course, cell: Cell) -> Bool {
   course.squares.has(cell) and every marker in course.markers { not marks(marker, cell) }
+}
+
+pub spec fn only_adds_squares(before: Course, after: Course) -> Bool {
+  after.markers == before.markers
+    and every cell, foot in before.squares { after.squares.get(cell) == foot }
 }
 
 pub spec fn touches_chalk(course: Course, marker: Marker) -> Bool {
