@@ -16,6 +16,12 @@ pub fn Course.chalk(edit self, cell: Cell, foot: Foot) {
   if not @squares.has(cell) { @squares[cell] = foot }
 }
 
+pub fn Course.with_marker(self, marker: Marker) -> Course {
+  claim identical(result.squares, @squares) and result.markers == @markers + [marker]
+
+  Course { squares: @squares, markers: @markers + [marker] }
+}
+
 // Whether this cell has a square that no marker touches.
 pub fn Course.is_free(self, cell: Cell) -> Bool {
   claim result == is_open(self, cell)

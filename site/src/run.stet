@@ -1,0 +1,112 @@
+// One run of the game: its tosses, its score, and its end.
+import ./chalker { Chalker, home }
+import ./course { Course, Lie, is_open, only_adds_squares, touches_chalk }
+import ./grid { Cell }
+import ./marker { Marker, marks }
+import ./route { Step, find_route, leads_to }
+
+pub const misses_allowed = 3
+
+// The course is drawn far enough ahead to reach the horizon even after the longest toss.
+const rows_ahead = 30
+
+pub type Refusal = run_is_over | lands_on_child
+
+// A toss with no route was unreachable. Its score is in centimeters.
+pub data Toss { marker: Marker, lie: Lie, route: List<Step>?, score: Int }
+
+pub fn Toss.is_miss(self) -> Bool { @route is none }
+
+pub type Run {
+  pub readonly course: Course,
+  pub readonly child: Cell = home,
+  pub readonly tosses: List<Toss> = [],
+  // Centimeters from the start to the farthest marker that she has reached.
+  pub readonly frontier: Int = 0,
+  chalker: Chalker,
+}
+  // She's always on a square that no marker touches, and every marker stays where it fell.
+  claim is_open(@course, @child)
+  claim @course.markers == @tosses.map(toss => toss.marker)
+  claim @tosses.count(toss => toss.route is none) <= 3
+  // No stretch of sidewalk is scored twice.
+  claim @tosses.sum(toss => toss.score) <= @frontier
+
+pub fn Run.new(seed: Int) -> Run {
+  var course = Course {}, chalker = Chalker(seed)
+  course.chalk(home, :both)
+  chalker.draw_to(edit course, rows_ahead)
+  Run { course, chalker }
+}
+
+pub fn Run.score(self) -> Int { @tosses.sum(toss => toss.score) }
+
+pub fn Run.misses(self) -> Int { @tosses.count(toss => toss.route is none) }
+
+pub fn Run.is_over(self) -> Bool {
+  claim result == (@tosses.count(toss => toss.route is none) == 3)
+
+  @misses() >= misses_allowed
+}
+
+// Says what would come of a marker that stopped here, without changing the run.
+pub fn Run.judge(self, marker: Marker) -> Toss {
+  spec marked = @course.with_marker(marker)
+  claim fails == (@is_over() or marks(marker, @child))
+  claim if succeeds { result.marker == marker }
+
+  // She never steps on a marked square, this marker's included, or uses the wrong foot.
+  claim if succeeds and result.route is some(route) { leads_to(marked, @child, route, marker) }
+
+  // A toss is unreachable only if there's no legal route at all.
+  claim if succeeds and result.route is none {
+    every route: List<Step> { not leads_to(marked, @child, route, marker) }
+  }
+
+  // A marker that touches chalk scores nothing, and nor does one that's unreachable.
+  claim if succeeds and (touches_chalk(@course, marker) or result.route is none) {
+    result.score == 0
+  }
+
+  // Any other scores the new ground that it gained, if it's in a square.
+  claim if succeeds and not touches_chalk(@course, marker) and result.route is not none {
+    is_in_square = @course.squares.has(marker.center.cell())
+    result.score == if is_in_square { max(marker.center.y / 10 - @frontier, 0) } else { 0 }
+  }
+
+  if @is_over() { fail Refusal.run_is_over }
+  if marker.touches(@child) { fail Refusal.lands_on_child }
+  lie = @course.lie_of(marker)
+  route = find_route(@course.with_marker(marker), @child, marker)
+  gain = max(centimeters_to(marker) - @frontier, 0)
+  Toss { marker, lie, route, score: if lie == :clean and route is not none { gain } else { 0 } }
+}
+
+// Leaves the marker on the course, and moves the child out to it if she can get there.
+pub fn Run.play(edit self, marker: Marker) -> Toss {
+  claim fails == (old @is_over() or marks(marker, old @child))
+  claim if fails { identical(self, old self) }
+  claim if succeeds {
+    result == (old self).judge(marker) and @tosses == old @tosses + [result]
+  }
+
+  claim if succeeds {
+    @child == if result.route is some(route) { route[route.size - 1].cell } else { old @child }
+  }
+
+  // A square that has been drawn never changes.
+  claim every cell, foot in old @course.squares { @course.squares.get(cell) == foot }
+
+  toss = @judge(marker)
+  @tosses.push(toss)
+  @course.markers.push(marker)
+  if toss.route is some(route) {
+    @child = route[route.size - 1].cell
+    @frontier = max(@frontier, centimeters_to(marker))
+  }
+
+  @chalker.draw_to(edit @course, @child.row + rows_ahead)
+  toss
+}
+
+fn centimeters_to(marker: Marker) -> Int { marker.center.y / 10 }

@@ -1,0 +1,52 @@
+import ./sketch { at, sketch, stone_at, stone_on }
+
+// A run on a sketch whose bottom line has the child's square in its third place. Its chalker has
+// already used up the first hundred rows, so it adds nothing nearby.
+fn run_on(lines: [Str]) -> Run {
+  var chalker = Chalker(0), elsewhere = Course {}
+  chalker.draw_to(edit elsewhere, 100)
+  Run { course: sketch(lines), chalker }
+}
+
+const two_lanes = ["..BB", "..LR", "..LR", "..BB", "..LR", "..LR", "..B."]
+
+test "each clean landing claims the ground since the last marker that she reached" {
+  var run = run_on(two_lanes)
+  expect run.play(stone_on(2, 2)).score == 125
+  expect run.play(stone_on(2, 5)).score == 150
+
+  // The first stone closed the left branch, so she went back and took the right one.
+  expect run.score() == 275 and run.child == at(3, 4) and run.misses() == 0
+}
+
+test "a marker on chalk scores nothing, and its ground can't be claimed later" {
+  var run = run_on(two_lanes)
+  toss = run.play(stone_at(1080, 1250))
+  expect toss.lie == :on_chalk and toss.score == 0 and run.child == at(2, 1)
+  expect run.play(stone_on(2, 5)).score == 150
+  expect run.score() == 150 and run.misses() == 0
+}
+
+test "a marker on bare sidewalk scores nothing, and nor does one that falls short" {
+  var run = run_on(two_lanes)
+  expect run.play(stone_on(1, 5)).score == 0
+  expect run.play(stone_at(1750, 2700)).score == 0
+  expect run.frontier == 275
+}
+
+test "a marker can close the course, and the third unreachable toss ends the run" {
+  var run = run_on(["..L", "..L", "..L", "..L", "..L", "..L", "..B"])
+  expect run.play(stone_on(2, 2)).score == 125
+  for row in 4..=6 {
+    expect not run.is_over()
+    expect run.play(stone_on(2, row)).is_miss()
+  }
+
+  expect run.is_over() and run.score() == 125 and run.child == at(2, 1)
+  expect run.play(stone_on(2, 3)) fails Refusal.run_is_over
+}
+
+test "a marker can't land on her own square" {
+  var run = run_on(two_lanes)
+  expect run.play(stone_at(1250, 560)) fails Refusal.lands_on_child
+}
