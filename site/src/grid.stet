@@ -27,6 +27,14 @@ pub fn Point.cell(self) -> Cell {
   Cell { lane: @x.floor_div(square_size), row: @y.floor_div(square_size) }
 }
 
+// The point that's this share of the way to the other one.
+pub fn Point.toward(self, other: Point, share: F64) -> Point {
+  Point {
+    x: @x + (F64(other.x - @x) * share).to_int_clamped(),
+    y: @y + (F64(other.y - @y) * share).to_int_clamped(),
+  }
+}
+
 // A point that a claim speaks of. Its numbers have no limit, so they can't overflow.
 pub spec data Spot { x: Int, y: Int }
 

@@ -82,6 +82,15 @@ pub fn Marker.touches_line(self, cell: Cell) -> Bool {
     or @reaches(Point { x, y: far })
 }
 
+pub proof fn clears_cells_behind(marker: Marker, cell: Cell) {
+  require marker.center.y - marker.kind.radius > (cell.row + 1) * square_size
+  claim not marks(marker, cell)
+
+  prove every spot: Spot {
+    if covers(marker, spot) { marker.center.y - spot.y <= marker.kind.radius }
+  }
+}
+
 // A marker that covers some spot also covers any that's nearer to its center.
 proof fn covers_nearer(marker: Marker, near: Spot) {
   spec (x, y) = (marker.center.x, marker.center.y)

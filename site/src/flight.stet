@@ -1,0 +1,74 @@
+// How an aim turns into a marker on the ground: her arm's sway, the flight, and the skid.
+import ./grid { Cell, Point, lane_count, square_size }
+import ./marker { Kind, Marker, clears_cells_behind, marks }
+
+// The sidewalk is this much wider than the grid on each side. The grass stops any skid.
+pub const verge = 260
+const left_limit = -verge
+const right_limit = lane_count * square_size + verge
+
+// Her arm gets no worse after this many tosses.
+pub const tosses_until_tired = 40
+
+// How the sidewalk happens to take a skid, from its roughest to its smoothest.
+pub type Luck = Int where -100 <= it <= 100
+
+// The range is in millimeters. The slide is a percentage of the flight, and so is the curl, which
+// is to the right. The spread is the percentage by which luck can lengthen or shorten a skid.
+data Handling { range: Int, slide: Int, curl: Int, spread: Int }
+
+table handling(kind: Kind) -> Handling {
+  :beanbag => Handling { range: 1650, slide: 3, curl: 0, spread: 0 }
+  :stone   => Handling { range: 2200, slide: 25, curl: 0, spread: 16 }
+  :cap     => Handling { range: 2650, slide: 55, curl: 22, spread: 13 }
+}
+
+// A marker flies to its landing, and skids from there to where it rests.
+pub data Flight { start: Point, landing: Point, marker: Marker }
+
+// The nearest point to the target that she can aim this kind of marker at.
+pub fn within_range(kind: Kind, child: Cell, target: Point) -> Point {
+  farthest = child.center().y + handling(kind).range
+  ahead_of(child, Point { x: target.x, y: min(target.y, farthest) })
+}
+
+// A toss always lands on the sidewalk, and clear of her own row.
+fn ahead_of(child: Cell, target: Point) -> Point {
+  nearest = (child.row + 1) * square_size + 100
+  Point { x: target.x.clamp(left_limit, right_limit), y: max(target.y, nearest) }
+}
+
+// Where her arm is really pointing. It sways more for a long toss, and more as she tires.
+pub fn swayed(aim: Point, child: Cell, tosses_made: Int, seconds: F64) -> Point {
+  tiredness = F64(min(tosses_made, tosses_until_tired)) / F64(tosses_until_tired)
+  size = (25.0 + 0.04 * F64(aim.y - child.center().y)) * (1.0 + 3.0 * tiredness)
+  angle = seconds * (2.2 + 2.0 * tiredness)
+  Point {
+    x: aim.x + (size * angle.sin()).to_int_clamped(),
+    y: aim.y + (0.8 * size * (1.41 * angle).sin()).to_int_clamped(),
+  }
+}
+
+pub fn launch(kind: Kind, child: Cell, aim: Point, luck: Luck) -> Flight {
+  claim result.marker.kind == kind and result.marker.center.y >= result.landing.y
+
+  // However she aims, no marker ends up on the square that she's standing on.
+  claim not marks(result.marker, child)
+
+  (start, landing) = (child.center(), ahead_of(child, aim))
+  (across, along) = (landing.x - start.x, landing.y - start.y)
+  Handling { slide, curl, spread, .. } = handling(kind)
+  smoothness = 100 + spread * luck / 100
+  x = landing.x + (across * slide + along * curl) * smoothness / 10_000
+  y = landing.y + along * slide * smoothness / 10_000
+  marker = Marker { kind, center: Point { x: x.clamp(left_limit, right_limit), y } }
+  proof clears_cells_behind(marker, child)
+  Flight { start, landing, marker }
+}
+
+// The point that's this share of the way through the skid, which curls more as it slows.
+pub fn Flight.skid_point(self, share: F64) -> Point {
+  straight = @landing.toward(@marker.center, share)
+  curl = F64((@landing.y - @start.y) * handling(@marker.kind).curl) / 100.0
+  Point { ..straight, x: straight.x - (curl * share * (1.0 - share)).to_int_clamped() }
+}
