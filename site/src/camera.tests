@@ -1,0 +1,16 @@
+const camera = Camera { width: 1200.0, height: 1000.0, focus: 250 }
+
+test "the focus is near the bottom, and the horizon is 7.5 meters on" {
+  expect camera.pixel(Point { x: 1250, y: 250 }).pair() == "600.0 870.0"
+  expect camera.pixel(Point { x: 1250, y: 7750 }).pair() == "600.0 260.0"
+  expect camera.pixel(Point { x: 300, y: 250 }).pair() == "295.0 870.0"
+}
+
+test "pointing at where a point is drawn finds that point" (x: u16, y: u16) {
+  point = Point { x: x % 2500, y: y % 7000 }
+  expect camera.point_at(camera.pixel(point)) == point
+}
+
+test "pointing at the sky finds the horizon" {
+  expect camera.point_at(Pixel { x: 600.0, y: 0.0 }) == Point { x: 1250, y: 7750 }
+}
