@@ -22,4 +22,8 @@ main {
   inset: 0;
   width: 100%;
   height: 100%;
+  cursor: crosshair;
+  outline-offset: -3px;
+  touch-action: none;
+  user-select: none;
 }

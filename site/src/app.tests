@@ -4,7 +4,7 @@ import ./run { Run }
 with test_tabs
 
 test "every square up to the horizon is drawn for its own foot" {
-  tab = open_tab("/")
+  tab = open_tab("/?course=7")
   squares = Run(7).course.squares
   expect tab.count(css(".square")) == squares.count((cell, _) => cell.row <= 15)
   for cell, foot in squares {

@@ -27,6 +27,10 @@ pub fn Camera.farthest_y(self) -> Int { @focus + depth.to_int_clamped() }
 
 pub fn Camera.nearest_y(self) -> Int { @point_at(Pixel { x: 0.0, y: @height }).y }
 
+pub fn Camera.shows(self, point: Point) -> Bool {
+  @nearest_y() - square_size < point.y < @farthest_y()
+}
+
 // Pixels from the horizon down to the focus.
 fn Camera.drop(self) -> F64 {
   below_focus = if @width < narrow_width { min(175.0, @height * 0.3) } else { @height * 0.13 }

@@ -1,22 +1,93 @@
-// The state of the game that's being played.
+// The run that's being played, and the turn that plays out after each toss.
+import router
 import ./camera { Camera }
-import ./route { reachable_squares }
+import ./flight { Flight }
+import ./frames { animate, each_frame }
+import ./marker { Kind, Marker }
+import ./motion { Pose, Tumble }
+import ./route { Step, reachable_squares, step_on }
 import ./run { Run }
 
-pub var run = Run(7)
-var window_size = Window.size()
+pub type Phase = waiting | flying(Kind, Tumble) | hopping(Pose)
 
-pub live camera = Camera {
-  width: F64(@window_size.0),
-  height: F64(@window_size.1),
-  focus: @run.child.center().y,
+const flight_seconds = 0.6
+
+pub var course_number = linked_course() else any_course()
+pub var run = Run(@course_number)
+pub var phase = Phase.waiting
+
+// The run only takes in a toss when the turn ends, but its marker is drawn as soon as it stops.
+var just_landed: Marker? = none
+
+var window_size = Window.size()
+var focus = @run.child.center().y
+
+pub live can_toss = @phase is :waiting and not @run.is_over()
+
+pub live course = if @just_landed is some(marker) {
+  @run.course.with_marker(marker)
+} else {
+  @run.course
 }
 
-pub live reachable = reachable_squares(@run.course, @run.child)
+pub live reachable = reachable_squares(@course, @run.child)
+
+pub live pose = if @phase is :hopping(moving) {
+  moving
+} else {
+  motion.standing(step_on(@run.course, @run.child))
+}
+
+pub live camera = Camera { width: F64(@window_size.0), height: F64(@window_size.1), focus: @focus }
+
+fn linked_course() -> Int? { (try router.query("course")).to_int() }
+
+fn any_course() -> Int { 1 + Random.below(9999) }
 
 task follow_window_size {
   loop {
     await Window.wait_for(["resize"])
     @window_size = Window.size()
+  }
+}
+
+// The camera trails her a little, so that the street glides by and doesn't jerk with each hop.
+task follow_child {
+  run while @focus != @pose.point.y
+
+  await each_frame(seconds => {
+    gap = @pose.point.y - @focus
+    @focus = @pose.point.y - (F64(gap) * (-7.0 * seconds).exp()).to_int_clamped()
+    true
+  })
+}
+
+pub action play_turn(flight: Flight) {
+  skip if running
+
+  marker = flight.marker
+  var next = @run
+  toss = next.play(marker)
+  await animate(
+    flight_seconds,
+    share => @phase = :flying(marker.kind, motion.mid_air(flight, share)),
+  )
+  await animate(
+    motion.skid_seconds(flight),
+    share => @phase = :flying(marker.kind, motion.mid_skid(flight, share)),
+  )
+  @just_landed = marker
+  if toss.route is some(route) { await hop_along(route) }
+  @run = next
+  @just_landed = none
+  @phase = :waiting
+}
+
+fn hop_along(route: [Step]) {
+  for i in 1..route.size {
+    await animate(
+      motion.hop_seconds(route),
+      share => @phase = :hopping(motion.mid_hop(route[i - 1], route[i], share)),
+    )
   }
 }

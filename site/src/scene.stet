@@ -1,12 +1,44 @@
 // The picture of the street, from back to front.
+import ./child { Child }
 import ./game
 import ./ground { Grain, Ground }
+import ./guides { AimGuide }
+import ./hand
+import ./marker_art { PlacedMarker }
+import ./motion { Tumble }
 import ./squares { Squares }
 
 pub view Scene() {
-  <svg class="scene" role="img" aria-label="The chalk course">
+  <svg
+    id="scene"
+    class="scene"
+    role="application"
+    tabindex="0"
+    aria-label="The chalk course. Aim with the arrow keys, and toss with Space."
+    on.pointerdown={hand.press(event)}
+    on.pointermove={hand.follow(event)}
+    on.pointerup={hand.release(event)}
+    on.pointercancel={hand.cancel(event)}
+  >
     <Ground camera={game.camera}/>
-    <Squares camera={game.camera} course={game.run.course} reachable={game.reachable}/>
+    <Squares camera={game.camera} course={game.course} reachable={game.reachable}/>
     <Grain camera={game.camera}/>
+    if game.can_toss { <AimGuide camera={game.camera} flight={hand.expected}/> }
+    <Pieces/>
   </svg>
+}
+
+view Pieces() {
+  for i, marker in game.course.markers key i {
+    if not game.camera.shows(marker.center) { continue }
+    <PlacedMarker camera={game.camera} kind={marker.kind} tumble={Tumble { point: marker.center }}/>
+  }
+  if game.phase is :flying(kind, tumble) {
+    <PlacedMarker camera={game.camera} kind={kind} tumble={tumble}/>
+  }
+  <Child
+    camera={game.camera}
+    pose={game.pose}
+    holding={if game.can_toss { hand.kind } else { none }}
+  />
 }

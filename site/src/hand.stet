@@ -1,0 +1,67 @@
+// What she's about to toss, and where the player is aiming it.
+import ./camera { Pixel }
+import ./flight { launch, swayed, within_range }
+import ./frames { each_frame }
+import ./game
+import ./grid { Point }
+import ./marker { Kind }
+
+// A finger aims this many pixels above itself, so that it doesn't hide the spot.
+const finger_clearance = 56.0
+
+pub var kind = Kind.stone
+
+// The target's y is measured from the child, so that it stays under the pointer as she hops on.
+var target = Point { x: 1250, y: 1200 }
+var seconds_swaying = 0.0
+var pressed_pointer: Int? = none
+
+live aim =
+  within_range(@kind, game.run.child, Point { ..@target, y: game.run.child.center().y + @target.y })
+
+live swaying_aim = swayed(@aim, game.run.child, game.run.tosses.size, @seconds_swaying)
+
+// What a toss would do right now, with middling luck.
+pub live expected = launch(@kind, game.run.child, @swaying_aim, 0)
+
+task sway {
+  run while game.can_toss
+
+  @seconds_swaying = 0.0
+  await each_frame(seconds => {
+    @seconds_swaying += seconds
+    true
+  })
+}
+
+pub fn toss() {
+  if not game.can_toss { return }
+  game.play_turn(launch(@kind, game.run.child, @swaying_aim, Random.below(201) - 100))
+}
+
+pub fn press(event: PointerEvent) {
+  if event.button != 0 { return }
+  @pressed_pointer = event.id
+  follow(event)
+}
+
+pub fn follow(event: PointerEvent) {
+  if @pressed_pointer is some(id) and id != event.id { return }
+  point = game.camera.point_at(Pixel {
+    x: event.x,
+    y: event.y - (if event.touch { finger_clearance } else { 0.0 }),
+  })
+
+  @target = Point { ..point, y: point.y - game.camera.focus }
+}
+
+// Letting go over the sky is the way to change your mind.
+pub fn release(event: PointerEvent) {
+  if @pressed_pointer != event.id { return }
+  @pressed_pointer = none
+  if event.y > game.camera.horizon() { toss() }
+}
+
+pub fn cancel(event: PointerEvent) {
+  if @pressed_pointer == event.id { @pressed_pointer = none }
+}

@@ -1,0 +1,58 @@
+import test_tabs { css, wait }
+import ./player {
+  drawn_at, finish_turn, first_camera, is_aiming, open_course_7, point_at_ground, square, stands_on,
+}
+
+with test_tabs
+
+test "a click tosses the stone, which skids on into a square, and she hops out to it" {
+  tab = open_course_7()
+  point_at_ground(tab, 1250, 1850)
+  tab.pointer_down()
+  tab.pointer_up()
+  expect not is_aiming(tab)
+
+  // A second click, while the first stone is in the air, does nothing.
+  tab.pointer_down()
+  tab.pointer_up()
+  finish_turn(tab)
+  expect tab.count(css(".marker")) == 1 and tab.count(css(".marked")) == 1
+  expect tab.count(css("{square(2, 4)}.marked")) == 1
+  expect stands_on(tab, 1, 3)
+}
+
+test "letting go over the sky, a right click and an interrupted touch toss nothing" {
+  tab = open_course_7()
+  point_at_ground(tab, 1250, 1850)
+  tab.pointer_down()
+  tab.point_at(css(".scene"), 640.0, 190.0)
+  tab.pointer_up()
+  tab.right_click(css(".scene"))
+  tab.finger_down(css(".scene"), 640.0, 500.0)
+  tab.cancel_touch()
+  expect is_aiming(tab) and tab.count(css(".marker")) == 0
+}
+
+test "a finger aims above itself, and tosses when it lifts" {
+  tab = open_course_7()
+  tab.finger_down(css(".scene"), 700.0, 600.0)
+  tab.finger_move(css(".scene"), 640.0, 556.0)
+  expect drawn_at(tab, ".bounce").pair() == "640.0 500.0"
+  tab.finger_up()
+  expect not is_aiming(tab)
+}
+
+test "the aim sways, and the marker goes where the ring was" {
+  tab = open_course_7()
+  point_at_ground(tab, 1250, 1850)
+  wait(700ms)
+  ring = first_camera.point_at(drawn_at(tab, ".ring"))
+  expect ring.x > 1330
+  tab.pointer_down()
+  tab.pointer_up()
+  wait(1250ms)
+  stone = first_camera.point_at(drawn_at(tab, ".marker"))
+
+  // Luck can change this skid of about 400 mm by 16%.
+  expect (stone.x - ring.x).abs() <= 5 and (stone.y - ring.y).abs() <= 68
+}
