@@ -1,4 +1,5 @@
 // The picture of the street, from back to front.
+import ./camera { Camera }
 import ./child { Child }
 import ./game
 import ./ground { Grain, Ground }
@@ -6,7 +7,9 @@ import ./guides { AimGuide }
 import ./hand
 import ./marker_art { PlacedMarker }
 import ./motion { Tumble }
+import ./sky { Sky }
 import ./squares { Squares }
+import ./street { Gardens, overhang }
 
 pub view Scene() {
   <svg
@@ -20,12 +23,19 @@ pub view Scene() {
     on.pointerup={hand.release(event)}
     on.pointercancel={hand.cancel(event)}
   >
-    <Ground camera={game.camera}/>
+    <Street camera={game.camera}/>
     <Squares camera={game.camera} course={game.course} reachable={game.reachable}/>
     <Grain camera={game.camera}/>
     if game.can_toss { <AimGuide camera={game.camera} flight={hand.expected}/> }
     <Pieces/>
   </svg>
+}
+
+view Street(camera: Camera) {
+  <Sky camera={camera}/>
+  <Gardens camera={camera} near={camera.farthest_y()} far={camera.farthest_y() + overhang}/>
+  <Ground camera={camera}/>
+  <Gardens camera={camera} near={camera.nearest_y() - 2000} far={camera.farthest_y()}/>
 }
 
 view Pieces() {
