@@ -1,12 +1,19 @@
 @import "stet/look";
 
-@palette { color: #d6336c; gray: warm }
+@palette { color: #ffd95e; gray: cool }
 
 :root {
   --left-foot: #ff9ec7;
   --right-foot: #86dcff;
   --both-feet: #ffe98a;
   --dusk: #1b1c4a;
+  --slate: #262838ee;
+  --faint-chalk: #c6c9d8;
+  --alarm: #ff8f85;
+  --font-size: 16px;
+  --font-heading: "Chalkboard SE", ui-rounded, "Comic Sans MS", var(--font-sans);
+
+  color-scheme: dark;
 }
 
 /* The street's colors at each hour of the day. */
@@ -85,4 +92,42 @@ main {
   outline: none;
   touch-action: none;
   user-select: none;
+}
+
+/* The street can be aimed at through the gaps between the panels. */
+.panels {
+  position: absolute;
+  inset: 1rem;
+  display: grid;
+  grid-template:
+    "title news tools" auto
+    "score news ." auto
+    "pocket . legend" 1fr
+    / 14.5rem 1fr 14.5rem;
+  gap: 0.45rem 1rem;
+  pointer-events: none;
+}
+
+.panel {
+  padding: 0.75rem 1rem;
+  border-radius: 0.9rem;
+  background: var(--slate);
+  color: #fffaf0;
+  box-shadow: 0 3px 12px #0000002a;
+  pointer-events: auto;
+}
+
+@keyframes pop { from { opacity: 0; scale: 0.7 } }
+
+@media (width < 980px) {
+  .panels {
+    inset: 0.5rem;
+    grid-template:
+      "title tools" auto
+      "score score" auto
+      "news news" auto
+      "pocket pocket" 1fr
+      / 1fr auto;
+    gap: 0.35rem;
+  }
 }

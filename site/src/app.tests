@@ -1,4 +1,8 @@
-import test_tabs { css, open_tab }
+import test_tabs { BrowserTab, becomes_true, css, open_tab, wait }
+import ./player {
+  aim_at, announcement, claimed, drawn_at, finish_turn, is_aiming, open_course_7, square, stands_on,
+  toss_beanbag,
+}
 import ./run { Run }
 
 with test_tabs
@@ -11,4 +15,82 @@ test "every square up to the horizon is drawn for its own foot" {
     if cell.row > 15 { continue }
     expect tab.count(css(".square.{foot.name}[data-cell='{cell.lane},{cell.row}']")) == 1
   }
+}
+
+test "clean landings add up" {
+  tab = open_course_7()
+  expect claimed(tab) == "0.00 m" and announcement(tab)[0] == "Toss a marker into a square"
+
+  // She stands 250 mm along, so this stops at 250 + 1450 * 1.03.
+  toss_beanbag(tab, 740, 1450)
+  expect claimed(tab) == "1.74 m" and announcement(tab) == ["+1.74 m", "A clean landing."]
+  expect stands_on(tab, 1, 2)
+  toss_beanbag(tab, 1240, 1550)
+  expect claimed(tab) == "2.84 m" and announcement(tab)[0] == "+1.10 m"
+  expect tab.count(css(".marker")) == 2 and tab.count(css(".miss.used")) == 0
+  expect tab.attribute(css("progress"), "value") == "38"
+}
+
+// The square that she's drawn on, and the feet that she has on the ground.
+fn footing(tab: BrowserTab) -> Text {
+  drawn = Run(7).course.squares
+    .keys()
+    .filter(it => it.row <= 6 and tab.count(css(square(it.lane, it.row))) == 1)
+  cell = drawn.first_where(it => stands_on(tab, it.lane, it.row)) else return "between squares"
+  feet = ["left", "right"].filter(side => tab.count(css(".leg.{side}.down")) == 1)
+  "{cell.lane},{cell.row} {feet.join("+")}"
+}
+
+test "she's drawn landing on each square of her route, with that square's foot" {
+  tab = open_course_7()
+  toss_beanbag(tab, 740, 1450)
+  aim_at(tab, 1240, 1450)
+  tab.press("space")
+  var landings: List<Text> = [footing(tab)]
+  while becomes_true(2s, () => tab.count(css(".airborne")) == 1) {
+    while tab.count(css(".airborne")) == 1 { wait(50ms) }
+    landings.push(footing(tab))
+  }
+
+  // The first beanbag has closed the left branch, so she goes back and up the right one.
+  expect landings == [
+    "1,2 left+right", "1,1 left+right", "2,0 left+right", "3,1 right",
+    "4,2 right", "4,3 right", "4,4 right", "3,5 left+right",
+  ]
+}
+
+test "a marker on a line scores nothing, and crosses out both squares" {
+  tab = open_course_7()
+  toss_beanbag(tab, 740, 1250)
+  expect announcement(tab) == ["On the line", "It's touching chalk, so it scores nothing."]
+  expect claimed(tab) == "0.00 m" and tab.count(css(".miss.used")) == 0
+  expect tab.count(css("{square(1, 2)}.marked, {square(1, 3)}.marked")) == 2
+}
+
+test "a marker on bare sidewalk scores nothing, and is a miss only if she can't get beside it" {
+  tab = open_course_7()
+  toss_beanbag(tab, 1240, 950)
+  expect announcement(tab)[0] == "Off the course" and tab.count(css(".miss.used")) == 0
+  toss_beanbag(tab, -260, 950)
+  expect announcement(tab) == ["Unreachable!", "No hopping route gets there. That's miss 1 of 3."]
+  expect claimed(tab) == "0.00 m" and tab.count(css(".miss.used")) == 1
+}
+
+test "Space tosses the marker that was just picked, and holding it down tosses only one" {
+  tab = open_course_7()
+  tab.click("Bottle cap")
+  expect tab.attribute("Bottle cap", "aria-pressed") == "true"
+  tab.key_down("space")
+
+  // Picking another doesn't change the one that's in the air.
+  tab.click("Beanbag")
+  finish_turn(tab)
+  tab.key_repeat("space")
+  expect is_aiming(tab) and tab.attribute(css(".marker"), "data-kind") == "cap"
+}
+
+test "Space presses a button that has the focus, and doesn't toss" {
+  tab = open_course_7()
+  tab.press_in("Beanbag", "space")
+  expect is_aiming(tab) and tab.attribute("Beanbag", "aria-pressed") == "true"
 }

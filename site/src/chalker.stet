@@ -6,7 +6,8 @@ import ./grid { Cell, middle_lane }
 
 pub const home = Cell { lane: middle_lane, row: 0 }
 
-// The course gets harder up to this row.
+// The course starts gently, and gets harder between these rows.
+const first_trap_row = 10
 const hardest_row = 160
 
 pub type Chalker { rng: Rng, last_fork: Cell }
@@ -31,7 +32,8 @@ fn plan_stretch(edit rng: Rng, from: Cell, to: Cell) -> Map<Cell, Foot> {
   for i, lane in branch_lanes(edit rng, hardness) {
     cells = branch_cells(from, to, lane)
     var feet = branch_feet(edit rng, cells.size, hardness)
-    if i > 0 and rng.chance(0.3 + 0.6 * hardness) { set_trap(edit rng, edit feet) }
+    may_be_trap = i > 0 and from.row >= first_trap_row
+    if may_be_trap and rng.chance(0.3 + 0.6 * hardness) { set_trap(edit rng, edit feet) }
     for k, cell in cells {
       // Where two branches share a square, it has to suit them both.
       squares[cell] = if (squares.get(cell) else feet[k]) == feet[k] { feet[k] } else { :both }

@@ -9,6 +9,9 @@ import ./marker { Kind }
 // A finger aims this many pixels above itself, so that it doesn't hide the spot.
 const finger_clearance = 56.0
 
+// An arrow key moves the aim this many millimeters.
+const nudge_size = 100
+
 pub var kind = Kind.stone
 
 // The target's y is measured from the child, so that it stays under the pointer as she hops on.
@@ -32,6 +35,19 @@ task sway {
     @seconds_swaying += seconds
     true
   })
+}
+
+// The focus goes back to the course, so that Space tosses what was just picked.
+pub fn pick(choice: Kind) {
+  @kind = choice
+  Window.focus("scene")
+}
+
+pub fn nudge(across: Int, along: Int) {
+  @target = Point {
+    x: @aim.x + across * nudge_size,
+    y: @aim.y - game.run.child.center().y + along * nudge_size,
+  }
 }
 
 pub fn toss() {

@@ -5,13 +5,14 @@ import ./grid { Point }
 
 // Course 7 begins like this, with lanes 0 to 4 from the left.
 //
-//   7  . L . L .
-//   6  . . L B .
-//   5  . . . B B
+//   8  . R . B .
+//   7  . R . B .
+//   6  . . R L .
+//   5  . . B B .
 //   4  . . R . R
 //   3  . R . . R
 //   2  . B . . R
-//   1  . B . L .
+//   1  . B . R .
 //   0  . . B . .
 pub fn open_course_7() -> BrowserTab {
   tab = open_blank_tab()
@@ -25,7 +26,9 @@ pub const first_camera = Camera { width: 1280.0, height: 800.0, focus: 250 }
 
 pub fn is_aiming(tab: BrowserTab) -> Bool { tab.count(css(".aim")) == 1 }
 
-pub fn finish_turn(tab: BrowserTab) { expect becomes_true(20s, () => is_aiming(tab)) }
+pub fn finish_turn(tab: BrowserTab) {
+  expect becomes_true(20s, () => tab.count(css(".announcement p")) == 1)
+}
 
 // The pixel that an element's transform moves it to.
 pub fn drawn_at(tab: BrowserTab, selector: Str) -> Pixel {
@@ -46,3 +49,24 @@ pub fn point_at_ground(tab: BrowserTab, x: Int, y: Int) {
   pixel = first_camera.pixel(Point { x, y })
   tab.point_at(css(".scene"), pixel.x, pixel.y)
 }
+
+// Aims with the keys, in steps of 100 mm from the nearest corner on the left. So x has to end in
+// 40, and the distance ahead of her in 50.
+pub fn aim_at(tab: BrowserTab, x: Int, ahead: Int) {
+  for _ in 0..31 { tab.press("left") }
+  for _ in 0..24 { tab.press("down") }
+  for _ in 0..(x + 260) / 100 { tab.press("right") }
+  for _ in 0..(ahead - 350) / 100 { tab.press("up") }
+}
+
+// A beanbag always slides on by 3%, so a test can work out just where it will stop.
+pub fn toss_beanbag(tab: BrowserTab, x: Int, ahead: Int) {
+  tab.press("1")
+  aim_at(tab, x, ahead)
+  tab.press("space")
+  finish_turn(tab)
+}
+
+pub fn announcement(tab: BrowserTab) -> List<Text> { tab.texts(css(".announcement p > *")) }
+
+pub fn claimed(tab: BrowserTab) -> Text { tab.texts(css(".claimed dd"))[0] }

@@ -1,0 +1,52 @@
+.scoreboard {
+  grid-area: score;
+  display: grid;
+  grid-template-columns: auto 1fr;
+  gap: 0.4rem 1.2rem;
+  align-self: start;
+  margin: 0;
+}
+
+dt { font-size: 0.7rem; font-weight: 700; letter-spacing: 0.08em; text-transform: uppercase; color: var(--faint-chalk) }
+dd { display: flex; align-items: center; gap: 0.2rem; min-height: 1.5rem; margin: 0; white-space: nowrap }
+
+.claimed { grid-column: 1 / -1 }
+.claimed dd { font: 700 2.3rem / 1.1 var(--font-heading); color: var(--both-feet) }
+
+.miss { display: grid; place-items: center; width: 1.4rem; height: 1.4rem; border-radius: 50%; background: #ffffff1c; color: #ffffff40 }
+.miss.used { background: #e5393b; color: white; animation: pop 0.4s }
+
+progress { width: 100%; min-width: 3rem }
+
+.announcement { grid-area: news; justify-self: center; text-align: center }
+.announcement p { display: grid; max-width: 30rem; margin: 0; padding: 0.55rem 1.3rem; font-size: 0.92rem; animation: pop 0.3s }
+.announcement strong { font: 700 1.25rem / 1.35 var(--font-heading) }
+.tone-good strong { color: #9df0b4 }
+.tone-poor strong { color: var(--both-feet) }
+.tone-bad strong { color: var(--alarm) }
+
+.pocket { grid-area: pocket; display: grid; gap: 0.45rem; align-self: end }
+
+.pocket button {
+  display: grid;
+  grid-template-columns: 2.3rem 1fr;
+  gap: 0 0.7rem;
+  align-items: center;
+  padding: 0.5rem 0.7rem;
+  text-align: start;
+}
+
+.pocket button[aria-pressed="true"] { background: #fffaf0; color: #262838; box-shadow: 0 0 0 3px var(--slate) }
+.pocket svg { grid-row: span 2; width: 100%; height: auto }
+.pocket small { color: inherit; opacity: 0.8 }
+
+@media (width < 980px) {
+  .scoreboard { display: flex; gap: 0.9rem; justify-self: start; padding: 0.4rem 0.8rem }
+  .claimed dd { font-size: 1.3rem }
+  .announcement p { padding: 0.35rem 0.8rem; font-size: 0.8rem }
+  .announcement strong { font-size: 1rem }
+  .pocket { grid-template-columns: repeat(3, minmax(0, 11rem)); justify-content: center }
+  .pocket button { grid-template-columns: 1.4rem 1fr; gap: 0.15rem 0.35rem; align-content: start; padding: 0.5rem; font-size: 0.85rem }
+  .pocket svg { grid-row: auto }
+  .pocket small { grid-column: span 2; font-size: 0.72rem; line-height: 1.2 }
+}

@@ -1,0 +1,70 @@
+// The panels that float over the street.
+import icons { Icon }
+import ./flight { tosses_until_tired }
+import ./game
+import ./hand
+import ./marker { Kind }
+import ./marker_art { MarkerArt }
+import ./run { misses_allowed }
+import ./wording { invitation, meters, verdict_on }
+
+pub view Scoreboard() {
+  <dl class="panel scoreboard">
+    <div class="claimed"><dt>"Claimed"</dt><dd>{meters(game.run.score())}</dd></div>
+    <div class="misses">
+      <dt>"Misses"</dt>
+      <dd>
+        <span class="sr-only">"{game.run.misses()} of {misses_allowed}"</span>
+        for i in 0..misses_allowed {
+          <span class="miss" class.used={i < game.run.misses()}><Icon name={icons.x}/></span>
+        }
+      </dd>
+    </div>
+    <div class="arm">
+      <dt>"Arm"</dt>
+      <dd>
+        <progress
+          aria-label="How steady her arm is"
+          max={tosses_until_tired}
+          value={max(tosses_until_tired - game.run.tosses.size, 0)}
+        ></progress>
+      </dd>
+    </div>
+  </dl>
+}
+
+pub view Announcement() {
+  live verdict =
+    game.run.tosses.last().map(toss => verdict_on(toss, game.run.misses())) else invitation
+
+  <div class="announcement" role="status">
+    if game.phase is :waiting {
+      <p class="panel tone-{@verdict.tone.name}">
+        <strong>{@verdict.headline}</strong> <span>{@verdict.detail}</span>
+      </p>
+    }
+  </div>
+}
+
+table character(kind: Kind) -> Str {
+  :beanbag => "Short, and stops dead"
+  :stone   => "Slides straight on"
+  :cap     => "Skates far, curls right"
+}
+
+pub view Pocket() {
+  <div class="pocket" role="group" aria-label="What to toss">
+    for kind in Kind.all {
+      <button
+        class="plain panel"
+        aria-label={kind.label}
+        aria-pressed={hand.kind == kind}
+        on.click={hand.pick(kind)}
+      >
+        <svg viewBox="-54 -54 108 108" aria-hidden="true"><MarkerArt kind={kind}/></svg>
+        <strong>{kind.label}</strong>
+        <small>{character(kind)}</small>
+      </button>
+    }
+  </div>
+}

@@ -1,0 +1,41 @@
+// What the page says about a run.
+import ./run { Toss, misses_allowed }
+
+pub type Tone = plain | good | poor | bad
+
+pub data Verdict { tone: Tone, headline: Text, detail: Text }
+
+pub fn meters(centimeters: Int) -> Text {
+  "{centimeters / 100}.{(centimeters % 100).zero_pad(2)} m"
+}
+
+expect [0, 7, 1205].map(meters) == ["0.00 m", "0.07 m", "12.05 m"]
+
+pub const invitation = Verdict {
+  tone: :plain,
+  headline: "Toss a marker into a square",
+  detail: "She can never step there again, so leave her a way past.",
+}
+
+// The count of misses includes this toss.
+pub fn verdict_on(toss: Toss, misses: Int) -> Verdict {
+  if toss.is_miss() {
+    detail = "No hopping route gets there. That's miss {misses} of {misses_allowed}."
+    return Verdict { tone: :bad, headline: "Unreachable!", detail }
+  }
+
+  match toss.lie {
+    :clean if toss.score > 0 => Verdict {
+      tone: :good,
+      headline: "+{meters(toss.score)}",
+      detail: "A clean landing.",
+    }
+    :clean => no_score("No new ground", "She has already reached a marker this far out")
+    :on_chalk => no_score("On the line", "It's touching chalk")
+    :off_course => no_score("Off the course", "It isn't in a square")
+  }
+}
+
+fn no_score(headline: Str, reason: Str) -> Verdict {
+  Verdict { tone: :poor, headline, detail: "{reason}, so it scores nothing." }
+}
