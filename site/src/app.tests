@@ -94,3 +94,20 @@ test "Space presses a button that has the focus, and doesn't toss" {
   tab.press_in("Beanbag", "space")
   expect is_aiming(tab) and tab.attribute("Beanbag", "aria-pressed") == "true"
 }
+
+test "a marker that closes the course fades what's beyond it, and a miss earns a detour" {
+  tab = open_course_7()
+  toss_beanbag(tab, 740, 1450)
+  expect tab.count(css("{square(3, 5)}.reachable")) == 1
+  toss_beanbag(tab, 2240, 950)
+  expect announcement(tab)[2] == "The way ahead is closed. A detour will cost you a miss."
+  expect tab.count(css("{square(3, 5)}.cut_off")) == 1
+
+  // This lands cleanly in a square, but she can't get there.
+  toss_beanbag(tab, 1740, 1450)
+  expect announcement(tab)[0] == "Unreachable!"
+    and claimed(tab) == "2.22 m"
+    and stands_on(tab, 4, 3)
+  expect announcement(tab)[2] == "So she has chalked a detour."
+  expect tab.count(css(".fresh")) == 1 and tab.count(css("{square(3, 5)}.reachable")) == 1
+}

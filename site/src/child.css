@@ -11,3 +11,5 @@ path { stroke-linecap: round; stroke-linejoin: round }
 .hair { fill: #2e1b14 }
 .parting { stroke: #5a3a2a; stroke-width: 4 }
 .bobble { fill: var(--both-feet) }
+.bubble { fill: #fffaf0 }
+.question { fill: none; stroke: #e5393b; stroke-width: 17 }

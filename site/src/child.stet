@@ -33,6 +33,13 @@ pub view Child(camera: Camera, pose: Pose, holding: Kind?) {
   </g>
 }
 
+pub view Puzzlement(camera: Camera, pose: Pose) {
+  <g transform="{camera.standing_at(pose.point)} translate(130 -480)">
+    <path class="bubble" d="M -66 44 A 80 80 0 1 1 -36 71 L -86 92 Z"/>
+    <path class="question" d="M -24 -22 C -22 -58 34 -54 26 -18 C 22 -2 0 0 0 18 M 0 46 v 1"/>
+  </g>
+}
+
 // Each limb is drawn for her left side, and mirrored for her right.
 view Leg(side: Foot, is_down: Bool) {
   live ankle = if is_down { "-30 -22" } else { "-66 -98" }

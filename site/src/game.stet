@@ -8,7 +8,7 @@ import ./motion { Pose, Tumble }
 import ./route { Step, reachable_squares, step_on }
 import ./run { Run }
 
-pub type Phase = waiting | flying(Kind, Tumble) | hopping(Pose)
+pub type Phase = waiting | flying(Kind, Tumble) | hopping(Pose) | stumped
 
 const flight_seconds = 0.6
 
@@ -31,6 +31,7 @@ pub live course = if @just_landed is some(marker) {
 }
 
 pub live reachable = reachable_squares(@course, @run.child)
+pub live is_walled_in = not @reachable.any(cell => cell.row >= @run.last_row())
 
 pub live pose = if @phase is :hopping(moving) {
   moving
@@ -77,10 +78,16 @@ pub action play_turn(flight: Flight) {
     share => @phase = :flying(marker.kind, motion.mid_skid(flight, share)),
   )
   @just_landed = marker
-  if toss.route is some(route) { await hop_along(route) }
+  if toss.route is some(route) { await hop_along(route) } else { await look_for_a_way() }
   @run = next
   @just_landed = none
   @phase = :waiting
+}
+
+// This gives the player time to see the course as it was judged, before any detour changes it.
+fn look_for_a_way() {
+  @phase = :stumped
+  await sleep(1100ms)
 }
 
 fn hop_along(route: [Step]) {

@@ -6,7 +6,7 @@ import ./hand
 import ./marker { Kind }
 import ./marker_art { MarkerArt }
 import ./run { misses_allowed }
-import ./wording { invitation, meters, verdict_on }
+import ./wording { meters, news_of_the_way_ahead, verdict_on_last_toss }
 
 pub view Scoreboard() {
   <dl class="panel scoreboard">
@@ -34,13 +34,14 @@ pub view Scoreboard() {
 }
 
 pub view Announcement() {
-  live verdict =
-    game.run.tosses.last().map(toss => verdict_on(toss, game.run.misses())) else invitation
+  live verdict = verdict_on_last_toss(game.run)
 
   <div class="announcement" role="status">
     if game.phase is :waiting {
       <p class="panel tone-{@verdict.tone.name}">
-        <strong>{@verdict.headline}</strong> <span>{@verdict.detail}</span>
+        <strong>{@verdict.headline}</strong>
+        <span>{@verdict.detail}</span>
+        if news_of_the_way_ahead(game.run, game.is_walled_in) is some(news) { <em>{news}</em> }
       </p>
     }
   </div>

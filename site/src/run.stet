@@ -1,6 +1,7 @@
 // One run of the game: its tosses, its score, and its end.
 import ./chalker { Chalker, home }
 import ./course { Course, Lie, is_open, only_adds_squares, touches_chalk }
+import ./detour { plan_detour }
 import ./grid { Cell }
 import ./marker { Marker, marks }
 import ./route { Step, find_route, leads_to }
@@ -23,6 +24,8 @@ pub type Run {
   pub readonly tosses: List<Toss> = [],
   // Centimeters from the start to the farthest marker that she has reached.
   pub readonly frontier: Int = 0,
+  // The squares that she chalked after the last toss.
+  pub readonly detour: List<Cell> = [],
   chalker: Chalker,
 }
   // She's always on a square that no marker touches, and every marker stays where it fell.
@@ -38,6 +41,8 @@ pub fn Run.new(seed: Int) -> Run {
   chalker.draw_to(edit course, rows_ahead)
   Run { course, chalker }
 }
+
+pub fn Run.last_row(self) -> Int { @chalker.last_row() }
 
 pub fn Run.score(self) -> Int { @tosses.sum(toss => toss.score) }
 
@@ -94,6 +99,11 @@ pub fn Run.play(edit self, marker: Marker) -> Toss {
     @child == if result.route is some(route) { route[route.size - 1].cell } else { old @child }
   }
 
+  claim if succeeds {
+    @frontier
+      == if result.route is none { old @frontier } else { max(old @frontier, marker.center.y / 10) }
+  }
+
   // A square that has been drawn never changes.
   claim every cell, foot in old @course.squares { @course.squares.get(cell) == foot }
 
@@ -105,8 +115,17 @@ pub fn Run.play(edit self, marker: Marker) -> Toss {
     @frontier = max(@frontier, centimeters_to(marker))
   }
 
-  @chalker.draw_to(edit @course, @child.row + rows_ahead)
+  @chalk_ahead(earns_detour: toss.is_miss() and not @is_over())
   toss
+}
+
+fn Run.chalk_ahead(edit self, earns_detour: Bool) {
+  claim only_adds_squares(old @course, @course) and @tosses == old @tosses and @child == old @child
+  claim @frontier == old @frontier
+
+  @chalker.draw_to(edit @course, @child.row + rows_ahead)
+  @detour = if earns_detour { plan_detour(@course, @child, @last_row()) } else { [] }
+  for cell in @detour { @course.chalk(cell, :both) }
 }
 
 fn centimeters_to(marker: Marker) -> Int { marker.center.y / 10 }

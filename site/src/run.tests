@@ -37,11 +37,10 @@ test "a marker on bare sidewalk scores nothing, and nor does one that falls shor
 test "a marker can close the course, and the third unreachable toss ends the run" {
   var run = run_on(["..L", "..L", "..L", "..L", "..L", "..L", "..B"])
   expect run.play(stone_on(2, 2)).score == 125
-  for row in 4..=6 {
-    expect not run.is_over()
-    expect run.play(stone_on(2, row)).is_miss()
-  }
-
+  expect run.detour.is_empty()
+  expect run.play(stone_on(2, 5)).is_miss() and not run.detour.is_empty()
+  expect run.play(stone_on(2, 40)).is_miss() and not run.is_over()
+  expect run.play(stone_on(2, 41)).is_miss() and run.detour.is_empty()
   expect run.is_over() and run.score() == 125 and run.child == at(2, 1)
   expect run.play(stone_on(2, 3)) fails Refusal.run_is_over
 }

@@ -1,6 +1,6 @@
 // The picture of the street, from back to front.
 import ./camera { Camera }
-import ./child { Child }
+import ./child { Child, Puzzlement }
 import ./game
 import ./ground { Grain, Ground }
 import ./guides { AimGuide }
@@ -8,7 +8,7 @@ import ./hand
 import ./marker_art { PlacedMarker }
 import ./motion { Tumble }
 import ./sky { Sky }
-import ./squares { Squares }
+import ./squares { FreshChalk, Squares }
 import ./street { Gardens, overhang }
 
 pub view Scene() {
@@ -27,7 +27,11 @@ pub view Scene() {
     <Squares camera={game.camera} course={game.course} reachable={game.reachable}/>
     <Grain camera={game.camera}/>
     if game.can_toss { <AimGuide camera={game.camera} flight={hand.expected}/> }
+    for cell in game.run.detour key (cell.lane, cell.row) {
+      <FreshChalk camera={game.camera} cell={cell}/>
+    }
     <Pieces/>
+    if game.phase is :stumped { <Puzzlement camera={game.camera} pose={game.pose}/> }
   </svg>
 }
 

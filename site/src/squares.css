@@ -18,3 +18,7 @@
   stroke-linecap: round;
   stroke-linejoin: round;
 }
+
+.fresh { fill: var(--both-feet); opacity: 0; animation: shine 0.8s 4 }
+
+@keyframes shine { 50% { opacity: 0.55 } }

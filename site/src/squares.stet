@@ -40,6 +40,10 @@ view Square(camera: Camera, cell: Cell, foot: Foot, access: Access) {
   </g>
 }
 
+pub view FreshChalk(camera: Camera, cell: Cell) {
+  <path class="fresh" d={outline(camera, cell, 0)}/>
+}
+
 fn outline(camera: Camera, cell: Cell, inset: Int) -> Text {
   (middle, half) = (cell.center(), square_size / 2 - inset)
   camera.patch(middle.x - half, middle.y - half, middle.x + half, middle.y + half)

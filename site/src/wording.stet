@@ -1,5 +1,5 @@
 // What the page says about a run.
-import ./run { Toss, misses_allowed }
+import ./run { Run, misses_allowed }
 
 pub type Tone = plain | good | poor | bad
 
@@ -11,16 +11,16 @@ pub fn meters(centimeters: Int) -> Text {
 
 expect [0, 7, 1205].map(meters) == ["0.00 m", "0.07 m", "12.05 m"]
 
-pub const invitation = Verdict {
+const invitation = Verdict {
   tone: :plain,
   headline: "Toss a marker into a square",
   detail: "She can never step there again, so leave her a way past.",
 }
 
-// The count of misses includes this toss.
-pub fn verdict_on(toss: Toss, misses: Int) -> Verdict {
+pub fn verdict_on_last_toss(run: Run) -> Verdict {
+  toss = run.tosses.last() else return invitation
   if toss.is_miss() {
-    detail = "No hopping route gets there. That's miss {misses} of {misses_allowed}."
+    detail = "No hopping route gets there. That's miss {run.misses()} of {misses_allowed}."
     return Verdict { tone: :bad, headline: "Unreachable!", detail }
   }
 
@@ -38,4 +38,12 @@ pub fn verdict_on(toss: Toss, misses: Int) -> Verdict {
 
 fn no_score(headline: Str, reason: Str) -> Verdict {
   Verdict { tone: :poor, headline, detail: "{reason}, so it scores nothing." }
+}
+
+pub fn news_of_the_way_ahead(run: Run, is_walled_in: Bool) -> Text? {
+  if run.is_over() { return none }
+  if not run.detour.is_empty() { return "So she has chalked a detour." }
+  if not is_walled_in { return none }
+  if run.misses() + 1 == misses_allowed { return "The way ahead is closed. Claim what's left!" }
+  "The way ahead is closed. A detour will cost you a miss."
 }

@@ -1,0 +1,54 @@
+// Plans the squares that she chalks to get past her own markers. Without these, one marker that
+// closed the course would cost all three misses.
+import ./course { Course }
+import ./grid { Cell, lane_count }
+import ./route { reachable_squares }
+
+const most_squares = 6
+
+// Returns the cells on which squares for both feet would get her nearest to the goal. There are
+// none if she can get there already, or if she's so hemmed in that none would help.
+pub fn plan_detour(course: Course, child: Cell, goal_row: Int) -> List<Cell> {
+  var trial = copy course, cells = List<Cell>(), useful_count = 0
+  var farthest = progress(course, child).0
+  while farthest < goal_row and cells.size < most_squares {
+    best = bare_cells_near(trial, farthest)
+        .max_by(cell => progress(with_square(copy trial, cell), child))
+      else break
+    trial.chalk(best, :both)
+    cells.push(best)
+    (row, _) = progress(trial, child)
+    if row > farthest { useful_count = cells.size }
+    farthest = row
+  }
+
+  cells[..useful_count]
+}
+
+// The farthest row that she can reach, and then the number of squares. The second lets a step to
+// the side count as progress.
+fn progress(course: Course, child: Cell) -> (Int, Int) {
+  reachable = reachable_squares(course, child)
+  var farthest = child.row
+  for cell in reachable { farthest = max(farthest, cell.row) }
+  (farthest, reachable.size)
+}
+
+fn with_square(take course: Course, cell: Cell) -> Course {
+  course.chalk(cell, :both)
+  course
+}
+
+// The farthest come first, so that a tie doesn't lead her backward.
+fn bare_cells_near(course: Course, middle_row: Int) -> List<Cell> {
+  var cells = List<Cell>()
+  for row in reverse middle_row - 2..=middle_row + 2 {
+    for lane in 0..lane_count {
+      cell = Cell { lane, row }
+      is_taken = course.squares.has(cell) or course.markers.any(marker => marker.touches(cell))
+      if not is_taken { cells.push(cell) }
+    }
+  }
+
+  cells
+}
