@@ -1,17 +1,23 @@
 // Hopscotch to the Horizon: toss markers along an endless chalk course, and hop out to them.
+import widgets/dialog
 import ./game
 import ./keys
 import ./panels { Announcement, Pocket, Scoreboard }
 import ./scene { Scene }
 import ./sky { hour_at }
+import ./summary { Summary }
+import ./toolbar { Toolbar }
 
 view Page() {
   <main class={hour_at(game.run.frontier).name} on.keydown={keys.press(event)}>
     <Scene/>
-    <div class="panels dark">
+    <div class="panels">
       <Scoreboard/>
       <Announcement/>
       <Pocket/>
+      <Toolbar/>
     </div>
+    if game.run.is_over() { <Summary/> }
+    <dialog.ConfirmDialog/>
   </main>
 }

@@ -1,5 +1,6 @@
 // The run that's being played, and the turn that plays out after each toss.
 import router
+import ./best
 import ./camera { Camera }
 import ./flight { Flight }
 import ./frames { animate, each_frame }
@@ -19,10 +20,13 @@ pub var phase = Phase.waiting
 // The run only takes in a toss when the turn ends, but its marker is drawn as soon as it stops.
 var just_landed: Marker? = none
 
+var has_beaten_best = false
 var window_size = Window.size()
 var focus = @run.child.center().y
 
 pub live can_toss = @phase is :waiting and not @run.is_over()
+pub live is_under_way = not @run.tosses.is_empty() and not @run.is_over()
+pub live is_new_best = @has_beaten_best and @run.score() >= best.centimeters
 
 pub live course = if @just_landed is some(marker) {
   @run.course.with_marker(marker)
@@ -43,7 +47,24 @@ pub live camera = Camera { width: F64(@window_size.0), height: F64(@window_size.
 
 fn linked_course() -> Int? { (try router.query("course")).to_int() }
 
-fn any_course() -> Int { 1 + Random.below(9999) }
+pub fn any_course() -> Int { 1 + Random.below(9999) }
+
+pub fn start(number: Int) {
+  play_turn.stop()
+  @course_number = number
+  @run = Run(number)
+  @phase = :waiting
+  @just_landed = none
+  @has_beaten_best = false
+  @focus = @run.child.center().y
+  Window.focus("scene")
+}
+
+task keep_course_in_address {
+  restart on @course_number
+
+  router.replace("?course={@course_number}")
+}
 
 task follow_window_size {
   loop {
@@ -82,6 +103,10 @@ pub action play_turn(flight: Flight) {
   @run = next
   @just_landed = none
   @phase = :waiting
+  if @run.score() > best.centimeters {
+    @has_beaten_best = true
+    best.raise_to(@run.score())
+  }
 }
 
 // This gives the player time to see the course as it was judged, before any detour changes it.

@@ -1,6 +1,7 @@
 // The keyboard's controls.
 import page
 import widgets/shortcuts { Command }
+import ./game
 import ./hand
 import ./marker { Kind }
 
@@ -20,6 +21,8 @@ pub const commands: List<Command<Control>> = [
 var listener = shortcuts.Listener()
 
 pub fn press(event: KeyEvent) {
+  if game.run.is_over() { return }
+
   // Space belongs to a button that has the focus.
   if event.key == " " and page.exists("button:focus") { return }
   control = @listener.press(event, commands) else return

@@ -1,8 +1,8 @@
 .scoreboard {
   grid-area: score;
   display: grid;
-  grid-template-columns: auto 1fr;
-  gap: 0.4rem 1.2rem;
+  grid-template-columns: auto 1fr auto;
+  gap: 0.4rem 0.7rem;
   align-self: start;
   margin: 0;
 }
@@ -16,7 +16,8 @@ dd { display: flex; align-items: center; gap: 0.2rem; min-height: 1.5rem; margin
 .miss { display: grid; place-items: center; width: 1.4rem; height: 1.4rem; border-radius: 50%; background: #ffffff1c; color: #ffffff40 }
 .miss.used { background: #e5393b; color: white; animation: pop 0.4s }
 
-progress { width: 100%; min-width: 3rem }
+progress { width: 100%; min-width: 2.5rem; contain: inline-size }
+.best dd { font-size: 0.9rem }
 
 .announcement { grid-area: news; justify-self: center; text-align: center }
 .announcement p { display: grid; max-width: 30rem; margin: 0; padding: 0.55rem 1.3rem; font-size: 0.92rem; animation: pop 0.3s }

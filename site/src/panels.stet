@@ -1,5 +1,6 @@
 // The panels that float over the street.
 import icons { Icon }
+import ./best
 import ./flight { tosses_until_tired }
 import ./game
 import ./hand
@@ -30,6 +31,7 @@ pub view Scoreboard() {
         ></progress>
       </dd>
     </div>
+    <div class="best"><dt>"Best"</dt><dd>{meters(best.centimeters)}</dd></div>
   </dl>
 }
 

@@ -18,6 +18,8 @@ pub data Toss { marker: Marker, lie: Lie, route: List<Step>?, score: Int }
 
 pub fn Toss.is_miss(self) -> Bool { @route is none }
 
+pub fn Toss.hops(self) -> Int { @route.map(route => route.size - 1) else 0 }
+
 pub type Run {
   pub readonly course: Course,
   pub readonly child: Cell = home,

@@ -1,0 +1,86 @@
+import test_tabs { BrowserTab, css, open_tab, wait }
+import ./player { aim_at, claimed, is_aiming, open_course_7, stands_on, toss_beanbag }
+
+with test_tabs
+
+fn miss_three_times(tab: BrowserTab) {
+  for _ in 0..3 {
+    expect not tab.is_visible("Time to come in for dinner!")
+    toss_beanbag(tab, -260, 350)
+  }
+}
+
+fn best_shown(tab: BrowserTab) -> Text { tab.texts(css(".best dd"))[0] }
+
+test "the third miss ends the run, with a summary of it" {
+  tab = open_course_7()
+  toss_beanbag(tab, 740, 1450)
+  toss_beanbag(tab, 1240, 1550)
+  miss_three_times(tab)
+  expect tab.is_visible("Time to come in for dinner!")
+  expect tab.texts(css(".total, .standing")) == ["2.84 m", "A new best!"]
+  expect tab.texts(css(".summary dd")) == ["2 of 5", "1.74 m", "9"]
+  expect tab.count(css(".summary .missed")) == 3
+  out = "250,1250 750,750 1250,750"
+  around = "1250,750 750,750 250,1250 750,1750 1250,2250 1750,2250 2250,2250 2750,1750"
+  expect tab.attribute(css(".summary polyline"), "points") == "{out} {around}"
+
+  // One more press of Space neither tosses nor skips the summary.
+  tab.press("space")
+  wait(3s)
+  expect tab.texts(css(".summary dd"))[0] == "2 of 5"
+}
+
+test "a replay starts afresh, and a score that only ties the best isn't a new one" {
+  tab = open_course_7()
+  toss_beanbag(tab, 740, 1450)
+  miss_three_times(tab)
+  tab.click("Replay course 7")
+  expect claimed(tab) == "0.00 m" and tab.count(css(".marker")) == 0 and stands_on(tab, 2, 0)
+  toss_beanbag(tab, 740, 1450)
+  miss_three_times(tab)
+  expect tab.texts(css(".total, .standing")) == ["1.74 m", "Your best is 1.74 m."]
+}
+
+test "the best outlasts a reload, and a worse run in another tab doesn't lower it" {
+  (tab, other) = (open_course_7(), open_course_7())
+  other.press("1")
+  tab.press("1")
+  aim_at(tab, 740, 1450)
+  aim_at(other, 740, 950)
+  tab.press("space")
+  other.press("space")
+  wait(3s)
+  expect claimed(other) == "1.22 m" and best_shown(other) == "1.74 m"
+  tab.reload()
+  expect claimed(tab) == "0.00 m" and best_shown(tab) == "1.74 m"
+}
+
+test "leaving a run asks first, and drops a toss that's in the air" {
+  tab = open_course_7()
+  toss_beanbag(tab, 740, 1450)
+  tab.click("New course")
+  tab.click("Keep hopping")
+  expect claimed(tab) == "1.74 m"
+  tab.press("space")
+  expect not is_aiming(tab)
+  tab.click("New course")
+  tab.click("Leave it")
+  wait(5s)
+  expect claimed(tab) == "0.00 m" and tab.count(css(".marker")) == 0 and is_aiming(tab)
+  expect tab.address() != "/?course=7"
+}
+
+test "a page with no course or a garbled one picks its own, and puts it in the address" {
+  tab = open_tab(each("/", "/?course=chalk"))
+  expect tab.address().strip_prefix("/?course=")?.to_int() is not none and is_aiming(tab)
+}
+
+test "the game goes on if the best can't be read or saved" {
+  tab = open_course_7()
+  tab.store(:local, "best", `{"centimeters":-5}`)
+  expect best_shown(tab) == "0.00 m"
+  tab.set_storage_full(true)
+  toss_beanbag(tab, 740, 1450)
+  expect claimed(tab) == "1.74 m" and is_aiming(tab)
+}

@@ -1,0 +1,29 @@
+// The buttons in the top corner.
+import icons { Icon }
+import widgets/dialog
+import ./game
+
+pub view Toolbar() {
+  <div class="toolbar">
+    <button class="plain panel" aria-label="New course" on.click={await start_over()}>
+      <Icon name={icons.shuffle}/><span>"New course"</span>
+    </button>
+  </div>
+}
+
+fn start_over() {
+  if game.is_under_way {
+    detail = "What you've claimed so far still counts toward your best."
+    if not await dialog.confirm(
+      "Leave this run?",
+      detail: detail,
+      accept: "Leave it",
+      decline: "Keep hopping",
+    ) {
+      Window.focus("scene")
+      return
+    }
+  }
+
+  game.start(game.any_course())
+}
