@@ -1,6 +1,6 @@
 // Maps the sidewalk to the screen. The ground curves away like a barrel, which brings the horizon
 // close and keeps distant squares big enough to aim at.
-import ./grid { Point, lane_count, square_size }
+import ./grid { Cell, Point, lane_count, square_size }
 
 // Millimeters from the camera's focus to the horizon.
 const depth = 7500.0
@@ -69,6 +69,11 @@ pub fn Camera.patch(self, left: Int, near: Int, right: Int, far: Int) -> Text {
   corners = [(left, near), (right, near), (right, far), (left, far)]
   pairs = corners.map(((x, y)) => @pixel(Point { x, y: min(y, @farthest_y()) }).pair())
   "M {pairs.join(" L ")} Z"
+}
+
+pub fn Camera.cell_patch(self, cell: Cell, inset: Int = 0) -> Text {
+  (middle, half) = (cell.center(), square_size / 2 - inset)
+  @patch(middle.x - half, middle.y - half, middle.x + half, middle.y + half)
 }
 
 // A transform for a drawing, in millimeters, that stands upright at this point.

@@ -4,3 +4,8 @@ path, circle { fill: none; stroke-linecap: round; stroke-linejoin: round; vector
 .skid { stroke: #ffffffb0; stroke-width: 2.5 }
 .bounce { fill: white }
 .ring { fill: #ffffff55; stroke: white; stroke-width: 3 }
+
+.route { fill: none; stroke: #ffffff66; stroke-width: 7; stroke-linecap: round; stroke-linejoin: round }
+.goal { fill: #ffffff1f }
+.goal.hopeless { fill: #ff4d3d55 }
+.no-route { font: 700 15px var(--font-heading); fill: var(--alarm); stroke: #262838; stroke-width: 5; stroke-linejoin: round; paint-order: stroke; text-anchor: middle }

@@ -1,7 +1,9 @@
 // Draws the guides that help the player to aim.
 import ./camera { Camera, Pixel }
 import ./flight { Flight }
+import ./grid { Cell, Point, square_size }
 import ./motion { mid_air }
+import ./route { Step }
 
 const curve_pieces = 16
 
@@ -17,6 +19,21 @@ pub view AimGuide(camera: Camera, flight: Flight) {
       transform={camera.lying_at(flight.marker.center)}
     />
   </g>
+}
+
+// The way that she'd hop to a marker in the goal, or a warning that there's none.
+pub view RouteGuide(camera: Camera, goal: Cell, route: List<Step>?) {
+  if route is some(steps) {
+    <polyline
+      class="route"
+      points={steps.map(step => camera.pixel(step.cell.center()).pair()).join(", ")}
+    />
+  }
+  <path class="goal" class.hopeless={route is none} d={camera.cell_patch(goal)}/>
+  if route is none {
+    top = camera.pixel(Point { ..goal.center(), y: (goal.row + 1) * square_size })
+    <text class="no-route" x={top.x} y={top.y - 7.0}>"No route"</text>
+  }
 }
 
 fn in_air(camera: Camera, flight: Flight, share: F64) -> Pixel {

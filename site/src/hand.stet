@@ -4,7 +4,7 @@ import ./flight { launch, swayed, within_range }
 import ./frames { each_frame }
 import ./game
 import ./grid { Point }
-import ./marker { Kind }
+import ./marker { Kind, Marker }
 
 // A finger aims this many pixels above itself, so that it doesn't hide the spot.
 const finger_clearance = 56.0
@@ -26,6 +26,10 @@ live swaying_aim = swayed(@aim, game.run.child, game.run.tosses.size, @seconds_s
 
 // What a toss would do right now, with middling luck.
 pub live expected = launch(@kind, game.run.child, @swaying_aim, 0)
+
+// The cell that she's trying for, leaving the sway aside, and her route to a marker in its middle.
+pub live goal = launch(@kind, game.run.child, @aim, 0).marker.center.cell()
+pub live route_to_goal = game.run.route_to(Marker { kind: @kind, center: @goal.center() })
 
 task sway {
   run while game.can_toss

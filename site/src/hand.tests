@@ -1,6 +1,7 @@
 import test_tabs { css, wait }
 import ./player {
-  drawn_at, finish_turn, first_camera, is_aiming, open_course_7, point_at_ground, square, stands_on,
+  aim_at, drawn_at, finish_turn, first_camera, is_aiming, open_course_7, point_at_ground, square,
+  stands_on,
 }
 
 with test_tabs
@@ -55,4 +56,16 @@ test "the aim sways, and the marker goes where the ring was" {
 
   // Luck can change this skid of about 400 mm by 16%.
   expect (stone.x - ring.x).abs() <= 5 and (stone.y - ring.y).abs() <= 68
+}
+
+test "aiming shows the route that she'd take, or that there's none" {
+  tab = open_course_7()
+  aim_at(tab, 1240, 1650)
+  squares = [(2, 0), (1, 1), (1, 2), (1, 3)].map(
+    ((lane, row)) => drawn_at(tab, "{square(lane, row)} > g").pair()
+  )
+  expect tab.attribute(css(".route"), "points") == squares.join(", ")
+  expect not tab.is_visible("No route")
+  aim_at(tab, -260, 950)
+  expect tab.is_visible("No route") and tab.count(css(".route")) == 0
 }

@@ -89,6 +89,11 @@ pub fn Run.judge(self, marker: Marker) -> Toss {
   Toss { marker, lie, route, score: if lie == :clean and route is not none { gain } else { 0 } }
 }
 
+pub fn Run.route_to(self, marker: Marker) -> List<Step>? {
+  toss = @judge(marker) catch Refusal(_) { return none }
+  toss.route
+}
+
 // Leaves the marker on the course, and moves the child out to it if she can get there.
 pub fn Run.play(edit self, marker: Marker) -> Toss {
   claim fails == (old @is_over() or marks(marker, old @child))

@@ -3,7 +3,7 @@ import ./camera { Camera }
 import ./child { Child, Puzzlement }
 import ./game
 import ./ground { Grain, Ground }
-import ./guides { AimGuide }
+import ./guides { AimGuide, RouteGuide }
 import ./hand
 import ./marker_art { PlacedMarker }
 import ./motion { Tumble }
@@ -26,7 +26,10 @@ pub view Scene() {
     <Street camera={game.camera}/>
     <Squares camera={game.camera} course={game.course} reachable={game.reachable}/>
     <Grain camera={game.camera}/>
-    if game.can_toss { <AimGuide camera={game.camera} flight={hand.expected}/> }
+    if game.can_toss {
+      <RouteGuide camera={game.camera} goal={hand.goal} route={hand.route_to_goal}/>
+      <AimGuide camera={game.camera} flight={hand.expected}/>
+    }
     for cell in game.run.detour key (cell.lane, cell.row) {
       <FreshChalk camera={game.camera} cell={cell}/>
     }

@@ -25,11 +25,11 @@ fn access(course: Course, reachable: Set<Cell>, cell: Cell) -> Access {
 
 view Square(camera: Camera, cell: Cell, foot: Foot, access: Access) {
   // The line is drawn just where the rules say that the chalk is.
-  live inside = outline(camera, cell, line_width)
+  live inside = camera.cell_patch(cell, inset: line_width)
 
   <g class="square {foot.name} {access.name}" data-cell="{cell.lane},{cell.row}">
     <path class="tint" d={@inside}/>
-    <path class="line" d="{outline(camera, cell, 0)} {@inside}"/>
+    <path class="line" d="{camera.cell_patch(cell)} {@inside}"/>
     <g transform={camera.lying_at(cell.center())}>
       if access == :marked {
         <path class="letter" d="M -165 -165 L 165 165 M 165 -165 L -165 165"/>
@@ -41,12 +41,7 @@ view Square(camera: Camera, cell: Cell, foot: Foot, access: Access) {
 }
 
 pub view FreshChalk(camera: Camera, cell: Cell) {
-  <path class="fresh" d={outline(camera, cell, 0)}/>
-}
-
-fn outline(camera: Camera, cell: Cell, inset: Int) -> Text {
-  (middle, half) = (cell.center(), square_size / 2 - inset)
-  camera.patch(middle.x - half, middle.y - half, middle.x + half, middle.y + half)
+  <path class="fresh" d={camera.cell_patch(cell)}/>
 }
 
 // The letters are for anyone who can't tell the colors apart.
