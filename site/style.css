@@ -117,6 +117,8 @@ main {
   pointer-events: auto;
 }
 
+dialog, dialog::backdrop { pointer-events: auto }
+
 @keyframes pop { from { opacity: 0; scale: 0.7 } }
 
 @media (width < 980px) {

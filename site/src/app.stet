@@ -1,21 +1,25 @@
 // Hopscotch to the Horizon: toss markers along an endless chalk course, and hop out to them.
 import widgets/dialog
 import ./game
+import ./help { Legend }
 import ./keys
 import ./panels { Announcement, Pocket, Scoreboard }
 import ./scene { Scene }
 import ./sky { hour_at }
 import ./summary { Summary }
+import ./title { Title }
 import ./toolbar { Toolbar }
 
 view Page() {
   <main class={hour_at(game.run.frontier).name} on.keydown={keys.press(event)}>
     <Scene/>
     <div class="panels">
+      <Title/>
       <Scoreboard/>
       <Announcement/>
       <Pocket/>
       <Toolbar/>
+      <Legend/>
     </div>
     if game.run.is_over() { <Summary/> }
     <dialog.ConfirmDialog/>

@@ -111,3 +111,26 @@ test "a marker that closes the course fades what's beyond it, and a miss earns a
   expect announcement(tab)[2] == "So she has chalked a detour."
   expect tab.count(css(".fresh")) == 1 and tab.count(css("{square(3, 5)}.reachable")) == 1
 }
+
+test "the keys do nothing behind the rules, and work again once those are closed" {
+  tab = open_course_7()
+  tab.click("How to play")
+  tab.press("space")
+  expect tab.is_visible("Got it")
+  tab.click("Got it")
+  expect is_aiming(tab)
+  tab.press("space")
+  expect not is_aiming(tab)
+}
+
+test "the panels fit the window, and cover neither each other nor the child" {
+  (width, height) = each((360, 640), (844, 390), (1000, 620))
+  tab = open_course_7()
+  tab.resize(width, height)
+  panels = tab.bounding_boxes(css(".panel"))
+  for i, panel in panels {
+    expect panel.x + panel.width <= F64(width) and panel.y + panel.height <= F64(height)
+    expect not panel.overlaps(tab.bounding_box(css(".child")))
+    expect not panels[..i].any(other => other.overlaps(panel))
+  }
+}

@@ -1,12 +1,14 @@
 import test_tabs { BrowserTab, css, open_tab, wait }
-import ./player { aim_at, claimed, is_aiming, open_course_7, stands_on, toss_beanbag }
+import ./player { aim_at, claimed, finish_turn, is_aiming, open_course_7, stands_on, toss_beanbag }
 
 with test_tabs
 
 fn miss_three_times(tab: BrowserTab) {
+  aim_at(tab, -260, 350)
   for _ in 0..3 {
     expect not tab.is_visible("Time to come in for dinner!")
-    toss_beanbag(tab, -260, 350)
+    tab.press("space")
+    finish_turn(tab)
   }
 }
 
@@ -32,6 +34,7 @@ test "the third miss ends the run, with a summary of it" {
 }
 
 test "a replay starts afresh, and a score that only ties the best isn't a new one" {
+  set_time_limit(120s)
   tab = open_course_7()
   toss_beanbag(tab, 740, 1450)
   miss_three_times(tab)

@@ -44,8 +44,16 @@ pub view FreshChalk(camera: Camera, cell: Cell) {
   <path class="fresh" d={camera.cell_patch(cell)}/>
 }
 
+// A square by itself, for the rules to show.
+pub view Swatch(foot: Foot) {
+  <svg class={foot.name} viewBox="-250 -250 500 500">
+    <path class="letter" d="M -232 -232 H 232 V 232 H -232 Z"/>
+    <Footprints foot={foot}/>
+  </svg>
+}
+
 // The letters are for anyone who can't tell the colors apart.
-pub view Footprints(foot: Foot) {
+view Footprints(foot: Foot) {
   match foot {
     :left => {
       <Shoe transform="translate(-90 0)"/>

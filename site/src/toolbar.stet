@@ -2,13 +2,25 @@
 import icons { Icon }
 import widgets/dialog
 import ./game
+import ./help { Help }
 
 pub view Toolbar() {
+  var shows_help = false
+
+  fn close_help() {
+    @shows_help = false
+    Window.focus("scene")
+  }
+
   <div class="toolbar">
     <button class="plain panel" aria-label="New course" on.click={await start_over()}>
       <Icon name={icons.shuffle}/><span>"New course"</span>
     </button>
+    <button class="plain panel" aria-label="How to play" on.click={@shows_help = true}>
+      <Icon name={icons.circle_question_mark}/>
+    </button>
   </div>
+  if @shows_help { <Help on.close={close_help()}/> }
 }
 
 fn start_over() {
