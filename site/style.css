@@ -7,7 +7,7 @@
   --right-foot: #86dcff;
   --both-feet: #ffe98a;
   --dusk: #1b1c4a;
-  --slate: #262838ee;
+  --slate: #262838;
   --faint-chalk: #c6c9d8;
   --alarm: #ff8f85;
   --font-size: 16px;
@@ -118,18 +118,25 @@ main {
 }
 
 dialog, dialog::backdrop { pointer-events: auto }
+dialog { background: var(--slate) }
 
 @keyframes pop { from { opacity: 0; scale: 0.7 } }
 
-@media (width < 980px) {
+@media (width < 980px) or (height < 560px) {
   .panels {
     inset: 0.5rem;
+    grid-template-columns: auto 1fr auto;
+    gap: 0.35rem;
+  }
+}
+
+@media (orientation: portrait) {
+  .panels {
     grid-template:
       "title tools" auto
       "score score" auto
       "news news" auto
       "pocket pocket" 1fr
       / 1fr auto;
-    gap: 0.35rem;
   }
 }

@@ -10,9 +10,6 @@ const far_size = 0.27
 
 const middle_x = lane_count * square_size / 2
 
-// Below this width, style.css moves the controls to the bottom of the window.
-const narrow_width = 980.0
-
 pub data Pixel { x: F64, y: F64 }
 
 // The pixel as an SVG path or transform takes it.
@@ -21,7 +18,12 @@ pub fn Pixel.pair(self) -> Text { "{@x.to_fixed(1)} {@y.to_fixed(1)}" }
 // The width and height are the window's, and the focus is how far along the child is.
 pub data Camera { width: F64, height: F64, focus: Int }
 
-pub fn Camera.horizon(self) -> F64 { @height * 0.26 }
+// In an upright window, the panels go above and below the course, and so need room there.
+fn Camera.is_upright(self) -> Bool { @height >= @width }
+
+pub fn Camera.horizon(self) -> F64 {
+  @height * (if @is_upright() { 0.32 } else { 0.26 })
+}
 
 pub fn Camera.farthest_y(self) -> Int { @focus + depth.to_int_clamped() }
 
@@ -33,7 +35,7 @@ pub fn Camera.shows(self, point: Point) -> Bool {
 
 // Pixels from the horizon down to the focus.
 fn Camera.drop(self) -> F64 {
-  below_focus = if @width < narrow_width { min(175.0, @height * 0.3) } else { @height * 0.13 }
+  below_focus = if @is_upright() { min(160.0, @height * 0.3) } else { @height * 0.13 }
   @height - below_focus - @horizon()
 }
 
@@ -42,7 +44,7 @@ fn Camera.nearness(self, y: Int) -> F64 { 1.0 - F64(y - @focus) / depth }
 
 // Pixels to a millimeter across the sidewalk, or up from it.
 pub fn Camera.scale(self, y: Int) -> F64 {
-  at_focus = min(@width / 2550.0, @drop() / 1900.0)
+  at_focus = min(@width / 2700.0, @drop() / 1900.0)
   at_focus * (far_size + (1.0 - far_size) * max(@nearness(y), 0.0).powi(2))
 }
 

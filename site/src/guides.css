@@ -8,4 +8,4 @@ path, circle { fill: none; stroke-linecap: round; stroke-linejoin: round; vector
 .route { fill: none; stroke: #ffffff66; stroke-width: 7; stroke-linecap: round; stroke-linejoin: round }
 .goal { fill: #ffffff1f }
 .goal.hopeless { fill: #ff4d3d55 }
-.no-route { font: 700 15px var(--font-heading); fill: var(--alarm); stroke: #262838; stroke-width: 5; stroke-linejoin: round; paint-order: stroke; text-anchor: middle }
+.no-route { font: 700 15px var(--font-heading); fill: var(--alarm); stroke: var(--slate); stroke-width: 5; stroke-linejoin: round; paint-order: stroke; text-anchor: middle }

@@ -10,6 +10,6 @@ h2 { outline: none }
 
 .help { display: grid; gap: 0.9rem }
 
-@media (width < 980px) {
+@media (width < 980px) or (height < 560px) or (orientation: portrait) {
   .legend { display: none }
 }

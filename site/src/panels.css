@@ -20,7 +20,7 @@ progress { width: 100%; min-width: 2.5rem; contain: inline-size }
 .best dd { font-size: 0.9rem }
 
 .announcement { grid-area: news; justify-self: center; text-align: center }
-.announcement p { display: grid; max-width: 30rem; margin: 0; padding: 0.55rem 1.3rem; font-size: 0.92rem; animation: pop 0.3s }
+.announcement p { display: grid; max-width: 30rem; margin: 0; padding: 0.55rem 1.3rem; font-size: 0.92rem; pointer-events: none; animation: pop 0.3s }
 .announcement strong { font: 700 1.25rem / 1.35 var(--font-heading) }
 .announcement em { font-style: normal; font-weight: 700; color: #ffc48a }
 .tone-good strong { color: #9df0b4 }
@@ -38,17 +38,22 @@ progress { width: 100%; min-width: 2.5rem; contain: inline-size }
   text-align: start;
 }
 
-.pocket button[aria-pressed="true"] { background: #fffaf0; color: #262838; box-shadow: 0 0 0 3px var(--slate) }
+.pocket button[aria-pressed="true"] { background: #fffaf0; color: var(--slate); box-shadow: 0 0 0 3px var(--slate) }
 .pocket svg { grid-row: span 2; width: 100%; height: auto }
 .pocket small { color: inherit; opacity: 0.8 }
 
-@media (width < 980px) {
+@media (width < 980px) or (height < 560px) or (orientation: portrait) {
   .scoreboard { display: flex; gap: 0.9rem; justify-self: start; padding: 0.4rem 0.8rem }
   .claimed dd { font-size: 1.3rem }
   .announcement p { padding: 0.35rem 0.8rem; font-size: 0.8rem }
   .announcement strong { font-size: 1rem }
-  .pocket { grid-template-columns: repeat(3, minmax(0, 11rem)); justify-content: center }
+  .pocket { justify-self: start }
   .pocket button { grid-template-columns: 1.4rem 1fr; gap: 0.15rem 0.35rem; align-content: start; padding: 0.5rem; font-size: 0.85rem }
   .pocket svg { grid-row: auto }
   .pocket small { grid-column: span 2; font-size: 0.72rem; line-height: 1.2 }
+}
+
+@media (orientation: portrait) {
+  .scoreboard { justify-content: space-between; width: min(100%, 27rem) }
+  .pocket { grid-template-columns: repeat(3, minmax(0, 11rem)); justify-self: center }
 }

@@ -10,7 +10,6 @@
   padding: clamp(1rem, 4vw, 2rem);
   overflow: auto;
   outline: none;
-  background: #262838;
   box-shadow: 0 0 0 100vmax #10112488;
   text-align: center;
   animation: pop 0.4s;

@@ -4,7 +4,7 @@ path { fill: none; stroke: var(--both-feet); stroke-width: 4; stroke-linecap: ro
 path:nth-child(3n + 1) { stroke: var(--left-foot) }
 path:nth-child(3n) { stroke: var(--right-foot) }
 
-@media (width < 980px) {
+@media (width < 980px) or (height < 560px) or (orientation: portrait) {
   h1 { display: flex; align-items: center; gap: 0.4rem; justify-self: start; padding: 0 0.7rem; font-size: 0.72rem; letter-spacing: 0 }
   svg { width: 6.4rem }
 }

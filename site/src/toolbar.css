@@ -12,6 +12,6 @@ button {
   font-size: 0.9rem;
 }
 
-@media (width < 980px) {
+@media (width < 980px) or (height < 560px) or (orientation: portrait) {
   span { display: none }
 }
