@@ -8,6 +8,8 @@ import ./marker { Kind, Marker }
 import ./motion { Pose, Tumble }
 import ./route { Step, reachable_squares, step_on }
 import ./run { Run }
+import ./sound
+import ./wording { verdict_on_last_toss }
 
 pub type Phase = waiting | flying(Kind, Tumble) | hopping(Pose) | stumped
 
@@ -84,28 +86,33 @@ task follow_child {
   })
 }
 
+// The rules settle the whole turn at once, and the rest of this only shows it.
 pub action play_turn(flight: Flight) {
   skip if running
 
-  marker = flight.marker
   var next = @run
-  toss = next.play(marker)
-  await animate(
-    flight_seconds,
-    share => @phase = :flying(marker.kind, motion.mid_air(flight, share)),
-  )
-  await animate(
-    motion.skid_seconds(flight),
-    share => @phase = :flying(marker.kind, motion.mid_skid(flight, share)),
-  )
-  @just_landed = marker
+  toss = next.play(flight.marker)
+  sound.wake()
+  await fly(flight)
   if toss.route is some(route) { await hop_along(route) } else { await look_for_a_way() }
-  @run = next
-  @just_landed = none
-  @phase = :waiting
-  if @run.score() > best.centimeters {
-    @has_beaten_best = true
-    best.raise_to(@run.score())
+  end_turn(next)
+}
+
+fn fly(flight: Flight) {
+  kind = flight.marker.kind
+  await animate(flight_seconds, share => @phase = :flying(kind, motion.mid_air(flight, share)))
+  sound.play_landing(kind)
+  skid_seconds = motion.skid_seconds(flight)
+  await animate(skid_seconds, share => @phase = :flying(kind, motion.mid_skid(flight, share)))
+  @just_landed = flight.marker
+}
+
+fn hop_along(route: [Step]) {
+  seconds = motion.hop_seconds(route)
+  for i in 1..route.size {
+    (from, to) = (route[i - 1], route[i])
+    await animate(seconds, share => @phase = :hopping(motion.mid_hop(from, to, share)))
+    sound.play_step(to.foot)
   }
 }
 
@@ -115,11 +122,13 @@ fn look_for_a_way() {
   await sleep(1100ms)
 }
 
-fn hop_along(route: [Step]) {
-  for i in 1..route.size {
-    await animate(
-      motion.hop_seconds(route),
-      share => @phase = :hopping(motion.mid_hop(route[i - 1], route[i], share)),
-    )
+fn end_turn(take next: Run) {
+  @run = next
+  @just_landed = none
+  @phase = :waiting
+  sound.play_verdict(verdict_on_last_toss(@run).tone)
+  if @run.score() > best.centimeters {
+    @has_beaten_best = true
+    best.raise_to(@run.score())
   }
 }

@@ -87,3 +87,11 @@ test "the game goes on if the best can't be read or saved" {
   toss_beanbag(tab, 740, 1450)
   expect claimed(tab) == "1.74 m" and is_aiming(tab)
 }
+
+test "sound stays off once it's turned off" {
+  tab = open_course_7()
+  expect tab.attribute("Sound", "aria-pressed") == "true"
+  tab.click("Sound")
+  tab.reload()
+  expect tab.attribute("Sound", "aria-pressed") == "false"
+}

@@ -5,6 +5,6 @@ path:nth-child(3n + 1) { stroke: var(--left-foot) }
 path:nth-child(3n) { stroke: var(--right-foot) }
 
 @media (width < 980px) or (height < 560px) or (orientation: portrait) {
-  h1 { display: flex; align-items: center; gap: 0.4rem; justify-self: start; padding: 0 0.7rem; font-size: 0.72rem; letter-spacing: 0 }
-  svg { width: 6.4rem }
+  h1 { gap: 0; align-content: center; justify-self: start; padding: 0.2rem 0.8rem; font-size: 0.66rem }
+  svg { width: 7rem }
 }

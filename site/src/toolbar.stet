@@ -3,6 +3,7 @@ import icons { Icon }
 import widgets/dialog
 import ./game
 import ./help { Help }
+import ./sound
 
 pub view Toolbar() {
   var shows_help = false
@@ -15,6 +16,14 @@ pub view Toolbar() {
   <div class="toolbar">
     <button class="plain panel" aria-label="New course" on.click={await start_over()}>
       <Icon name={icons.shuffle}/><span>"New course"</span>
+    </button>
+    <button
+      class="plain panel"
+      aria-label="Sound"
+      aria-pressed={sound.is_on}
+      on.click={sound.toggle()}
+    >
+      <Icon name={if sound.is_on { icons.volume_2 } else { icons.volume_x }}/>
     </button>
     <button class="plain panel" aria-label="How to play" on.click={@shows_help = true}>
       <Icon name={icons.circle_question_mark}/>
