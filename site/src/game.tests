@@ -88,9 +88,13 @@ test "the game goes on if the best can't be read or saved" {
   expect claimed(tab) == "1.74 m" and is_aiming(tab)
 }
 
-test "sound stays off once it's turned off" {
-  tab = open_course_7()
+test "a turn plays out with sound at first, and sound stays off once it's turned off" {
+  tab = open_tab("/?course=7")
+  tab.set_frame_rate(10)
   expect tab.attribute("Sound", "aria-pressed") == "true"
+  tab.press("space")
+  wait(3s)
+  expect is_aiming(tab) and tab.count(css(".marker")) == 1
   tab.click("Sound")
   tab.reload()
   expect tab.attribute("Sound", "aria-pressed") == "false"

@@ -18,6 +18,9 @@ pub fn open_course_7() -> BrowserTab {
   tab = open_blank_tab()
   tab.resize(1280, 800)
   tab.set_frame_rate(20)
+
+  // Only Chromium can play sound, and the simulated browser is much quicker.
+  tab.store(:local, "muted", "true")
   tab.visit("/?course=7")
   tab
 }
