@@ -13,14 +13,18 @@ pub const tosses_until_tired = 40
 // How the sidewalk happens to take a skid, from its roughest to its smoothest.
 pub type Luck = Int where -100 <= it <= 100
 
-// The range is in millimeters. The slide is a percentage of the flight, and so is the curl, which
-// is to the right. The spread is the percentage by which luck can lengthen or shorten a skid.
-data Handling { range: Int, slide: Int, curl: Int, spread: Int }
+data Handling {
+  range: Int,   // The longest flight, in millimeters.
+  slide: Int,   // How far it skids onward, as a percentage of the flight.
+  curl: Int,    // How far it skids to the right, as a percentage of the flight.
+  spread: Int,  // The percentage by which luck can lengthen or shorten the skid.
+  sway: F64,    // How much her arm sways with it.
+}
 
 table handling(kind: Kind) -> Handling {
-  :beanbag => Handling { range: 1650, slide: 3, curl: 0, spread: 0 }
-  :stone   => Handling { range: 2200, slide: 25, curl: 0, spread: 16 }
-  :cap     => Handling { range: 2650, slide: 55, curl: 22, spread: 13 }
+  :beanbag => Handling { range: 1650, slide: 3, curl: 0, spread: 0, sway: 0.6 }
+  :stone   => Handling { range: 2200, slide: 25, curl: 0, spread: 16, sway: 1.0 }
+  :cap     => Handling { range: 2650, slide: 55, curl: 22, spread: 18, sway: 1.1 }
 }
 
 // A marker flies to its landing, and skids from there to where it rests.
@@ -39,9 +43,10 @@ fn ahead_of(child: Cell, target: Point) -> Point {
 }
 
 // Where her arm is really pointing. It sways more for a long toss, and more as she tires.
-pub fn swayed(aim: Point, child: Cell, tosses_made: Int, seconds: F64) -> Point {
+pub fn swayed(kind: Kind, child: Cell, aim: Point, tosses_made: Int, seconds: F64) -> Point {
   tiredness = F64(min(tosses_made, tosses_until_tired)) / F64(tosses_until_tired)
-  size = (25.0 + 0.04 * F64(aim.y - child.center().y)) * (1.0 + 3.0 * tiredness)
+  size_when_fresh = handling(kind).sway * (25.0 + 0.04 * F64(aim.y - child.center().y))
+  size = size_when_fresh * (1.0 + 2.0 * tiredness)
   angle = seconds * (2.2 + 2.0 * tiredness)
   Point {
     x: aim.x + (size * angle.sin()).to_int_clamped(),

@@ -34,10 +34,10 @@ test "a skid runs from the landing to the marker" {
   expect flight.skid_point(0.0) == flight.landing and flight.skid_point(1.0) == flight.marker.center
 }
 
-test "her arm sways four times as far once she's tired, and no further" {
+test "her arm sways three times as far once she's tired, and no further" {
   widest = [0, 40, 400].map(tosses => {
-    List.filled_by(500, i => swayed(ahead, child, tosses, F64(i) / 100.0).x - ahead.x).max()
+    List.filled_by(500, i => swayed(:stone, child, ahead, tosses, F64(i) / 100.0).x - ahead.x).max()
   })
 
-  expect widest == [some(64), some(259), some(259)]
+  expect widest == [some(64), some(194), some(194)]
 }

@@ -22,7 +22,7 @@ var pressed_pointer: Int? = none
 live aim =
   within_range(@kind, game.run.child, Point { ..@target, y: game.run.child.center().y + @target.y })
 
-live swaying_aim = swayed(@aim, game.run.child, game.run.tosses.size, @seconds_swaying)
+live swaying_aim = swayed(@kind, game.run.child, @aim, game.run.tosses.size, @seconds_swaying)
 
 // What a toss would do right now, with middling luck.
 pub live expected = launch(@kind, game.run.child, @swaying_aim, 0)
