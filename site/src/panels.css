@@ -16,7 +16,7 @@ dd { display: flex; align-items: center; gap: 0.2rem; min-height: 1.5rem; margin
 .miss { display: grid; place-items: center; width: 1.4rem; height: 1.4rem; border-radius: 50%; background: #ffffff1c; color: #ffffff40 }
 .miss.used { background: #e5393b; color: white; animation: pop 0.4s }
 
-progress { width: 100%; min-width: 2.5rem; contain: inline-size }
+progress { width: 100%; min-width: 2.5rem; background: #ffffff1c; contain: inline-size }
 .best dd { font-size: 0.9rem }
 
 .announcement { grid-area: news; justify-self: center; text-align: center }

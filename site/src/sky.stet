@@ -1,4 +1,5 @@
 // Draws the sky. The day wears on as she hops, and then another one dawns.
+import random
 import ./camera { Camera }
 
 pub type Hour = noon | afternoon | sunset | night | dawn
@@ -42,5 +43,13 @@ fn hills(start: Int, width: Int, height: Int) -> Text {
   "M {start} 0 {"q {width / 2} {-height} {width} 0 ".repeat(12)}Z"
 }
 
-const stars: Text =
-  List.filled_by(120, i => "M{i * 211 % 1900 - 950} {-40 - i * i * 7 % 157}h0.1").join("")
+const stars: Text = scatter_stars()
+
+fn scatter_stars() -> Text {
+  var rng = random.new(2), path = ""
+  for _ in 0..150 {
+    path.add("M{rng.between(-950, 950)} {rng.between(-198, -40)}h0.1")
+  }
+
+  path
+}

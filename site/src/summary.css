@@ -22,13 +22,6 @@ dl { display: grid; grid-template-columns: repeat(3, 1fr); gap: 0.5rem; align-it
 dl div { display: block }
 dd { font: 700 1.3rem var(--font-heading) }
 footer { justify-content: center; margin-top: 1rem }
+button:not(.primary) { background: #ffffff24 }
 
 .total { font: 700 clamp(2.6rem, 12vw, 4rem) / 1.1 var(--font-heading); color: var(--both-feet) }
-
-svg { width: 100%; margin: 0.5rem 0; border-radius: 0.5rem; background: #ffffff0d }
-rect { opacity: 0.42 }
-.left { fill: var(--left-foot) }
-.right { fill: var(--right-foot) }
-.both { fill: var(--both-feet) }
-polyline { fill: none; stroke: white; stroke-width: 80; stroke-linecap: round; stroke-linejoin: round }
-.missed { fill: none; stroke: var(--alarm); stroke-width: 18 }

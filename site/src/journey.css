@@ -1,0 +1,9 @@
+.journey { display: grid; gap: 0.3rem; margin: 0.5rem 0 }
+
+svg { width: 100%; border-radius: 0.5rem; background: #ffffff0d }
+rect { opacity: 0.42 }
+.left { fill: var(--left-foot) }
+.right { fill: var(--right-foot) }
+.both { fill: var(--both-feet) }
+polyline { fill: none; stroke: white; stroke-width: 80; stroke-linecap: round; stroke-linejoin: round }
+.missed { fill: none; stroke: var(--alarm); stroke-width: 18 }
