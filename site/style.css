@@ -117,6 +117,10 @@ main {
   pointer-events: auto;
 }
 
+.tone-good { --tone: #9df0b4 }
+.tone-poor { --tone: var(--both-feet) }
+.tone-bad { --tone: var(--alarm) }
+
 dialog, dialog::backdrop { pointer-events: auto }
 dialog { background: var(--slate) }
 

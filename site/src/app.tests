@@ -135,3 +135,12 @@ test "the panels fit the window, and cover neither each other nor the course" {
     expect not panels[..i].any(other => other.overlaps(panel))
   }
 }
+
+test "with one miss left, the page doesn't promise a detour" {
+  tab = open_course_7()
+  for _ in 0..2 { toss_beanbag(tab, -260, 350) }
+  toss_beanbag(tab, 740, 1450)
+  toss_beanbag(tab, 2240, 950)
+  expect announcement(tab)[2] == "The way ahead is closed. Claim what's left!"
+  expect tab.texts(css(".callout")) == [announcement(tab)[0]]
+}

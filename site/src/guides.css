@@ -8,4 +8,11 @@ path, circle { fill: none; stroke-linecap: round; stroke-linejoin: round; vector
 .route { fill: none; stroke: #ffffff66; stroke-width: 7; stroke-linecap: round; stroke-linejoin: round }
 .goal { fill: #ffffff1f }
 .goal.hopeless { fill: #ff4d3d55 }
-.no-route { font: 700 15px var(--font-heading); fill: var(--alarm); stroke: var(--slate); stroke-width: 5; stroke-linejoin: round; paint-order: stroke; text-anchor: middle }
+
+text { font: 700 15px var(--font-heading); fill: var(--tone, var(--alarm)); stroke: var(--slate); stroke-width: 5; stroke-linejoin: round; paint-order: stroke; text-anchor: middle }
+.callout { font-size: 24px; opacity: 0; animation: float-up 1.6s ease-out }
+
+@keyframes float-up {
+  0%, 70% { opacity: 1 }
+  to { translate: 0 -44px }
+}

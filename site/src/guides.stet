@@ -1,9 +1,11 @@
-// Draws the guides that help the player to aim.
+// Draws the guides that help the player to aim, and to see what came of a toss.
 import ./camera { Camera, Pixel }
 import ./flight { Flight }
 import ./grid { Cell, Point, square_size }
+import ./marker { Marker }
 import ./motion { mid_air }
 import ./route { Step }
+import ./wording { Verdict }
 
 const curve_pieces = 16
 
@@ -34,6 +36,20 @@ pub view RouteGuide(camera: Camera, goal: Cell, route: List<Step>?) {
     top = camera.pixel(Point { ..goal.center(), y: (goal.row + 1) * square_size })
     <text class="no-route" x={top.x} y={top.y - 7.0}>"No route"</text>
   }
+}
+
+// The verdict floats up from the marker too, since that's where the player is looking.
+pub view Callout(camera: Camera, marker: Marker, verdict: Verdict) {
+  live pixel = camera.pixel(marker.center)
+
+  <text
+    class="callout tone-{verdict.tone.name}"
+    x={@pixel.x}
+    y={@pixel.y - 16.0}
+    aria-hidden="true"
+  >
+    {verdict.headline}
+  </text>
 }
 
 fn in_air(camera: Camera, flight: Flight, share: F64) -> Pixel {

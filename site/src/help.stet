@@ -13,7 +13,9 @@ view HoppingRules() {
     <Rule from={:left} sign="✕" to={:right}>
       "She can't go straight from one foot to the other."
     </Rule>
-    <Rule from={:both} sign="↷" to={:both}>"From both feet to both, she can leap one space."</Rule>
+    <Rule from={:both} sign="↷" to={:both}>
+      "From both feet to both, she can leap straight over one space."
+    </Rule>
   </ul>
 }
 

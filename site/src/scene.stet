@@ -3,13 +3,14 @@ import ./camera { Camera }
 import ./child { Child, Puzzlement }
 import ./game
 import ./ground { Grain, Ground }
-import ./guides { AimGuide, RouteGuide }
+import ./guides { AimGuide, Callout, RouteGuide }
 import ./hand
 import ./marker_art { PlacedMarker }
 import ./motion { Tumble }
 import ./sky { Sky }
 import ./squares { FreshChalk, Squares }
 import ./street { Gardens, overhang }
+import ./wording { verdict_on_last_toss }
 
 pub view Scene() {
   <svg
@@ -35,6 +36,9 @@ pub view Scene() {
     }
     <Pieces/>
     if game.phase is :stumped { <Puzzlement camera={game.camera} pose={game.pose}/> }
+    if game.phase is :waiting and game.run.tosses.last() is some(toss) {
+      <Callout camera={game.camera} marker={toss.marker} verdict={verdict_on_last_toss(game.run)}/>
+    }
   </svg>
 }
 
