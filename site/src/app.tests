@@ -57,6 +57,8 @@ test "she's drawn landing on each square of her route, with that square's foot" 
     "1,2 left+right", "1,1 left+right", "2,0 left+right", "3,1 right",
     "4,2 right", "4,3 right", "4,4 right", "3,5 left+right",
   ]
+  toss_beanbag(tab, 1740, 950)
+  expect footing(tab) == "3,6 left"
 }
 
 test "a marker on a line scores nothing, and crosses out both squares" {
@@ -144,3 +146,5 @@ test "with one miss left, the page doesn't promise a detour" {
   expect announcement(tab)[2] == "The way ahead is closed. Claim what's left!"
   expect tab.texts(css(".callout")) == [announcement(tab)[0]]
 }
+
+test "random clicks and keys break nothing" { open_course_7().run_random_steps(60) }
