@@ -57,4 +57,4 @@ It's all in site/src.
 | The picture | scene, sky, street, ground, squares, guides, marker_art, child |
 | The panels | app, title, panels, toolbar, help, summary, journey |
 
-The page uses Stet's look, icons, dialogs and shortcuts. The summary is a plain panel and not a dialog, since a dialog can be dismissed and there's no game left behind it.
+The page uses Stet's look, icons, dialogs, tooltips and shortcuts. A toss's verdict isn't a toast, since it has to stay until the next toss. The summary is a plain panel and not a dialog, since a dialog can be dismissed and there's no game left behind it.

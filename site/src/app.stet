@@ -1,5 +1,6 @@
 // Hopscotch to the Horizon: toss markers along an endless chalk course, and hop out to them.
 import widgets/dialog
+import widgets/tooltips
 import ./game
 import ./help { Legend }
 import ./keys
@@ -23,5 +24,6 @@ view Page() {
     </div>
     if game.run.is_over() { <Summary/> }
     <dialog.ConfirmDialog/>
+    <tooltips.Tooltips/>
   </main>
 }

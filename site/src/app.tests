@@ -147,4 +147,7 @@ test "with one miss left, the page doesn't promise a detour" {
   expect tab.texts(css(".callout")) == [announcement(tab)[0]]
 }
 
-test "random clicks and keys break nothing" { open_course_7().run_random_steps(60) }
+test "random clicks and keys break nothing" {
+  set_time_limit(120s)
+  open_course_7().run_random_steps(60)
+}

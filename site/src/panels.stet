@@ -21,7 +21,7 @@ pub view Scoreboard() {
         }
       </dd>
     </div>
-    <div class="arm">
+    <div class="arm" data-tip="Each toss tires her arm, and makes her aim sway more.">
       <dt>"Arm"</dt>
       <dd>
         <progress

@@ -20,12 +20,18 @@ pub view Toolbar() {
     <button
       class="plain panel"
       aria-label="Sound"
+      data-tip="Sound"
       aria-pressed={sound.is_on}
       on.click={sound.toggle()}
     >
       <Icon name={if sound.is_on { icons.volume_2 } else { icons.volume_x }}/>
     </button>
-    <button class="plain panel" aria-label="How to play" on.click={@shows_help = true}>
+    <button
+      class="plain panel"
+      aria-label="How to play"
+      data-tip="How to play"
+      on.click={@shows_help = true}
+    >
       <Icon name={icons.circle_question_mark}/>
     </button>
   </div>
