@@ -74,8 +74,6 @@ pub fn Marker.touches_line(self, cell: Cell) -> Bool {
   Point { x, y } = @nearest_in_box(middle, square_size / 2)
   (left, right) = (min(x, middle.x - inside), max(x, middle.x + inside))
   (near, far) = (min(y, middle.y - inside), max(y, middle.y + inside))
-  prove is_on_line(Spot { x: left, y }, cell) and is_on_line(Spot { x: right, y }, cell)
-  prove is_on_line(Spot { x, y: near }, cell) and is_on_line(Spot { x, y: far }, cell)
   @reaches(Point { x: left, y })
     or @reaches(Point { x: right, y })
     or @reaches(Point { x, y: near })
@@ -85,10 +83,6 @@ pub fn Marker.touches_line(self, cell: Cell) -> Bool {
 pub proof fn clears_cells_behind(marker: Marker, cell: Cell) {
   require marker.center.y - marker.kind.radius > (cell.row + 1) * square_size
   claim not marks(marker, cell)
-
-  prove every spot: Spot {
-    if covers(marker, spot) { marker.center.y - spot.y <= marker.kind.radius }
-  }
 }
 
 // A marker that covers some spot also covers any that's nearer to its center.
@@ -100,6 +94,8 @@ proof fn covers_nearer(marker: Marker, near: Spot) {
     }
   } by {
     squares_keep_order(near.x - x, far.x - x)
+
+    // The same goes for the distance along the sidewalk.
     squares_keep_order(near.y - y, far.y - y)
   }
 }

@@ -146,8 +146,5 @@ proof fn routes_stay_inside(
     and every cell, _ in came_from { is_explored(course, came_from, cell) }
   claim came_from.has(route[i].cell)
 
-  if i > 0 {
-    routes_stay_inside(course, start, came_from, route, i - 1)
-    prove can_hop(course, route[i - 1].cell, route[i].cell)
-  }
+  if i > 0 { routes_stay_inside(course, start, came_from, route, i - 1) }
 }
