@@ -9,6 +9,9 @@ import ./wording { Verdict }
 
 const curve_pieces = 16
 
+// A callout is centered at least this many pixels from the side, so that it isn't cut off.
+const callout_margin = 100.0
+
 // The marker's arc through the air, its first bounce, its skid, and where it should stop.
 pub view AimGuide(camera: Camera, flight: Flight) {
   <g class="aim">
@@ -44,7 +47,7 @@ pub view Callout(camera: Camera, marker: Marker, verdict: Verdict) {
 
   <text
     class="callout tone-{verdict.tone.name}"
-    x={@pixel.x}
+    x={max(min(@pixel.x, camera.width - callout_margin), callout_margin)}
     y={@pixel.y - 16.0}
     aria-hidden="true"
   >

@@ -1,7 +1,7 @@
 .journey { display: grid; gap: 0.3rem; margin: 0.5rem 0 }
 
 svg { width: 100%; border-radius: 0.5rem; background: #ffffff0d }
-rect { opacity: 0.42 }
+path { opacity: 0.42 }
 .left { fill: var(--left-foot) }
 .right { fill: var(--right-foot) }
 .both { fill: var(--both-feet) }
