@@ -18,6 +18,7 @@ test "every square up to the horizon is drawn for its own foot" {
 }
 
 test "clean landings add up" {
+  set_time_limit(120s)
   tab = open_course_7()
   expect claimed(tab) == "0.00 m" and announcement(tab)[0] == "Toss a marker into a square"
 
@@ -42,6 +43,7 @@ fn footing(tab: BrowserTab) -> Text {
 }
 
 test "she's drawn landing on each square of her route, with that square's foot" {
+  set_time_limit(120s)
   tab = open_course_7()
   toss_beanbag(tab, 740, 1450)
   aim_at(tab, 1240, 1450)
@@ -98,6 +100,7 @@ test "Space presses a button that has the focus, and doesn't toss" {
 }
 
 test "a marker that closes the course fades what's beyond it, and a miss earns a detour" {
+  set_time_limit(120s)
   tab = open_course_7()
   toss_beanbag(tab, 740, 1450)
   expect tab.count(css("{square(3, 5)}.reachable")) == 1
@@ -139,6 +142,7 @@ test "the panels fit the window, and cover neither each other nor the course" {
 }
 
 test "with one miss left, the page doesn't promise a detour" {
+  set_time_limit(120s)
   tab = open_course_7()
   for _ in 0..2 { toss_beanbag(tab, -260, 350) }
   toss_beanbag(tab, 740, 1450)

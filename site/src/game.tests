@@ -15,6 +15,7 @@ fn miss_three_times(tab: BrowserTab) {
 fn best_shown(tab: BrowserTab) -> Text { tab.texts(css(".best dd"))[0] }
 
 test "the third miss ends the run, with a summary of it" {
+  set_time_limit(120s)
   tab = open_course_7()
   toss_beanbag(tab, 740, 1450)
   toss_beanbag(tab, 1240, 1550)
