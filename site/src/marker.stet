@@ -41,6 +41,11 @@ pub spec fn is_within_reach(marker: Marker, cell: Cell) -> Bool {
 pub fn Marker.touches(self, cell: Cell) -> Bool {
   claim result == marks(self, cell)
 
+  proof stays_in_its_box(self)
+
+  // A search asks this of every marker for every square, and nearly all of them are rows away.
+  near_edge = cell.row * square_size
+  if not (near_edge - square_size < @center.y < near_edge + 2 * square_size) { return false }
   nearest = @nearest_in_box(cell.center(), square_size / 2)
   prove is_in_cell(Spot { x: nearest.x, y: nearest.y }, cell)
   @reaches(nearest)
@@ -83,6 +88,15 @@ pub fn Marker.touches_line(self, cell: Cell) -> Bool {
 pub proof fn clears_cells_behind(marker: Marker, cell: Cell) {
   require marker.center.y - marker.kind.radius > (cell.row + 1) * square_size
   claim not marks(marker, cell)
+}
+
+pub proof fn stays_in_its_box(marker: Marker) {
+  spec (x, y, radius) = (marker.center.x, marker.center.y, marker.kind.radius)
+  claim every spot: Spot {
+    if covers(marker, spot) {
+      (spot.x - x).abs() <= radius and (spot.y - y).abs() <= radius
+    }
+  }
 }
 
 // A marker that covers some spot also covers any that's nearer to its center.

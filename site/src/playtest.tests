@@ -1,9 +1,10 @@
 // Whole runs on real courses, played by a robot that aims with care and times its tosses badly.
 import random { Rng }
+import ./chalker { Chalker }
 import ./flight { launch, swayed, within_range }
-import ./grid { Point }
+import ./grid { Cell, Point, lane_count }
 import ./marker { Kind, Marker }
-import ./route { reachable_squares }
+import ./route { find_route, reachable_squares }
 import ./run { Run }
 
 // Looks for a long toss to the middle of a square, which would leave the course open.
@@ -22,6 +23,10 @@ fn is_promising(run: Run, marker: Marker) -> Bool {
   cell = marker.center.cell()
   off_center = (marker.center.x - cell.center().x).abs() + (marker.center.y - cell.center().y).abs()
   if off_center > 130 or not run.course.is_free(cell) { return false }
+  leaves_a_way(run, marker)
+}
+
+fn leaves_a_way(run: Run, marker: Marker) -> Bool {
   reachable_squares(run.course.with_marker(marker), run.child).any(it => it.row >= run.last_row())
 }
 
@@ -39,4 +44,55 @@ fn play_out(seed: Int, kind: Kind) -> Run {
 test "every kind of marker can get a careful player past ten meters" {
   kind = each(Kind.beanbag, Kind.stone, Kind.cap)
   expect [1, 2, 3].any(seed => play_out(seed, kind).score() > 1000)
+}
+
+// The bottle caps that a player with perfect timing could land in a square, the farthest first.
+fn perfect_tosses(run: Run) -> List<Marker> {
+  var markers = List<Marker>()
+  for row in reverse run.child.row + 1..=run.child.row + 6 {
+    for lane in 0..lane_count {
+      cell = Cell { lane, row }
+      if run.course.is_free(cell) { markers.push(Marker { kind: :cap, center: cell.center() }) }
+    }
+  }
+
+  markers
+}
+
+fn reachable_toss(run: Run, closes_course: Bool) -> Marker? {
+  perfect_tosses(run)
+    .first_where(it => leaves_a_way(run, it) != closes_course and run.route_to(it) is not none)
+}
+
+test "a run can pass 150 tosses and 300 m, and still gets its detour and its end" {
+  set_time_limit(120s)
+  var run = Run(7)
+  while run.tosses.size < 160 or reachable_toss(run, closes_course: true) is none {
+    marker = reachable_toss(run, closes_course: false) else panic("she has no good toss")
+    _ = run.play(marker)
+  }
+
+  // Every landing was clean, so no ground was lost.
+  expect run.score() > 30_000 and run.score() == run.frontier and run.misses() == 0
+
+  _ = run.play(reachable_toss(run, closes_course: true) else panic("the loop found one"))
+  beyond = Marker { kind: :cap, center: Cell { lane: 2, row: run.child.row + 9 }.center() }
+  expect run.play(beyond).is_miss() and not run.detour.is_empty()
+  expect reachable_squares(run.course, run.child).any(it => it.row >= run.last_row())
+
+  on_the_lawn = Marker { kind: :cap, center: Point { ..beyond.center, x: -2000 } }
+  for _ in 0..2 { expect run.play(on_the_lawn).is_miss() }
+  expect run.is_over()
+}
+
+test "no miss would have been reachable if more of the course had been drawn" (seed: u16) {
+  var run = Run(seed), rng = random.new(seed)
+  while not run.is_over() and run.tosses.size < 12 {
+    aim = within_range(:cap, run.child, Point { x: rng.below(2500), y: Int.max_value() })
+    marker = launch(:cap, run.child, aim, 100).marker
+    var longer = run.course.with_marker(marker), chalker = Chalker(seed)
+    chalker.draw_to(edit longer, run.last_row() + 50)
+    has_no_route = find_route(longer, run.child, marker) is none
+    expect run.play(marker).is_miss() == has_no_route
+  }
 }
