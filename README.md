@@ -30,6 +30,7 @@ These hold for every course and every toss. Positions are whole millimeters, and
 - Every step of her route is on a drawn square that no marker touches, including the one just tossed. It's made with that square's foot, by a legal hop or leap. The route starts where she stands and ends beside the marker.
 - A toss is called unreachable exactly when no such route exists.
 - A marker that touches chalk scores zero, and so does one that's unreachable or in no square. Any other scores just the new ground, so the total never exceeds the distance to the farthest marker that she has reached.
+- A marker that she reaches is called "On the line" exactly when it touches chalk, and "Off the course" exactly when it touches no square. Any other lies wholly inside a square. The verdict is a good one exactly when the toss scored.
 - The run is over exactly when three tosses have been unreachable, and it then takes no more.
 - Every marker stays where it fell, and a square never changes once it's drawn.
 - However she aims, no marker ends up on the square that she's standing on.

@@ -1,6 +1,6 @@
 // The chalk course, and the rules for hopping on it.
 import ./grid { Cell }
-import ./marker { Marker, crosses_line, marks }
+import ./marker { Marker, crosses_line, is_enclosed, is_in_or_out, marks }
 
 pub type Foot = left | right | both
 
@@ -31,7 +31,10 @@ pub fn Course.is_free(self, cell: Cell) -> Bool {
 
 pub fn Course.lie_of(self, marker: Marker) -> Lie {
   claim (result == :on_chalk) == touches_chalk(self, marker)
+  claim (result == :clean) == is_inside_a_square(self, marker)
+  claim (result == :off_course) == misses_every_square(self, marker)
 
+  proof is_in_or_out(marker)
   if @squares.any((cell, _) => marker.touches_line(cell)) { return :on_chalk }
   if @squares.has(marker.center.cell()) { :clean } else { :off_course }
 }
@@ -62,6 +65,14 @@ pub spec fn only_adds_squares(before: Course, after: Course) -> Bool {
 
 pub spec fn touches_chalk(course: Course, marker: Marker) -> Bool {
   any cell, _ in course.squares { crosses_line(marker, cell) }
+}
+
+pub spec fn is_inside_a_square(course: Course, marker: Marker) -> Bool {
+  any cell, _ in course.squares { is_enclosed(marker, cell) }
+}
+
+pub spec fn misses_every_square(course: Course, marker: Marker) -> Bool {
+  every cell, _ in course.squares { not marks(marker, cell) }
 }
 
 // A hop goes to a square that shares a side or a corner, and never from one foot to the other. A

@@ -29,6 +29,15 @@ pub spec fn crosses_line(marker: Marker, cell: Cell) -> Bool {
   any spot: Spot { covers(marker, spot) and is_on_line(spot, cell) }
 }
 
+// Whether all of the marker is in this cell, and clear of where its line would be.
+pub spec fn is_enclosed(marker: Marker, cell: Cell) -> Bool {
+  opaque
+
+  every spot: Spot {
+    if covers(marker, spot) { is_in_cell(spot, cell) and not is_on_line(spot, cell) }
+  }
+}
+
 // A child can bend down to a marker that touches any of the cells around her own.
 pub spec fn is_within_reach(marker: Marker, cell: Cell) -> Bool {
   opaque
@@ -90,7 +99,42 @@ pub proof fn clears_cells_behind(marker: Marker, cell: Cell) {
   claim not marks(marker, cell)
 }
 
-pub proof fn stays_in_its_box(marker: Marker) {
+// A marker can't be partly in a square without crossing its line.
+pub proof fn is_in_or_out(marker: Marker) {
+  spec under = marker.center.cell()
+  claim every cell: Cell {
+    is_enclosed(marker, cell) == (cell == under and not crosses_line(marker, cell))
+      and marks(marker, cell) == (cell == under or crosses_line(marker, cell))
+  } by {
+    is_in_or_out_of(marker, cell)
+  }
+
+  claim if is_enclosed(marker, under) { every cell: Cell { not crosses_line(marker, cell) } }
+}
+
+proof fn is_in_or_out_of(marker: Marker, cell: Cell) {
+  spec is_centered = marker.center.cell() == cell
+  claim is_enclosed(marker, cell) == (is_centered and not crosses_line(marker, cell))
+  claim marks(marker, cell) == (is_centered or crosses_line(marker, cell))
+
+  stays_in_its_box(marker)
+  spec (x, y) = (marker.center.x, marker.center.y)
+  spec (left, near) = (cell.lane * square_size, cell.row * square_size)
+  spec (right, far) = (left + square_size, near + square_size)
+  prove covers(marker, Spot { x, y })
+
+  // From outside, the nearest spot of the square is on its line.
+  covers_nearer(marker, Spot { x: x.clamp(left, right), y: y.clamp(near, far) })
+
+  // From inside, the line is nearer than any spot that's beyond it.
+  prove every spot: Spot {
+    if is_centered and covers(marker, spot) and not is_in_cell(spot, cell) { crosses_line(marker, cell) }
+  } by {
+    covers_nearer(marker, Spot { x: spot.x.clamp(left, right), y: spot.y.clamp(near, far) })
+  }
+}
+
+proof fn stays_in_its_box(marker: Marker) {
   spec (x, y, radius) = (marker.center.x, marker.center.y, marker.kind.radius)
   claim every spot: Spot {
     if covers(marker, spot) {

@@ -1,6 +1,6 @@
 // One run of the game: its tosses, its score, and its end.
 import ./chalker { Chalker, home }
-import ./course { Course, Lie, is_open, only_adds_squares, touches_chalk }
+import ./course { Course, Lie, is_inside_a_square, is_open, misses_every_square, only_adds_squares, touches_chalk }
 import ./detour { plan_detour }
 import ./grid { Cell }
 import ./marker { Marker, marks }
@@ -36,6 +36,10 @@ pub type Run {
   claim @tosses.count(toss => toss.route is none) <= 3
   // No stretch of sidewalk is scored twice.
   claim @tosses.sum(toss => toss.score) <= @frontier
+  // No toss costs her ground, and one that's said to score nothing didn't score.
+  claim every toss in @tosses {
+    toss.score == 0 or (toss.score > 0 and toss.lie == :clean and toss.route is not none)
+  }
 
 pub fn Run.new(seed: Int) -> Run {
   var course = Course {}, chalker = Chalker(seed)
@@ -69,6 +73,11 @@ pub fn Run.judge(self, marker: Marker) -> Toss {
   claim if succeeds and result.route is none {
     every route: List<Step> { not leads_to(marked, @child, route, marker) }
   }
+
+  // Its lie is the truth about where it stopped, whether or not she can get there.
+  claim if succeeds { (result.lie == :on_chalk) == touches_chalk(@course, marker) }
+  claim if succeeds { (result.lie == :clean) == is_inside_a_square(@course, marker) }
+  claim if succeeds { (result.lie == :off_course) == misses_every_square(@course, marker) }
 
   // A marker that touches chalk scores nothing, and nor does one that's unreachable.
   claim if succeeds and (touches_chalk(@course, marker) or result.route is none) {

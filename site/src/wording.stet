@@ -18,6 +18,18 @@ const invitation = Verdict {
 }
 
 pub fn verdict_on_last_toss(run: Run) -> Verdict {
+  claim if run.tosses.last() is some(last) {
+    is_reached = last.route is not none
+    (result.headline == "Unreachable!") == not is_reached
+      and (result.headline == "On the line") == (is_reached and last.lie == :on_chalk)
+      and (result.headline == "Off the course") == (is_reached and last.lie == :off_course)
+      and (result.headline == "No new ground")
+        == (is_reached and last.lie == :clean and last.score == 0)
+  }
+
+  // The player is congratulated for each toss that scored, and for no other.
+  claim (result.tone == :good) == (run.tosses.last() is some(last) and last.score > 0)
+
   toss = run.tosses.last() else return invitation
   if toss.is_miss() {
     detail = "No hopping route gets there. That's miss {run.misses()} of {misses_allowed}."

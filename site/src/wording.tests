@@ -1,0 +1,18 @@
+import ./sketch { stone_at, stone_on }
+
+// player.tests has a map of course 7.
+test "each kind of toss gets its own verdict" {
+  var run = Run(7)
+  tosses = [
+    (stone_on(1, 3), Tone.good, "+1.75 m"),
+    (stone_on(4, 2), Tone.poor, "No new ground"),
+    (stone_at(2091, 1750), Tone.bad, "Unreachable!"),
+    (stone_at(435, 1750), Tone.poor, "On the line"),
+    (stone_at(434, 1750), Tone.poor, "Off the course"),
+  ]
+  for (marker, tone, headline) in tosses {
+    _ = run.play(marker)
+    verdict = verdict_on_last_toss(run)
+    expect verdict.tone == tone and verdict.headline == headline
+  }
+}
