@@ -33,6 +33,7 @@ These hold for every course and every toss. Positions are whole millimeters, and
 - A marker that she reaches is called "On the line" exactly when it touches chalk, and "Off the course" exactly when it touches no square. Any other lies wholly inside a square. The verdict is a good one exactly when the toss scored.
 - The run is over exactly when three tosses have been unreachable, and it then takes no more.
 - Every marker stays where it fell, and a square never changes once it's drawn.
+- Every square is in the five lanes that the page draws, and none is behind the start.
 - However she aims, no marker ends up on the square that she's standing on.
 
 The claims are in run.stet, route.stet and flight.stet, and the terms that they use are defined in course.stet and marker.stet. They cover calls that return, and don't say that a call can't panic or that it ends.

@@ -2,7 +2,7 @@
 // and joins again at the next. One of its branches is always sound, and the others may be traps.
 import random { Rng }
 import ./course { Course, Foot, only_adds_squares }
-import ./grid { Cell, middle_lane }
+import ./grid { Cell, is_on_grid, lane_count, middle_lane }
 
 pub const home = Cell { lane: middle_lane, row: 0 }
 
@@ -11,6 +11,14 @@ const first_trap_row = 10
 const hardest_row = 160
 
 pub type Chalker { rng: Rng, last_fork: Cell }
+  claim can_be_fork(@last_fork)
+
+// A fork has room for a spare square on each side.
+spec fn can_be_fork(cell: Cell) -> Bool { 1 <= cell.lane <= 3 and cell.row >= 0 }
+
+spec fn is_stretch(from: Cell, to: Cell) -> Bool {
+  can_be_fork(from) and can_be_fork(to) and 4 <= to.row - from.row <= 7
+}
 
 pub fn Chalker.new(seed: Int) -> Chalker { Chalker { rng: random.new(seed), last_fork: home } }
 
@@ -27,14 +35,21 @@ pub fn Chalker.draw_to(edit self, edit course: Course, row: Int) {
 }
 
 fn plan_stretch(edit rng: Rng, from: Cell, to: Cell) -> Map<Cell, Foot> {
+  proved require is_stretch(from, to)
+  claim every cell, _ in result { is_on_grid(cell) and from.row < cell.row <= to.row }
+
   hardness = F64(min(from.row, hardest_row)) / F64(hardest_row)
   var squares = Map<Cell, Foot>()
   for i, lane in branch_lanes(edit rng, hardness) {
+    invariant every cell, _ in squares { is_on_grid(cell) and from.row < cell.row < to.row }
+
     cells = branch_cells(from, to, lane)
     var feet = branch_feet(edit rng, cells.size, hardness)
     may_be_trap = i > 0 and from.row >= first_trap_row
     if may_be_trap and rng.chance(0.3 + 0.6 * hardness) { set_trap(edit rng, edit feet) }
     for k, cell in cells {
+      invariant every drawn, _ in squares { is_on_grid(drawn) and from.row < drawn.row < to.row }
+
       // Where two branches share a square, it has to suit them both.
       squares[cell] = if (squares.get(cell) else feet[k]) == feet[k] { feet[k] } else { :both }
     }
@@ -49,6 +64,8 @@ fn plan_stretch(edit rng: Rng, from: Cell, to: Cell) -> Map<Cell, Foot> {
 
 // The lanes that a stretch's branches swing out to, in a random order.
 fn branch_lanes(edit rng: Rng, hardness: F64) -> List<Int> {
+  claim every lane in result { 0 <= lane < lane_count }
+
   var lanes: List<Int> = [rng.between(0, 1), rng.between(3, 4)]
   if rng.chance(0.55 - 0.4 * hardness) { lanes = [0, 2, 4] }
   rng.shuffle(edit lanes)
@@ -57,6 +74,10 @@ fn branch_lanes(edit rng: Rng, hardness: F64) -> List<Int> {
 
 // A cell for each row between two forks, as near to the lane as hops allow.
 fn branch_cells(from: Cell, to: Cell, lane: Int) -> List<Cell> {
+  proved require is_stretch(from, to) and 0 <= lane < lane_count
+  claim result.size == to.row - from.row - 1
+  claim every i, cell in result { is_on_grid(cell) and cell.row == from.row + 1 + i }
+
   List.filled_by(to.row - from.row - 1, i => {
     row = from.row + 1 + i
     (behind, ahead) = (row - from.row, to.row - row)

@@ -2,7 +2,7 @@ import ./grid { lane_count }
 import ./route { reachable_squares }
 
 fn drawn(seed: Int, rows: [Int]) -> Course {
-  var course = Course {}, chalker = Chalker(seed)
+  var course = Course(), chalker = Chalker(seed)
   course.chalk(home, :both)
   for row in rows { chalker.draw_to(edit course, row) }
   course

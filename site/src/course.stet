@@ -1,5 +1,5 @@
 // The chalk course, and the rules for hopping on it.
-import ./grid { Cell }
+import ./grid { Cell, is_on_grid }
 import ./marker { Marker, crosses_line, is_enclosed, is_in_or_out, marks }
 
 pub type Foot = left | right | both
@@ -7,10 +7,15 @@ pub type Foot = left | right | both
 // How a marker lies. Only a clean one can score.
 pub type Lie = clean | on_chalk | off_course
 
-pub data Course { squares: Map<Cell, Foot> = Map(), markers: List<Marker> = [] }
+pub type Course { pub readonly squares: Map<Cell, Foot> = Map(), pub markers: List<Marker> = [] }
+  // She can't be sent over a square that the player doesn't see.
+  claim every cell, _ in @squares { is_on_grid(cell) }
+
+pub fn Course.new() -> Course { Course {} }
 
 // Draws a square, unless the cell has one already.
 pub fn Course.chalk(edit self, cell: Cell, foot: Foot) {
+  proved require is_on_grid(cell)
   claim only_adds_squares(old self, self) and @squares.has(cell)
 
   if not @squares.has(cell) { @squares[cell] = foot }

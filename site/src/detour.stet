@@ -1,7 +1,7 @@
 // Plans the squares that she chalks to get past her own markers. Without these, one marker that
 // closed the course would cost all three misses.
 import ./course { Course }
-import ./grid { Cell, lane_count }
+import ./grid { Cell, is_on_grid, lane_count }
 import ./route { reachable_squares }
 
 const most_squares = 6
@@ -9,6 +9,8 @@ const most_squares = 6
 // Returns the cells on which squares for both feet would get her nearest to the goal. There are
 // none if she can get there already, or if she's so hemmed in that none would help.
 pub fn plan_detour(course: Course, child: Cell, goal_row: Int) -> List<Cell> {
+  claim every cell in result { is_on_grid(cell) }
+
   var trial = copy course, cells = List<Cell>(), useful_count = 0
   var farthest = progress(course, child).0
   while farthest < goal_row and cells.size < most_squares {
@@ -35,14 +37,18 @@ fn progress(course: Course, child: Cell) -> (Int, Int) {
 }
 
 fn with_square(take course: Course, cell: Cell) -> Course {
+  proved require is_on_grid(cell)
+
   course.chalk(cell, :both)
   course
 }
 
 // The farthest come first, so that a tie doesn't lead her backward.
 fn bare_cells_near(course: Course, middle_row: Int) -> List<Cell> {
+  claim every cell in result { is_on_grid(cell) }
+
   var cells = List<Cell>()
-  for row in reverse middle_row - 2..=middle_row + 2 {
+  for row in reverse max(middle_row - 2, 0)..=middle_row + 2 {
     for lane in 0..lane_count {
       cell = Cell { lane, row }
       is_taken = course.squares.has(cell) or course.markers.any(marker => marker.touches(cell))

@@ -35,6 +35,9 @@ pub fn Point.toward(self, other: Point, share: F64) -> Point {
   }
 }
 
+// The page draws these cells, from the start onward, and no others.
+pub spec fn is_on_grid(cell: Cell) -> Bool { 0 <= cell.lane < lane_count and cell.row >= 0 }
+
 // A point that a claim speaks of. Its numbers have no limit, so they can't overflow.
 pub spec data Spot { x: Int, y: Int }
 

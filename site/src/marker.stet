@@ -109,7 +109,9 @@ pub proof fn is_in_or_out(marker: Marker) {
     is_in_or_out_of(marker, cell)
   }
 
-  claim if is_enclosed(marker, under) { every cell: Cell { not crosses_line(marker, cell) } }
+  claim if is_enclosed(marker, under) {
+    every cell: Cell { not crosses_line(marker, cell) }
+  }
 }
 
 proof fn is_in_or_out_of(marker: Marker, cell: Cell) {
@@ -128,7 +130,9 @@ proof fn is_in_or_out_of(marker: Marker, cell: Cell) {
 
   // From inside, the line is nearer than any spot that's beyond it.
   prove every spot: Spot {
-    if is_centered and covers(marker, spot) and not is_in_cell(spot, cell) { crosses_line(marker, cell) }
+    if is_centered and covers(marker, spot) and not is_in_cell(spot, cell) {
+      crosses_line(marker, cell)
+    }
   } by {
     covers_nearer(marker, Spot { x: spot.x.clamp(left, right), y: spot.y.clamp(near, far) })
   }

@@ -60,7 +60,7 @@ test "a route has the fewest hops, and the reachable squares match a slow model"
   for i in 1..tiles.size {
     cell = at(i % 4, i / 4)
     if tiles[i] == :bare { continue }
-    course.squares[cell] = Foot.from_name(tiles[i].name) else :both
+    course.chalk(cell, Foot.from_name(tiles[i].name) else :both)
     if tiles[i] == :marked { course.markers.push(stone_on(cell.lane, cell.row)) }
   }
 

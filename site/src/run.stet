@@ -1,6 +1,8 @@
 // One run of the game: its tosses, its score, and its end.
 import ./chalker { Chalker, home }
-import ./course { Course, Lie, is_inside_a_square, is_open, misses_every_square, only_adds_squares, touches_chalk }
+import ./course {
+  Course, Lie, is_inside_a_square, is_open, misses_every_square, only_adds_squares, touches_chalk,
+}
 import ./detour { plan_detour }
 import ./grid { Cell }
 import ./marker { Marker, marks }
@@ -42,7 +44,7 @@ pub type Run {
   }
 
 pub fn Run.new(seed: Int) -> Run {
-  var course = Course {}, chalker = Chalker(seed)
+  var course = Course(), chalker = Chalker(seed)
   course.chalk(home, :both)
   chalker.draw_to(edit course, rows_ahead)
   Run { course, chalker }
@@ -76,8 +78,13 @@ pub fn Run.judge(self, marker: Marker) -> Toss {
 
   // Its lie is the truth about where it stopped, whether or not she can get there.
   claim if succeeds { (result.lie == :on_chalk) == touches_chalk(@course, marker) }
-  claim if succeeds { (result.lie == :clean) == is_inside_a_square(@course, marker) }
-  claim if succeeds { (result.lie == :off_course) == misses_every_square(@course, marker) }
+  claim if succeeds {
+    (result.lie == :clean) == is_inside_a_square(@course, marker)
+  }
+
+  claim if succeeds {
+    (result.lie == :off_course) == misses_every_square(@course, marker)
+  }
 
   // A marker that touches chalk scores nothing, and nor does one that's unreachable.
   claim if succeeds and (touches_chalk(@course, marker) or result.route is none) {

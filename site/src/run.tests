@@ -3,7 +3,7 @@ import ./sketch { at, sketch, stone_at, stone_on }
 // A run on a sketch whose bottom line has the child's square in its third place. Its chalker has
 // already used up the first hundred rows, so it adds nothing nearby.
 fn run_on(lines: [Str]) -> Run {
-  var chalker = Chalker(0), elsewhere = Course {}
+  var chalker = Chalker(0), elsewhere = Course()
   chalker.draw_to(edit elsewhere, 100)
   Run { course: sketch(lines), chalker }
 }

@@ -6,14 +6,14 @@ import ./marker { Marker }
 // The last line is row 0. L, R and B are squares for the left foot, the right foot and both, and an
 // x is a square for both feet that has a stone on it.
 pub fn sketch(lines: [Str]) -> Course {
-  var course = Course {}
+  var course = Course()
   for row, line in lines.reversed() {
     for lane, letter in line.bytes {
       cell = Cell { lane, row }
       match letter {
-        'L' => course.squares[cell] = :left
-        'R' => course.squares[cell] = :right
-        'B' | 'x' => course.squares[cell] = :both
+        'L' => course.chalk(cell, :left)
+        'R' => course.chalk(cell, :right)
+        'B' | 'x' => course.chalk(cell, :both)
         else => continue
       }
 
