@@ -33,6 +33,7 @@ These hold for every course and every toss. Positions are whole millimeters, and
 - A marker that she reaches is called "On the line" exactly when it touches chalk, and "Off the course" exactly when it touches no square. Any other lies wholly inside a square. The verdict is a good one exactly when the toss scored.
 - The run is over exactly when three tosses have been unreachable, and it then takes no more.
 - Every marker stays where it fell, and a square never changes once it's drawn.
+- Leaving markers aside, the course can be hopped from the start to at least 30 rows beyond where she stands.
 - Every square is in the five lanes that the page draws, and none is behind the start.
 - However she aims, no marker ends up on the square that she's standing on.
 
@@ -42,7 +43,7 @@ The claims are in run.stet, route.stet and flight.stet, and the terms that they 
 
 - That the page shows what those rules decide: the squares and their lines, the markers, each square that she lands on and her feet there, the route preview, the score and the summary.
 - That her route has the fewest hops, and that the faded squares are those that she can't get to.
-- That a course with no markers can be hopped to its end, and that a detour reopens a closed one.
+- That a detour reopens a closed course.
 - Each marker's range, skid and sway, the controls, the best score, and the layout on a phone.
 
 A test plays a turn with the sound on, but nothing checks how it sounds.

@@ -17,6 +17,9 @@ pub fn Course.new() -> Course { Course {} }
 pub fn Course.chalk(edit self, cell: Cell, foot: Foot) {
   proved require is_on_grid(cell)
   claim only_adds_squares(old self, self) and @squares.has(cell)
+  claim every other, drawn_for in @squares {
+    (old @squares).has(other) or (other == cell and drawn_for == foot)
+  }
 
   if not @squares.has(cell) { @squares[cell] = foot }
 }
@@ -64,8 +67,11 @@ pub spec fn is_open(course: Course, cell: Cell) -> Bool {
 }
 
 pub spec fn only_adds_squares(before: Course, after: Course) -> Bool {
-  after.markers == before.markers
-    and every cell, foot in before.squares { after.squares.get(cell) == foot }
+  after.markers == before.markers and keeps_squares(before, after)
+}
+
+pub spec fn keeps_squares(before: Course, after: Course) -> Bool {
+  every cell, foot in before.squares { after.squares.get(cell) == foot }
 }
 
 pub spec fn touches_chalk(course: Course, marker: Marker) -> Bool {

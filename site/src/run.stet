@@ -1,5 +1,5 @@
 // One run of the game: its tosses, its score, and its end.
-import ./chalker { Chalker, home }
+import ./chalker { Chalker, home, stays_joined }
 import ./course {
   Course, Lie, is_inside_a_square, is_open, misses_every_square, only_adds_squares, touches_chalk,
 }
@@ -36,6 +36,8 @@ pub type Run {
   claim is_open(@course, @child)
   claim @course.markers == @tosses.map(toss => toss.marker)
   claim @tosses.count(toss => toss.route is none) <= 3
+  // Wherever she stands, the course runs unbroken from the start to well ahead of her.
+  claim @chalker.has_drawn(@course) and @chalker.last_row() >= @child.row + rows_ahead
   // No stretch of sidewalk is scored twice.
   claim @tosses.sum(toss => toss.score) <= @frontier
   // No toss costs her ground, and one that's said to score nothing didn't score.
@@ -138,17 +140,20 @@ pub fn Run.play(edit self, marker: Marker) -> Toss {
     @frontier = max(@frontier, centimeters_to(marker))
   }
 
-  @chalk_ahead(earns_detour: toss.is_miss() and not @is_over())
+  proof stays_joined(old @course, @course, @chalker.last_fork)
+  @chalker.draw_to(edit @course, @child.row + rows_ahead)
+  @detour = []
+  if toss.is_miss() and not @is_over() { @chalk_detour() }
   toss
 }
 
-fn Run.chalk_ahead(edit self, earns_detour: Bool) {
+fn Run.chalk_detour(edit self) {
   claim only_adds_squares(old @course, @course) and @tosses == old @tosses and @child == old @child
   claim @frontier == old @frontier
 
-  @chalker.draw_to(edit @course, @child.row + rows_ahead)
-  @detour = if earns_detour { plan_detour(@course, @child, @last_row()) } else { [] }
+  @detour = plan_detour(@course, @child, @last_row())
   for cell in @detour { @course.chalk(cell, :both) }
+  proof stays_joined(old @course, @course, @chalker.last_fork)
 }
 
 fn centimeters_to(marker: Marker) -> Int { marker.center.y / 10 }

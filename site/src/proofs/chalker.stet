@@ -1,0 +1,46 @@
+// The lemmas by which the course is unbroken.
+part of chalker
+
+pub proof fn stays_joined(before: Course, after: Course, cell: Cell) {
+  require keeps_squares(before, after) and is_joined_to_home(before, cell)
+  claim is_joined_to_home(after, cell)
+  decreases max(cell.row, 0)
+
+  if cell.row > 0 {
+    prove every lane in 0..lane_count {
+      if is_joined_to_home(before, Cell { lane, row: cell.row - 1 }) {
+        is_joined_to_home(after, Cell { lane, row: cell.row - 1 })
+      }
+    } by {
+      stays_joined(before, after, Cell { lane, row: cell.row - 1 })
+    }
+  }
+}
+
+proof fn branch_joins_forks(course: Course, from: Cell, to: Cell, cells: [Cell]) {
+  require is_branch(from, to, cells) and is_sound(course.squares, cells)
+  require is_joined_to_home(course, from)
+  require course.squares.get(from) == :both and course.squares.get(to) == :both
+  claim is_joined_to_home(course, to)
+
+  branch_is_joined(course, from, to, cells, cells.size - 1)
+  hop_joins(course, cells[cells.size - 1], to)
+}
+
+proof fn branch_is_joined(course: Course, from: Cell, to: Cell, cells: [Cell], i: Int) {
+  require is_branch(from, to, cells) and is_sound(course.squares, cells) and 0 <= i < cells.size
+  require is_joined_to_home(course, from) and course.squares.get(from) == :both
+  claim is_joined_to_home(course, cells[i])
+
+  if i > 0 { branch_is_joined(course, from, to, cells, i - 1) }
+  hop_joins(course, if i > 0 { cells[i - 1] } else { from }, cells[i])
+}
+
+proof fn hop_joins(course: Course, from: Cell, to: Cell) {
+  require is_joined_to_home(course, from)
+    and are_linked(course, from, to)
+    and to.row == from.row + 1
+  claim is_joined_to_home(course, to)
+
+  prove from == Cell { lane: from.lane, row: to.row - 1 }
+}
