@@ -33,7 +33,7 @@ These hold for every course and every toss. Positions are whole millimeters, and
 - A marker that she reaches is called "On the line" exactly when it touches chalk, and "Off the course" exactly when it touches no square. Any other lies wholly inside a square. The verdict is a good one exactly when the toss scored.
 - The run is over exactly when three tosses have been unreachable, and it then takes no more.
 - Every marker stays where it fell, and a square never changes once it's drawn.
-- Leaving markers aside, the course can be hopped from the start to at least 30 rows beyond where she stands.
+- Leaving markers aside, the course can be hopped from the start to at least 30 rows beyond where she stands. That's past the horizon, past the longest toss that any aim, sway and luck can make (5.05 m), and past the horizon from wherever that toss has her stop.
 - Every square is in the five lanes that the page draws, and none is behind the start.
 - However she aims, no marker ends up on the square that she's standing on.
 

@@ -3,7 +3,8 @@
 import ./grid { Cell, Point, lane_count, square_size }
 
 // Millimeters from the camera's focus to the horizon.
-const depth = 7500.0
+const horizon_distance = 7500
+const depth = F64(horizon_distance)
 
 // The size of a thing on the horizon, as a share of its size at the focus.
 const far_size = 0.27
@@ -25,7 +26,7 @@ pub fn Camera.horizon(self) -> F64 {
   @height * (if @is_upright() { 0.32 } else { 0.26 })
 }
 
-pub fn Camera.farthest_y(self) -> Int { @focus + depth.to_int_clamped() }
+pub fn Camera.farthest_y(self) -> Int { @focus + horizon_distance }
 
 pub fn Camera.nearest_y(self) -> Int { @point_at(Pixel { x: 0.0, y: @height }).y }
 

@@ -45,6 +45,12 @@ pub spec fn is_joined_to_home(course: Course, cell: Cell) -> Bool {
   }
 }
 
+pub spec fn is_unbroken_to(course: Course, last_row: Int) -> Bool {
+  every row in 0..=last_row {
+    any cell, _ in course.squares { cell.row == row and is_joined_to_home(course, cell) }
+  }
+}
+
 pub fn Chalker.draw_to(edit self, edit course: Course, row: Int) {
   proved require @has_drawn(course)
   claim only_adds_squares(old course, course)

@@ -10,6 +10,12 @@ const right_limit = lane_count * square_size + verge
 // Her arm gets no worse after this many tosses.
 pub const tosses_until_tired = 40
 
+// Her sway never lengthens a toss by more than this many millimeters.
+const most_sway = 400
+
+// No marker stops more than this many millimeters ahead of her.
+pub const longest_toss = 5050
+
 // How the sidewalk happens to take a skid, from its roughest to its smoothest.
 pub type Luck = Int where -100 <= it <= 100
 
@@ -44,14 +50,22 @@ fn ahead_of(child: Cell, target: Point) -> Point {
 
 // Where her arm is really pointing. It sways more for a long toss, and more as she tires.
 pub fn swayed(kind: Kind, child: Cell, aim: Point, tosses_made: Int, seconds: F64) -> Point {
+  claim if 0 <= aim.y - child.center().y <= handling(kind).range and tosses_made >= 0 {
+    result.y <= aim.y + most_sway
+  }
+
   tiredness = F64(min(tosses_made, tosses_until_tired)) / F64(tosses_until_tired)
   size_when_fresh = handling(kind).sway * (25.0 + 0.04 * F64(aim.y - child.center().y))
   size = size_when_fresh * (1.0 + 2.0 * tiredness)
   angle = seconds * (2.2 + 2.0 * tiredness)
-  Point {
-    x: aim.x + (size * angle.sin()).to_int_clamped(),
-    y: aim.y + (0.8 * size * (1.41 * angle).sin()).to_int_clamped(),
-  }
+  Point { x: aim.x + swing(size, angle), y: aim.y + swing(0.8 * size, 1.41 * angle) }
+}
+
+fn swing(size: F64, angle: F64) -> Int {
+  claim if 0.0 <= size <= F64(most_sway - 1) { result <= most_sway }
+
+  // The clamp changes nothing, but the prover doesn't know how large a sine can be.
+  (size * angle.sin().clamp(-1.0, 1.0)).to_int_clamped()
 }
 
 pub fn launch(kind: Kind, child: Cell, aim: Point, luck: Luck) -> Flight {
@@ -69,6 +83,18 @@ pub fn launch(kind: Kind, child: Cell, aim: Point, luck: Luck) -> Flight {
   marker = Marker { kind, center: Point { x: x.clamp(left_limit, right_limit), y } }
   proof clears_cells_behind(marker, child)
   Flight { start, landing, marker }
+}
+
+pub proof fn tosses_have_a_limit(
+  kind: Kind,
+  child: Cell,
+  target: Point,
+  tosses_made: Size,
+  seconds: F64,
+  luck: Luck,
+) {
+  spec aim = swayed(kind, child, within_range(kind, child, target), tosses_made, seconds)
+  claim launch(kind, child, aim, luck).marker.center.y <= child.center().y + longest_toss
 }
 
 // The point that's this share of the way through the skid, which curls more as it slows.

@@ -99,6 +99,16 @@ pub proof fn clears_cells_behind(marker: Marker, cell: Cell) {
   claim not marks(marker, cell)
 }
 
+pub proof fn is_reached_from_nearby(marker: Marker) {
+  claim every cell: Cell {
+    if is_within_reach(marker, cell) {
+      (cell.row - 1) * square_size <= marker.center.y + marker.kind.radius
+    }
+  }
+
+  stays_in_its_box(marker)
+}
+
 // A marker can't be partly in a square without crossing its line.
 pub proof fn is_in_or_out(marker: Marker) {
   spec under = marker.center.cell()

@@ -30,7 +30,7 @@ pub type Run {
   pub readonly frontier: Int = 0,
   // The squares that she chalked after the last toss.
   pub readonly detour: List<Cell> = [],
-  chalker: Chalker,
+  pub readonly chalker: Chalker,
 }
   // She's always on a square that no marker touches, and every marker stays where it fell.
   claim is_open(@course, @child)

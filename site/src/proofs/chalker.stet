@@ -17,6 +17,23 @@ pub proof fn stays_joined(before: Course, after: Course, cell: Cell) {
   }
 }
 
+pub proof fn joins_every_row(course: Course, cell: Cell) {
+  require course.squares.has(cell) and is_joined_to_home(course, cell)
+  claim is_unbroken_to(course, cell.row)
+  decreases cell.row
+
+  if cell.row > 0 {
+    prove every lane in 0..lane_count {
+      if course.squares.has(Cell { lane, row: cell.row - 1 })
+          and is_joined_to_home(course, Cell { lane, row: cell.row - 1 }) {
+        is_unbroken_to(course, cell.row - 1)
+      }
+    } by {
+      joins_every_row(course, Cell { lane, row: cell.row - 1 })
+    }
+  }
+}
+
 proof fn branch_joins_forks(course: Course, from: Cell, to: Cell, cells: [Cell]) {
   require is_branch(from, to, cells) and is_sound(course.squares, cells)
   require is_joined_to_home(course, from)
