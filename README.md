@@ -34,6 +34,7 @@ These hold for every course and every toss. Positions are whole millimeters, and
 - The run is over exactly when three tosses have been unreachable, and it then takes no more.
 - Every marker stays where it fell, and a square never changes once it's drawn.
 - Leaving markers aside, the course can be hopped from the start to at least 30 rows beyond where she stands. That's past the horizon, past the longest toss that any aim, sway and luck can make (5.05 m), and past the horizon from wherever that toss has her stop.
+- A detour comes only after the first or second miss, and only if no legal route got to the last row that was drawn. It has at most six squares, each of them new, for both feet and under no marker. The only other squares that a toss adds are beyond that last row, and a miss adds none of those.
 - Every square is in the five lanes that the page draws, and none is behind the start.
 - However she aims, no marker ends up on the square that she's standing on.
 
@@ -43,7 +44,7 @@ The claims are in run.stet, route.stet and flight.stet, and the terms that they 
 
 - That the page shows what those rules decide: the squares and their lines, the markers, each square that she lands on and her feet there, the route preview, the score and the summary.
 - That her route has the fewest hops, and that the faded squares are those that she can't get to.
-- That a detour reopens a closed course.
+- That she gets a detour when one would help, and that it gets her farther.
 - Each marker's range, skid and sway, the controls, the best score, and the layout on a phone.
 
 A test plays a turn with the sound on, but nothing checks how it sounds.

@@ -66,6 +66,13 @@ pub spec fn is_open(course: Course, cell: Cell) -> Bool {
   course.squares.has(cell) and every marker in course.markers { not marks(marker, cell) }
 }
 
+// Whether a square could be chalked here, and be one that she can use.
+pub spec fn is_bare(course: Course, cell: Cell) -> Bool {
+  is_on_grid(cell)
+    and not course.squares.has(cell)
+    and every marker in course.markers { not marks(marker, cell) }
+}
+
 pub spec fn only_adds_squares(before: Course, after: Course) -> Bool {
   after.markers == before.markers and keeps_squares(before, after)
 }

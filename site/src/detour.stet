@@ -1,15 +1,16 @@
 // Plans the squares that she chalks to get past her own markers. Without these, one marker that
 // closed the course would cost all three misses.
-import ./course { Course }
+import ./course { Course, is_bare }
 import ./grid { Cell, is_on_grid, lane_count }
-import ./route { reachable_squares }
+import ./route { is_closed, reachable_squares }
 
 const most_squares = 6
 
 // Returns the cells on which squares for both feet would get her nearest to the goal. There are
 // none if she can get there already, or if she's so hemmed in that none would help.
 pub fn plan_detour(course: Course, child: Cell, goal_row: Int) -> List<Cell> {
-  claim every cell in result { is_on_grid(cell) }
+  claim result.size <= most_squares and every cell in result { is_bare(course, cell) }
+  claim result.is_empty() or is_closed(course, child, goal_row)
 
   var trial = copy course, cells = List<Cell>(), useful_count = 0
   var farthest = progress(course, child).0
@@ -30,6 +31,8 @@ pub fn plan_detour(course: Course, child: Cell, goal_row: Int) -> List<Cell> {
 // The farthest row that she can reach, and then the number of squares. The second lets a step to
 // the side count as progress.
 fn progress(course: Course, child: Cell) -> (Int, Int) {
+  claim is_closed(course, child, result.0 + 1)
+
   reachable = reachable_squares(course, child)
   var farthest = child.row
   for cell in reachable { farthest = max(farthest, cell.row) }
@@ -45,7 +48,7 @@ fn with_square(take course: Course, cell: Cell) -> Course {
 
 // The farthest come first, so that a tie doesn't lead her backward.
 fn bare_cells_near(course: Course, middle_row: Int) -> List<Cell> {
-  claim every cell in result { is_on_grid(cell) }
+  claim every cell in result { is_bare(course, cell) }
 
   var cells = List<Cell>()
   for row in reverse max(middle_row - 2, 0)..=middle_row + 2 {

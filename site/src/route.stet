@@ -19,6 +19,22 @@ pub spec fn leads_to(course: Course, start: Cell, route: [Step], marker: Marker)
   is_legal(course, start, route) and is_within_reach(marker, route[route.size - 1].cell)
 }
 
+// Whether some legal route ends on this square.
+pub spec fn can_get_to(course: Course, start: Cell, end: Cell) -> Bool {
+  opaque
+
+  any route: List<Step> {
+    is_legal(course, start, route) and route[route.size - 1].cell == end
+  }
+}
+
+// Whether no legal route gets as far as this row.
+pub spec fn is_closed(course: Course, start: Cell, row: Int) -> Bool {
+  every end: Cell {
+    if can_get_to(course, start, end) { end.row < row }
+  }
+}
+
 // Returns a route with the fewest hops that ends beside the marker.
 pub fn find_route(course: Course, start: Cell, marker: Marker) -> List<Step>? {
   proved require is_open(course, start)
@@ -43,7 +59,19 @@ pub fn find_route(course: Course, start: Cell, marker: Marker) -> List<Step>? {
 
 // The squares that she could get to, including her own.
 pub fn reachable_squares(course: Course, start: Cell) -> Set<Cell> {
-  Set.of(explore(course, start).keys())
+  claim result.has(start)
+  claim every cell: Cell {
+    if can_get_to(course, start, cell) { result.has(cell) }
+  }
+
+  came_from = explore(course, start)
+  prove every route: List<Step> {
+    if is_legal(course, start, route) { came_from.has(route[route.size - 1].cell) }
+  } by {
+    routes_stay_inside(course, start, came_from, route, route.size - 1)
+  }
+
+  Set.of(came_from.keys())
 }
 
 // Maps each square that she can get to, nearest first, to the one that she'd hop there from.

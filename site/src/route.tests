@@ -1,4 +1,4 @@
-import ./sketch { at, sketch, stone_on }
+import ./sketch { Tile, at, sketch, stone_on, tiled }
 
 // The route from the bottom left to a stone that's tossed on a cell, as "lane,row foot" for each
 // step.
@@ -32,8 +32,6 @@ test "she turns back if that's the only way" {
   expect route.map(step => step.cell.row) == [2, 1, 0, 0, 1, 2, 3]
 }
 
-type Tile = bare | left | right | both | marked
-
 // A slow model, which counts the hops to each square by trying every pair until nothing improves.
 fn hop_counts(course: Course, start: Cell) -> Map<Cell, Int> {
   var counts = Map<Cell, Int>()
@@ -56,14 +54,7 @@ test "a route has the fewest hops, and the reachable squares match a slow model"
   tiles: [Tile; 24],
   goal: u8,
 ) {
-  var course = sketch(["B"])
-  for i in 1..tiles.size {
-    cell = at(i % 4, i / 4)
-    if tiles[i] == :bare { continue }
-    course.chalk(cell, Foot.from_name(tiles[i].name) else :both)
-    if tiles[i] == :marked { course.markers.push(stone_on(cell.lane, cell.row)) }
-  }
-
+  var course = tiled(tiles)
   marker = stone_on(goal % 4, 1 + goal / 4 % 6)
   course.markers.push(marker)
   counts = hop_counts(course, at(0, 0))

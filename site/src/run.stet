@@ -6,7 +6,7 @@ import ./course {
 import ./detour { plan_detour }
 import ./grid { Cell }
 import ./marker { Marker, marks }
-import ./route { Step, find_route, leads_to }
+import ./route { Step, find_route, is_closed, leads_to }
 
 pub const misses_allowed = 3
 
@@ -38,6 +38,11 @@ pub type Run {
   claim @tosses.count(toss => toss.route is none) <= 3
   // Wherever she stands, the course runs unbroken from the start to well ahead of her.
   claim @chalker.has_drawn(@course) and @chalker.last_row() >= @child.row + rows_ahead
+  // A detour has six squares at most. Each is for both feet, and none is under a marker.
+  claim @detour.size <= 6
+  claim every cell in @detour {
+    @course.squares.get(cell) == :both and is_open(@course, cell)
+  }
   // No stretch of sidewalk is scored twice.
   claim @tosses.sum(toss => toss.score) <= @frontier
   // No toss costs her ground, and one that's said to score nothing didn't score.
@@ -132,6 +137,27 @@ pub fn Run.play(edit self, marker: Marker) -> Toss {
   // A square that has been drawn never changes.
   claim every cell, foot in old @course.squares { @course.squares.get(cell) == foot }
 
+  // Any new square is part of a detour, or else extends the course after she has hopped on.
+  claim if succeeds {
+    every cell, _ in @course.squares {
+      (old @course).squares.has(cell)
+        or @detour.has(cell)
+        or (result.route is not none and cell.row > old @last_row())
+    }
+  }
+
+  // A detour comes only after the first or second miss, and only if the course was closed.
+  claim if succeeds and not @detour.is_empty() {
+    result.route is none
+      and 1 <= @tosses.count(toss => toss.route is none) <= 2
+      and is_closed((old @course).with_marker(marker), @child, old @last_row())
+  }
+
+  // Each of its squares is a new one.
+  claim if succeeds {
+    every cell in @detour { not (old @course).squares.has(cell) }
+  }
+
   toss = @judge(marker)
   @tosses.push(toss)
   @course.markers.push(marker)
@@ -150,6 +176,11 @@ pub fn Run.play(edit self, marker: Marker) -> Toss {
 fn Run.chalk_detour(edit self) {
   claim only_adds_squares(old @course, @course) and @tosses == old @tosses and @child == old @child
   claim @frontier == old @frontier
+  claim every cell: Cell {
+    @detour.has(cell) == (@course.squares.has(cell) and not (old @course).squares.has(cell))
+  }
+
+  claim @detour.is_empty() or is_closed(old @course, @child, old @last_row())
 
   @detour = plan_detour(@course, @child, @last_row())
   for cell in @detour { @course.chalk(cell, :both) }

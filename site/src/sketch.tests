@@ -1,5 +1,5 @@
 // Helpers with which tests draw a small course.
-import ./course { Course }
+import ./course { Course, Foot }
 import ./grid { Cell, Point }
 import ./marker { Marker }
 
@@ -31,3 +31,18 @@ pub fn stone_on(lane: Int, row: Int) -> Marker {
 }
 
 pub fn stone_at(x: Int, y: Int) -> Marker { Marker { kind: :stone, center: Point { x, y } } }
+
+pub type Tile = bare | left | right | both | marked
+
+// A course that's four tiles wide. The first is always a free square for her to stand on.
+pub fn tiled(tiles: [Tile]) -> Course {
+  var course = sketch(["B"])
+  for i in 1..tiles.size {
+    cell = at(i % 4, i / 4)
+    if tiles[i] == :bare { continue }
+    course.chalk(cell, Foot.from_name(tiles[i].name) else :both)
+    if tiles[i] == :marked { course.markers.push(stone_on(cell.lane, cell.row)) }
+  }
+
+  course
+}
