@@ -59,6 +59,7 @@ pub fn find_route(course: Course, start: Cell, marker: Marker) -> List<Step>? {
 
 // The squares that she could get to, including her own.
 pub fn reachable_squares(course: Course, start: Cell) -> Set<Cell> {
+  claim terminates
   claim result.has(start)
   claim every cell: Cell {
     if can_get_to(course, start, cell) { result.has(cell) }
@@ -78,6 +79,7 @@ pub fn reachable_squares(course: Course, start: Cell) -> Set<Cell> {
 fn explore(course: Course, start: Cell) -> Map<Cell, Cell> {
   claim result.has(start) and has_only_legal_hops(course, start, result)
   claim every cell, _ in result { is_explored(course, result, cell) }
+  claim terminates
 
   var came_from = Map<Cell, Cell>(), waiting: List<Cell> = [start]
   came_from[start] = start
@@ -88,13 +90,18 @@ fn explore(course: Course, start: Cell) -> Map<Cell, Cell> {
       waiting.has(cell) or is_explored(course, came_from, cell)
     }
 
+    invariant came_from.size <= course.squares.size + 1
+    decreases course.squares.size + 1 - came_from.size + waiting.size
+
     from = waiting.remove(0)
+    spec finished_count = came_from.size - waiting.size
     landings = hops_from(course, from)
     for i, to in landings {
       invariant came_from.has(start)
         and came_from.has(from)
         and has_only_legal_hops(course, start, came_from)
       invariant every cell in waiting { came_from.has(cell) }
+      invariant came_from.size - waiting.size == finished_count
       invariant every cell in landings[..i] { came_from.has(cell) }
       invariant every cell, _ in came_from {
         cell == from or waiting.has(cell) or is_explored(course, came_from, cell)
@@ -104,6 +111,8 @@ fn explore(course: Course, start: Cell) -> Map<Cell, Cell> {
       came_from[to] = from
       waiting.push(to)
     }
+
+    proof pigeonhole(came_from.keys(), cell => cell, course.squares.keys() + [start])
   }
 
   came_from
@@ -127,12 +136,14 @@ fn trace_back(course: Course, start: Cell, came_from: Map<Cell, Cell>, end: Cell
     and came_from.has(end)
     and has_only_legal_hops(course, start, came_from)
   claim is_legal(course, start, result) and result[result.size - 1].cell == end
+  claim terminates
 
   var cell = end, route: List<Step> = [step_on(course, end)]
   while cell != start {
     invariant came_from.has(cell)
       and is_legal(course, cell, route)
       and route[route.size - 1].cell == end
+    decreases found_at(came_from, cell)
 
     cell = came_from.get(cell) else panic("the search never came to this square")
     route.insert(0, step_on(course, cell))
@@ -149,11 +160,18 @@ spec fn can_hop(course: Course, from: Cell, to: Cell) -> Bool {
   are_linked(course, from, to) and is_open(course, to)
 }
 
+// Each square was found after the one that she'd hop there from, so tracing back can't go in a
+// loop.
 spec fn has_only_legal_hops(course: Course, start: Cell, came_from: Map<Cell, Cell>) -> Bool {
   every to, from in came_from {
-    to == start or (came_from.has(from) and can_hop(course, from, to))
+    to == start
+      or (came_from.has(from)
+        and can_hop(course, from, to)
+        and found_at(came_from, from) < found_at(came_from, to))
   }
 }
+
+spec fn found_at(came_from: Map<Cell, Cell>, cell: Cell) -> Int { came_from.position(cell) else 0 }
 
 spec fn is_explored(course: Course, came_from: Map<Cell, Cell>, from: Cell) -> Bool {
   every to: Cell {

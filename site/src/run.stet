@@ -51,6 +51,8 @@ pub type Run {
   }
 
 pub fn Run.new(seed: Int) -> Run {
+  claim terminates
+
   var course = Course(), chalker = Chalker(seed)
   course.chalk(home, :both)
   chalker.draw_to(edit course, rows_ahead)
@@ -72,6 +74,7 @@ pub fn Run.is_over(self) -> Bool {
 // Says what would come of a marker that stopped here, without changing the run.
 pub fn Run.judge(self, marker: Marker) -> Toss {
   spec marked = @course.with_marker(marker)
+  claim terminates
   claim fails == (@is_over() or marks(marker, @child))
   claim if succeeds { result.marker == marker }
 
@@ -119,6 +122,7 @@ pub fn Run.route_to(self, marker: Marker) -> List<Step>? {
 
 // Leaves the marker on the course, and moves the child out to it if she can get there.
 pub fn Run.play(edit self, marker: Marker) -> Toss {
+  claim terminates
   claim fails == (old @is_over() or marks(marker, old @child))
   claim if fails { identical(self, old self) }
   claim if succeeds {
