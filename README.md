@@ -36,9 +36,11 @@ These hold for every course and every toss. Positions are whole millimeters, and
 - Leaving markers aside, the course can be hopped from the start to at least 30 rows beyond where she stands. That's past the horizon, past the longest toss that any aim, sway and luck can make (5.05 m), and past the horizon from wherever that toss has her stop.
 - A detour comes only after the first or second miss, and only if no legal route got to the last row that was drawn. It has at most six squares, each of them new, for both feet and under no marker. The only other squares that a toss adds are beyond that last row, and a miss adds none of those.
 - Every square is in the five lanes that the page draws, and none is behind the start.
+- Starting a run, judging a toss and playing it always come to an end, and never panic, however long the run has been, unless memory runs out.
+- The squares that the search calls reachable are exactly those that some legal route ends on.
 - However she aims, no marker ends up on the square that she's standing on.
 
-The claims are in run.stet, route.stet and flight.stet, and the terms that they use are defined in course.stet and marker.stet. They cover calls that return, and don't say that a call can't panic or that it ends.
+The claims are in run.stet, route.stet and flight.stet, and the terms that they use are defined in course.stet and marker.stet.
 
 ## What's only tested
 

@@ -16,7 +16,7 @@ pub type Chalker { rng: Rng, pub readonly last_fork: Cell }
   claim can_be_fork(@last_fork)
 
 // A fork has room for a spare square on each side.
-spec fn can_be_fork(cell: Cell) -> Bool { 1 <= cell.lane <= 3 and cell.row >= 0 }
+spec fn can_be_fork(cell: Cell) -> Bool { 1 <= cell.lane <= 3 and is_on_grid(cell) }
 
 spec fn is_stretch(from: Cell, to: Cell) -> Bool {
   can_be_fork(from) and can_be_fork(to) and 4 <= to.row - from.row <= 7
@@ -31,7 +31,10 @@ pub fn Chalker.last_row(self) -> Int { @last_fork.row }
 pub spec fn Chalker.has_drawn(self, course: Course) -> Bool {
   is_joined_to_home(course, @last_fork)
     and course.squares.get(@last_fork) == :both
-    and every cell, foot in course.squares { cell.row <= @last_fork.row or foot == :both }
+    and @last_fork.row <= 7 * course.squares.size
+    and every cell, foot in course.squares {
+      cell.row <= @last_fork.row or (cell.row == @last_fork.row + 1 and foot == :both)
+    }
 }
 
 // Whether she could hop here from the start, a row at a time, if there were no markers.
@@ -85,6 +88,8 @@ fn Chalker.draw_stretch(edit self, edit course: Course) {
   stretch = plan_stretch(edit @rng, from, to)
   for cell, foot in stretch {
     invariant only_adds_squares(old course, course)
+    invariant course.squares.size
+      >= old course.squares.size + (if course.squares.has(to) { 1 } else { 0 })
     invariant every done, _ in stretch { _rest.has(done) or course.squares.has(done) }
     invariant every drawn, drawn_for in course.squares {
       (old course).squares.has(drawn) or stretch.get(drawn) == drawn_for

@@ -17,6 +17,7 @@ pub fn Course.new() -> Course { Course {} }
 pub fn Course.chalk(edit self, cell: Cell, foot: Foot) {
   proved require is_on_grid(cell)
   claim only_adds_squares(old self, self) and @squares.has(cell)
+  claim @squares.size == old @squares.size + (if (old @squares).has(cell) { 0 } else { 1 })
   claim every other, drawn_for in @squares {
     (old @squares).has(other) or (other == cell and drawn_for == foot)
   }
@@ -25,6 +26,7 @@ pub fn Course.chalk(edit self, cell: Cell, foot: Foot) {
 }
 
 pub fn Course.with_marker(self, marker: Marker) -> Course {
+  claim never panics
   claim identical(result.squares, @squares) and result.markers == @markers + [marker]
 
   Course { squares: @squares, markers: @markers + [marker] }

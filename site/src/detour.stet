@@ -1,7 +1,7 @@
 // Plans the squares that she chalks to get past her own markers. Without these, one marker that
 // closed the course would cost all three misses.
 import ./course { Course, is_bare }
-import ./grid { Cell, is_on_grid, lane_count }
+import ./grid { Cell, is_on_grid, lane_count, last_possible_row }
 import ./route { is_closed, reachable_squares }
 
 const most_squares = 6
@@ -9,6 +9,8 @@ const most_squares = 6
 // Returns the cells on which squares for both feet would get her nearest to the goal. There are
 // none if she can get there already, or if she's so hemmed in that none would help.
 pub fn plan_detour(course: Course, child: Cell, goal_row: Int) -> List<Cell> {
+  proved require course.squares.has(child) and goal_row < last_possible_row
+  claim every cell in result { cell.row <= goal_row + 1 }
   claim result.size <= most_squares and every cell in result { is_bare(course, cell) }
   claim result.is_empty() or is_closed(course, child, goal_row)
 
@@ -31,6 +33,7 @@ pub fn plan_detour(course: Course, child: Cell, goal_row: Int) -> List<Cell> {
 // The farthest row that she can reach, and then the number of squares. The second lets a step to
 // the side count as progress.
 fn progress(course: Course, child: Cell) -> (Int, Int) {
+  proved require is_on_grid(child)
   claim is_closed(course, child, result.0 + 1)
 
   reachable = reachable_squares(course, child)
@@ -48,7 +51,8 @@ fn with_square(take course: Course, cell: Cell) -> Course {
 
 // The farthest come first, so that a tie doesn't lead her backward.
 fn bare_cells_near(course: Course, middle_row: Int) -> List<Cell> {
-  claim every cell in result { is_bare(course, cell) }
+  proved require 0 <= middle_row <= last_possible_row - 2
+  claim every cell in result { is_bare(course, cell) and cell.row <= middle_row + 2 }
 
   var cells = List<Cell>()
   for row in reverse max(middle_row - 2, 0)..=middle_row + 2 {

@@ -1,5 +1,5 @@
 // How an aim turns into a marker on the ground: her arm's sway, the flight, and the skid.
-import ./grid { Cell, Point, lane_count, square_size }
+import ./grid { Cell, Point, is_on_grid, lane_count, square_size }
 import ./marker { Kind, Marker, clears_cells_behind, marks }
 
 // The sidewalk is this much wider than the grid on each side. The grass stops any skid.
@@ -93,6 +93,8 @@ pub proof fn tosses_have_a_limit(
   seconds: F64,
   luck: Luck,
 ) {
+  require is_on_grid(child)
+
   spec aim = swayed(kind, child, within_range(kind, child, target), tosses_made, seconds)
   claim launch(kind, child, aim, luck).marker.center.y <= child.center().y + longest_toss
 }

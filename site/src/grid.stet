@@ -35,8 +35,14 @@ pub fn Point.toward(self, other: Point, share: F64) -> Point {
   }
 }
 
+// A course that went this far would have more squares than a Map can hold. So this limits no run,
+// and shows that no square's place can overflow.
+pub const last_possible_row = 1_000_000_000_000
+
 // The page draws these cells, from the start onward, and no others.
-pub spec fn is_on_grid(cell: Cell) -> Bool { 0 <= cell.lane < lane_count and cell.row >= 0 }
+pub spec fn is_on_grid(cell: Cell) -> Bool {
+  0 <= cell.lane < lane_count and 0 <= cell.row <= last_possible_row
+}
 
 // A point that a claim speaks of. Its numbers have no limit, so they can't overflow.
 pub spec data Spot { x: Int, y: Int }

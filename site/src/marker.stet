@@ -1,5 +1,5 @@
 // The things that are tossed, and what they touch where they lie.
-import ./grid { Cell, Point, Spot, is_in_cell, is_on_line, line_width, square_size }
+import ./grid { Cell, Point, Spot, is_in_cell, is_on_grid, is_on_line, line_width, square_size }
 
 pub table Kind | label: Str   | radius: Int {
   beanbag      | "Beanbag"    | 90
@@ -48,6 +48,8 @@ pub spec fn is_within_reach(marker: Marker, cell: Cell) -> Bool {
 }
 
 pub fn Marker.touches(self, cell: Cell) -> Bool {
+  proved require is_on_grid(cell)
+  claim never panics
   claim result == marks(self, cell)
 
   proof stays_in_its_box(self)
@@ -61,6 +63,8 @@ pub fn Marker.touches(self, cell: Cell) -> Bool {
 }
 
 pub fn Marker.is_beside(self, cell: Cell) -> Bool {
+  proved require is_on_grid(cell)
+  claim never panics
   claim result == is_within_reach(self, cell)
 
   @reaches(@nearest_in_box(cell.center(), square_size / 2 + square_size))
@@ -75,11 +79,18 @@ fn Marker.nearest_in_box(self, middle: Point, half_side: Int) -> Point {
 
 fn Marker.reaches(self, point: Point) -> Bool {
   proof covers_nearer(self, Spot { x: point.x, y: point.y })
+  proof stays_in_its_box(self)
+
+  // The square of a much longer distance could overflow.
+  if not (point.x - square_size < @center.x < point.x + square_size) { return false }
+  if not (point.y - square_size < @center.y < point.y + square_size) { return false }
   (across, along) = (point.x - @center.x, point.y - @center.y)
   across * across + along * along <= @kind.radius * @kind.radius
 }
 
 pub fn Marker.touches_line(self, cell: Cell) -> Bool {
+  proved require is_on_grid(cell)
+  claim never panics
   claim result == crosses_line(self, cell)
 
   // These are the nearest points of the square's four sides.

@@ -1,6 +1,6 @@
 // Finds the child's way over the course, by a breadth-first search of all its squares.
 import ./course { Course, Foot, are_linked, is_open }
-import ./grid { Cell }
+import ./grid { Cell, is_on_grid }
 import ./marker { Marker, is_within_reach }
 
 // A square that she stands on, and the foot that she stands on it with.
@@ -59,8 +59,14 @@ pub fn find_route(course: Course, start: Cell, marker: Marker) -> List<Step>? {
 
 // The squares that she could get to, including her own.
 pub fn reachable_squares(course: Course, start: Cell) -> Set<Cell> {
+  proved require is_on_grid(start)
   claim terminates
+  claim never panics
   claim result.has(start)
+  claim if is_open(course, start) {
+    every cell in result { can_get_to(course, start, cell) }
+  }
+
   claim every cell: Cell {
     if can_get_to(course, start, cell) { result.has(cell) }
   }
@@ -72,11 +78,18 @@ pub fn reachable_squares(course: Course, start: Cell) -> Set<Cell> {
     routes_stay_inside(course, start, came_from, route, route.size - 1)
   }
 
+  prove every cell, _ in came_from {
+    if is_open(course, start) { can_get_to(course, start, cell) }
+  } by {
+    prove is_legal(course, start, trace_back(course, start, came_from, cell))
+  }
+
   Set.of(came_from.keys())
 }
 
 // Maps each square that she can get to, nearest first, to the one that she'd hop there from.
 fn explore(course: Course, start: Cell) -> Map<Cell, Cell> {
+  proved require is_on_grid(start)
   claim result.has(start) and has_only_legal_hops(course, start, result)
   claim every cell, _ in result { is_explored(course, result, cell) }
   claim terminates
@@ -125,6 +138,8 @@ const moves = [
 ]
 
 fn hops_from(course: Course, from: Cell) -> List<Cell> {
+  proved require is_on_grid(from)
+  claim never panics
   claim every to: Cell { result.has(to) == can_hop(course, from, to) }
 
   nearby = moves.map(((lanes, rows)) => from.shifted(lanes, rows))
@@ -137,12 +152,14 @@ fn trace_back(course: Course, start: Cell, came_from: Map<Cell, Cell>, end: Cell
     and has_only_legal_hops(course, start, came_from)
   claim is_legal(course, start, result) and result[result.size - 1].cell == end
   claim terminates
+  claim never panics
 
   var cell = end, route: List<Step> = [step_on(course, end)]
   while cell != start {
     invariant came_from.has(cell)
       and is_legal(course, cell, route)
       and route[route.size - 1].cell == end
+    invariant route.size + found_at(came_from, cell) <= came_from.size
     decreases found_at(came_from, cell)
 
     cell = came_from.get(cell) else panic("the search never came to this square")

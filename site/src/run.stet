@@ -44,7 +44,7 @@ pub type Run {
     @course.squares.get(cell) == :both and is_open(@course, cell)
   }
   // No stretch of sidewalk is scored twice.
-  claim @tosses.sum(toss => toss.score) <= @frontier
+  claim @tosses.sum(toss => toss.score) <= @frontier and @frontier >= 0
   // No toss costs her ground, and one that's said to score nothing didn't score.
   claim every toss in @tosses {
     toss.score == 0 or (toss.score > 0 and toss.lie == :clean and toss.route is not none)
@@ -52,6 +52,7 @@ pub type Run {
 
 pub fn Run.new(seed: Int) -> Run {
   claim terminates
+  claim never panics
 
   var course = Course(), chalker = Chalker(seed)
   course.chalk(home, :both)
@@ -75,6 +76,7 @@ pub fn Run.is_over(self) -> Bool {
 pub fn Run.judge(self, marker: Marker) -> Toss {
   spec marked = @course.with_marker(marker)
   claim terminates
+  claim never panics
   claim fails == (@is_over() or marks(marker, @child))
   claim if succeeds { result.marker == marker }
 
@@ -111,7 +113,7 @@ pub fn Run.judge(self, marker: Marker) -> Toss {
   if marker.touches(@child) { fail Refusal.lands_on_child }
   lie = @course.lie_of(marker)
   route = find_route(@course.with_marker(marker), @child, marker)
-  gain = max(centimeters_to(marker) - @frontier, 0)
+  gain = max(centimeters_to(marker), @frontier) - @frontier
   Toss { marker, lie, route, score: if lie == :clean and route is not none { gain } else { 0 } }
 }
 
@@ -123,6 +125,7 @@ pub fn Run.route_to(self, marker: Marker) -> List<Step>? {
 // Leaves the marker on the course, and moves the child out to it if she can get there.
 pub fn Run.play(edit self, marker: Marker) -> Toss {
   claim terminates
+  claim never panics
   claim fails == (old @is_over() or marks(marker, old @child))
   claim if fails { identical(self, old self) }
   claim if succeeds {

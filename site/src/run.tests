@@ -49,3 +49,9 @@ test "a marker can't land on her own square" {
   var run = run_on(two_lanes)
   expect run.play(stone_at(1250, 560)) fails Refusal.lands_on_child
 }
+
+test "a marker is judged however far away it is" {
+  (x, y) = (each(Int.min_value(), 1250, Int.max_value()), each(Int.min_value(), Int.max_value()))
+  toss = run_on(two_lanes).judge(stone_at(x, y))
+  expect toss.is_miss() and toss.lie == :off_course and toss.score == 0
+}
