@@ -47,7 +47,7 @@ pub view MarkerArt(kind: Kind) {
       <path d="M -30 6 Q -2 -4 22 -30" class="vein"/>
     }
     :cap => {
-      <circle r="44" class="crimp"/>
+      <circle r="44" stroke-width="12" class="crimp"/>
       <circle r="39" fill="#ff4d3d"/>
       <circle r="20" fill="white"/>
       <circle r="10" fill="#ff4d3d"/>
