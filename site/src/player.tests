@@ -5,6 +5,10 @@ import ./grid { Point }
 
 // Course 7 begins like this, with lanes 0 to 4 from the left.
 //
+//  12  . R R . .
+//  11  B B . . .
+//  10  . R L . .
+//   9  . R . L .
 //   8  . R . B .
 //   7  . R . B .
 //   6  . . R L .
