@@ -54,11 +54,22 @@ pub fn swayed(kind: Kind, child: Cell, aim: Point, tosses_made: Int, seconds: F6
     result.y <= aim.y + most_sway
   }
 
-  tiredness = F64(min(tosses_made, tosses_until_tired)) / F64(tosses_until_tired)
-  size_when_fresh = handling(kind).sway * (25.0 + 0.04 * F64(aim.y - child.center().y))
-  size = size_when_fresh * (1.0 + 2.0 * tiredness)
-  angle = seconds * (2.2 + 2.0 * tiredness)
+  size = sway_size(kind, aim.y - child.center().y, tosses_made)
+  angle = seconds * (2.2 + 2.0 * tiredness(tosses_made))
   Point { x: aim.x + swing(size, angle), y: aim.y + swing(0.8 * size, 1.41 * angle) }
+}
+
+fn tiredness(tosses_made: Int) -> F64 {
+  claim if tosses_made >= 0 { 0.0 <= result <= 1.01 }
+
+  F64(min(tosses_made, tosses_until_tired)) / F64(tosses_until_tired)
+}
+
+fn sway_size(kind: Kind, distance: Int, tosses_made: Int) -> F64 {
+  claim if 0 <= distance <= handling(kind).range and tosses_made >= 0 { 1.0 <= result <= 490.0 }
+
+  size_when_fresh = handling(kind).sway * (25.0 + 0.04 * F64(distance))
+  size_when_fresh * (1.0 + 2.0 * tiredness(tosses_made))
 }
 
 fn swing(size: F64, angle: F64) -> Int {

@@ -14,6 +14,11 @@ pub data Point { x: Int, y: Int }
 pub data Cell { lane: Int, row: Int }
 
 pub fn Cell.center(self) -> Point {
+  // Half a square either way from it is still in the cell.
+  spec half = square_size / 2
+  claim is_in_cell(Spot { x: result.x - half, y: result.y - half }, self)
+  claim is_in_cell(Spot { x: result.x + half, y: result.y + half }, self)
+
   Point { x: @lane * square_size + square_size / 2, y: @row * square_size + square_size / 2 }
 }
 

@@ -69,3 +69,15 @@ test "aiming shows the route that she'd take, or that there's none" {
   aim_at(tab, -260, 950)
   expect tab.is_visible("No route") and tab.count(css(".route")) == 0
 }
+
+test "aiming at the horizon only tosses as far as her arm can" {
+  tab = open_course_7()
+  tab.press("1")
+  point_at_ground(tab, 1250, 7000)
+  tab.pointer_down()
+  tab.pointer_up()
+  wait(850ms)
+
+  // A beanbag flies 1650 mm at most, and slides on by 3%.
+  expect first_camera.point_at(drawn_at(tab, ".marker")).y == 250 + 1699
+}

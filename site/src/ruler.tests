@@ -1,5 +1,5 @@
-// Measures the picture in millimeters of sidewalk. It doesn't use Camera, so that a slip there can't
-// move the drawing and the ruler together.
+// Measures the picture in millimeters of sidewalk. It doesn't use Camera, so that a slip there
+// can't move the drawing and the ruler together.
 import test_tabs { BrowserTab, css }
 import ./player { square }
 

@@ -16,3 +16,12 @@ test "each kind of toss gets its own verdict" {
     expect verdict.tone == tone and verdict.headline == headline
   }
 }
+
+test "a miss behind two whole rows of markers gets no detour, and says so" {
+  var run = Run(7)
+
+  // Each of these lies on a corner, and so touches two lanes of rows 1 and 2.
+  for x in [500, 1500, 2000] { expect not run.play(stone_at(x, 1000)).is_miss() }
+  expect run.play(stone_on(2, 5)).is_miss()
+  expect news_of_the_way_ahead(run, is_walled_in: true) == "She has no room for a detour."
+}
