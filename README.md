@@ -27,26 +27,46 @@ SPEC.md leaves these open, and this is how the page settles them.
 
 These hold for every course and every toss. Positions are whole millimeters, and a marker is a disc.
 
+**Her route**
+
 - Every step of her route is on a drawn square that no marker touches, including the one just tossed. It's made with that square's foot, by a legal hop or leap. The route starts where she stands and ends beside the marker.
 - A toss is called unreachable exactly when no such route exists.
+- The squares that the search finds, which decide what's faded, are exactly those that a legal route ends on.
+
+**The score and the verdict**
+
 - A marker that touches chalk scores zero, and so does one that's unreachable or in no square. Any other scores just the new ground, so the total never exceeds the distance to the farthest marker that she has reached.
 - A marker that she reaches is called "On the line" exactly when it touches chalk, and "Off the course" exactly when it touches no square. Any other lies wholly inside a square. The verdict is a good one exactly when the toss scored.
 - The run is over exactly when three tosses have been unreachable, and it then takes no more.
-- Every marker stays where it fell, and a square never changes once it's drawn.
-- Leaving markers aside, the course can be hopped from the start to at least 30 rows beyond where she stands. That's past the horizon, past the longest toss that any aim, sway and luck can make (5.05 m), and past the horizon from wherever that toss has her stop.
-- A detour comes only after the first or second miss, and only if no legal route got to the last row that was drawn. It has at most six squares, each of them new, for both feet and under no marker. The only other squares that a toss adds are beyond that last row, and a miss adds none of those.
-- Every square is in the five lanes that the page draws, and none is behind the start.
-- Starting a run, judging a toss and playing it always come to an end, and never panic, however long the run has been, unless memory runs out.
-- The squares that the search calls reachable are exactly those that some legal route ends on.
-- However she aims, no marker ends up on the square that she's standing on.
 
-The claims are in run.stet, route.stet and flight.stet, and the terms that they use are defined in course.stet and marker.stet.
+**The course**
+
+- Every marker stays where it fell, and a square never changes once it's drawn. Every square is in one of the five lanes, and none is behind the start.
+- However she aims, no marker ends up on the square that she's standing on, or more than 5.05 m ahead of her.
+- Leaving markers aside, the course can be hopped from the start to at least 30 rows beyond her. That's past her horizon, past any toss, and past the horizon from wherever that toss has her stop.
+- A detour comes only after the first or second miss, and only if no legal route got to the course's last fork. It has at most six squares, each of them new, for both feet and under no marker. The only other squares that a toss adds are beyond that fork, and a miss adds none of those.
+
+**Every turn ends.** Starting a run, searching the course, judging a toss and playing it always come to an end, and never panic, however long the run has been, unless memory runs out.
+
+The main claims are in run.stet, route.stet, flight.stet, horizon.stet and wording.stet. The terms that they use are defined in grid.stet, marker.stet, course.stet, route.stet and chalker.stet.
+
+### Where the proofs stop
+
+- No claim says what the page draws, or that it hands the rules the right aim.
+- No claim says that she ever gets a detour, or that one helps.
+- The claims about aiming, flight, the horizon and the verdict's words cover calls that return. Those functions, the animation and the views aren't proved never to panic.
+- The horizon is covered where a turn starts and where it stops. If a route went far past its marker and doubled back, the player could glimpse the course's end on the way.
+- No claim says how long a turn takes. Each search covers the whole course, so aiming and detours get slower as a run goes on.
 
 ## What's only tested
 
-- That the page shows what those rules decide: the squares and their lines, the markers, each square that she lands on and her feet there, the route preview, the score and the summary.
-- That her route has the fewest hops, and that the faded squares are those that she can't get to.
-- That she gets a detour when one would help, and that it gets her farther.
+- That the page shows what those rules decide: the squares, their fading, the route preview, the verdict, the score and the summary. These tests all use the start of course 7.
+- That the chalk and all three markers are drawn within 2 mm of where they're judged, in a desktop's window and a phone's, after the camera has moved. The chalk and a beanbag are also measured while it moves.
+- Her feet at every frame of several turns, with each foot, a leap over a marker, a miss and a detour.
+- That her route has the fewest hops.
+- That a detour gets her farther, and at least as far as any one new square could. Nothing says that its squares are the best six.
+- That no miss would have been reachable if more of the course had been drawn.
+- A run of over 160 tosses and 300 m, with its detour and its end, played without the page.
 - Each marker's range, skid and sway, the controls, the best score, and the layout on a phone.
 
 A test plays a turn with the sound on, but nothing checks how it sounds.
@@ -58,6 +78,7 @@ It's all in site/src.
 | Part | Files |
 |-|-|
 | The rules, which have no vars or views | grid, marker, course, route, chalker, detour, flight, run |
+| Only claims and lemmas | horizon, proofs/chalker |
 | Other plain functions | camera, motion, wording |
 | State and input | game, hand, keys, best, sound, frames |
 | The picture | scene, sky, street, ground, squares, guides, marker_art, child |
