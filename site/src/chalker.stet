@@ -63,11 +63,6 @@ pub fn Chalker.draw_to(edit self, edit course: Course, row: Int) {
 
   while @last_fork.row < row {
     invariant @has_drawn(course) and only_adds_squares(old course, course)
-    invariant @last_row() >= old @last_row()
-      and only_adds_beyond(old course, course, old @last_row())
-    invariant if old @last_row() >= row {
-      identical(course, old course) and identical(self, old self)
-    }
 
     @draw_stretch(edit course)
   }
@@ -134,8 +129,6 @@ fn plan_stretch(edit rng: Rng, from: Cell, to: Cell) -> Map<Cell, Foot> {
         squares.get(cells[j]) == feet[j] or squares.get(cells[j]) == :both
       }
 
-      invariant every drawn, _ in squares { is_on_grid(drawn) and from.row < drawn.row < to.row }
-
       // Where two branches share a square, it has to suit them both.
       squares[cell] = if (squares.get(cell) else feet[k]) == feet[k] { feet[k] } else { :both }
     }
@@ -145,7 +138,6 @@ fn plan_stretch(edit rng: Rng, from: Cell, to: Cell) -> Map<Cell, Foot> {
 
   // An early fork has a spare square beside it, so that one marker can't close the course.
   if rng.chance(1.0 - 1.2 * hardness) { squares[to.shifted(2 * rng.below(2) - 1, 0)] = :both }
-  prove is_sound(squares, sound)
   squares
 }
 

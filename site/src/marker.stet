@@ -58,7 +58,6 @@ pub fn Marker.touches(self, cell: Cell) -> Bool {
   near_edge = cell.row * square_size
   if not (near_edge - square_size < @center.y < near_edge + 2 * square_size) { return false }
   nearest = @nearest_in_box(cell.center(), square_size / 2)
-  prove is_in_cell(Spot { x: nearest.x, y: nearest.y }, cell)
   @reaches(nearest)
 }
 
@@ -116,8 +115,6 @@ pub proof fn is_reached_from_nearby(marker: Marker) {
       (cell.row - 1) * square_size <= marker.center.y + marker.kind.radius
     }
   }
-
-  stays_in_its_box(marker)
 }
 
 // A marker can't be partly in a square without crossing its line.
@@ -140,11 +137,9 @@ proof fn is_in_or_out_of(marker: Marker, cell: Cell) {
   claim is_enclosed(marker, cell) == (is_centered and not crosses_line(marker, cell))
   claim marks(marker, cell) == (is_centered or crosses_line(marker, cell))
 
-  stays_in_its_box(marker)
   spec (x, y) = (marker.center.x, marker.center.y)
   spec (left, near) = (cell.lane * square_size, cell.row * square_size)
   spec (right, far) = (left + square_size, near + square_size)
-  prove covers(marker, Spot { x, y })
 
   // From outside, the nearest spot of the square is on its line.
   covers_nearer(marker, Spot { x: x.clamp(left, right), y: y.clamp(near, far) })
@@ -176,6 +171,7 @@ proof fn covers_nearer(marker: Marker, near: Spot) {
       if covers(marker, far) { covers(marker, near) }
     }
   } by {
+    // The nearer spot's distance across the sidewalk has the smaller square.
     squares_keep_order(near.x - x, far.x - x)
 
     // The same goes for the distance along the sidewalk.

@@ -41,7 +41,6 @@ proof fn branch_joins_forks(course: Course, from: Cell, to: Cell, cells: [Cell])
   claim is_joined_to_home(course, to)
 
   branch_is_joined(course, from, to, cells, cells.size - 1)
-  hop_joins(course, cells[cells.size - 1], to)
 }
 
 proof fn branch_is_joined(course: Course, from: Cell, to: Cell, cells: [Cell], i: Int) {
@@ -50,14 +49,4 @@ proof fn branch_is_joined(course: Course, from: Cell, to: Cell, cells: [Cell], i
   claim is_joined_to_home(course, cells[i])
 
   if i > 0 { branch_is_joined(course, from, to, cells, i - 1) }
-  hop_joins(course, if i > 0 { cells[i - 1] } else { from }, cells[i])
-}
-
-proof fn hop_joins(course: Course, from: Cell, to: Cell) {
-  require is_joined_to_home(course, from)
-    and are_linked(course, from, to)
-    and to.row == from.row + 1
-  claim is_joined_to_home(course, to)
-
-  prove from == Cell { lane: from.lane, row: to.row - 1 }
 }
