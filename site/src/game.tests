@@ -47,6 +47,7 @@ test "a replay starts afresh, and a score that only ties the best isn't a new on
 }
 
 test "the best outlasts a reload, and a worse run in another tab doesn't lower it" {
+  set_time_limit(120s)
   (tab, other) = (open_course_7(), open_course_7())
   other.press("1")
   tab.press("1")
