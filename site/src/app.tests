@@ -117,6 +117,18 @@ test "a marker that closes the course fades what's beyond it, and a miss earns a
   expect tab.count(css(".fresh")) == 1 and tab.count(css("{square(3, 5)}.reachable")) == 1
 }
 
+test "a marker isn't called unreachable while a route to it is drawn" {
+  set_time_limit(120s)
+  tab = open_course_7()
+  toss_beanbag(tab, 740, 1450)
+  toss_beanbag(tab, 2240, 950)
+  toss_beanbag(tab, 1740, 1450)
+
+  // She's still aiming at the marker that she missed, and her detour now leads there.
+  expect tab.count(css(".route")) == 1 and tab.count(css(".miss.used")) == 1
+  expect not tab.is_visible("Unreachable!")
+}
+
 test "the keys do nothing behind the rules, and work again once those are closed" {
   tab = open_course_7()
   tab.click("How to play")
