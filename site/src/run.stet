@@ -43,6 +43,10 @@ pub type Run {
   claim every cell in @detour {
     @course.squares.get(cell) == :both and is_open(@course, cell)
   }
+  // Only a detour can have opened a route to a marker that she has just missed.
+  claim if @tosses.last() is some(last) and last.route is none and @detour.is_empty() {
+    every route: List<Step> { not leads_to(@course, @child, route, last.marker) }
+  }
   // No stretch of sidewalk is scored twice.
   claim @tosses.sum(toss => toss.score) <= @frontier and @frontier >= 0
   // No toss costs her ground, and one that's said to score nothing didn't score.
@@ -181,6 +185,7 @@ pub fn Run.play(edit self, marker: Marker) -> Toss {
 }
 
 fn Run.chalk_detour(edit self) {
+  proved require @detour.is_empty()
   claim only_adds_squares(old @course, @course) and @tosses == old @tosses and @child == old @child
   claim @frontier == old @frontier
   claim every cell: Cell {
@@ -190,7 +195,12 @@ fn Run.chalk_detour(edit self) {
   claim @detour.is_empty() or is_closed(old @course, @child, old @last_row())
 
   @detour = plan_detour(@course, @child, @last_row())
-  for cell in @detour { @course.chalk(cell, :both) }
+  for cell in @detour {
+    invariant if @detour.is_empty() { identical(@course, old @course) }
+
+    @course.chalk(cell, :both)
+  }
+
   proof stays_joined(old @course, @course, @chalker.last_fork)
 }
 

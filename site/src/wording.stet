@@ -1,4 +1,5 @@
 // What the page says about a run.
+import ./route { Step, leads_to }
 import ./run { Run, misses_allowed }
 
 pub type Tone = plain | good | poor | bad
@@ -25,6 +26,11 @@ pub fn verdict_on_last_toss(run: Run) -> Verdict {
       and (result.headline == "Off the course") == (is_reached and last.lie == :off_course)
       and (result.headline == "No new ground")
         == (is_reached and last.lie == :clean and last.score == 0)
+  }
+
+  // The verdict is shown with the course as it is now, which may have gained a detour.
+  claim if run.tosses.last() is some(last) and result.headline == "Unreachable!" {
+    every route: List<Step> { not leads_to(run.course, run.child, route, last.marker) }
   }
 
   // The player is congratulated for each toss that scored, and for no other.
