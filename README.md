@@ -30,7 +30,7 @@ These hold for every course and every toss. Positions are whole millimeters, and
 **Her route**
 
 - Every step of her route is on a drawn square that no marker touches, including the one just tossed. It's made with that square's foot, by a legal hop or leap. The route starts where she stands and ends beside the marker.
-- A toss is called unreachable exactly when no such route exists.
+- A toss is a miss exactly when no such route exists. The verdict says "Unreachable!" only if there's still none on the squares that are drawn with it. After a detour it says "She was stuck!"
 - The squares that the search finds, which decide what's faded, are exactly those that a legal route ends on.
 
 **The score and the verdict**

@@ -76,7 +76,7 @@ test "a marker on bare sidewalk scores nothing, and is a miss only if she can't 
   toss_beanbag(tab, 1240, 950)
   expect announcement(tab)[0] == "Off the course" and tab.count(css(".miss.used")) == 0
   toss_beanbag(tab, -260, 950)
-  expect announcement(tab) == ["Unreachable!", "No hopping route gets there. That's miss 1 of 3."]
+  expect announcement(tab) == ["Unreachable!", "No hopping route got there. That's miss 1 of 3."]
   expect claimed(tab) == "0.00 m" and tab.count(css(".miss.used")) == 1
 }
 
@@ -110,7 +110,7 @@ test "a marker that closes the course fades what's beyond it, and a miss earns a
 
   // This lands cleanly in a square, but she can't get there.
   toss_beanbag(tab, 1740, 1450)
-  expect announcement(tab)[0] == "Unreachable!"
+  expect announcement(tab)[0] == "She was stuck!"
     and claimed(tab) == "2.22 m"
     and stands_on(tab, 4, 3)
   expect announcement(tab)[2] == "So she has chalked a detour."

@@ -21,7 +21,8 @@ const invitation = Verdict {
 pub fn verdict_on_last_toss(run: Run) -> Verdict {
   claim if run.tosses.last() is some(last) {
     is_reached = last.route is not none
-    (result.headline == "Unreachable!") == not is_reached
+    (result.headline == "Unreachable!") == (not is_reached and run.detour.is_empty())
+      and (result.headline == "She was stuck!") == (not is_reached and not run.detour.is_empty())
       and (result.headline == "On the line") == (is_reached and last.lie == :on_chalk)
       and (result.headline == "Off the course") == (is_reached and last.lie == :off_course)
       and (result.headline == "No new ground")
@@ -38,8 +39,10 @@ pub fn verdict_on_last_toss(run: Run) -> Verdict {
 
   toss = run.tosses.last() else return invitation
   if toss.is_miss() {
-    detail = "No hopping route gets there. That's miss {run.misses()} of {misses_allowed}."
-    return Verdict { tone: :bad, headline: "Unreachable!", detail }
+    // A detour often leads to the marker, so it may not be unreachable any more.
+    headline = if run.detour.is_empty() { "Unreachable!" } else { "She was stuck!" }
+    detail = "No hopping route got there. That's miss {run.misses()} of {misses_allowed}."
+    return Verdict { tone: :bad, headline, detail }
   }
 
   match toss.lie {

@@ -6,9 +6,10 @@ test "each kind of toss gets its own verdict" {
   tosses = [
     (stone_on(1, 3), Tone.good, "+1.75 m"),
     (stone_on(4, 2), Tone.poor, "No new ground"),
-    (stone_at(2091, 1750), Tone.bad, "Unreachable!"),
+    (stone_at(2091, 1750), Tone.bad, "She was stuck!"),
     (stone_at(435, 1750), Tone.poor, "On the line"),
     (stone_at(434, 1750), Tone.poor, "Off the course"),
+    (stone_at(-260, 1750), Tone.bad, "Unreachable!"),
   ]
   for (marker, tone, headline) in tosses {
     _ = run.play(marker)
