@@ -14,6 +14,13 @@ test "a detour gets her past a whole row of markers, and another beyond it" {
   expect reachable_squares(course, at(2, 0)).any(cell => cell.row >= 6)
 }
 
+test "a detour goes back and around, if the way that leads ahead is a dead end" {
+  // This is from a run on course 4656.
+  var course = sketch(["R.L..", "xxLR.", ".xxR.", ".xx..", ".BxL.", "R.x.x", "x.xBx"])
+  for cell in plan_detour(course, at(1, 2), 6) { course.chalk(cell, :both) }
+  expect reachable_squares(course, at(1, 2)).any(cell => cell.row >= 6)
+}
+
 test "she draws nothing if nothing would help" {
   expect plan_detour(sketch(["..L..", "xxxxx", "xxxxx", "..R.."]), at(2, 0), 3).is_empty()
 }
