@@ -1,3 +1,4 @@
+import random
 import ./sketch { Tile, at, sketch, tiled }
 
 test "an open course needs no detour" {
@@ -47,5 +48,34 @@ test "a detour gets her farther, and at least as far as any one square could" (t
     for lane in 0..lane_count {
       expect reached >= min(farthest_row_with(course, [at(lane, row)]), goal_row)
     }
+  }
+}
+
+// Seven rows that are thick with markers. Few cells are bare, so every choice of them can be tried.
+fn crowded(seed: Int) -> (Course, List<Cell>) {
+  var rng = random.new(seed)
+  var letters = List.filled_by(35, _ => ["x", "x", "x", "x", "L", "R", "B"][rng.below(7)])
+  for _ in 0..9 { letters[rng.below(35)] = "." }
+  letters[0] = "B"
+  course = sketch(List.filled_by(7, row => letters[5 * row..5 * row + 5].join("")).reversed())
+  (course, List.filled_by(35, i => at(i % 5, i / 5)).filter(cell => not course.squares.has(cell)))
+}
+
+fn choices_of_up_to_six(cells: [Cell]) -> List<List<Cell>> {
+  var choices: List<List<Cell>> = [[]]
+  for cell in cells {
+    choices += choices.filter(it => it.size < 6).map(it => it + [cell])
+  }
+
+  choices
+}
+
+test "no six squares get her farther than her detour, and no fewer get her as far" (seed: u32) {
+  (course, bare) = crowded(seed)
+  detour = plan_detour(course, at(0, 0), 5)
+  reached = min(farthest_row_with(course, detour), 5)
+  for choice in choices_of_up_to_six(bare) {
+    rival = min(farthest_row_with(course, choice), 5)
+    expect rival < reached or (rival == reached and choice.size >= detour.size)
   }
 }
