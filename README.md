@@ -64,7 +64,7 @@ The main claims are in run.stet, route.stet, flight.stet, horizon.stet and wordi
 - That the chalk and all three markers are drawn within 2 mm of where they're judged, in a desktop's window and a phone's, after the camera has moved. The chalk and a beanbag are also measured while it moves.
 - Her feet at every frame of several turns, with each foot, a leap over a marker, a miss and a detour.
 - That her route has the fewest hops.
-- That a detour gets her farther, and at least as far as any one new square could. Nothing says that its squares are the best six.
+- That no six squares would get her farther than her detour does, and no fewer would get her as far. It's compared with every choice, on small and crowded courses.
 - That no miss would have been reachable if more of the course had been drawn.
 - A run of over 160 tosses and 300 m, with its detour and its end, played without the page.
 - Each marker's range, skid and sway, the controls, the best score, and the layout on a phone.

@@ -137,7 +137,7 @@ const moves = [
   (0, 2), (-2, 2), (2, 2), (-2, 0), (2, 0), (0, -2), (-2, -2), (2, -2),
 ]
 
-fn hops_from(course: Course, from: Cell) -> List<Cell> {
+pub fn hops_from(course: Course, from: Cell) -> List<Cell> {
   proved require is_on_grid(from)
   claim never panics
   claim every to: Cell { result.has(to) == can_hop(course, from, to) }
