@@ -26,3 +26,10 @@ test "a miss behind two whole rows of markers gets no detour, and says so" {
   expect run.play(stone_on(2, 5)).is_miss()
   expect news_of_the_way_ahead(run, is_walled_in: true) == "She has no room for a detour."
 }
+
+test "the page doesn't offer a detour that she has no room for" {
+  var run = Run(7)
+  for x in [500, 1500, 2000] { _ = run.play(stone_at(x, 1000)) }
+  news = news_of_the_way_ahead(run, is_walled_in: true)
+  expect news == "The way ahead is closed. Claim what's left!"
+}
