@@ -1,3 +1,5 @@
+import random
+import ./route { reachable_squares }
 import ./sketch { stone_at, stone_on }
 
 // player.tests has a map of course 7.
@@ -32,4 +34,24 @@ test "the page doesn't offer a detour that she has no room for" {
   for x in [500, 1500, 2000] { _ = run.play(stone_at(x, 1000)) }
   news = news_of_the_way_ahead(run, is_walled_in: true)
   expect news == "The way ahead is closed. Claim what's left!"
+}
+
+fn is_shut(run: Run) -> Bool {
+  reachable_squares(run.course, run.child).all(cell => cell.row < run.last_row())
+}
+
+test "the news is true of the way ahead, and of what a miss would buy" (seed: u32) {
+  var run = Run(seed), rng = random.new(seed)
+  for _ in 0..12 {
+    // Stones on the corners just ahead of her soon wall her in.
+    _ = run.play(stone_at(500 * rng.between(1, 4), 500 * (run.child.row + rng.between(2, 4))))
+    if run.is_over() { break }
+    news = news_of_the_way_ahead(run, is_shut(run)) else ""
+    expect (news.contains("closed") or news.contains("no room")) == is_shut(run)
+    if not news.starts_with("The way ahead is closed") { continue }
+
+    var after_a_miss = copy run
+    expect after_a_miss.play(stone_at(-2000, 0)).is_miss()
+    expect news.contains("A detour will cost you a miss") == not is_shut(after_a_miss)
+  }
 }
