@@ -65,6 +65,7 @@ The main claims are in run.stet, route.stet, flight.stet, horizon.stet and wordi
 - Her feet at every frame of several turns, with each foot, a leap over a marker, a miss and a detour.
 - That her route has the fewest hops.
 - That no six squares would get her farther than her detour does, and no fewer would get her as far. It's compared with every choice, on small and crowded courses.
+- That the news says the way is closed just when it is, and offers a detour just when a miss would open it.
 - That no miss would have been reachable if more of the course had been drawn.
 - A run of over 160 tosses and 300 m, with its detour and its end, played without the page.
 - Each marker's range, skid and sway, the controls, the best score, and the layout on a phone.

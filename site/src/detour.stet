@@ -23,6 +23,13 @@ pub fn plan_detour(course: Course, child: Cell, goal_row: Int) -> List<Cell> {
   best_trail(course, paved(course, goal_row + 1), child, goal_row).new_squares
 }
 
+// Whether a detour would get her all the way to the goal.
+pub fn can_reopen(course: Course, child: Cell, goal_row: Int) -> Bool {
+  proved require goal_row < last_possible_row
+
+  best_trail(course, paved(course, goal_row + 1), child, goal_row).end.row >= goal_row
+}
+
 // The squares that she could use if every bare cell were chalked for both feet.
 fn paved(course: Course, last_row: Int) -> Course {
   proved require last_row <= last_possible_row

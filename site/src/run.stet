@@ -3,7 +3,7 @@ import ./chalker { Chalker, home, stays_joined }
 import ./course {
   Course, Lie, is_inside_a_square, is_open, misses_every_square, only_adds_squares, touches_chalk,
 }
-import ./detour { plan_detour }
+import ./detour { can_reopen, plan_detour }
 import ./grid { Cell }
 import ./marker { Marker, marks }
 import ./route { Step, find_route, is_closed, leads_to }
@@ -124,6 +124,11 @@ pub fn Run.judge(self, marker: Marker) -> Toss {
 pub fn Run.route_to(self, marker: Marker) -> List<Step>? {
   toss = @judge(marker) catch Refusal(_) { return none }
   toss.route
+}
+
+// Whether another miss would earn a detour that opens the course, if its marker kept out of the way.
+pub fn Run.would_miss_reopen(self) -> Bool {
+  @misses() + 1 < misses_allowed and can_reopen(@course, @child, @last_row())
 }
 
 // Leaves the marker on the course, and moves the child out to it if she can get there.

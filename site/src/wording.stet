@@ -63,9 +63,19 @@ fn no_score(headline: Str, reason: Str) -> Verdict {
 
 pub fn news_of_the_way_ahead(run: Run, is_walled_in: Bool) -> Text? {
   if run.is_over() { return none }
-  if not run.detour.is_empty() { return "So she has chalked a detour." }
-  if not is_walled_in { return none }
+  has_detour = not run.detour.is_empty()
+  if not is_walled_in {
+    return if has_detour { "So she has chalked a detour." } else { none }
+  }
+
+  if has_detour {
+    return "She has chalked a detour, but the way is still closed."
+  }
+
   if run.tosses.last() is some(toss) and toss.is_miss() { return "She has no room for a detour." }
-  if run.misses() + 1 == misses_allowed { return "The way ahead is closed. Claim what's left!" }
-  "The way ahead is closed. A detour will cost you a miss."
+  if run.would_miss_reopen() {
+    return "The way ahead is closed. A detour will cost you a miss."
+  }
+
+  "The way ahead is closed. Claim what's left!"
 }
