@@ -68,7 +68,8 @@ The main claims are in run.stet, route.stet, flight.stet, horizon.stet and wordi
 - That the news says the way is closed just when it is, and offers a detour just when a miss would open it.
 - That no miss would have been reachable if more of the course had been drawn.
 - A run of over 160 tosses and 300 m, with its detour and its end, played without the page.
-- Each marker's range, skid and sway, the controls, the best score, and the layout on a phone.
+- Each marker's range, skid and sway, the controls and the best score.
+- That no panel is cut off, or covers her row or one that she can aim at, in 45 windows from 568 by 300 and 360 by 640 up.
 
 A test plays a turn with the sound on, but nothing checks how it sounds.
 

@@ -129,7 +129,11 @@ dialog { background: var(--slate) }
 @media (width < 980px) or (height < 560px) {
   .panels {
     inset: 0.5rem;
-    grid-template-columns: auto 1fr auto;
+    grid-template:
+      "title score score" auto
+      "pocket . news" 1fr
+      "pocket . tools" auto
+      / auto 1fr 25%;
     gap: 0.35rem;
   }
 }

@@ -40,12 +40,17 @@ fn Camera.drop(self) -> F64 {
   @height - below_focus - @horizon()
 }
 
+// The pixels of width that the panels leave for the course. style.css keeps them within this.
+fn Camera.clear_width(self) -> F64 {
+  if @is_upright() { @width } else { @width - 2.0 * min(250.0, 0.28 * @width) }
+}
+
 // This is 1 at the focus and 0 on the horizon, and is negative beyond that.
 fn Camera.nearness(self, y: Int) -> F64 { 1.0 - F64(y - @focus) / depth }
 
 // Pixels to a millimeter across the sidewalk, or up from it.
 pub fn Camera.scale(self, y: Int) -> F64 {
-  at_focus = min(@width / 2700.0, @drop() / 1900.0)
+  at_focus = min(@clear_width() / 2700.0, @drop() / 1900.0)
   at_focus * (far_size + (1.0 - far_size) * max(@nearness(y), 0.0).powi(2))
 }
 

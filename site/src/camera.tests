@@ -3,7 +3,14 @@ const camera = Camera { width: 1200.0, height: 1000.0, focus: 250 }
 test "the focus is near the bottom, and the horizon is 7.5 meters on" {
   expect camera.pixel(Point { x: 1250, y: 250 }).pair() == "600.0 870.0"
   expect camera.pixel(Point { x: 1250, y: 7750 }).pair() == "600.0 260.0"
-  expect camera.pixel(Point { x: 300, y: 250 }).pair() == "295.0 870.0"
+}
+
+test "the course is as wide as the window's height allows, or else fits between the panels" {
+  point = Point { x: 300, y: 250 }
+  expect Camera { ..camera, width: 1600.0 }.pixel(point).pair() == "495.0 870.0"
+
+  // The panels leave 700 pixels, for 2700 mm.
+  expect camera.pixel(point).pair() == "353.7 870.0"
 }
 
 test "pointing at where a point is drawn finds that point" (x: u16, y: u16) {

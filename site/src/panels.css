@@ -40,8 +40,9 @@ progress { width: 100%; min-width: 2.5rem; background: #ffffff1c; contain: inlin
 .pocket small { color: inherit; opacity: 0.8 }
 
 @media (width < 980px) or (height < 560px) or (orientation: portrait) {
-  .scoreboard { display: flex; gap: 0.9rem; justify-self: start; padding: 0.4rem 0.8rem }
+  .scoreboard { display: flex; gap: 0.9rem; justify-self: end; padding: 0.4rem 0.8rem }
   .claimed dd { font-size: 1.3rem }
+  .announcement { justify-self: end }
   .announcement p { padding: 0.35rem 0.8rem; font-size: 0.8rem }
   .announcement strong { font-size: 1rem }
   .pocket { justify-self: start }
@@ -51,6 +52,7 @@ progress { width: 100%; min-width: 2.5rem; background: #ffffff1c; contain: inlin
 }
 
 @media (orientation: portrait) {
-  .scoreboard { justify-content: space-between; width: min(100%, 27rem) }
+  .scoreboard { justify-content: space-between; justify-self: start; width: min(100%, 27rem) }
+  .announcement { justify-self: center }
   .pocket { grid-template-columns: repeat(3, minmax(0, 11rem)); justify-self: center }
 }
