@@ -81,3 +81,19 @@ test "aiming at the horizon only tosses as far as her arm can" {
   // A beanbag flies 1650 mm at most, and slides on by 3%.
   expect first_camera.point_at(drawn_at(tab, ".marker")).y == 250 + 1699
 }
+
+test "a double click that closes the rules doesn't toss a marker too" {
+  tab = open_course_7()
+  point_at_ground(tab, 1250, 1850)
+  tab.click("How to play")
+  tab.double_click("Got it")
+  expect is_aiming(tab)
+}
+
+test "a thumb that brushes the screen doesn't toss while a finger is aiming" {
+  tab = open_course_7()
+  tab.finger_down(css(".scene"), 640.0, 556.0)
+  tab.finger_down(css(".scene"), 300.0, 400.0, finger: 2)
+  tab.finger_up(finger: 2)
+  expect is_aiming(tab)
+}
