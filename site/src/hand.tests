@@ -82,18 +82,49 @@ test "aiming at the horizon only tosses as far as her arm can" {
   expect first_camera.point_at(drawn_at(tab, ".marker")).y == 250 + 1699
 }
 
-test "a double click that closes the rules doesn't toss a marker too" {
+test "a double click on a button that then goes tosses nothing, but the next click does" {
+  set_time_limit(180s)
+  (tosses, opener, button) = each(
+    (0, "How to play", "Got it"),
+    (1, "New course", "Keep hopping"),
+    (1, "New course", "Leave it"),
+    (3, "", "Replay course 7"),
+    (3, "", "Try a new course"),
+  )
   tab = open_course_7()
-  point_at_ground(tab, 1250, 1850)
-  tab.click("How to play")
-  tab.double_click("Got it")
+  tab.set_frame_rate(10)
+  point_at_ground(tab, -260, 1250)
+  for _ in 0..tosses {
+    tab.press("space")
+    finish_turn(tab)
+  }
+
+  if not opener.is_empty() { tab.click(opener) }
+  tab.double_click(button)
   expect is_aiming(tab)
+  wait(600ms)
+  tab.pointer_down()
+  tab.pointer_up()
+  expect not is_aiming(tab)
 }
 
-test "a thumb that brushes the screen doesn't toss while a finger is aiming" {
+test "a click on the street tosses, however soon it follows a click on a panel" {
+  tab = open_course_7()
+  tab.click("Beanbag")
+  point_at_ground(tab, 1250, 1850)
+  tab.pointer_down()
+  tab.pointer_up()
+  expect not is_aiming(tab)
+}
+
+test "only the finger that's aiming moves the aim or tosses, whatever another does" {
+  (moves, lifts) = (each(false, true), each(false, true))
   tab = open_course_7()
   tab.finger_down(css(".scene"), 640.0, 556.0)
   tab.finger_down(css(".scene"), 300.0, 400.0, finger: 2)
-  tab.finger_up(finger: 2)
-  expect is_aiming(tab)
+  if moves { tab.finger_move(css(".scene"), 400.0, 450.0, finger: 2) }
+  if lifts { tab.finger_up(finger: 2) }
+  expect is_aiming(tab) and drawn_at(tab, ".bounce").pair() == "640.0 500.0"
+  tab.finger_up()
+  expect not is_aiming(tab)
 }
