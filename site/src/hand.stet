@@ -12,6 +12,8 @@ const finger_clearance = 56.0
 // An arrow key moves the aim this many millimeters.
 const nudge_size = 100
 
+const double_click_time = 500ms
+
 pub var kind = Kind.stone
 
 // The target's y is measured from the child, so that it stays under the pointer as she hops on.
@@ -41,6 +43,20 @@ task sway {
   })
 }
 
+// A dialog or the summary goes at the first half of a double click, so the second hits the street.
+task watch_for_double_clicks {
+  loop {
+    await Window.wait_for_press_outside(".scene, .pocket, .toolbar")
+    wait_out_double_click()
+  }
+}
+
+action wait_out_double_click() {
+  restart if running
+
+  await sleep(double_click_time)
+}
+
 // The focus goes back to the course, so that Space tosses what was just picked.
 pub fn pick(choice: Kind) {
   @kind = choice
@@ -60,13 +76,13 @@ pub fn toss() {
 }
 
 pub fn press(event: PointerEvent) {
-  if event.button != 0 { return }
+  if event.button != 0 or is_second_pointer(event) or wait_out_double_click.running { return }
   @pressed_pointer = event.id
   follow(event)
 }
 
 pub fn follow(event: PointerEvent) {
-  if @pressed_pointer is some(id) and id != event.id { return }
+  if is_second_pointer(event) { return }
   point = game.camera.point_at(Pixel {
     x: event.x,
     y: event.y - (if event.touch { finger_clearance } else { 0.0 }),
@@ -84,4 +100,8 @@ pub fn release(event: PointerEvent) {
 
 pub fn cancel(event: PointerEvent) {
   if @pressed_pointer == event.id { @pressed_pointer = none }
+}
+
+fn is_second_pointer(event: PointerEvent) -> Bool {
+  @pressed_pointer is some(id) and id != event.id
 }

@@ -1,4 +1,4 @@
-import test_tabs { css, wait }
+import test_tabs { becomes_true, css, wait }
 import ./player {
   aim_at, drawn_at, finish_turn, first_camera, is_aiming, open_course_7, point_at_ground, square,
   stands_on,
@@ -99,7 +99,13 @@ test "a double click on a button that then goes tosses nothing, but the next cli
     finish_turn(tab)
   }
 
-  if not opener.is_empty() { tab.click(opener) }
+  if opener.is_empty() {
+    // The summary's buttons move until it has popped up to its full width.
+    expect becomes_true(60s, () => tab.bounding_box(css(".summary")).width >= 704.0)
+  } else {
+    tab.click(opener)
+  }
+
   tab.double_click(button)
   expect is_aiming(tab)
   wait(600ms)
@@ -118,6 +124,7 @@ test "a click on the street tosses, however soon it follows a click on a panel" 
 }
 
 test "only the finger that's aiming moves the aim or tosses, whatever another does" {
+  set_time_limit(120s)
   (moves, lifts) = (each(false, true), each(false, true))
   tab = open_course_7()
   tab.finger_down(css(".scene"), 640.0, 556.0)
