@@ -76,6 +76,18 @@ test "leaving a run asks first, and drops a toss that's in the air" {
   expect tab.address() != "/?course=7"
 }
 
+test "the browser asks before a reload loses a run, but not before it starts or once it's over" {
+  set_time_limit(120s)
+  tab = open_course_7()
+  tab.reload()
+  miss_three_times(tab)
+  tab.reload()
+  expect tab.browser_messages().is_empty()
+  toss_beanbag(tab, 740, 1450)
+  tab.reload()
+  expect tab.browser_messages() == ["Leave site?"]
+}
+
 test "a page with no course or a garbled one picks its own, and puts it in the address" {
   tab = open_tab(each("/", "/?course=chalk"))
   expect tab.address().strip_prefix("/?course=")?.to_int() is not none and is_aiming(tab)
