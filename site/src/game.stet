@@ -68,6 +68,12 @@ task keep_course_in_address {
   router.replace("?course={@course_number}")
 }
 
+task ask_before_losing_run {
+  run while @is_under_way
+
+  await router.ask_before_leaving("Leave this run?")
+}
+
 task follow_window_size {
   loop {
     await Window.wait_for(["resize"])
