@@ -36,7 +36,8 @@ These hold for every course and every toss. Positions are whole millimeters, and
 **The score and the verdict**
 
 - A marker that touches chalk scores zero, and so does one that's unreachable or in no square. Any other scores just the new ground, so the total never exceeds the distance to the farthest marker that she has reached.
-- A marker that she reaches is called "On the line" exactly when it touches chalk, and "Off the course" exactly when it touches no square. Any other lies wholly inside a square. The verdict is a good one exactly when the toss scored.
+- A run starts with nothing claimed. Each toss adds just its own score to the total, and a miss adds one to the misses.
+- A marker that she reaches is called "On the line" exactly when it touches chalk, and "Off the course" exactly when it touches no square. Any other lies wholly inside a square. The verdict is a good one exactly when the toss scored, and then it gives that toss's score. Writing that in meters is only tested.
 - The run is over exactly when three tosses have been unreachable, and it then takes no more.
 
 **The course**

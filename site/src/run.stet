@@ -57,6 +57,7 @@ pub type Run {
 pub fn Run.new(seed: Int) -> Run {
   claim terminates
   claim never panics
+  claim result.child == home and result.tosses.is_empty() and result.frontier == 0
 
   var course = Course(), chalker = Chalker(seed)
   course.chalk(home, :both)
@@ -66,7 +67,11 @@ pub fn Run.new(seed: Int) -> Run {
 
 pub fn Run.last_row(self) -> Int { @chalker.last_row() }
 
-pub fn Run.score(self) -> Int { @tosses.sum(toss => toss.score) }
+pub fn Run.score(self) -> Int {
+  claim result <= @frontier and (result == 0 or not @tosses.is_empty())
+
+  @tosses.sum(toss => toss.score)
+}
 
 pub fn Run.misses(self) -> Int { @tosses.count(toss => toss.route is none) }
 
@@ -126,7 +131,8 @@ pub fn Run.route_to(self, marker: Marker) -> List<Step>? {
   toss.route
 }
 
-// Whether another miss would earn a detour that opens the course, if its marker kept out of the way.
+// Whether another miss would earn a detour that opens the course, if its marker kept out of the
+// way.
 pub fn Run.would_miss_reopen(self) -> Bool {
   @misses() + 1 < misses_allowed and can_reopen(@course, @child, @last_row())
 }
@@ -148,6 +154,12 @@ pub fn Run.play(edit self, marker: Marker) -> Toss {
   claim if succeeds {
     @frontier
       == if result.route is none { old @frontier } else { max(old @frontier, marker.center.y / 10) }
+  }
+
+  // The scoreboard's figures move by just what this toss earned.
+  claim if succeeds {
+    @score() == old @score() + result.score
+      and @misses() == old @misses() + (if result.route is none { 1 } else { 0 })
   }
 
   // A square that has been drawn never changes.

@@ -36,6 +36,9 @@ pub fn verdict_on_last_toss(run: Run) -> Verdict {
 
   // The player is congratulated for each toss that scored, and for no other.
   claim (result.tone == :good) == (run.tosses.last() is some(last) and last.score > 0)
+  claim if run.tosses.last() is some(last) and last.score > 0 {
+    result.headline == "+{meters(last.score)}"
+  }
 
   toss = run.tosses.last() else return invitation
   if toss.is_miss() {
