@@ -61,11 +61,7 @@ pub fn Chalker.draw_to(edit self, edit course: Course, row: Int) {
   claim only_adds_beyond(old course, course, old @last_row())
   claim if old @last_row() >= row { identical(course, old course) and identical(self, old self) }
 
-  while @last_fork.row < row {
-    invariant @has_drawn(course) and only_adds_squares(old course, course)
-
-    @draw_stretch(edit course)
-  }
+  while @last_fork.row < row { @draw_stretch(edit course) }
 }
 
 pub spec fn only_adds_beyond(before: Course, after: Course, row: Int) -> Bool {

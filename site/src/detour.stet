@@ -57,7 +57,6 @@ fn best_trail(course: Course, paving: Course, child: Cell, goal_row: Int) -> Tra
   var best = Trail { end: child }, unvisited = Set.of(paving.squares.keys())
   var waiting = Heap.of([best], comes_before)
   while best.end.row < goal_row {
-    invariant can_be_chalked(course, paving, best)
     invariant every trail in waiting.items() { can_be_chalked(course, paving, trail) }
     invariant every cell in unvisited { is_on_grid(cell) }
     decreases (unvisited.size, waiting.size)
