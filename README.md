@@ -11,6 +11,15 @@ It's a web page of HTML and SVG, written in Stet. Stet's pages are experimental,
     stet prove          # proves the claims
     stet release        # writes the site to site/dist
 
+## Questions for the owner
+
+- **Do the footprints and letters count as chalk?** They're drawn in it, but a marker on them scores. If they counted, few tosses could score, unless they were drawn much smaller.
+- **Should a marker on chalk lose its ground for good?** She hops out to it, and no later toss can claim that stretch. It could be left for the next clean landing.
+- **Do you want detours?** SPEC.md has none. Without them, the first marker that closes the course soon ends the run.
+- **Should the route preview follow the ring?** It's for the middle of the lit cell, so it holds still as she sways. A marker that crosses that cell's edge can be reached though it said "No route", or be a miss though it showed one.
+- **Should a run outlast a reload?** It's lost if you agree to leave, or if a phone discards the tab. Keeping it would mean saving each toss.
+- **Should her sway start at random?** It starts from nothing at each turn, so a toss made at once is steady however tired she is.
+
 ## The rules
 
 SPEC.md leaves these open, and this is how the page settles them.
@@ -21,7 +30,7 @@ SPEC.md leaves these open, and this is how the page settles them.
 - **Chalk** means a square's outline. The footprint and the letter inside it don't count.
 - **Scoring.** A toss scores the distance past the farthest marker that she has reached. One on chalk or on bare sidewalk scores zero, but it's only a miss if it's unreachable. Otherwise she hops out to it, and that ground can't be claimed later.
 - **The drawn squares** run from the start to beyond the horizon. A route may use any of them, even those out of sight.
-- **Detours.** If markers have closed the course, then after the first or second miss she chalks up to six new squares to get around them, where there's room. Otherwise one bad marker would cost all three misses. The toss is judged before she draws them.
+- **Detours.** If markers have closed the course, then after the first or second miss she chalks the fewest new squares that get around them, up to six. If none can, she gets as far as she can. Otherwise one bad marker would cost all three misses. The toss is judged before she draws them.
 
 ## What's proved
 
