@@ -135,3 +135,19 @@ test "only the finger that's aiming moves the aim or tosses, whatever another do
   tab.finger_up()
   expect not is_aiming(tab)
 }
+
+test "a finger that lifts over a panel, after what it touched has gone, doesn't block the next" {
+  set_time_limit(120s)
+  tab = open_course_7()
+  ring = drawn_at(tab, ".ring")
+  tab.finger_down(css(".scene"), ring.x, ring.y)
+  tab.finger_down(css(".scene"), 300.0, 400.0, finger: 2)
+  tab.press("space")
+  tab.finger_up(finger: 2)
+  tab.finger_move(css(".scene"), 100.0, 700.0)
+  tab.finger_up()
+  finish_turn(tab)
+  tab.finger_down(css(".scene"), 640.0, 556.0, finger: 2)
+  tab.finger_up(finger: 2)
+  expect not is_aiming(tab)
+}
