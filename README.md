@@ -2,7 +2,7 @@
 
 A distance game on an endless chalk course. Toss a beanbag, a stone or a bottle cap into a square, and a child hops out to it. Each clean landing claims the new ground up to it, but the marker stays, and she can never use that square again. Three unreachable tosses end the run.
 
-Point and click to toss, or drag a finger and lift it. On a keyboard, the arrows aim, Space tosses, and 1, 2 and 3 pick a marker. Her aim sways, and more so as she tires. The address holds the course's number, so a friend can try the same one. The browser keeps your best score, but not a run, so it asks before you reload or leave during one.
+Point and click to toss, or drag a finger and lift it. On a keyboard, the arrows aim, Space tosses, and 1, 2 and 3 pick a marker. Her aim sways, and more so as she tires. The address holds the course's number, so a friend can try the same one. The browser keeps your best score and your runs, so you can close the page and come back.
 
 It's a web page of HTML and SVG, written in Stet. Stet's pages are experimental, and this one has only been tried in Chromium.
 
@@ -10,15 +10,6 @@ It's a web page of HTML and SVG, written in Stet. Stet's pages are experimental,
     stet test           # runs the tests, some of them in Chromium
     stet prove          # proves the claims
     stet release        # writes the site to site/dist
-
-## Questions for the owner
-
-- **Do the footprints and letters count as chalk?** They're drawn in it, but a marker on them scores. If they counted, few tosses could score, unless they were drawn much smaller.
-- **Should a marker on chalk lose its ground for good?** She hops out to it, and no later toss can claim that stretch. It could be left for the next clean landing.
-- **Do you want detours?** SPEC.md has none. Without them, the first marker that closes the course soon ends the run.
-- **Should the route preview follow the ring?** It's for the middle of the lit cell, so it holds still as she sways. A marker that crosses that cell's edge can be reached though it said "No route", or be a miss though it showed one.
-- **Should a run outlast a reload?** It's lost if you agree to leave, or if a phone discards the tab. Keeping it would mean saving each toss.
-- **Should her sway start at random?** It starts from nothing at each turn, so a toss made at once is steady however tired she is.
 
 ## The rules
 
@@ -28,9 +19,22 @@ SPEC.md leaves these open, and this is how the page settles them.
 - **Reaching a marker.** She stops on a free square next to it, and makes the next toss from there.
 - **Marked squares.** A marker forbids every square that it touches, whether or not it scored.
 - **Chalk** means a square's outline. The footprint and the letter inside it don't count.
-- **Scoring.** A toss scores the distance past the farthest marker that she has reached. One on chalk or on bare sidewalk scores zero, but it's only a miss if it's unreachable. Otherwise she hops out to it, and that ground can't be claimed later.
+- **Scoring.** A toss scores the distance past the farthest marker that she has reached. One on chalk or on bare sidewalk scores zero, but it's only a miss if it's unreachable. Otherwise she hops out to it, and that ground is lost for good.
 - **The drawn squares** run from the start to beyond the horizon. A route may use any of them, even those out of sight.
 - **Detours.** If markers have closed the course, then after the first or second miss she chalks the fewest new squares that get around them, up to six. If none can, she gets as far as she can. Otherwise one bad marker would cost all three misses. The toss is judged before she draws them.
+- **The route preview** is for the middle of the lit cell, so it holds still as she sways. A marker that crosses that cell's edge can be reached though it said "No route", or be a miss though it showed one.
+- **Her sway** begins each turn, the first included, at a point that can't be foreseen. So tossing at once is no steadier than tossing blindly later.
+- **A run outlasts the page,** as below.
+
+### Kept runs
+
+- The browser keeps one run for each course that has been tossed on. That course's address brings it back just as it was, and a finished one comes back as its summary.
+- A toss is kept as it leaves her hand. If the page goes during that turn, the run comes back with the turn finished, and it then counts toward the best.
+- An address with no course, or a garbled one, opens the unfinished run that was last tossed in. If there's none, it picks a course at random.
+- "New course" and the summary's two buttons forget the run that they leave, and no other. Opening another address forgets nothing.
+- **If two tabs play one course, only the run of the tab that tossed last is kept,** whole.
+- A kept run that can't be read, or has a toss that she couldn't have made, is dropped, and its course starts afresh. The best score stays.
+- The browser asks before a reload or leaving only if the run under way couldn't be saved. Play goes on either way.
 
 ## What's proved
 
