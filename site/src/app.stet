@@ -8,8 +8,11 @@ import ./panels { Announcement, Pocket, Scoreboard }
 import ./scene { Scene }
 import ./sky { hour_at }
 import ./summary { Summary }
+import ./sway { RandomSway, Sway }
 import ./title { Title }
 import ./toolbar { Toolbar }
+
+with Sway = RandomSway {}
 
 view Page() {
   <main class={hour_at(game.run.frontier).name} on.keydown={keys.press(event)}>

@@ -1,11 +1,12 @@
 import test_tabs { BrowserTab, becomes_true, css, open_tab, wait }
 import ./player {
-  aim_at, announcement, claimed, drawn_at, finish_turn, is_aiming, open_course_7, square, stands_on,
-  toss_beanbag,
+  SteadyStart, aim_at, announcement, claimed, drawn_at, finish_turn, is_aiming, open_course_7,
+  square, stands_on, toss_beanbag,
 }
 import ./run { Run }
+import ./sway { Sway }
 
-with test_tabs
+with test_tabs, Sway = SteadyStart {}
 
 test "every square up to the horizon is drawn for its own foot" {
   tab = open_tab("/?course=7")

@@ -1,8 +1,11 @@
 import test_tabs { BrowserTab, css, wait }
-import ./player { aim_at, drawn_at, is_aiming, open_course_7, square, stands_on, toss_beanbag }
+import ./player {
+  SteadyStart, aim_at, drawn_at, is_aiming, open_course_7, square, stands_on, toss_beanbag,
+}
 import ./ruler { desktop, numbers_in, ruler_at }
+import ./sway { Sway }
 
-with test_tabs
+with test_tabs, Sway = SteadyStart {}
 
 // These two go by where things are drawn, and not by the classes that say so.
 fn is_on_the_ground(tab: BrowserTab) -> Bool {

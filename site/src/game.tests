@@ -1,7 +1,10 @@
 import test_tabs { BrowserTab, css, open_tab, wait }
-import ./player { aim_at, claimed, finish_turn, is_aiming, open_course_7, stands_on, toss_beanbag }
+import ./player {
+  SteadyStart, aim_at, claimed, finish_turn, is_aiming, open_course_7, stands_on, toss_beanbag,
+}
+import ./sway { Sway }
 
-with test_tabs
+with test_tabs, Sway = SteadyStart {}
 
 fn miss_three_times(tab: BrowserTab) {
   aim_at(tab, -260, 350)

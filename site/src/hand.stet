@@ -5,6 +5,7 @@ import ./frames { each_frame }
 import ./game
 import ./grid { Point }
 import ./marker { Kind, Marker }
+import ./sway { Sway }
 
 // A finger aims this many pixels above itself, so that it doesn't hide the spot.
 const finger_clearance = 56.0
@@ -35,8 +36,9 @@ pub live route_to_goal = game.run.route_to(Marker { kind: @kind, center: @goal.c
 
 task sway {
   run while game.can_toss
+  restart on game.course_number
 
-  @seconds_swaying = 0.0
+  @seconds_swaying = Sway.starting_seconds()
   await each_frame(seconds => {
     @seconds_swaying += seconds
     true

@@ -1,10 +1,11 @@
 import test_tabs { becomes_true, css, wait }
 import ./player {
-  aim_at, drawn_at, finish_turn, first_camera, is_aiming, open_course_7, point_at_ground, square,
-  stands_on,
+  SteadyStart, aim_at, drawn_at, finish_turn, first_camera, is_aiming, open_course_7,
+  point_at_ground, square, stands_on,
 }
+import ./sway { Sway }
 
-with test_tabs
+with test_tabs, Sway = SteadyStart {}
 
 test "a click tosses the stone, which skids on into a square, and she hops out to it" {
   tab = open_course_7()

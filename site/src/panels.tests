@@ -1,9 +1,10 @@
 import test_tabs { BoundingBox, css, wait }
 import ./camera { Camera }
 import ./grid { Point }
-import ./player { open_course_7, toss_beanbag }
+import ./player { SteadyStart, open_course_7, toss_beanbag }
+import ./sway { Sway }
 
-with test_tabs
+with test_tabs, Sway = SteadyStart {}
 
 test "no panel hides her in an outer lane of a window that's nearly square" {
   set_time_limit(120s)

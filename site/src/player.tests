@@ -2,6 +2,14 @@
 import test_tabs { BrowserTab, becomes_true, css, open_blank_tab }
 import ./camera { Camera, Pixel }
 import ./grid { Point }
+import ./sway { Sway }
+
+// With this, a toss that's made at once flies just where it was pointed.
+pub data SteadyStart {}
+
+pub SteadyStart is Sway {
+  fn starting_seconds(self) -> F64 { 0.0 }
+}
 
 // Course 7 begins like this, with lanes 0 to 4 from the left.
 //

@@ -1,12 +1,14 @@
 import test_tabs { BrowserTab, css, wait }
 import ./grid { Cell }
 import ./player {
-  aim_at, drawn_at, finish_turn, first_camera, open_course_7, square, stands_on, toss_beanbag,
+  SteadyStart, aim_at, drawn_at, finish_turn, first_camera, open_course_7, square, stands_on,
+  toss_beanbag,
 }
 import ./ruler { Lens, Ruler, desktop, is_at, numbers_in, phone, ruler_at }
 import ./run { Run }
+import ./sway { Sway }
 
-with test_tabs
+with test_tabs, Sway = SteadyStart {}
 
 test "chalk is drawn just where the rules judge it to be" {
   // These are the pixels of a square from (500, 1500) to (1000, 2000), and of one 26 mm inside it.

@@ -1,4 +1,4 @@
-// Where in her sway a turn begins.
+// These have the page's own Sway, which the other page tests replace.
 import test_tabs { BrowserTab, css, wait }
 import ./player { drawn_at, finish_turn, first_camera, open_course_7 }
 
