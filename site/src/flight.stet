@@ -2,6 +2,8 @@
 import ./grid { Cell, Point, is_on_grid, lane_count, square_size }
 import ./marker { Kind, Marker, clears_cells_behind, marks }
 
+part proofs/flight
+
 // The sidewalk is this much wider than the grid on each side. The grass stops any skid.
 pub const verge = 260
 const left_limit = -verge
@@ -73,10 +75,12 @@ fn sway_size(kind: Kind, distance: Int, tosses_made: Int) -> F64 {
 }
 
 fn swing(size: F64, angle: F64) -> Int {
-  claim if 0.0 <= size <= F64(most_sway - 1) { result <= most_sway }
+  claim if 0.0 <= size <= F64(most_sway - 1) { F64(result) <= size + 0.01 }
 
   // The clamp changes nothing, but the prover doesn't know how large a sine can be.
-  (size * angle.sin().clamp(-1.0, 1.0)).to_int_clamped()
+  offset = size * angle.sin().clamp(-1.0, 1.0)
+  prove if 0.0 <= size <= F64(most_sway - 1) { offset.is_nan() or -400.0 <= offset <= size + 0.01 }
+  offset.to_int_clamped()
 }
 
 pub fn launch(kind: Kind, child: Cell, aim: Point, luck: Luck) -> Flight {
@@ -87,13 +91,72 @@ pub fn launch(kind: Kind, child: Cell, aim: Point, luck: Luck) -> Flight {
 
   (start, landing) = (child.center(), ahead_of(child, aim))
   (across, along) = (landing.x - start.x, landing.y - start.y)
-  Handling { slide, curl, spread, .. } = handling(kind)
-  smoothness = 100 + spread * luck / 100
+  Handling { slide, curl, .. } = handling(kind)
+  smoothness = skid_percentage(kind, luck)
   x = landing.x + (across * slide + along * curl) * smoothness / 10_000
   y = landing.y + along * slide * smoothness / 10_000
   marker = Marker { kind, center: Point { x: x.clamp(left_limit, right_limit), y } }
   proof clears_cells_behind(marker, child)
   Flight { start, landing, marker }
+}
+
+fn skid_percentage(kind: Kind, luck: Luck) -> Int {
+  claim 82 <= result <= 118
+
+  100 + handling(kind).spread * luck / 100
+}
+
+// How far ahead of her a marker first bounces, at the most that her range and her sway allow. This
+// is rounded to the nearest millimeter.
+fn longest_flight(kind: Kind, tosses_made: Size) -> Int {
+  claim handling(kind).range <= result <= handling(kind).range + most_sway
+
+  range = handling(kind).range
+  range + (0.8 * sway_size(kind, range, tosses_made) + 0.5).to_int_clamped()
+}
+
+// Whether any aim, with any sway and any luck, would leave the marker just where it is.
+pub fn could_toss(marker: Marker, child: Cell, tosses_made: Size) -> Bool {
+  proved require is_on_grid(child)
+  claim terminates
+  claim never panics
+  claim result
+    == (is_on_sidewalk_ahead(marker.center, child)
+      and any luck in -100..=100 { could_toss_with(marker, child, tosses_made, luck) })
+
+  if not is_on_sidewalk_ahead(marker.center, child) { return false }
+  for luck in -100..=100 {
+    if could_toss_with(marker, child, tosses_made, luck) { return true }
+  }
+
+  false
+}
+
+fn is_on_sidewalk_ahead(point: Point, child: Cell) -> Bool {
+  start = child.center()
+  left_limit <= point.x <= right_limit and start.y < point.y <= start.y + longest_toss
+}
+
+// Works back along the skid to where it must have begun, and tries the toss from there.
+fn could_toss_with(marker: Marker, child: Cell, tosses_made: Size, luck: Luck) -> Bool {
+  proved require is_on_grid(child) and is_on_sidewalk_ahead(marker.center, child)
+  claim never panics
+
+  landing = skid_start(marker, child, luck)
+  if landing.y - child.center().y > longest_flight(marker.kind, tosses_made) { return false }
+  launch(marker.kind, child, landing, luck).marker == marker
+    or launch(marker.kind, child, Point { ..landing, x: landing.x + 1 }, luck).marker == marker
+}
+
+// A skid is rounded, so it may have begun a millimeter to the right of this.
+fn skid_start(marker: Marker, child: Cell, luck: Luck) -> Point {
+  (start, rest) = (child.center(), marker.center)
+  Handling { slide, curl, .. } = handling(marker.kind)
+  smoothness = skid_percentage(marker.kind, luck)
+  stretch = 10_000 + slide * smoothness
+  along = ((rest.y - start.y) * 10_000).ceil_div(stretch)
+  across = ((rest.x - start.x) * 10_000 - along * curl * smoothness).floor_div(stretch)
+  Point { x: start.x + across, y: start.y + along }
 }
 
 pub proof fn tosses_have_a_limit(
@@ -108,6 +171,10 @@ pub proof fn tosses_have_a_limit(
 
   spec aim = swayed(kind, child, within_range(kind, child, target), tosses_made, seconds)
   claim launch(kind, child, aim, luck).marker.center.y <= child.center().y + longest_toss
+  claim could_toss(launch(kind, child, aim, luck).marker, child, tosses_made)
+
+  sway_stays_in_range(kind, child, within_range(kind, child, target), tosses_made, seconds)
+  skids_can_be_retraced(kind, child, aim, tosses_made, luck)
 }
 
 // The point that's this share of the way through the skid, which curls more as it slows.

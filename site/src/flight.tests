@@ -1,3 +1,5 @@
+import random
+
 const child = Cell { lane: 2, row: 0 }
 
 // This is one meter straight ahead of her.
@@ -40,4 +42,37 @@ test "her arm sways three times as far once she's tired, and no further" {
   })
 
   expect widest == [some(64), some(194), some(194)]
+}
+
+test "every toss that she makes is one that she could" (kind: Kind, seed: u32) {
+  var rng = random.new(seed)
+  from = Cell { lane: rng.below(5), row: rng.below(1000) }
+  target = Point { x: rng.between(-500, 3000), y: from.center().y + rng.below(3500) }
+  tosses_made = rng.below(50)
+  aim = swayed(kind, from, within_range(kind, from, target), tosses_made, 300.0 * rng.float())
+  expect could_toss(launch(kind, from, aim, rng.between(-100, 100)).marker, from, tosses_made)
+}
+
+fn could_stop_at(kind: Kind, x: Int, y: Int, tosses_made: Size = 0) -> Bool {
+  could_toss(Marker { kind, center: Point { x, y } }, child, tosses_made)
+}
+
+test "a marker can only stop within its own kind's range, which her sway adds to" {
+  // A beanbag flies from 350 to 1650 mm, and 44 more or 131 if she's tired. It then slides by 3%.
+  expect [609, 610, 1994, 1995].map(y => could_stop_at(:beanbag, 1250, y))
+    == [false, true, true, false]
+  expect [2084, 2085].map(y => could_stop_at(:beanbag, 1250, y, tosses_made: 40)) == [true, false]
+  expect Kind.all.map(kind => could_stop_at(kind, 1250, 4000)) == [false, false, true]
+}
+
+test "no marker stops on the lawn or behind her, and a long bottle cap curls off the left verge" {
+  expect [-261, -260, 2760, 2761].map(x => could_stop_at(:stone, x, 1500))
+    == [false, true, true, false]
+  on_the_verge = Marker { kind: :cap, center: Point { x: -260, y: 4000 } }
+  expect [0, 2].map(lane => could_toss(on_the_verge, Cell { lane, row: 0 }, 0)) == [false, true]
+  (x, y) = (
+    each(Int.min_value(), 1250, Int.max_value()),
+    each(Int.min_value(), -750, 250, Int.max_value()),
+  )
+  expect not could_stop_at(:cap, x, y)
 }
