@@ -32,6 +32,8 @@ pub fn stone_on(lane: Int, row: Int) -> Marker {
 
 pub fn stone_at(x: Int, y: Int) -> Marker { Marker { kind: :stone, center: Point { x, y } } }
 
+pub fn beanbag_at(x: Int, y: Int) -> Marker { Marker { kind: :beanbag, center: Point { x, y } } }
+
 pub type Tile = bare | left | right | both | marked
 
 // A course that's four tiles wide. The first is always a free square for her to stand on.

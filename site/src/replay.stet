@@ -1,0 +1,96 @@
+// Brings a run back from its course's number and its markers, which decide all the rest of it. The
+// rules judge each toss again, so nothing that was stored can get around them.
+import ./flight { Luck, could_toss, launch, swayed, tosses_have_a_limit, within_range }
+import ./grid { Point }
+import ./marker { Kind, Marker, marks }
+import ./run { Refusal, Run }
+
+// Returns none if there's a toss that she couldn't have made.
+pub fn replay(course_number: Int, markers: [Marker]) -> Run? {
+  claim terminates
+  claim never panics
+  claim identical(result, played(Run(course_number), markers))
+
+  var run = Run(course_number)
+  for i, marker in markers {
+    invariant identical(some(run), played(Run(course_number), markers[..i]))
+
+    proof stays_refused(Run(course_number), markers, i + 1)
+    run = try after_toss(run, marker)
+  }
+
+  run
+}
+
+fn after_toss(take run: Run, marker: Marker) -> Run? {
+  claim terminates
+  claim never panics
+  claim (result is none)
+    == (run.is_over()
+      or marks(marker, run.child)
+      or not could_toss(marker, run.child, run.tosses.size))
+  claim if result is some(next) { next.course.markers == run.course.markers + [marker] }
+
+  if not could_toss(marker, run.child, run.tosses.size) { return none }
+  played_on(run, marker)
+}
+
+fn played_on(take run: Run, marker: Marker) -> Run? {
+  _ = run.play(marker) catch Refusal(_) { return none }
+  run
+}
+
+// What a run comes to after these tosses, if she could have made each in its turn.
+pub spec fn played(start: Run, markers: [Marker]) -> Run? {
+  claim if result is some(run) { run.course.markers == start.course.markers + markers }
+
+  last = markers.last() else return start
+  after_toss(try played(start, markers[..markers.size - 1]), last)
+}
+
+proof fn stays_refused(start: Run, markers: [Marker], count: Int) {
+  require 0 <= count <= markers.size
+  claim if played(start, markers[..count]) is none { played(start, markers) is none }
+
+  if count < markers.size { stays_refused(start, markers[..markers.size - 1], count) }
+}
+
+// Whether this run's markers bring back exactly this run, with all that decides how it goes on.
+pub spec fn comes_back(start: Run, run: Run) -> Bool {
+  identical(played(start, run.course.markers), some(run))
+}
+
+pub proof fn a_new_run_comes_back(start: Run) {
+  require start.tosses.is_empty()
+  claim comes_back(start, start)
+}
+
+// This is for any toss that she can make, however it's aimed, timed or skids.
+pub proof fn a_run_still_comes_back_after_a_toss(
+  start: Run,
+  run: Run,
+  kind: Kind,
+  target: Point,
+  seconds: F64,
+  luck: Luck,
+) {
+  require comes_back(start, run) and not run.is_over()
+
+  spec aim =
+    swayed(kind, run.child, within_range(kind, run.child, target), run.tosses.size, seconds)
+  spec marker = launch(kind, run.child, aim, luck).marker
+  claim played_on(run, marker) is some(next) and comes_back(start, next)
+
+  tosses_have_a_limit(kind, run.child, target, run.tosses.size, seconds, luck)
+  plays_one_more(start, run, marker)
+}
+
+proof fn plays_one_more(start: Run, run: Run, marker: Marker) {
+  require comes_back(start, run) and not run.is_over()
+  require could_toss(marker, run.child, run.tosses.size) and not marks(marker, run.child)
+  claim played_on(run, marker) is some(next) and comes_back(start, next)
+
+  if played_on(run, marker) is some(next) {
+    prove next.course.markers[..next.course.markers.size - 1] == run.course.markers
+  }
+}
