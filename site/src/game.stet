@@ -4,10 +4,10 @@ import ./best
 import ./camera { Camera }
 import ./flight { Flight }
 import ./frames { animate, each_frame }
+import ./kept { Attempt }
 import ./marker { Kind, Marker }
 import ./motion { Pose, Tumble }
 import ./route { Step, reachable_squares, step_on }
-import ./run { Run }
 import ./sound
 import ./wording { verdict_on_last_toss }
 
@@ -15,20 +15,24 @@ pub type Phase = waiting | flying(Kind, Tumble) | hopping(Pose) | stumped
 
 const flight_seconds = 0.6
 
-pub var course_number = linked_course() else any_course()
-pub var run = Run(@course_number)
+var attempt = kept.resume_or_start(linked_course() else any_course())
+pub live course_number = @attempt.course_number
+pub live run = @attempt.run
 pub var phase = Phase.waiting
 
 // The run only takes in a toss when the turn ends, but its marker is drawn as soon as it stops.
 var just_landed: Marker? = none
 
-var has_beaten_best = false
+// The markers that this tab last kept or brought back, and whether it has tossed any others since.
+var kept_markers = @run.course.markers
+var is_unsaved = false
+
 var window_size = Window.size()
 var focus = @run.child.center().y
 
 pub live can_toss = @phase is :waiting and not @run.is_over()
 pub live is_under_way = not @run.tosses.is_empty() and not @run.is_over()
-pub live is_new_best = @has_beaten_best and @run.score() >= best.centimeters
+pub live is_new_best = @attempt.has_beaten_best and @run.score() >= best.centimeters
 
 pub live course = if @just_landed is some(marker) {
   @run.course.with_marker(marker)
@@ -51,13 +55,15 @@ fn linked_course() -> Int? { (try router.query("course")).to_int() }
 
 pub fn any_course() -> Int { 1 + Random.below(9999) }
 
+// Leaves this run for good. Another course may have a kept run, which a new one would replace.
 pub fn start(number: Int) {
   play_turn.stop()
-  @course_number = number
-  @run = Run(number)
+  kept.forget(@course_number, @kept_markers)
+  @attempt = if number == @course_number { Attempt(number) } else { kept.resume_or_start(number) }
+  @kept_markers = @run.course.markers
+  @is_unsaved = false
   @phase = :waiting
   @just_landed = none
-  @has_beaten_best = false
   @focus = @run.child.center().y
   Window.focus("scene")
 }
@@ -68,8 +74,15 @@ task keep_course_in_address {
   router.replace("?course={@course_number}")
 }
 
+// The page may have gone before the turn ended, so a run that comes back may not have counted yet.
+task count_kept_run {
+  restart on @course_number
+
+  count_toward_best()
+}
+
 task ask_before_losing_run {
-  run while @is_under_way
+  run while @is_unsaved and not @run.is_over()
 
   await router.ask_before_leaving("Leave this run?")
 }
@@ -92,12 +105,15 @@ task follow_child {
   })
 }
 
-// The rules settle the whole turn at once, and the rest of this only shows it.
+// The whole turn is settled and kept at once, and the rest of this only shows it.
 pub action play_turn(flight: Flight) {
   skip if running
 
-  var next = @run
-  toss = next.play(flight.marker)
+  var next = @attempt
+  toss = next.run.play(flight.marker)
+  if next.run.score() > best.centimeters { next.has_beaten_best = true }
+  @is_unsaved = not kept.keep(next)
+  if not @is_unsaved { @kept_markers = next.run.course.markers }
   sound.wake()
   await fly(flight)
   if toss.route is some(route) { await hop_along(route) } else { await look_for_a_way() }
@@ -128,13 +144,14 @@ fn look_for_a_way() {
   await sleep(1100ms)
 }
 
-fn end_turn(take next: Run) {
-  @run = next
+fn end_turn(take next: Attempt) {
+  @attempt = next
   @just_landed = none
   @phase = :waiting
   sound.play_verdict(verdict_on_last_toss(@run).tone)
-  if @run.score() > best.centimeters {
-    @has_beaten_best = true
-    best.raise_to(@run.score())
-  }
+  count_toward_best()
+}
+
+fn count_toward_best() {
+  if @run.score() > best.centimeters { best.raise_to(@run.score()) }
 }

@@ -1,6 +1,7 @@
 import test_tabs { BrowserTab, css, open_tab, wait }
 import ./player {
-  SteadyStart, aim_at, claimed, finish_turn, is_aiming, open_course_7, stands_on, toss_beanbag,
+  SteadyStart, aim_at, best_shown, claimed, finish_turn, is_aiming, open_course_7, stands_on,
+  toss_beanbag,
 }
 import ./sway { Sway }
 
@@ -14,8 +15,6 @@ fn miss_three_times(tab: BrowserTab) {
     finish_turn(tab)
   }
 }
-
-fn best_shown(tab: BrowserTab) -> Text { tab.texts(css(".best dd"))[0] }
 
 test "the third miss ends the run, with a summary of it" {
   set_time_limit(120s)
@@ -60,8 +59,10 @@ test "the best outlasts a reload, and a worse run in another tab doesn't lower i
   other.press("space")
   wait(3s)
   expect claimed(other) == "1.22 m" and best_shown(other) == "1.74 m"
+
+  // The other tab tossed last, so its run is the one that comes back.
   tab.reload()
-  expect claimed(tab) == "0.00 m" and best_shown(tab) == "1.74 m"
+  expect claimed(tab) == "1.22 m" and best_shown(tab) == "1.74 m"
 }
 
 test "leaving a run asks first, and drops a toss that's in the air" {
@@ -79,14 +80,16 @@ test "leaving a run asks first, and drops a toss that's in the air" {
   expect tab.address() != "/?course=7"
 }
 
-test "the browser asks before a reload loses a run, but not before it starts or once it's over" {
+test "where nothing can be saved, the browser asks before a reload, but only during a run" {
   set_time_limit(120s)
   tab = open_course_7()
+  tab.set_storage_full(true)
   tab.reload()
   miss_three_times(tab)
   tab.reload()
   expect tab.browser_messages().is_empty()
   toss_beanbag(tab, 740, 1450)
+  expect claimed(tab) == "1.74 m"
   tab.reload()
   expect tab.browser_messages() == ["Leave site?"]
 }

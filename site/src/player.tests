@@ -1,7 +1,9 @@
 // Helpers with which page tests play the game, and read the picture back.
+import json
 import test_tabs { BrowserTab, becomes_true, css, open_blank_tab }
 import ./camera { Camera, Pixel }
-import ./grid { Point }
+import ./grid { Cell, Point }
+import ./marker { Marker }
 import ./sway { Sway }
 
 // With this, a toss that's made at once flies just where it was pointed.
@@ -59,7 +61,7 @@ pub fn stands_on(tab: BrowserTab, lane: Int, row: Int) -> Bool {
   drawn_at(tab, ".child") == drawn_at(tab, "{square(lane, row)} > g")
 }
 
-// Only for the first toss, before the camera has moved.
+// The camera follows her, so y is as if she were still on the first square.
 pub fn point_at_ground(tab: BrowserTab, x: Int, y: Int) {
   pixel = first_camera.pixel(Point { x, y })
   tab.point_at(css(".scene"), pixel.x, pixel.y)
@@ -85,3 +87,30 @@ pub fn toss_beanbag(tab: BrowserTab, x: Int, ahead: Int) {
 pub fn announcement(tab: BrowserTab) -> List<Text> { tab.texts(css(".announcement p > *")) }
 
 pub fn claimed(tab: BrowserTab) -> Text { tab.texts(css(".claimed dd"))[0] }
+
+pub fn best_shown(tab: BrowserTab) -> Text { tab.texts(css(".best dd"))[0] }
+
+// Points so that a beanbag will stop exactly here, and lets it go. The turn is left to play out.
+pub fn throw_to(tab: BrowserTab, from: Cell, rest: Point) {
+  start = from.center()
+  flown =
+    [rest.x - start.x, rest.y - start.y].map(it => it.clamp(-1, 1) * (it.abs() * 100).ceil_div(103))
+  tab.press("1")
+  point_at_ground(tab, start.x + flown[0], 250 + flown[1])
+  tab.press("space")
+}
+
+// What the browser keeps for a run with these markers.
+pub fn kept_text(markers: [Marker]) -> Text {
+  tosses = markers.map(
+    it => json.fill(`{"kind":?,"center":{"x":?,"y":?}}`, it.kind.name, it.center.x, it.center.y)
+  )
+  `{"markers":[` + tosses.join(",") + `],"has_beaten_best":true}`
+}
+
+pub fn resume_course_7(markers: [Marker]) -> BrowserTab {
+  tab = open_course_7()
+  tab.store(:local, "run/7", kept_text(markers))
+  tab.reload()
+  tab
+}
