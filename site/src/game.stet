@@ -15,7 +15,7 @@ pub type Phase = waiting | flying(Kind, Tumble) | hopping(Pose) | stumped
 
 const flight_seconds = 0.6
 
-var attempt = kept.resume_or_start(linked_course() else any_course())
+var attempt = first_attempt()
 pub live course_number = @attempt.course_number
 pub live run = @attempt.run
 pub var phase = Phase.waiting
@@ -50,6 +50,11 @@ pub live pose = if @phase is :hopping(moving) {
 }
 
 pub live camera = Camera { width: F64(@window_size.0), height: F64(@window_size.1), focus: @focus }
+
+fn first_attempt() -> Attempt {
+  if linked_course() is some(number) { return kept.resume_or_start(number) }
+  kept.resume_latest() else kept.resume_or_start(any_course())
+}
 
 fn linked_course() -> Int? { (try router.query("course")).to_int() }
 

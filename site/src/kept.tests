@@ -168,3 +168,51 @@ test "New course forgets a toss that's in the air, and no other course's run" {
   tab.visit("/?course=7")
   expect is_fresh(tab) and tab.stored(:local, "run/8") == kept_text([a])
 }
+
+test "an address with no course opens the run last tossed in, until New course forgets it" {
+  set_time_limit(120s)
+  tab = open_course_7()
+  throw_to(tab, at(2, 0), a.center)
+  finish_turn(tab)
+  tab.visit("/?course=8")
+  expect is_fresh(tab)
+  tab.visit("/")
+  expect tab.address() == "/?course=7" and claimed(tab) == "1.75 m"
+  tab.click("New course")
+  tab.click("Leave it")
+  tab.visit("/?course=7")
+  expect is_fresh(tab) and best_shown(tab) == "1.75 m" and tab.browser_messages().is_empty()
+}
+
+test "an address with no course passes over runs that are finished, forgotten or damaged" {
+  set_time_limit(120s)
+  (tab, address) = (open_course_7(), each("/", "/?course=chalk"))
+  for number in [5, 9, 3, 5, 6, 8] {
+    tab.visit("/?course={number}")
+    tab.press("space")
+  }
+
+  for _ in 0..3 {
+    tab.visit("/?course=7")
+    aim_at(tab, -260, 350)
+    tab.press("space")
+  }
+
+  tab.visit(address)
+  expect tab.address() == "/?course=8"
+  tab.click("New course")
+  tab.click("Leave it")
+  tab.store(:local, "run/6", kept_text([beanbag_at(1250, 250)]))
+  tab.visit(address)
+  expect tab.address() == "/?course=5" and tab.attribute(css("progress"), "value") == "38"
+}
+
+test "an address with no course finds a run if the order is lost, but never a finished one" {
+  tab = resume_course_7([a])
+  tab.store(:local, "tossed_on", "[7")
+  tab.visit("/")
+  expect tab.address() == "/?course=7"
+  tab.store(:local, "run/7", kept_text([miss, miss, miss]))
+  tab.visit("/")
+  expect tab.address() != "/?course=7" and is_fresh(tab)
+}

@@ -100,12 +100,12 @@ pub fn throw_to(tab: BrowserTab, from: Cell, rest: Point) {
   tab.press("space")
 }
 
-// What the browser keeps for a run with these markers.
+// What the browser keeps for an unfinished run with these markers, which has beaten the best.
 pub fn kept_text(markers: [Marker]) -> Text {
   tosses = markers.map(
     it => json.fill(`{"kind":?,"center":{"x":?,"y":?}}`, it.kind.name, it.center.x, it.center.y)
   )
-  `{"markers":[` + tosses.join(",") + `],"has_beaten_best":true}`
+  `{"markers":[` + tosses.join(",") + `],"has_beaten_best":true,"is_over":false}`
 }
 
 pub fn resume_course_7(markers: [Marker]) -> BrowserTab {
