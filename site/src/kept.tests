@@ -3,8 +3,10 @@ import ./player {
   SteadyStart, aim_at, announcement, best_shown, claimed, finish_turn, is_aiming, kept_text,
   open_course_7, resume_course_7, square, stands_on, throw_to, toss_beanbag,
 }
+import ./playtest { run_with_detour }
 import ./sketch { at, beanbag_at }
 import ./sway { Sway }
+import ./wording { meters }
 
 with test_tabs, Sway = SteadyStart {}
 
@@ -215,4 +217,24 @@ test "an address with no course finds a run if the order is lost, but never a fi
   tab.store(:local, "run/7", kept_text([miss, miss, miss]))
   tab.visit("/")
   expect tab.address() != "/?course=7" and is_fresh(tab)
+}
+
+test "a run of over 160 tosses and 300 m comes back with its detour, ready for a toss" {
+  set_time_limit(240s)
+  run = run_with_detour(160)
+  tab = resume_course_7(run.course.markers)
+  expect claimed(tab) == meters(run.score()) and tab.count(css(".miss.used")) == 1
+  expect stands_on(tab, run.child.lane, run.child.row)
+    and tab.count(css(".fresh")) == run.detour.size
+  for cell, foot in run.course.squares {
+    if not (0 <= cell.row - run.child.row <= 15) { continue }
+    drawn = "{square(cell.lane, cell.row)}.{foot.name}"
+    expect tab.count(
+      css(if run.course.is_free(cell) { "{drawn}:not(.marked)" } else { "{drawn}.marked" })
+    ) == 1
+  }
+
+  tab.press("space")
+  stored = json.decode<Stored>(tab.stored(:local, "run/7") else "")
+  expect stored.markers[..stored.markers.size - 1] == run.course.markers
 }

@@ -64,13 +64,22 @@ fn reachable_toss(run: Run, closes_course: Bool) -> Marker? {
     .first_where(it => leaves_a_way(run, it) != closes_course and run.route_to(it) is not none)
 }
 
-test "a run can pass 150 tosses and 300 m, and still gets its detour and its end" {
-  set_time_limit(120s)
+// Clean landings on course 7, each of which leaves her a way on.
+pub fn perfect_run(is_done: fn(Run) -> Bool) -> Run {
   var run = Run(7)
-  while run.tosses.size < 160 or reachable_toss(run, closes_course: true) is none {
+  while not is_done(run) {
     marker = reachable_toss(run, closes_course: false) else panic("she has no good toss")
     _ = run.play(marker)
   }
+
+  run
+}
+
+// After at least this many clean landings, she closes the course and misses.
+pub fn run_with_detour(tosses: Int) -> Run {
+  var run = perfect_run(
+    it => it.tosses.size >= tosses and reachable_toss(it, closes_course: true) is not none
+  )
 
   // Every landing was clean, so no ground was lost.
   expect run.score() > 30_000 and run.score() == run.frontier and run.misses() == 0
@@ -78,9 +87,15 @@ test "a run can pass 150 tosses and 300 m, and still gets its detour and its end
   _ = run.play(reachable_toss(run, closes_course: true) else panic("the loop found one"))
   beyond = Marker { kind: :cap, center: Cell { lane: 2, row: run.child.row + 9 }.center() }
   expect run.play(beyond).is_miss() and not run.detour.is_empty()
+  run
+}
+
+test "a run can pass 150 tosses and 300 m, and still gets its detour and its end" {
+  set_time_limit(120s)
+  var run = run_with_detour(160)
   expect reachable_squares(run.course, run.child).any(it => it.row >= run.last_row())
 
-  on_the_lawn = Marker { kind: :cap, center: Point { ..beyond.center, x: -2000 } }
+  on_the_lawn = Marker { kind: :cap, center: Point { x: -2000, y: run.child.center().y + 4500 } }
   for _ in 0..2 { expect run.play(on_the_lawn).is_miss() }
   expect run.is_over()
 }

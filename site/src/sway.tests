@@ -1,6 +1,10 @@
 // These have the page's own Sway, which the other page tests replace.
 import test_tabs { BrowserTab, css, wait }
-import ./player { drawn_at, finish_turn, first_camera, open_course_7 }
+import ./flight { launch, swayed }
+import ./grid { Point }
+import ./player { drawn_at, finish_turn, first_camera, open_course_7, resume_course_7 }
+import ./playtest { perfect_run }
+import ./sketch { at }
 
 with test_tabs
 
@@ -71,4 +75,30 @@ test "however a turn begins, her aim is as far off at once as later, and not in 
     strays = looks.filter(it => it.beginning == beginning).map(it => it.at_once)
     expect Set.of(strays).size > strays.size / 2
   }
+}
+
+test "once she's tired, a stone that's tossed at once strays by about 200 mm, every way" {
+  (child, aim) = (at(2, 0), Point { x: 1250, y: 2250 })
+  strays = List.filled_by(200, _ => {
+    at_once = swayed(:stone, child, aim, 40, RandomSway {}.starting_seconds())
+    bounce = launch(:stone, child, at_once, 0).landing
+    (bounce.x - aim.x, bounce.y - aim.y)
+  })
+
+  expect 170 <= strays.sum(it => it.0.abs()) / 200 <= 230 and strays.all(it => it.0.abs() <= 315)
+  for (across, along) in [(-1, -1), (-1, 1), (1, -1), (1, 1)] {
+    expect strays.count(it => it.0 * across > 0 and it.1 * along > 0) > 25
+  }
+}
+
+test "a reload neither rests her arm nor gives the same sway again" {
+  set_time_limit(120s)
+  tab = resume_course_7(perfect_run(it => it.tosses.size == 40).course.markers)
+  strays = List.filled_by(20, _ => {
+    tab.reload()
+    first_camera.point_at(drawn_at(tab, ".bounce")).x - 1250
+  })
+
+  // At first a stone is aimed 1,200 mm ahead. It sways by up to 73 mm, or 219 once she's tired.
+  expect strays.any(it => it < -146) and strays.any(it => it > 146) and Set.of(strays).size > 10
 }
