@@ -1,4 +1,4 @@
-// Finds the child's way over the course, by a breadth-first search of all its squares.
+// Finds the child's way over the course, by a breadth-first search of its squares.
 import ./course { Course, Foot, are_linked, is_open }
 import ./grid { Cell, is_on_grid }
 import ./marker { Marker, is_within_reach }
@@ -43,7 +43,7 @@ pub fn find_route(course: Course, start: Cell, marker: Marker) -> List<Step>? {
     every route: List<Step> { not leads_to(course, start, route, marker) }
   }
 
-  came_from = explore(course, start)
+  came_from = explore(course, start, marker)
   for cell, _ in came_from {
     if marker.is_beside(cell) { return trace_back(course, start, came_from, cell) }
   }
@@ -71,7 +71,7 @@ pub fn reachable_squares(course: Course, start: Cell) -> Set<Cell> {
     if can_get_to(course, start, cell) { result.has(cell) }
   }
 
-  came_from = explore(course, start)
+  came_from = explore(course, start, none)
   prove every route: List<Step> {
     if is_legal(course, start, route) { came_from.has(route[route.size - 1].cell) }
   } by {
@@ -87,11 +87,13 @@ pub fn reachable_squares(course: Course, start: Cell) -> Set<Cell> {
   Set.of(came_from.keys())
 }
 
-// Maps each square that she can get to, nearest first, to the one that she'd hop there from.
-fn explore(course: Course, start: Cell) -> Map<Cell, Cell> {
+// Maps each square that she can get to, nearest first, to the one that she'd hop there from. It
+// stops early once it's beside the goal, so that replaying a long run doesn't take long.
+fn explore(course: Course, start: Cell, goal: Marker?) -> Map<Cell, Cell> {
   proved require is_on_grid(start)
   claim result.has(start) and has_only_legal_hops(course, start, result)
-  claim every cell, _ in result { is_explored(course, result, cell) }
+  claim (every cell, _ in result { is_explored(course, result, cell) })
+    or (goal is some(marker) and any cell, _ in result { is_within_reach(marker, cell) })
   claim terminates
 
   var came_from = Map<Cell, Cell>(), waiting: List<Cell> = [start]
@@ -107,6 +109,7 @@ fn explore(course: Course, start: Cell) -> Map<Cell, Cell> {
     decreases course.squares.size + 1 - came_from.size + waiting.size
 
     from = waiting.remove(0)
+    if goal is some(marker) and marker.is_beside(from) { return came_from }
     spec finished_count = came_from.size - waiting.size
     landings = hops_from(course, from)
     for i, to in landings {
