@@ -5,7 +5,11 @@ path, circle { fill: none; stroke-linecap: round; stroke-linejoin: round; vector
 .bounce { fill: white }
 .ring { fill: #ffffff55; stroke: white; stroke-width: 3 }
 
-.route { fill: none; stroke: #ffffff66; stroke-width: 7; stroke-linecap: round; stroke-linejoin: round }
+.route { color: #ff9a4d }
+.hop { stroke: currentColor; stroke-opacity: 0.6; stroke-width: 5 }
+.leap { stroke: currentColor; stroke-width: 3.5 }
+.leap-edge { stroke: var(--slate); stroke-width: 6.5 }
+.landing { fill: currentColor; stroke: var(--slate); stroke-width: 2 }
 .goal { fill: #ffffff1f }
 .goal.hopeless { fill: #ff4d3d55 }
 

@@ -1,13 +1,17 @@
 // Draws the guides that help the player to aim, and to see what came of a toss.
 import ./camera { Camera, Pixel }
 import ./flight { Flight }
-import ./grid { Cell, Point, square_size }
+import ./grid { Cell, Point, middle_lane, square_size }
 import ./marker { Marker }
-import ./motion { mid_air }
+import ./motion { Tumble, arch, mid_air }
 import ./route { Step }
 import ./wording { Verdict }
 
 const curve_pieces = 16
+
+// The top of a leap's arch is this many millimeters up, and this many to the side.
+const leap_height = 260.0
+const leap_lean = 350.0
 
 // A callout is centered at least this many pixels from the side, so that it isn't cut off.
 const callout_margin = 100.0
@@ -15,7 +19,7 @@ const callout_margin = 100.0
 // The marker's arc through the air, its first bounce, its skid, and where it should stop.
 pub view AimGuide(camera: Camera, flight: Flight) {
   <g class="aim">
-    <path class="arc" d={curve(share => in_air(camera, flight, share))}/>
+    <path class="arc" d={curve(share => in_air(camera, mid_air(flight, share)))}/>
     <path class="skid" d={curve(share => camera.pixel(flight.skid_point(share)))}/>
     <circle class="bounce" r="26" transform={camera.lying_at(flight.landing)}/>
     <circle
@@ -29,16 +33,53 @@ pub view AimGuide(camera: Camera, flight: Flight) {
 // The way that she'd hop to a marker in the goal, or a warning that there's none.
 pub view RouteGuide(camera: Camera, goal: Cell, route: List<Step>?) {
   if route is some(steps) {
-    <polyline
-      class="route"
-      points={steps.map(step => camera.pixel(step.cell.center()).pair()).join(", ")}
-    />
+    <g class="route">
+      for i in 1..steps.size {
+        <Move camera={camera} from={steps[i - 1].cell} to={steps[i].cell}/>
+      }
+      for i in 1..steps.size {
+        <circle class="landing" r="52" transform={camera.lying_at(steps[i].cell.center())}/>
+      }
+    </g>
   }
   <path class="goal" class.hopeless={route is none} d={camera.cell_patch(goal)}/>
   if route is none {
     top = camera.pixel(Point { ..goal.center(), y: (goal.row + 1) * square_size })
     <text class="no-route" x={top.x} y={top.y - 7.0}>"No route"</text>
   }
+}
+
+view Move(camera: Camera, from: Cell, to: Cell) {
+  if (to.lane - from.lane).abs() == 2 or (to.row - from.row).abs() == 2 {
+    path = curve(share => mid_leap(camera, from, to, share))
+    <path class="leap-edge" d={path}/>
+    <path class="leap" d={path}/>
+  } else {
+    <path
+      class="hop"
+      d="M {camera.pixel(from.center()).pair()} L {camera.pixel(to.center()).pair()}"
+    />
+  }
+}
+
+// Seen from behind, an arch along the sidewalk would be a straight line. So it leans to one side.
+fn mid_leap(camera: Camera, from: Cell, to: Cell, share: F64) -> Pixel {
+  point = from.center().toward(to.center(), share)
+  sideways = (leap_lean * F64(upper_side(from, to)) * arch(share)).to_int_clamped()
+  in_air(camera, Tumble {
+    point: Point { ..point, x: point.x + sideways },
+    height: leap_height * arch(share),
+  })
+}
+
+// The side of a leap's line that's higher on the screen, which is -1 for the left and 1 for the
+// right.
+fn upper_side(from: Cell, to: Cell) -> Int {
+  if from.lane == to.lane {
+    return if from.lane < middle_lane { -1 } else { 1 }
+  }
+
+  ((from.lane - to.lane) * (to.row - from.row)).clamp(-1, 1)
 }
 
 // The verdict floats up from the marker too, since that's where the player is looking.
@@ -55,8 +96,7 @@ pub view Callout(camera: Camera, marker: Marker, verdict: Verdict) {
   </text>
 }
 
-fn in_air(camera: Camera, flight: Flight, share: F64) -> Pixel {
-  tumble = mid_air(flight, share)
+fn in_air(camera: Camera, tumble: Tumble) -> Pixel {
   ground = camera.pixel(tumble.point)
   Pixel { ..ground, y: ground.y - tumble.height * camera.scale(tumble.point.y) }
 }

@@ -65,7 +65,12 @@ test "aiming shows the route that she'd take, or that there's none" {
   squares = [(2, 0), (1, 1), (1, 2), (1, 3)].map(
     ((lane, row)) => drawn_at(tab, "{square(lane, row)} > g").pair()
   )
-  expect tab.attribute(css(".route"), "points") == squares.join(", ")
+  expect tab.count(css(".route path")) == 3 and tab.count(css(".landing")) == 3
+  for i in 1..=3 {
+    expect tab.attribute(css(".hop:nth-of-type({i})"), "d") == "M {squares[i - 1]} L {squares[i]}"
+    expect drawn_at(tab, ".landing:nth-of-type({i})").pair() == squares[i]
+  }
+
   expect not tab.is_visible("No route")
   aim_at(tab, -260, 950)
   expect tab.is_visible("No route") and tab.count(css(".route")) == 0

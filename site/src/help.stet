@@ -52,6 +52,7 @@ pub view Help(on.close) {
       <p>
         "Markers stay, and she never steps on a square that one touches. "
         "If she can't get next to your marker, that's a miss, and three misses end the run. "
+        "As you aim, orange spots show where she'd land, and an arch shows a leap. "
         "Faded squares are the ones that she can't get to."
       </p>
       <details>

@@ -43,4 +43,4 @@ pub fn skid_seconds(flight: Flight) -> F64 {
 }
 
 // Rises from 0 to 1, and falls back.
-fn arch(share: F64) -> F64 { 4.0 * share * (1.0 - share) }
+pub fn arch(share: F64) -> F64 { 4.0 * share * (1.0 - share) }
