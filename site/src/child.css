@@ -1,5 +1,6 @@
 path { stroke-linecap: round; stroke-linejoin: round }
 
+.child { transition: opacity 0.2s }
 .shadow { fill: #00000048 }
 .limb { fill: none; stroke: #c98a5e; stroke-width: 24 }
 .sock, .shirt { fill: #fffaf0 }

@@ -1,7 +1,8 @@
 // Draws the child from behind, so her left foot is on the left. Each shoe has its squares' color.
 import ./camera { Camera }
 import ./course { Foot }
-import ./marker { Kind }
+import ./grid { square_size }
+import ./marker { Kind, Marker }
 import ./marker_art { MarkerArt }
 import ./motion { Pose }
 
@@ -12,11 +13,23 @@ table lean(foot: Foot) -> Int {
   :both  => 0
 }
 
-pub view Child(camera: Camera, pose: Pose, holding: Kind?) {
+// On the screen she covers the next row and the edge of the one after. In an outer lane her arm
+// gets to the next lane's line, so this is a little wider than her own lane.
+pub fn would_hide(pose: Pose, marker: Marker) -> Bool {
+  (across, along) = (marker.center.x - pose.point.x, marker.center.y - pose.point.y)
+  across.abs() - marker.kind.radius < square_size / 2 + 100 and 0 < along <= 2 * square_size
+}
+
+pub view Child(camera: Camera, pose: Pose, holding: Kind?, is_see_through: Bool) {
   live bounce = min(pose.height / 130.0, 1.0)
   live arm_degrees = (if pose.foot == :both { 18.0 } else { 62.0 }) + 45.0 * @bounce
 
-  <g class="child" class.airborne={pose.height > 0.0} transform={camera.standing_at(pose.point)}>
+  <g
+    class="child"
+    opacity={if is_see_through { 0.45 } else { 1.0 }}
+    class.airborne={pose.height > 0.0}
+    transform={camera.standing_at(pose.point)}
+  >
     <ellipse class="shadow" rx={90.0 - 25.0 * @bounce} ry="30"/>
     <g transform="translate(0 {-pose.height}) rotate({lean(pose.foot)})">
       <Leg side={:left} is_down={pose.foot != :right}/>

@@ -1,8 +1,12 @@
 import test_tabs { BrowserTab, css, wait }
+import ./grid { Point }
+import ./guides { aim_past_a_beanbag }
 import ./player {
-  SteadyStart, aim_at, drawn_at, is_aiming, open_course_7, square, stands_on, toss_beanbag,
+  finish_turn, SteadyStart, aim_at, drawn_at, is_aiming, open_course_7, square, stands_on,
+  toss_beanbag,
 }
-import ./ruler { desktop, numbers_in, ruler_at }
+import ./ruler { desktop, numbers_in, phone, ruler_at }
+import ./sketch { at }
 import ./sway { Sway }
 
 with test_tabs, Sway = SteadyStart {}
@@ -83,4 +87,29 @@ test "the shoe that she stands on is on its own side of her, and the other is of
     (tab.bounding_box(css(".leg.left .shoe")), tab.bounding_box(css(".leg.right .shoe")))
   expect left.x + left.width < middle.x < right.x
   expect left.y + left.height < right.y < middle.y < right.y + right.height
+}
+
+fn opacity(tab: BrowserTab) -> F64 { numbers_in(tab, ".child", "opacity")[0] }
+
+test "she can be seen through while she waits in front of a marker, and is solid otherwise" {
+  set_time_limit(120s)
+  tab = aim_past_a_beanbag(each(desktop, phone))
+  expect opacity(tab) == 0.45
+
+  // This stops in the next lane, and she leaps the beanbag to get beside it.
+  aim_at(tab, 2240, 1450)
+  tab.press("space")
+  expect opacity(tab) == 1.0
+  finish_turn(tab)
+  expect stands_on(tab, 3, 7) and opacity(tab) == 1.0
+}
+
+test "any marker that touches the square just ahead counts as hidden by her" (
+  kind: Kind,
+  x: u16,
+  y: u16,
+) {
+  marker = Marker { kind, center: Point { x: 1400 + x % 700, y: 2900 + y % 700 } }
+  pose = Pose { point: at(3, 5).center(), foot: :both }
+  expect would_hide(pose, marker) or not marker.touches(at(3, 6))
 }

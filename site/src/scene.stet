@@ -1,6 +1,6 @@
 // The picture of the street, from back to front.
 import ./camera { Camera }
-import ./child { Child, Puzzlement }
+import ./child { Child, Puzzlement, would_hide }
 import ./game
 import ./ground { Grain, Ground }
 import ./guides { AimGuide, Callout, RouteGuide }
@@ -61,5 +61,8 @@ view Pieces() {
     camera={game.camera}
     pose={game.pose}
     holding={if game.can_toss { hand.kind } else { none }}
+    is_see_through={
+      game.phase is :waiting and game.course.markers.any(it => would_hide(game.pose, it))
+    }
   />
 }
