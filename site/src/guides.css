@@ -2,8 +2,11 @@ path, circle { fill: none; stroke-linecap: round; stroke-linejoin: round; vector
 
 .arc { stroke: #ffffff70; stroke-width: 2.5; stroke-dasharray: 0.1 9 }
 .skid { stroke: #ffffffb0; stroke-width: 2.5 }
-.bounce { fill: white }
-.ring { fill: #ffffff55; stroke: white; stroke-width: 3 }
+.bounce { fill: white; stroke: #14151c; stroke-width: 2; paint-order: stroke }
+
+/* The white stands out on the sidewalk, and its dark edge on chalk of any color. */
+.ring { stroke: white; stroke-width: 2.5 }
+.ring-edge { fill: #14151c80; stroke: #14151c; stroke-width: 6 }
 
 .route { color: #ff9a4d }
 .hop { stroke: currentColor; stroke-opacity: 0.6; stroke-width: 5 }

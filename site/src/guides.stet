@@ -18,15 +18,14 @@ const callout_margin = 100.0
 
 // The marker's arc through the air, its first bounce, its skid, and where it should stop.
 pub view AimGuide(camera: Camera, flight: Flight) {
+  live at_rest = camera.lying_at(flight.marker.center)
+
   <g class="aim">
     <path class="arc" d={curve(share => in_air(camera, mid_air(flight, share)))}/>
     <path class="skid" d={curve(share => camera.pixel(flight.skid_point(share)))}/>
+    <circle class="ring-edge" r={flight.marker.kind.radius} transform={@at_rest}/>
     <circle class="bounce" r="26" transform={camera.lying_at(flight.landing)}/>
-    <circle
-      class="ring"
-      r={flight.marker.kind.radius}
-      transform={camera.lying_at(flight.marker.center)}
-    />
+    <circle class="ring" r={flight.marker.kind.radius} transform={@at_rest}/>
   </g>
 }
 

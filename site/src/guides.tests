@@ -36,3 +36,16 @@ test "a leap in any direction is drawn well clear of the middle of the space bet
     expect (x - F64(between.center().x)).hypot(y - F64(between.center().y)) > 200.0
   }
 }
+
+test "the ring lies on an edge of its own, over the squares, the markers and the child"
+    with test_tabs {
+  set_time_limit(120s)
+  tab = aim_past_a_beanbag(each(desktop, phone))
+  for name in ["r", "transform"] {
+    expect tab.attribute(css(".ring-edge ~ .ring"), name) == tab.attribute(css(".ring-edge"), name)
+  }
+
+  for below in [".square", ".route", ".marker", ".child"] {
+    expect tab.count(css("{below} ~ .aim")) == 1 and tab.count(css(".aim ~ {below}")) == 0
+  }
+}

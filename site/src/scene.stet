@@ -29,12 +29,12 @@ pub view Scene() {
     <Grain camera={game.camera}/>
     if game.can_toss {
       <RouteGuide camera={game.camera} goal={hand.goal} route={hand.route_to_goal}/>
-      <AimGuide camera={game.camera} flight={hand.expected}/>
     }
     for cell in game.run.detour key (cell.lane, cell.row) {
       <FreshChalk camera={game.camera} cell={cell}/>
     }
     <Pieces/>
+    if game.can_toss { <AimGuide camera={game.camera} flight={hand.expected}/> }
     if game.phase is :stumped { <Puzzlement camera={game.camera} pose={game.pose}/> }
     if game.phase is :waiting and game.run.tosses.last() is some(toss) {
       <Callout camera={game.camera} marker={toss.marker} verdict={verdict_on_last_toss(game.run)}/>
