@@ -94,7 +94,7 @@ fn opacity(tab: BrowserTab) -> F64 { numbers_in(tab, ".child", "opacity")[0] }
 test "she can be seen through while she waits in front of a marker, and is solid otherwise" {
   set_time_limit(120s)
   tab = aim_past_a_beanbag(each(desktop, phone))
-  expect opacity(tab) == 0.45
+  expect opacity(tab) == 0.45 and tab.count(css(".child ~ .marker")) == 3
 
   // This stops in the next lane, and she leaps the beanbag to get beside it.
   aim_at(tab, 2240, 1450)

@@ -49,11 +49,12 @@ view Street(camera: Camera) {
   <Gardens camera={camera} near={camera.nearest_y() - 2000} far={camera.farthest_y()}/>
 }
 
+// While she waits in front of a marker, she fades and the markers are drawn over her.
 view Pieces() {
-  for i, marker in game.course.markers key i {
-    if not game.camera.shows(marker.center) { continue }
-    <PlacedMarker camera={game.camera} kind={marker.kind} tumble={Tumble { point: marker.center }}/>
-  }
+  live is_in_the_way =
+    game.phase is :waiting and game.course.markers.any(it => would_hide(game.pose, it))
+
+  if not @is_in_the_way { <Markers/> }
   if game.phase is :flying(kind, tumble) {
     <PlacedMarker camera={game.camera} kind={kind} tumble={tumble}/>
   }
@@ -61,8 +62,14 @@ view Pieces() {
     camera={game.camera}
     pose={game.pose}
     holding={if game.can_toss { hand.kind } else { none }}
-    is_see_through={
-      game.phase is :waiting and game.course.markers.any(it => would_hide(game.pose, it))
-    }
+    is_see_through={@is_in_the_way}
   />
+  if @is_in_the_way { <Markers/> }
+}
+
+view Markers() {
+  for i, marker in game.course.markers key i {
+    if not game.camera.shows(marker.center) { continue }
+    <PlacedMarker camera={game.camera} kind={marker.kind} tumble={Tumble { point: marker.center }}/>
+  }
 }
