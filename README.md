@@ -22,19 +22,23 @@ SPEC.md leaves these open, and this is how the page settles them.
 - **Scoring.** A toss scores the distance past the farthest marker that she has reached. One on chalk or on bare sidewalk scores zero, but it's only a miss if it's unreachable. Otherwise she hops out to it, and that ground is lost for good.
 - **The drawn squares** run from the start to beyond the horizon. A route may use any of them, even those out of sight.
 - **Detours.** If markers have closed the course, then after the first or second miss she chalks the fewest new squares that get around them, up to six. If none can, she gets as far as she can. Otherwise one bad marker would cost all three misses. The toss is judged before she draws them.
-- **The route preview** is for the middle of the lit cell, so it holds still as she sways. A marker that crosses that cell's edge can be reached though it said "No route", or be a miss though it showed one.
+- **The route preview** is for the middle of the lit cell, so it holds still as she sways. A marker that crosses that cell's edge can be reached though it said "No route", or be a miss though it showed one. It has a spot on each square that she'd land on, and an arch for a leap.
+- **While she waits** in front of a marker, she fades, so that it and the lines around it show.
 - **Her sway** begins each turn, the first included, at a point that can't be foreseen. So tossing at once is no steadier than tossing blindly later.
 - **A run outlasts the page,** as below.
 
 ### Kept runs
 
 - The browser keeps one run for each course that has been tossed on. That course's address brings it back just as it was, and a finished one comes back as its summary.
-- A toss is kept as it leaves her hand. If the page goes during that turn, the run comes back with the turn finished, and it then counts toward the best.
+- A toss is kept as it leaves her hand. If the page goes during that turn, the run comes back with the turn finished, and that's when the toss counts toward the best.
 - An address with no course, or a garbled one, opens the unfinished run that was last tossed in. If there's none, it picks a course at random.
-- "New course" and the summary's two buttons forget the run that they leave, and no other. Opening another address forgets nothing.
-- **If two tabs play one course, only the run of the tab that tossed last is kept,** whole.
+- "New course" and the summary's two buttons forget the run that they leave, and no other. Opening another address forgets nothing. If a course that's picked at random has a kept run, that comes back.
+- **If two tabs play one course, only the run of the tab that tossed last is kept,** whole. The other tab can't forget it by leaving, but replaces it by tossing.
 - A kept run that can't be read, or has a toss that she couldn't have made, is dropped, and its course starts afresh. The best score stays.
-- The browser asks before a reload or leaving only if the run under way couldn't be saved. Play goes on either way.
+- The browser asks before a reload or leaving only if the run under way couldn't be saved. Play goes on either way. If you then leave, the run comes back as it last was saved.
+- If the whole browser is killed, it can lose its last minute of saves.
+
+A run is kept as its markers, and the rules judge those again. So a change to how a course is drawn, a route or a detour is chosen, or a marker flies would alter or drop the runs that players have kept.
 
 ## What's proved
 
@@ -60,17 +64,24 @@ These hold for every course and every toss. Positions are whole millimeters, and
 - Leaving markers aside, the course can be hopped from the start to at least 30 rows beyond her. That's past her horizon, past any toss, and past the horizon from wherever that toss has her stop.
 - A detour comes only after the first or second miss, and only if no legal route got to the course's last fork. It has at most six squares, each of them new, for both feet and under no marker. The only other squares that a toss adds are beyond that fork, and a miss adds none of those.
 
-**Every turn ends.** Starting a run, searching the course, judging a toss and playing it always come to an end, and never panic, however long the run has been, unless memory runs out.
+**A run that's brought back**
 
-The main claims are in run.stet, route.stet, flight.stet, horizon.stet and wording.stet. The terms that they use are defined in grid.stet, marker.stet, course.stet, route.stet and chalker.stet.
+- After any tosses that she can make, a run's markers bring back exactly that run, including all that decides how it goes on.
+- Any list of markers is either refused, or gives the run that the rules make of just those tosses. So the rules above for her route and the score hold whatever was stored.
+- A list is refused if it has a toss after the third miss, on her own square, off the sidewalk, or where no flight and skid within her range would end. That range allows for her sway, to the nearest millimeter, and that it's no longer is only tested.
+
+**Every turn ends.** Starting a run or bringing one back, searching the course, judging a toss and playing it always come to an end, and never panic, however long the run has been, unless memory runs out.
+
+The main claims are in run.stet, route.stet, flight.stet, replay.stet, horizon.stet and wording.stet. The terms that they use are defined in grid.stet, marker.stet, course.stet, route.stet and chalker.stet.
 
 ### Where the proofs stop
 
 - No claim says what the page draws, or that it hands the rules the right aim.
+- No claim covers writing a run's markers to the browser, reading them back, or choosing which run to open or forget.
 - No claim says that she ever gets a detour, or that one helps.
 - The claims about aiming, flight, the horizon and the verdict's words cover calls that return. Those functions, the animation and the views aren't proved never to panic.
 - The horizon is covered where a turn starts and where it stops. If a route went far past its marker and doubled back, the player could glimpse the course's end on the way.
-- No claim says how long a turn takes. Each search covers the whole course, so aiming and detours get slower as a run goes on.
+- No claim says how long a turn takes. The searches for faded squares, for a detour and for a marker with no route cover the whole course, so they get slower as a run goes on. Timed by hand in Chromium on a desktop machine, a kept run of 160 tosses opens in 0.6 s, and one of 640 in 1.5 s.
 
 ## What's only tested
 
@@ -81,7 +92,10 @@ The main claims are in run.stet, route.stet, flight.stet, horizon.stet and wordi
 - That no six squares would get her farther than her detour does, and no fewer would get her as far. It's compared with every choice, on small and crowded courses.
 - That the news says the way is closed just when it is, and offers a detour just when a miss would open it.
 - That no miss would have been reachable if more of the course had been drawn.
-- A run of over 160 tosses and 300 m, with its detour and its end, played without the page.
+- A run of over 160 tosses and 300 m, with its detour and its end, played without the page. The page brings it back just after the detour.
+- The rules for kept runs, with reloads during a turn, two tabs, damaged runs and full storage. Picking a kept course at random isn't tested.
+- That a toss made at once strays as much as a later one, however the turn began. Most other page tests start her sway from nothing, so that they can land an exact toss.
+- That a leap's arch clears the middle of the space between, that she fades in front of a marker, and that the ring is on top. Their colors were only judged from pictures.
 - Each marker's range, skid and sway, the controls and the best score.
 - That no panel is cut off, or covers her row or one that she can aim at, in 45 windows from 568 by 300 and 360 by 640 up.
 
@@ -93,10 +107,10 @@ It's all in site/src.
 
 | Part | Files |
 |-|-|
-| The rules, which have no vars or views | grid, marker, course, route, chalker, detour, flight, run |
-| Only claims and lemmas | horizon, proofs/chalker |
+| The rules, which have no vars or views | grid, marker, course, route, chalker, detour, flight, run, replay |
+| Only claims and lemmas | horizon, proofs/chalker, proofs/flight |
 | Other plain functions | camera, motion, wording |
-| State and input | game, hand, keys, best, sound, frames |
+| State and input | game, hand, sway, keys, kept, best, sound, frames |
 | The picture | scene, sky, street, ground, squares, guides, marker_art, child |
 | The panels | app, title, panels, toolbar, help, summary, journey |
 
