@@ -68,7 +68,7 @@ These hold for every course and every toss. Positions are whole millimeters, and
 
 - After any tosses that she can make, a run's markers bring back exactly that run, including all that decides how it goes on.
 - Any list of markers is either refused, or gives the run that the rules make of just those tosses. So the rules above for her route and the score hold whatever was stored.
-- A list is refused if it has a toss after the third miss, on her own square, off the sidewalk, or where no flight and skid within her range would end. That range allows for her sway, to the nearest millimeter, and that it's no longer is only tested.
+- A list is refused if it has a toss after the third miss, on her own square, off the sidewalk, or where no flight and skid within her range would end. How much her sway adds to that range is only tested.
 
 **Every turn ends.** Starting a run or bringing one back, searching the course, judging a toss and playing it always come to an end, and never panic, however long the run has been, unless memory runs out.
 

@@ -124,6 +124,16 @@ pub fn could_toss(marker: Marker, child: Cell, tosses_made: Size) -> Bool {
     == (is_on_sidewalk_ahead(marker.center, child)
       and any luck in -100..=100 { could_toss_with(marker, child, tosses_made, luck) })
 
+  // No marker gets onto the course from farther than she can throw, or where no skid would end.
+  claim if result {
+    any aim: Point {
+      any luck: Luck {
+        aim.y <= child.center().y + longest_flight(marker.kind, tosses_made)
+          and launch(marker.kind, child, aim, luck).marker == marker
+      }
+    }
+  }
+
   if not is_on_sidewalk_ahead(marker.center, child) { return false }
   for luck in -100..=100 {
     if could_toss_with(marker, child, tosses_made, luck) { return true }
