@@ -40,6 +40,30 @@ SPEC.md leaves these open, and this is how the page settles them.
 
 A run is kept as its markers, and the rules judge those again. So a change to how a course is drawn, a route or a detour is chosen, or a marker flies would alter or drop the runs that players have kept.
 
+### Matches
+
+Two to four players can play a match on one device. The rules above hold for each of them, and these are added.
+
+- **Starting.** "Play with friends" asks who's playing, and starts a fresh match on the current course. If one is kept there, it offers to continue or replace that. "Play alone" returns to that course's solo run, and forgets nothing.
+- **Names** are trimmed, and a blank one becomes "Player 2", by its place. One of over 12 characters is refused with a reason, and so are two that match, ignoring case. An accented letter or an emoji is one character.
+- **Each player** has her own child, color, place, score, misses and arm. All begin on the starting square, and toss in the order given. She scores the ground past the farthest marker that she herself has reached.
+- **The course is shared.** Anyone's marker forbids its squares to everyone. Children never block each other, and may share a square.
+- **A detour** is planned for the child who missed, and anyone may use it. Her way counts as closed wherever markers have closed it, even beyond her horizon. The news doesn't offer a detour for her last toss, since she couldn't use it.
+- **Catching.** If a marker stops touching a square that another child stands on, she catches it, or the earliest in the order does if several could. It doesn't stay, scores nothing, loses no ground, isn't a miss and earns no detour. It still uses a toss and tires the arm.
+- **The end.** Each player has ten tosses. After her third miss, her child goes in for dinner: she leaves the course, keeps her score and is skipped. One who has only used up her tosses stays put. The match ends when nobody has a toss to make.
+- **Places** go by the highest score, and then the fewest misses. Players still level share their place, so after two winners comes third.
+- **Between turns** the view stays on the result, and then moves to the next child. No toss is taken until it's there. The faded squares, the preview and the news are for her.
+- **Afterward,** "Rematch" starts the same course afresh, with the first player moved to last. "Try a new course" and "New course" take the same players, in the same order, to a course that has no kept match. Each player keeps her color, and all three forget just the match that they leave.
+
+### Kept matches
+
+- The browser keeps one match for each course, beside its solo run, by the rules for kept runs. So it's kept from its first toss.
+- A match's address is `?match=7`, and asks who's playing if no match is kept there. Closing that question opens the course's solo run.
+- An address with no course opens whichever unfinished run or match was last tossed in.
+- A kept match is also dropped if its players couldn't have started one.
+- A match never counts toward the best.
+- Going between a run and a match asks first if the one under way couldn't be saved.
+
 ## What's proved
 
 These hold for every course and every toss. Positions are whole millimeters, and a marker is a disc.
