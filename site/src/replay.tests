@@ -41,3 +41,36 @@ test "a run doesn't come back if she couldn't have made one of its tosses" {
   expect replay(7, [beanbag_at(2250, 2250)]) is none
   expect replay(7, [beanbag_at(750, 1750), beanbag_at(750, 750)]) is none
 }
+
+// She looks at forty tosses, and passes up most of those that would miss.
+fn wander(seed: Int) -> List<Marker> {
+  var run = Run(seed), rng = random.new(seed)
+  for _ in 0..40 {
+    if run.is_over() { break }
+    kind = Kind.all[rng.below(3)]
+    target = Point { x: rng.below(2500), y: run.child.center().y + rng.below(3000) }
+    marker = launch(kind, run.child, within_range(kind, run.child, target), 0).marker
+    if run.route_to(marker) is not none or rng.chance(0.3) { _ = run.play(marker) }
+  }
+
+  run.course.markers
+}
+
+fn outline(run: Run) -> Text {
+  var squares = 0
+  for cell, foot in run.course.squares { squares += (cell.row * 5 + cell.lane) * (Int(foot) + 1) }
+  hops = run.tosses.sum(toss => toss.hops())
+  place = "{run.child.lane},{run.child.row}"
+  "{run.tosses.size} {run.score()} {run.frontier} {run.misses()} {hops} {place} {squares}"
+}
+
+// A player's kept run is altered or dropped by any change that alters these.
+test "runs come back as they did before there were matches" {
+  outlines = List.filled_by(8, seed => outline(replay(seed, wander(seed)) else panic("dropped")))
+  expect outlines == [
+    "15 36 1891 3 38 2,36 53371", "16 291 1944 3 37 1,37 53984",
+    "18 248 1493 3 38 3,28 42211", "12 318 1635 3 33 2,31 44192",
+    "23 827 2479 3 48 2,48 71686", "32 675 4411 2 113 2,87 140272",
+    "14 0 1344 3 29 0,25 32469", "35 285 5851 3 122 3,115 200183",
+  ]
+}
