@@ -15,7 +15,7 @@ import ./toolbar { Toolbar }
 with Sway = RandomSway {}
 
 view Page() {
-  <main class={hour_at(game.run.frontier).name} on.keydown={keys.press(event)}>
+  <main class={hour_at(game.player.frontier).name} on.keydown={keys.press(event)}>
     <Scene/>
     <div class="panels">
       <Title/>

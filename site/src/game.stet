@@ -18,6 +18,7 @@ const flight_seconds = 0.6
 var attempt = first_attempt()
 pub live course_number = @attempt.course_number
 pub live run = @attempt.run
+pub live player = @run.player()
 pub var phase = Phase.waiting
 
 // The run only takes in a toss when the turn ends, but its marker is drawn as soon as it stops.
@@ -28,11 +29,11 @@ var kept_markers = @run.course.markers
 var is_unsaved = false
 
 var window_size = Window.size()
-var focus = @run.child.center().y
+var focus = @player.child.center().y
 
 pub live can_toss = @phase is :waiting and not @run.is_over()
 pub live is_under_way = not @run.tosses.is_empty() and not @run.is_over()
-pub live is_new_best = @attempt.has_beaten_best and @run.score() >= best.centimeters
+pub live is_new_best = @attempt.has_beaten_best and @player.score() >= best.centimeters
 
 pub live course = if @just_landed is some(marker) {
   @run.course.with_marker(marker)
@@ -40,13 +41,13 @@ pub live course = if @just_landed is some(marker) {
   @run.course
 }
 
-pub live reachable = reachable_squares(@course, @run.child)
+pub live reachable = reachable_squares(@course, @player.child)
 pub live is_walled_in = not @reachable.any(cell => cell.row >= @run.last_row())
 
 pub live pose = if @phase is :hopping(moving) {
   moving
 } else {
-  motion.standing(step_on(@run.course, @run.child))
+  motion.standing(step_on(@run.course, @player.child))
 }
 
 pub live camera = Camera { width: F64(@window_size.0), height: F64(@window_size.1), focus: @focus }
@@ -69,7 +70,7 @@ pub fn start(number: Int) {
   @is_unsaved = false
   @phase = :waiting
   @just_landed = none
-  @focus = @run.child.center().y
+  @focus = @player.child.center().y
   Window.focus("scene")
 }
 
@@ -116,12 +117,12 @@ pub action play_turn(flight: Flight) {
 
   var next = @attempt
   toss = next.run.play(flight.marker)
-  if next.run.score() > best.centimeters { next.has_beaten_best = true }
+  if next.run.player().score() > best.centimeters { next.has_beaten_best = true }
   @is_unsaved = not kept.keep(next)
   if not @is_unsaved { @kept_markers = next.run.course.markers }
   sound.wake()
   await fly(flight)
-  if toss.route is some(route) { await hop_along(route) } else { await look_for_a_way() }
+  if toss.outcome is :reached(route) { await hop_along(route) } else { await look_for_a_way() }
   end_turn(next)
 }
 
@@ -158,5 +159,5 @@ fn end_turn(take next: Attempt) {
 }
 
 fn count_toward_best() {
-  if @run.score() > best.centimeters { best.raise_to(@run.score()) }
+  if @player.score() > best.centimeters { best.raise_to(@player.score()) }
 }

@@ -4,7 +4,7 @@ import ./flight { Flight }
 import ./grid { Cell, Point, middle_lane, square_size }
 import ./marker { Marker }
 import ./motion { Tumble, arch, mid_air }
-import ./route { Step }
+import ./players { Outcome }
 import ./wording { Verdict }
 
 const curve_pieces = 16
@@ -30,8 +30,8 @@ pub view AimGuide(camera: Camera, flight: Flight) {
 }
 
 // The way that she'd hop to a marker in the goal, or a warning that there's none.
-pub view RouteGuide(camera: Camera, goal: Cell, route: List<Step>?) {
-  if route is some(steps) {
+pub view RouteGuide(camera: Camera, goal: Cell, outcome: Outcome) {
+  if outcome is :reached(steps) {
     <g class="route">
       for i in 1..steps.size {
         <Move camera={camera} from={steps[i - 1].cell} to={steps[i].cell}/>
@@ -41,8 +41,8 @@ pub view RouteGuide(camera: Camera, goal: Cell, route: List<Step>?) {
       }
     </g>
   }
-  <path class="goal" class.hopeless={route is none} d={camera.cell_patch(goal)}/>
-  if route is none {
+  <path class="goal" class.hopeless={outcome is :unreachable} d={camera.cell_patch(goal)}/>
+  if outcome is :unreachable {
     top = camera.pixel(Point { ..goal.center(), y: (goal.row + 1) * square_size })
     <text class="no-route" x={top.x} y={top.y - 7.0}>"No route"</text>
   }

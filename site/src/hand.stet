@@ -22,17 +22,20 @@ var target = Point { x: 1250, y: 1200 }
 var seconds_swaying = 0.0
 var pressed_pointer: Int? = none
 
-live aim =
-  within_range(@kind, game.run.child, Point { ..@target, y: game.run.child.center().y + @target.y })
+live aim = within_range(@kind, game.player.child, Point {
+  ..@target,
+  y: game.player.child.center().y + @target.y,
+})
 
-live swaying_aim = swayed(@kind, game.run.child, @aim, game.run.tosses.size, @seconds_swaying)
+live swaying_aim = swayed(@kind, game.player.child, @aim, game.player.tosses.size, @seconds_swaying)
 
 // What a toss would do right now, with middling luck.
-pub live expected = launch(@kind, game.run.child, @swaying_aim, 0)
+pub live expected = launch(@kind, game.player.child, @swaying_aim, 0)
 
-// The cell that she's trying for, leaving the sway aside, and her route to a marker in its middle.
-pub live goal = launch(@kind, game.run.child, @aim, 0).marker.center.cell()
-pub live route_to_goal = game.run.route_to(Marker { kind: @kind, center: @goal.center() })
+// The cell that she's trying for, leaving the sway aside, and what would come of a marker in its
+// middle.
+pub live goal = launch(@kind, game.player.child, @aim, 0).marker.center.cell()
+pub live preview = game.run.preview(Marker { kind: @kind, center: @goal.center() })
 
 task sway {
   run while game.can_toss
@@ -68,13 +71,13 @@ pub fn pick(choice: Kind) {
 pub fn nudge(across: Int, along: Int) {
   @target = Point {
     x: @aim.x + across * nudge_size,
-    y: @aim.y - game.run.child.center().y + along * nudge_size,
+    y: @aim.y - game.player.child.center().y + along * nudge_size,
   }
 }
 
 pub fn toss() {
   if not game.can_toss { return }
-  game.play_turn(launch(@kind, game.run.child, @swaying_aim, Random.below(201) - 100))
+  game.play_turn(launch(@kind, game.player.child, @swaying_aim, Random.below(201) - 100))
 }
 
 pub fn press(event: PointerEvent) {

@@ -8,7 +8,7 @@ import ./marker { Kind, is_reached_from_nearby, is_within_reach }
 import ./run { Run }
 
 pub proof fn course_passes_the_horizon(run: Run, camera: Camera) {
-  require camera.focus <= (run.child.row + 1) * square_size
+  require camera.focus <= (run.player().child.row + 1) * square_size
   claim is_drawn_beyond(run, camera.farthest_y())
 
   joins_every_row(run.course, run.chalker.last_fork)
@@ -22,9 +22,14 @@ pub proof fn course_passes_every_toss(
   seconds: F64,
   luck: Luck,
 ) {
-  spec aim =
-    swayed(kind, run.child, within_range(kind, run.child, target), run.tosses.size, seconds)
-  spec marker = launch(kind, run.child, aim, luck).marker
+  spec aim = swayed(
+    kind,
+    run.player().child,
+    within_range(kind, run.player().child, target),
+    run.player().tosses.size,
+    seconds,
+  )
+  spec marker = launch(kind, run.player().child, aim, luck).marker
   claim is_drawn_beyond(run, marker.center.y + kind.radius)
 
   // The page only shows new rows when a turn ends, so these have to last until she has hopped out.
@@ -36,7 +41,7 @@ pub proof fn course_passes_every_toss(
     }
   }
 
-  tosses_have_a_limit(kind, run.child, target, run.tosses.size, seconds, luck)
+  tosses_have_a_limit(kind, run.player().child, target, run.player().tosses.size, seconds, luck)
   is_reached_from_nearby(marker)
   joins_every_row(run.course, run.chalker.last_fork)
 }

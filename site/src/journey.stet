@@ -37,7 +37,7 @@ view Plan(run: Run) {
 }
 
 fn trail(run: Run) -> Text {
-  steps = run.tosses.flat_map(toss => toss.route else [])
+  steps = run.tosses.flat_map(toss => toss.steps())
   steps.map(step => on_map(step.cell.center())).join(" ")
 }
 

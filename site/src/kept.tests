@@ -223,11 +223,11 @@ test "a run of over 160 tosses and 300 m comes back with its detour, ready for a
   set_time_limit(240s)
   run = run_with_detour(160)
   tab = resume_course_7(run.course.markers)
-  expect claimed(tab) == meters(run.score()) and tab.count(css(".miss.used")) == 1
-  expect stands_on(tab, run.child.lane, run.child.row)
+  expect claimed(tab) == meters(run.player().score()) and tab.count(css(".miss.used")) == 1
+  expect stands_on(tab, run.player().child.lane, run.player().child.row)
     and tab.count(css(".fresh")) == run.detour.size
   for cell, foot in run.course.squares {
-    if not (0 <= cell.row - run.child.row <= 15) { continue }
+    if not (0 <= cell.row - run.player().child.row <= 15) { continue }
     drawn = "{square(cell.lane, cell.row)}.{foot.name}"
     expect tab.count(
       css(if run.course.is_free(cell) { "{drawn}:not(.marked)" } else { "{drawn}.marked" })

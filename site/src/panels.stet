@@ -6,18 +6,18 @@ import ./game
 import ./hand
 import ./marker { Kind }
 import ./marker_art { MarkerArt }
-import ./run { misses_allowed }
+import ./players { misses_allowed }
 import ./wording { meters, news_of_the_way_ahead, verdict_on_last_toss }
 
 pub view Scoreboard() {
   <dl class="panel scoreboard">
-    <div class="claimed"><dt>"Claimed"</dt><dd>{meters(game.run.score())}</dd></div>
+    <div class="claimed"><dt>"Claimed"</dt><dd>{meters(game.player.score())}</dd></div>
     <div class="misses">
       <dt>"Misses"</dt>
       <dd>
-        <span class="sr-only">"{game.run.misses()} of {misses_allowed}"</span>
+        <span class="sr-only">"{game.player.misses()} of {misses_allowed}"</span>
         for i in 0..misses_allowed {
-          <span class="miss" class.used={i < game.run.misses()}><Icon name={icons.x}/></span>
+          <span class="miss" class.used={i < game.player.misses()}><Icon name={icons.x}/></span>
         }
       </dd>
     </div>
@@ -27,7 +27,7 @@ pub view Scoreboard() {
         <progress
           aria-label="How steady her arm is"
           max={tosses_until_tired}
-          value={max(tosses_until_tired - game.run.tosses.size, 0)}
+          value={max(tosses_until_tired - game.player.tosses.size, 0)}
         ></progress>
       </dd>
     </div>

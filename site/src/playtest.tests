@@ -9,11 +9,15 @@ import ./run { Run }
 
 // Looks for a long toss to the middle of a square, which would leave the course open.
 fn choose_aim(run: Run, kind: Kind, edit rng: Rng) -> Point {
-  var aim = run.child.center()
+  var aim = run.player().child.center()
   for _ in 0..150 {
-    target = Point { x: rng.below(2500), y: run.child.center().y + rng.between(1000, 2700) }
-    aim = within_range(kind, run.child, target)
-    if is_promising(run, launch(kind, run.child, aim, 0).marker) { break }
+    target = Point {
+      x: rng.below(2500),
+      y: run.player().child.center().y + rng.between(1000, 2700),
+    }
+
+    aim = within_range(kind, run.player().child, target)
+    if is_promising(run, launch(kind, run.player().child, aim, 0).marker) { break }
   }
 
   aim
@@ -27,15 +31,16 @@ fn is_promising(run: Run, marker: Marker) -> Bool {
 }
 
 fn leaves_a_way(run: Run, marker: Marker) -> Bool {
-  reachable_squares(run.course.with_marker(marker), run.child).any(it => it.row >= run.last_row())
+  reachable_squares(run.course.with_marker(marker), run.player().child)
+    .any(it => it.row >= run.last_row())
 }
 
 fn play_out(seed: Int, kind: Kind) -> Run {
   var run = Run(seed), rng = random.new(seed)
   while not run.is_over() {
     target = choose_aim(run, kind, edit rng)
-    aim = swayed(kind, run.child, target, run.tosses.size, 10.0 * rng.float())
-    _ = run.play(launch(kind, run.child, aim, rng.between(-100, 100)).marker)
+    aim = swayed(kind, run.player().child, target, run.tosses.size, 10.0 * rng.float())
+    _ = run.play(launch(kind, run.player().child, aim, rng.between(-100, 100)).marker)
   }
 
   run
@@ -43,13 +48,13 @@ fn play_out(seed: Int, kind: Kind) -> Run {
 
 test "every kind of marker can get a careful player past ten meters" {
   kind = each(Kind.beanbag, Kind.stone, Kind.cap)
-  expect [1, 2, 3].any(seed => play_out(seed, kind).score() > 1000)
+  expect [1, 2, 3].any(seed => play_out(seed, kind).player().score() > 1000)
 }
 
 // The bottle caps that a player with perfect timing could land in a square, the farthest first.
 fn perfect_tosses(run: Run) -> List<Marker> {
   var markers = List<Marker>()
-  for row in reverse run.child.row + 1..=run.child.row + 6 {
+  for row in reverse run.player().child.row + 1..=run.player().child.row + 6 {
     for lane in 0..lane_count {
       cell = Cell { lane, row }
       if run.course.is_free(cell) { markers.push(Marker { kind: :cap, center: cell.center() }) }
@@ -61,7 +66,7 @@ fn perfect_tosses(run: Run) -> List<Marker> {
 
 fn reachable_toss(run: Run, closes_course: Bool) -> Marker? {
   perfect_tosses(run)
-    .first_where(it => leaves_a_way(run, it) != closes_course and run.route_to(it) is not none)
+    .first_where(it => leaves_a_way(run, it) != closes_course and run.preview(it) is :reached(_))
 }
 
 // Clean landings on course 7, each of which leaves her a way on.
@@ -82,10 +87,12 @@ pub fn run_with_detour(tosses: Int) -> Run {
   )
 
   // Every landing was clean, so no ground was lost.
-  expect run.score() > 30_000 and run.score() == run.frontier and run.misses() == 0
+  expect run.player().score() > 30_000
+    and run.player().score() == run.player().frontier
+    and run.player().misses() == 0
 
   _ = run.play(reachable_toss(run, closes_course: true) else panic("the loop found one"))
-  beyond = Marker { kind: :cap, center: Cell { lane: 2, row: run.child.row + 9 }.center() }
+  beyond = Marker { kind: :cap, center: Cell { lane: 2, row: run.player().child.row + 9 }.center() }
   expect run.play(beyond).is_miss() and not run.detour.is_empty()
   run
 }
@@ -93,9 +100,13 @@ pub fn run_with_detour(tosses: Int) -> Run {
 test "a run can pass 150 tosses and 300 m, and still gets its detour and its end" {
   set_time_limit(120s)
   var run = run_with_detour(160)
-  expect reachable_squares(run.course, run.child).any(it => it.row >= run.last_row())
+  expect reachable_squares(run.course, run.player().child).any(it => it.row >= run.last_row())
 
-  on_the_lawn = Marker { kind: :cap, center: Point { x: -2000, y: run.child.center().y + 4500 } }
+  on_the_lawn = Marker {
+    kind: :cap,
+    center: Point { x: -2000, y: run.player().child.center().y + 4500 },
+  }
+
   for _ in 0..2 { expect run.play(on_the_lawn).is_miss() }
   expect run.is_over()
 }
@@ -103,11 +114,11 @@ test "a run can pass 150 tosses and 300 m, and still gets its detour and its end
 test "no miss would have been reachable if more of the course had been drawn" (seed: u16) {
   var run = Run(seed), rng = random.new(seed)
   while not run.is_over() and run.tosses.size < 12 {
-    aim = within_range(:cap, run.child, Point { x: rng.below(2500), y: Int.max_value() })
-    marker = launch(:cap, run.child, aim, 100).marker
+    aim = within_range(:cap, run.player().child, Point { x: rng.below(2500), y: Int.max_value() })
+    marker = launch(:cap, run.player().child, aim, 100).marker
     var longer = run.course.with_marker(marker), chalker = Chalker(seed)
     chalker.draw_to(edit longer, run.last_row() + 50)
-    has_no_route = find_route(longer, run.child, marker) is none
+    has_no_route = find_route(longer, run.player().child, marker) is none
     expect run.play(marker).is_miss() == has_no_route
   }
 }

@@ -27,11 +27,11 @@ fn after_toss(take run: Run, marker: Marker) -> Run? {
   claim never panics
   claim (result is none)
     == (run.is_over()
-      or marks(marker, run.child)
-      or not could_toss(marker, run.child, run.tosses.size))
+      or marks(marker, run.player().child)
+      or not could_toss(marker, run.player().child, run.player().tosses.size))
   claim if result is some(next) { next.course.markers == run.course.markers + [marker] }
 
-  if not could_toss(marker, run.child, run.tosses.size) { return none }
+  if not could_toss(marker, run.player().child, run.player().tosses.size) { return none }
   played_on(run, marker)
 }
 
@@ -76,18 +76,24 @@ pub proof fn a_run_still_comes_back_after_a_toss(
 ) {
   require comes_back(start, run) and not run.is_over()
 
-  spec aim =
-    swayed(kind, run.child, within_range(kind, run.child, target), run.tosses.size, seconds)
-  spec marker = launch(kind, run.child, aim, luck).marker
+  spec aim = swayed(
+    kind,
+    run.player().child,
+    within_range(kind, run.player().child, target),
+    run.player().tosses.size,
+    seconds,
+  )
+  spec marker = launch(kind, run.player().child, aim, luck).marker
   claim played_on(run, marker) is some(next) and comes_back(start, next)
 
-  tosses_have_a_limit(kind, run.child, target, run.tosses.size, seconds, luck)
+  tosses_have_a_limit(kind, run.player().child, target, run.player().tosses.size, seconds, luck)
   plays_one_more(start, run, marker)
 }
 
 proof fn plays_one_more(start: Run, run: Run, marker: Marker) {
   require comes_back(start, run) and not run.is_over()
-  require could_toss(marker, run.child, run.tosses.size) and not marks(marker, run.child)
+  require could_toss(marker, run.player().child, run.player().tosses.size)
+    and not marks(marker, run.player().child)
   claim played_on(run, marker) is some(next) and comes_back(start, next)
 
   if played_on(run, marker) is some(next) {

@@ -5,8 +5,8 @@ import ./sketch { at, beanbag_at }
 test "a run's markers bring back its score, its miss, its detour and her place" {
   markers = [beanbag_at(750, 1750), beanbag_at(2250, 2250), beanbag_at(1750, 3250)]
   run = replay(7, markers) else panic("it was dropped")
-  expect run.score() == 225 and run.misses() == 1
-  expect run.child == at(4, 3) and run.detour == [at(1, 4)]
+  expect run.player().score() == 225 and run.player().misses() == 1
+  expect run.player().child == at(4, 3) and run.detour == [at(1, 4)]
 }
 
 test "a run comes back just as it was, however wildly she tossed" (seed: u16) {
@@ -14,20 +14,25 @@ test "a run comes back just as it was, however wildly she tossed" (seed: u16) {
   for _ in 0..rng.below(20) {
     if run.is_over() { break }
     kind = Kind.all[rng.below(3)]
-    target = Point { x: rng.between(-500, 3000), y: run.child.center().y + rng.below(3500) }
+    target = Point {
+      x: rng.between(-500, 3000),
+      y: run.player().child.center().y + rng.below(3500),
+    }
+
     aim = swayed(
       kind,
-      run.child,
-      within_range(kind, run.child, target),
+      run.player().child,
+      within_range(kind, run.player().child, target),
       run.tosses.size,
       300.0 * rng.float(),
     )
-    _ = run.play(launch(kind, run.child, aim, rng.between(-100, 100)).marker)
+    _ = run.play(launch(kind, run.player().child, aim, rng.between(-100, 100)).marker)
   }
 
   back = replay(seed, run.course.markers) else panic("it was dropped")
   expect back.course == run.course and back.tosses == run.tosses and back.detour == run.detour
-  expect back.child == run.child and back.frontier == run.frontier
+  expect back.player().child == run.player().child
+    and back.player().frontier == run.player().frontier
 }
 
 test "a run doesn't come back if she couldn't have made one of its tosses" {
@@ -48,9 +53,10 @@ fn wander(seed: Int) -> List<Marker> {
   for _ in 0..40 {
     if run.is_over() { break }
     kind = Kind.all[rng.below(3)]
-    target = Point { x: rng.below(2500), y: run.child.center().y + rng.below(3000) }
-    marker = launch(kind, run.child, within_range(kind, run.child, target), 0).marker
-    if run.route_to(marker) is not none or rng.chance(0.3) { _ = run.play(marker) }
+    target = Point { x: rng.below(2500), y: run.player().child.center().y + rng.below(3000) }
+    marker =
+      launch(kind, run.player().child, within_range(kind, run.player().child, target), 0).marker
+    if run.preview(marker) is :reached(_) or rng.chance(0.3) { _ = run.play(marker) }
   }
 
   run.course.markers
@@ -60,8 +66,8 @@ fn outline(run: Run) -> Text {
   var squares = 0
   for cell, foot in run.course.squares { squares += (cell.row * 5 + cell.lane) * (Int(foot) + 1) }
   hops = run.tosses.sum(toss => toss.hops())
-  place = "{run.child.lane},{run.child.row}"
-  "{run.tosses.size} {run.score()} {run.frontier} {run.misses()} {hops} {place} {squares}"
+  place = "{run.player().child.lane},{run.player().child.row}"
+  "{run.tosses.size} {run.player().score()} {run.player().frontier} {run.player().misses()} {hops} {place} {squares}"
 }
 
 // A player's kept run is altered or dropped by any change that alters these.

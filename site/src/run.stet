@@ -1,100 +1,89 @@
 // One run of the game: its tosses, its score, and its end.
 import ./chalker { Chalker, home, stays_joined }
 import ./course {
-  Course, Lie, is_inside_a_square, is_open, misses_every_square, only_adds_squares, touches_chalk,
+  Course, is_inside_a_square, is_open, misses_every_square, only_adds_squares, touches_chalk,
 }
 import ./detour { can_reopen, plan_detour }
 import ./grid { Cell }
 import ./marker { Marker, marks }
+import ./players { Outcome, Player, Toss, misses_allowed }
 import ./route { Step, find_route, is_closed, leads_to }
-
-pub const misses_allowed = 3
 
 // The course is drawn far enough ahead to reach the horizon even after the longest toss.
 const rows_ahead = 30
 
 pub type Refusal = run_is_over | lands_on_child
 
-// A toss with no route was unreachable. Its score is in centimeters.
-pub data Toss { marker: Marker, lie: Lie, route: List<Step>?, score: Int }
-
-pub fn Toss.is_miss(self) -> Bool { @route is none }
-
-pub fn Toss.hops(self) -> Int { @route.map(route => route.size - 1) else 0 }
-
 pub type Run {
   pub readonly course: Course,
-  pub readonly child: Cell = home,
+  // They're in the order that they toss in, and the turn is a place in that order.
+  pub readonly players: List<Player>,
+  pub readonly turn: Int = 0,
   pub readonly tosses: List<Toss> = [],
-  // Centimeters from the start to the farthest marker that she has reached.
-  pub readonly frontier: Int = 0,
-  // The squares that she chalked after the last toss.
+  // The squares that were chalked after the last toss.
   pub readonly detour: List<Cell> = [],
   pub readonly chalker: Chalker,
 }
+  claim 0 <= @turn < @players.size
+  // Each player has just her own tosses.
+  claim every toss in @tosses { 0 <= toss.by < @players.size }
+  claim every i, player in @players { player.tosses == @tosses.filter(toss => toss.by == i) }
   // She's always on a square that no marker touches, and every marker stays where it fell.
-  claim is_open(@course, @child)
+  claim every player in @players { is_open(@course, player.child) }
   claim @course.markers == @tosses.map(toss => toss.marker)
-  claim @tosses.count(toss => toss.route is none) <= 3
   // Wherever she stands, the course runs unbroken from the start to well ahead of her.
-  claim @chalker.has_drawn(@course) and @chalker.last_row() >= @child.row + rows_ahead
+  claim @chalker.has_drawn(@course)
+  claim every player in @players { @chalker.last_row() >= player.child.row + rows_ahead }
   // A detour has six squares at most. Each is for both feet, and none is under a marker.
   claim @detour.size <= 6
   claim every cell in @detour {
     @course.squares.get(cell) == :both and is_open(@course, cell)
   }
   // Only a detour can have opened a route to a marker that she has just missed.
-  claim if @tosses.last() is some(last) and last.route is none and @detour.is_empty() {
-    every route: List<Step> { not leads_to(@course, @child, route, last.marker) }
-  }
-  // No stretch of sidewalk is scored twice.
-  claim @tosses.sum(toss => toss.score) <= @frontier and @frontier >= 0
-  // No toss costs her ground, and one that's said to score nothing didn't score.
-  claim every toss in @tosses {
-    toss.score == 0 or (toss.score > 0 and toss.lie == :clean and toss.route is not none)
+  claim if @tosses.last() is some(last) and last.outcome is :unreachable and @detour.is_empty() {
+    every route: List<Step> {
+      not leads_to(@course, @players[last.by].child, route, last.marker)
+    }
   }
 
 pub fn Run.new(seed: Int) -> Run {
   claim terminates
   claim never panics
-  claim result.child == home and result.tosses.is_empty() and result.frontier == 0
+  claim result.turn == 0 and result.tosses.is_empty()
+  claim every player in result.players { player.child == home and player.frontier == 0 }
 
   var course = Course(), chalker = Chalker(seed)
   course.chalk(home, :both)
   chalker.draw_to(edit course, rows_ahead)
-  Run { course, chalker }
+  Run { course, players: [Player()], chalker }
 }
+
+// The player whose turn it is.
+pub fn Run.player(self) -> read Player { @players[@turn] }
 
 pub fn Run.last_row(self) -> Int { @chalker.last_row() }
 
-pub fn Run.score(self) -> Int {
-  claim result <= @frontier and (result == 0 or not @tosses.is_empty())
-
-  @tosses.sum(toss => toss.score)
-}
-
-pub fn Run.misses(self) -> Int { @tosses.count(toss => toss.route is none) }
-
 pub fn Run.is_over(self) -> Bool {
-  claim result == (@tosses.count(toss => toss.route is none) == 3)
+  claim result == (@player().tosses.count(toss => toss.outcome is :unreachable) == 3)
 
-  @misses() >= misses_allowed
+  @player().is_out()
 }
 
 // Says what would come of a marker that stopped here, without changing the run.
 pub fn Run.judge(self, marker: Marker) -> Toss {
   spec marked = @course.with_marker(marker)
+  spec child = @player().child
   claim terminates
   claim never panics
-  claim fails == (@is_over() or marks(marker, @child))
-  claim if succeeds { result.marker == marker }
+  claim fails == (@is_over() or marks(marker, child))
+  claim if succeeds { result.marker == marker and result.by == @turn }
 
   // She never steps on a marked square, this marker's included, or uses the wrong foot.
-  claim if succeeds and result.route is some(route) { leads_to(marked, @child, route, marker) }
+  claim if succeeds and result.outcome is :reached(route) { leads_to(marked, child, route, marker) }
 
   // A toss is unreachable only if there's no legal route at all.
-  claim if succeeds and result.route is none {
-    every route: List<Step> { not leads_to(marked, @child, route, marker) }
+  claim if succeeds and result.outcome is :unreachable {
+    every route: List<Step> { not leads_to(marked, child, route, marker) }
   }
 
   // Its lie is the truth about where it stopped, whether or not she can get there.
@@ -107,59 +96,69 @@ pub fn Run.judge(self, marker: Marker) -> Toss {
     (result.lie == :off_course) == misses_every_square(@course, marker)
   }
 
-  // A marker that touches chalk scores nothing, and nor does one that's unreachable.
-  claim if succeeds and (touches_chalk(@course, marker) or result.route is none) {
+  // A marker that touches chalk scores nothing, and nor does one that she doesn't reach.
+  claim if succeeds and (touches_chalk(@course, marker) or result.outcome is not :reached(_)) {
     result.score == 0
   }
 
   // Any other scores the new ground that it gained, if it's in a square.
-  claim if succeeds and not touches_chalk(@course, marker) and result.route is not none {
+  claim if succeeds and not touches_chalk(@course, marker) and result.outcome is :reached(_) {
     is_in_square = @course.squares.has(marker.center.cell())
-    result.score == if is_in_square { max(marker.center.y / 10 - @frontier, 0) } else { 0 }
+    result.score == if is_in_square { max(marker.center.y / 10 - @player().frontier, 0) } else { 0 }
   }
 
   if @is_over() { fail Refusal.run_is_over }
-  if marker.touches(@child) { fail Refusal.lands_on_child }
-  lie = @course.lie_of(marker)
-  route = find_route(@course.with_marker(marker), @child, marker)
-  gain = max(centimeters_to(marker), @frontier) - @frontier
-  Toss { marker, lie, route, score: if lie == :clean and route is not none { gain } else { 0 } }
+  if marker.touches(@player().child) { fail Refusal.lands_on_child }
+  (lie, outcome) = (@course.lie_of(marker), @outcome_of(marker))
+  score = if lie == :clean and outcome is :reached(_) { @player().new_ground(marker) } else { 0 }
+  Toss { by: @turn, marker, lie, outcome, score }
 }
 
-pub fn Run.route_to(self, marker: Marker) -> List<Step>? {
-  toss = @judge(marker) catch Refusal(_) { return none }
-  toss.route
+fn Run.outcome_of(self, marker: Marker) -> Outcome {
+  proved require not marks(marker, @player().child)
+
+  route = find_route(@course.with_marker(marker), @player().child, marker) else return :unreachable
+  :reached(route)
+}
+
+// A marker that she couldn't toss counts as unreachable.
+pub fn Run.preview(self, marker: Marker) -> Outcome {
+  toss = @judge(marker) catch Refusal(_) { return :unreachable }
+  toss.outcome
 }
 
 // Whether another miss would earn a detour that opens the course, if its marker kept out of the
 // way.
 pub fn Run.would_miss_reopen(self) -> Bool {
-  @misses() + 1 < misses_allowed and can_reopen(@course, @child, @last_row())
+  @player().misses() + 1 < misses_allowed and can_reopen(@course, @player().child, @last_row())
 }
 
 // Leaves the marker on the course, and moves the child out to it if she can get there.
 pub fn Run.play(edit self, marker: Marker) -> Toss {
+  spec before = old @players[@turn]
+  spec tosser = old @turn
   claim terminates
   claim never panics
-  claim fails == (old @is_over() or marks(marker, old @child))
+  claim fails == (old @is_over() or marks(marker, before.child))
   claim if fails { identical(self, old self) }
   claim if succeeds {
     result == (old self).judge(marker) and @tosses == old @tosses + [result]
   }
 
-  claim if succeeds {
-    @child == if result.route is some(route) { route[route.size - 1].cell } else { old @child }
+  claim if succeeds and result.outcome is :reached(route) {
+    @players[tosser].child == route[route.size - 1].cell
+      and @players[tosser].frontier == max(before.frontier, marker.center.y / 10)
   }
 
-  claim if succeeds {
-    @frontier
-      == if result.route is none { old @frontier } else { max(old @frontier, marker.center.y / 10) }
+  claim if succeeds and result.outcome is not :reached(_) {
+    @players[tosser].child == before.child and @players[tosser].frontier == before.frontier
   }
 
   // The scoreboard's figures move by just what this toss earned.
   claim if succeeds {
-    @score() == old @score() + result.score
-      and @misses() == old @misses() + (if result.route is none { 1 } else { 0 })
+    @players[tosser].score() == before.score() + result.score
+      and @players[tosser].misses()
+        == before.misses() + (if result.outcome is :unreachable { 1 } else { 0 })
   }
 
   // A square that has been drawn never changes.
@@ -170,15 +169,15 @@ pub fn Run.play(edit self, marker: Marker) -> Toss {
     every cell, _ in @course.squares {
       (old @course).squares.has(cell)
         or @detour.has(cell)
-        or (result.route is not none and cell.row > old @last_row())
+        or (result.outcome is :reached(_) and cell.row > old @last_row())
     }
   }
 
-  // A detour comes only after the first or second miss, and only if the course was closed.
+  // A detour comes only after her first or second miss, and only if the course was closed to her.
   claim if succeeds and not @detour.is_empty() {
-    result.route is none
-      and 1 <= @tosses.count(toss => toss.route is none) <= 2
-      and is_closed((old @course).with_marker(marker), @child, old @last_row())
+    result.outcome is :unreachable
+      and 1 <= @players[tosser].misses() <= 2
+      and is_closed((old @course).with_marker(marker), @players[tosser].child, old @last_row())
   }
 
   // Each of its squares is a new one.
@@ -189,29 +188,26 @@ pub fn Run.play(edit self, marker: Marker) -> Toss {
   toss = @judge(marker)
   @tosses.push(toss)
   @course.markers.push(marker)
-  if toss.route is some(route) {
-    @child = route[route.size - 1].cell
-    @frontier = max(@frontier, centimeters_to(marker))
-  }
-
+  @players[toss.by].record(toss)
+  child = @players[toss.by].child
   proof stays_joined(old @course, @course, @chalker.last_fork)
-  @chalker.draw_to(edit @course, @child.row + rows_ahead)
+  @chalker.draw_to(edit @course, child.row + rows_ahead)
   @detour = []
-  if toss.is_miss() and not @is_over() { @chalk_detour() }
+  if toss.is_miss() and not @players[toss.by].is_out() { @chalk_detour(child) }
   toss
 }
 
-fn Run.chalk_detour(edit self) {
-  proved require @detour.is_empty()
-  claim only_adds_squares(old @course, @course) and @tosses == old @tosses and @child == old @child
-  claim @frontier == old @frontier
+fn Run.chalk_detour(edit self, child: Cell) {
+  proved require @detour.is_empty() and @course.squares.has(child)
+  claim only_adds_squares(old @course, @course) and @tosses == old @tosses
+  claim @players == old @players and @turn == old @turn
   claim every cell: Cell {
     @detour.has(cell) == (@course.squares.has(cell) and not (old @course).squares.has(cell))
   }
 
-  claim @detour.is_empty() or is_closed(old @course, @child, old @last_row())
+  claim @detour.is_empty() or is_closed(old @course, child, old @last_row())
 
-  @detour = plan_detour(@course, @child, @last_row())
+  @detour = plan_detour(@course, child, @last_row())
   for cell in @detour {
     invariant if @detour.is_empty() { identical(@course, old @course) }
 
@@ -220,5 +216,3 @@ fn Run.chalk_detour(edit self) {
 
   proof stays_joined(old @course, @course, @chalker.last_fork)
 }
-
-fn centimeters_to(marker: Marker) -> Int { marker.center.y / 10 }

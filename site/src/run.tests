@@ -5,7 +5,7 @@ import ./sketch { at, sketch, stone_at, stone_on }
 fn run_on(lines: [Str]) -> Run {
   var chalker = Chalker(0), elsewhere = Course()
   chalker.draw_to(edit elsewhere, 100)
-  Run { course: sketch(lines), chalker }
+  Run { course: sketch(lines), players: [Player()], chalker }
 }
 
 const two_lanes = ["..BB", "..LR", "..LR", "..BB", "..LR", "..LR", "..B."]
@@ -16,22 +16,24 @@ test "each clean landing claims the ground since the last marker that she reache
   expect run.play(stone_on(2, 5)).score == 150
 
   // The first stone closed the left branch, so she went back and took the right one.
-  expect run.score() == 275 and run.child == at(3, 4) and run.misses() == 0
+  expect run.player().score() == 275
+    and run.player().child == at(3, 4)
+    and run.player().misses() == 0
 }
 
 test "a marker on chalk scores nothing, and its ground can't be claimed later" {
   var run = run_on(two_lanes)
   toss = run.play(stone_at(1080, 1250))
-  expect toss.lie == :on_chalk and toss.score == 0 and run.child == at(2, 1)
+  expect toss.lie == :on_chalk and toss.score == 0 and run.player().child == at(2, 1)
   expect run.play(stone_on(2, 5)).score == 150
-  expect run.score() == 150 and run.misses() == 0
+  expect run.player().score() == 150 and run.player().misses() == 0
 }
 
 test "a marker on bare sidewalk scores nothing, and nor does one that falls short" {
   var run = run_on(two_lanes)
   expect run.play(stone_on(1, 5)).score == 0
   expect run.play(stone_at(1750, 2700)).score == 0
-  expect run.frontier == 275
+  expect run.player().frontier == 275
 }
 
 test "a marker can close the course, and the third unreachable toss ends the run" {
@@ -41,7 +43,7 @@ test "a marker can close the course, and the third unreachable toss ends the run
   expect run.play(stone_on(2, 5)).is_miss() and not run.detour.is_empty()
   expect run.play(stone_on(2, 40)).is_miss() and not run.is_over()
   expect run.play(stone_on(2, 41)).is_miss() and run.detour.is_empty()
-  expect run.is_over() and run.score() == 125 and run.child == at(2, 1)
+  expect run.is_over() and run.player().score() == 125 and run.player().child == at(2, 1)
   expect run.play(stone_on(2, 3)) fails Refusal.run_is_over
 }
 

@@ -28,7 +28,7 @@ pub view Scene() {
     <Squares camera={game.camera} course={game.course} reachable={game.reachable}/>
     <Grain camera={game.camera}/>
     if game.can_toss {
-      <RouteGuide camera={game.camera} goal={hand.goal} route={hand.route_to_goal}/>
+      <RouteGuide camera={game.camera} goal={hand.goal} outcome={hand.preview}/>
     }
     for cell in game.run.detour key (cell.lane, cell.row) {
       <FreshChalk camera={game.camera} cell={cell}/>

@@ -10,7 +10,7 @@ pub view Summary() {
   <section class="panel summary" aria-label="How the run went" tabindex="-1" autofocus>
     <h2>"Time to come in for dinner!"</h2>
     <p>"That was the third unreachable toss. You claimed"</p>
-    <p class="total">{meters(game.run.score())}</p>
+    <p class="total">{meters(game.player.score())}</p>
     <p class="standing">
       if game.is_new_best {
         <span class="badge success">"A new best!"</span>

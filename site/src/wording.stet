@@ -1,6 +1,7 @@
 // What the page says about a run.
+import ./players { misses_allowed }
 import ./route { Step, leads_to }
-import ./run { Run, misses_allowed }
+import ./run { Run }
 
 pub type Tone = plain | good | poor | bad
 
@@ -20,7 +21,7 @@ const invitation = Verdict {
 
 pub fn verdict_on_last_toss(run: Run) -> Verdict {
   claim if run.tosses.last() is some(last) {
-    is_reached = last.route is not none
+    is_reached = last.outcome is :reached(_)
     (result.headline == "Unreachable!") == (not is_reached and run.detour.is_empty())
       and (result.headline == "She was stuck!") == (not is_reached and not run.detour.is_empty())
       and (result.headline == "On the line") == (is_reached and last.lie == :on_chalk)
@@ -31,7 +32,9 @@ pub fn verdict_on_last_toss(run: Run) -> Verdict {
 
   // The verdict is shown with the course as it is now, which may have gained a detour.
   claim if run.tosses.last() is some(last) and result.headline == "Unreachable!" {
-    every route: List<Step> { not leads_to(run.course, run.child, route, last.marker) }
+    every route: List<Step> {
+      not leads_to(run.course, run.players[last.by].child, route, last.marker)
+    }
   }
 
   // The player is congratulated for each toss that scored, and for no other.
@@ -44,7 +47,8 @@ pub fn verdict_on_last_toss(run: Run) -> Verdict {
   if toss.is_miss() {
     // A detour often leads to the marker, so it may not be unreachable any more.
     headline = if run.detour.is_empty() { "Unreachable!" } else { "She was stuck!" }
-    detail = "No hopping route got there. That's miss {run.misses()} of {misses_allowed}."
+    detail =
+      "No hopping route got there. That's miss {run.players[toss.by].misses()} of {misses_allowed}."
     return Verdict { tone: :bad, headline, detail }
   }
 

@@ -37,14 +37,16 @@ test "the page doesn't offer a detour that she has no room for" {
 }
 
 fn is_shut(run: Run) -> Bool {
-  reachable_squares(run.course, run.child).all(cell => cell.row < run.last_row())
+  reachable_squares(run.course, run.player().child).all(cell => cell.row < run.last_row())
 }
 
 test "the news is true of the way ahead, and of what a miss would buy" (seed: u32) {
   var run = Run(seed), rng = random.new(seed)
   for _ in 0..12 {
     // Stones on the corners just ahead of her soon wall her in.
-    _ = run.play(stone_at(500 * rng.between(1, 4), 500 * (run.child.row + rng.between(2, 4))))
+    _ = run.play(
+      stone_at(500 * rng.between(1, 4), 500 * (run.player().child.row + rng.between(2, 4)))
+    )
     if run.is_over() { break }
     news = news_of_the_way_ahead(run, is_shut(run)) else ""
     expect (news.contains("closed") or news.contains("no room")) == is_shut(run)

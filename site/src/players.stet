@@ -1,0 +1,74 @@
+// What each player has to herself: her child's place, her tosses, and the ground she has reached.
+import ./chalker { home }
+import ./course { Lie }
+import ./grid { Cell }
+import ./marker { Marker }
+import ./route { Step }
+
+pub const misses_allowed = 3
+
+pub type Outcome = reached(route: List<Step>) | unreachable
+
+// `by` is its player's place in the order. Its score is in centimeters.
+pub data Toss { by: Int, marker: Marker, lie: Lie, outcome: Outcome, score: Int }
+
+pub fn Toss.is_miss(self) -> Bool { @outcome is :unreachable }
+
+// The squares that she stood on, which are none unless she reached the marker.
+pub fn Toss.steps(self) -> List<Step> {
+  if @outcome is :reached(route) { route } else { [] }
+}
+
+pub fn Toss.hops(self) -> Int {
+  if @outcome is :reached(route) { route.size - 1 } else { 0 }
+}
+
+pub type Player {
+  pub readonly child: Cell = home,
+  pub readonly tosses: List<Toss> = [],
+  // Centimeters from the start to the farthest marker that she has reached.
+  pub readonly frontier: Int = 0,
+}
+  claim @tosses.count(toss => toss.outcome is :unreachable) <= 3
+  // No stretch of sidewalk is scored twice.
+  claim @tosses.sum(toss => toss.score) <= @frontier and @frontier >= 0
+  // No toss costs her ground, and one that's said to score nothing didn't score.
+  claim every toss in @tosses { is_fairly_scored(toss) }
+
+pub spec fn is_fairly_scored(toss: Toss) -> Bool {
+  toss.score == 0 or (toss.score > 0 and toss.lie == :clean and toss.outcome is :reached(_))
+}
+
+pub fn Player.new() -> Player { Player {} }
+
+pub fn Player.score(self) -> Int {
+  claim result <= @frontier and (result == 0 or not @tosses.is_empty())
+
+  @tosses.sum(toss => toss.score)
+}
+
+pub fn Player.misses(self) -> Int { @tosses.count(toss => toss.outcome is :unreachable) }
+
+pub fn Player.is_out(self) -> Bool {
+  claim result == (@tosses.count(toss => toss.outcome is :unreachable) == 3)
+
+  @misses() >= misses_allowed
+}
+
+// The centimeters by which this marker is past any that she has reached.
+pub fn Player.new_ground(self, marker: Marker) -> Int {
+  max(centimeters_to(marker), @frontier) - @frontier
+}
+
+// Counts a toss of hers, and moves her child out to it if she got there.
+pub fn Player.record(edit self, toss: Toss) {
+  proved require not @is_out() and is_fairly_scored(toss) and toss.score <= @new_ground(toss.marker)
+
+  @tosses.push(toss)
+  if toss.outcome is :reached(route) {
+    @child = route[route.size - 1].cell
+    @frontier = max(@frontier, centimeters_to(toss.marker))
+  }
+}
+
+fn centimeters_to(marker: Marker) -> Int { marker.center.y / 10 }
