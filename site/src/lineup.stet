@@ -18,16 +18,16 @@ pub data Friend { name: Text, color: Color }
 pub const loner = Friend { name: "", color: :orange }
 
 // The name that a player gets if hers is left blank.
-pub fn name_for_place(place: Int) -> Text { "Player {place + 1}" }
+pub fn name_for_seat(seat: Int) -> Text { "Player {seat + 1}" }
 
 pub fn line_up(typed: [Text]) -> List<Friend> {
   require typed.size <= most_players
 
-  List.filled_by(typed.size, place => {
-    name = unicode.trim(typed[place])
+  List.filled_by(typed.size, seat => {
+    name = unicode.trim(typed[seat])
     Friend {
-      name: if name.is_empty() { name_for_place(place) } else { name },
-      color: Color.all[place],
+      name: if name.is_empty() { name_for_seat(seat) } else { name },
+      color: Color.all[seat],
     }
   })
 }
@@ -38,14 +38,13 @@ pub fn objection_to(friends: [Friend]) -> Text? {
     return "A match is for {fewest_players} to {most_players} players."
   }
 
-  for place, friend in friends {
+  for seat, friend in friends {
     if unicode.grapheme_count(friend.name) > longest_name {
-      return "Player {place + 1}'s name is too long. It can have up to {longest_name} characters."
+      return "Player {seat + 1}'s name is too long. It can have up to {longest_name} characters."
     }
 
     key = unicode.name_key(friend.name)
-    if friends[..place].first_where(other => unicode.name_key(other.name) == key)
-        is some(namesake) {
+    if friends[..seat].first_where(other => unicode.name_key(other.name) == key) is some(namesake) {
       return "Two players are called {namesake.name}. Give each her own name."
     }
   }

@@ -2,17 +2,22 @@
 import ./chalker { home }
 import ./course { Lie }
 import ./grid { Cell }
+import ./lineup { Friend }
 import ./marker { Marker }
 import ./route { Step }
 
 pub const misses_allowed = 3
+pub const tosses_in_a_match = 10
 
-pub type Outcome = reached(route: List<Step>) | unreachable
+// A player is known by her seat, which is her position in the order of play.
+pub type Outcome = reached(route: List<Step>) | unreachable | caught(catcher: Int)
 
-// `by` is its player's place in the order. Its score is in centimeters.
+// `by` is the seat of the player who made it. Its score is in centimeters.
 pub data Toss { by: Int, marker: Marker, lie: Lie, outcome: Outcome, score: Int }
 
 pub fn Toss.is_miss(self) -> Bool { @outcome is :unreachable }
+
+pub fn Toss.stays(self) -> Bool { @outcome is not :caught(_) }
 
 // The squares that she stood on, which are none unless she reached the marker.
 pub fn Toss.steps(self) -> List<Step> {
@@ -24,6 +29,7 @@ pub fn Toss.hops(self) -> Int {
 }
 
 pub type Player {
+  pub readonly friend: Friend,
   pub readonly child: Cell = home,
   pub readonly tosses: List<Toss> = [],
   // Centimeters from the start to the farthest marker that she has reached.
@@ -39,7 +45,7 @@ pub spec fn is_fairly_scored(toss: Toss) -> Bool {
   toss.score == 0 or (toss.score > 0 and toss.lie == :clean and toss.outcome is :reached(_))
 }
 
-pub fn Player.new() -> Player { Player {} }
+pub fn Player.new(friend: Friend) -> Player { Player { friend } }
 
 pub fn Player.score(self) -> Int {
   claim result <= @frontier and (result == 0 or not @tosses.is_empty())
@@ -53,6 +59,12 @@ pub fn Player.is_out(self) -> Bool {
   claim result == (@tosses.count(toss => toss.outcome is :unreachable) == 3)
 
   @misses() >= misses_allowed
+}
+
+pub fn Player.has_a_toss(self, is_match: Bool) -> Bool {
+  claim result == (@misses() < 3 and not (is_match and @tosses.size >= 10))
+
+  not @is_out() and (not is_match or @tosses.size < tosses_in_a_match)
 }
 
 // The centimeters by which this marker is past any that she has reached.
@@ -69,6 +81,28 @@ pub fn Player.record(edit self, toss: Toss) {
     @child = route[route.size - 1].cell
     @frontier = max(@frontier, centimeters_to(toss.marker))
   }
+}
+
+// The next seat around whose player has a toss to make. If nobody has, the turn stays where it is.
+pub fn next_turn(players: [Player], turn: Int) -> Int {
+  proved require 0 <= turn < players.size
+  claim 0 <= result < players.size
+  claim if not players[result].has_a_toss(players.size > 1) {
+    result == turn and every player in players { not player.has_a_toss(players.size > 1) }
+  }
+
+  // Nobody who could toss is passed over.
+  claim every seat, player in players {
+    is_between = if turn < result { turn < seat < result } else { seat > turn or seat < result }
+    if is_between { not player.has_a_toss(players.size > 1) }
+  }
+
+  is_match = players.size > 1
+  for seat in turn + 1..players.size {
+    if players[seat].has_a_toss(is_match) { return seat }
+  }
+
+  players.find_where(player => player.has_a_toss(is_match)) else turn
 }
 
 fn centimeters_to(marker: Marker) -> Int { marker.center.y / 10 }

@@ -1,12 +1,13 @@
-// One run of the game: its tosses, its score, and its end.
+// One run of the game, from its first toss to its end. A run with several players is a match.
 import ./chalker { Chalker, home, stays_joined }
 import ./course {
   Course, is_inside_a_square, is_open, misses_every_square, only_adds_squares, touches_chalk,
 }
 import ./detour { can_reopen, plan_detour }
 import ./grid { Cell }
+import ./lineup { Friend, loner }
 import ./marker { Marker, marks }
-import ./players { Outcome, Player, Toss, misses_allowed }
+import ./players { Outcome, Player, Toss, misses_allowed, next_turn }
 import ./route { Step, find_route, is_closed, leads_to }
 
 // The course is drawn far enough ahead to reach the horizon even after the longest toss.
@@ -16,7 +17,7 @@ pub type Refusal = run_is_over | lands_on_child
 
 pub type Run {
   pub readonly course: Course,
-  // They're in the order that they toss in, and the turn is a place in that order.
+  // They're in the order of play. Once the run is over, the turn stays with whoever tossed last.
   pub readonly players: List<Player>,
   pub readonly turn: Int = 0,
   pub readonly tosses: List<Toss> = [],
@@ -27,11 +28,20 @@ pub type Run {
   claim 0 <= @turn < @players.size
   // Each player has just her own tosses.
   claim every toss in @tosses { 0 <= toss.by < @players.size }
-  claim every i, player in @players { player.tosses == @tosses.filter(toss => toss.by == i) }
-  // She's always on a square that no marker touches, and every marker stays where it fell.
-  claim every player in @players { is_open(@course, player.child) }
-  claim @course.markers == @tosses.map(toss => toss.marker)
-  // Wherever she stands, the course runs unbroken from the start to well ahead of her.
+  claim every seat, player in @players { player.tosses == @tosses.filter(toss => toss.by == seat) }
+  // Nobody makes more than ten tosses in a match, and it's never stuck on a player who can't toss.
+  claim every player in @players { @players.size == 1 or player.tosses.size <= 10 }
+  claim every player in @players {
+    if player.has_a_toss(@players.size > 1) { @players[@turn].has_a_toss(@players.size > 1) }
+  }
+  // Until she goes in, each child is on a square that no marker touches.
+  claim every seat, player in @players {
+    if seat == @turn or not player.is_out() { is_open(@course, player.child) }
+  }
+  // Every marker that wasn't caught stays where it fell.
+  claim @course.markers == @tosses.filter(toss => toss.stays()).map(toss => toss.marker)
+  claim @players.size > 1 or every toss in @tosses { toss.stays() }
+  // The course runs unbroken from the start to well ahead of every child.
   claim @chalker.has_drawn(@course)
   claim every player in @players { @chalker.last_row() >= player.child.row + rows_ahead }
   // A detour has six squares at most. Each is for both feet, and none is under a marker.
@@ -46,27 +56,34 @@ pub type Run {
     }
   }
 
-pub fn Run.new(seed: Int) -> Run {
+pub fn Run.new(seed: Int, friends: List<Friend> = [loner]) -> Run {
+  require not friends.is_empty()
   claim terminates
   claim never panics
-  claim result.turn == 0 and result.tosses.is_empty()
+  claim result.turn == 0 and result.tosses.is_empty() and result.friends() == friends
   claim every player in result.players { player.child == home and player.frontier == 0 }
 
   var course = Course(), chalker = Chalker(seed)
   course.chalk(home, :both)
   chalker.draw_to(edit course, rows_ahead)
-  Run { course, players: [Player()], chalker }
+  Run { course, players: friends.map(friend => Player(friend)), chalker }
 }
 
 // The player whose turn it is.
 pub fn Run.player(self) -> read Player { @players[@turn] }
 
+pub fn Run.is_match(self) -> Bool { @players.size > 1 }
+
+pub fn Run.friends(self) -> List<Friend> { @players.map(player => player.friend) }
+
 pub fn Run.last_row(self) -> Int { @chalker.last_row() }
 
 pub fn Run.is_over(self) -> Bool {
-  claim result == (@player().tosses.count(toss => toss.outcome is :unreachable) == 3)
+  claim result == every player in @players {
+    player.misses() == 3 or (@players.size > 1 and player.tosses.size == 10)
+  }
 
-  @player().is_out()
+  not @player().has_a_toss(@is_match())
 }
 
 // Says what would come of a marker that stopped here, without changing the run.
@@ -80,6 +97,18 @@ pub fn Run.judge(self, marker: Marker) -> Toss {
 
   // She never steps on a marked square, this marker's included, or uses the wrong foot.
   claim if succeeds and result.outcome is :reached(route) { leads_to(marked, child, route, marker) }
+
+  // It's caught just when it touches the square of a child who's on the course, by the first such.
+  claim if succeeds and result.outcome is :caught(catcher) {
+    0 <= catcher < @players.size
+      and catcher != @turn
+      and is_under(marker, @players[catcher])
+      and every seat in 0..catcher { not is_under(marker, @players[seat]) }
+  }
+
+  claim if succeeds and result.outcome is not :caught(_) {
+    every player in @players { not is_under(marker, player) }
+  }
 
   // A toss is unreachable only if there's no legal route at all.
   claim if succeeds and result.outcome is :unreachable {
@@ -114,9 +143,15 @@ pub fn Run.judge(self, marker: Marker) -> Toss {
   Toss { by: @turn, marker, lie, outcome, score }
 }
 
+spec fn is_under(marker: Marker, player: Player) -> Bool {
+  player.misses() < 3 and marks(marker, player.child)
+}
+
 fn Run.outcome_of(self, marker: Marker) -> Outcome {
   proved require not marks(marker, @player().child)
 
+  catcher = @players.find_where(player => not player.is_out() and marker.touches(player.child))
+  if catcher is some(seat) { return :caught(seat) }
   route = find_route(@course.with_marker(marker), @player().child, marker) else return :unreachable
   :reached(route)
 }
@@ -133,7 +168,8 @@ pub fn Run.would_miss_reopen(self) -> Bool {
   @player().misses() + 1 < misses_allowed and can_reopen(@course, @player().child, @last_row())
 }
 
-// Leaves the marker on the course, and moves the child out to it if she can get there.
+// Leaves the marker on the course unless it's caught, moves the child out to it if she can get
+// there, and passes the turn on.
 pub fn Run.play(edit self, marker: Marker) -> Toss {
   spec before = old @players[@turn]
   spec tosser = old @turn
@@ -161,6 +197,12 @@ pub fn Run.play(edit self, marker: Marker) -> Toss {
         == before.misses() + (if result.outcome is :unreachable { 1 } else { 0 })
   }
 
+  // It tires her own arm, and changes nothing of any other player's.
+  claim if succeeds { @players[tosser].tosses.size == before.tosses.size + 1 }
+  claim @players.size == old @players.size and @players[tosser].friend == before.friend
+  claim every seat, player in old @players { seat == tosser or @players[seat] == player }
+  claim if succeeds { @turn == next_turn(@players, tosser) }
+
   // A square that has been drawn never changes.
   claim every cell, foot in old @course.squares { @course.squares.get(cell) == foot }
 
@@ -187,8 +229,9 @@ pub fn Run.play(edit self, marker: Marker) -> Toss {
 
   toss = @judge(marker)
   @tosses.push(toss)
-  @course.markers.push(marker)
+  if toss.stays() { @course.markers.push(marker) }
   @players[toss.by].record(toss)
+  @turn = next_turn(@players, toss.by)
   child = @players[toss.by].child
   proof stays_joined(old @course, @course, @chalker.last_fork)
   @chalker.draw_to(edit @course, child.row + rows_ahead)

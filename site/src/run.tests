@@ -5,7 +5,7 @@ import ./sketch { at, sketch, stone_at, stone_on }
 fn run_on(lines: [Str]) -> Run {
   var chalker = Chalker(0), elsewhere = Course()
   chalker.draw_to(edit elsewhere, 100)
-  Run { course: sketch(lines), players: [Player()], chalker }
+  Run { course: sketch(lines), players: [Player(loner)], chalker }
 }
 
 const two_lanes = ["..BB", "..LR", "..LR", "..BB", "..LR", "..LR", "..B."]

@@ -1,0 +1,95 @@
+// The rules of a match, on course 7. player.tests has a map of it.
+import ./lineup { line_up }
+import ./marker { Marker }
+import ./run { Refusal, Run }
+import ./sketch { at, beanbag_at }
+
+// A, P and Q are in the middles of squares, and M and N are at the sidewalk's left edge.
+pub const a = beanbag_at(750, 1750)
+pub const p = beanbag_at(750, 1250)
+pub const q = beanbag_at(2250, 1750)
+pub const m = beanbag_at(-260, 1750)
+pub const n = beanbag_at(-260, 2750)
+
+// Ben's first marker makes Ann miss, and he then uses her detour.
+pub const shared_detour: List<Marker> = [
+  a,
+  beanbag_at(2250, 1250),
+  beanbag_at(1250, 2750),
+  beanbag_at(1250, 2250),
+]
+
+// Ann goes in after her fourth toss, and Ben then has the course to himself.
+pub const ann_goes_in: List<Marker> = [a, p, n, p, n, p, n, p, m, m, m]
+
+// Ann tosses A ten times, and Ben tosses P between his first and his last.
+pub fn ten_rounds(first: Marker, last: Marker) -> List<Marker> {
+  ([first] + List.filled(8, p) + [last]).flat_map(marker => [a, marker])
+}
+
+pub fn match_after(markers: [Marker], names: List<Text> = ["Ann", "Ben"]) -> Run {
+  var run = Run(7, friends: line_up(names))
+  for marker in markers { _ = run.play(marker) }
+  run
+}
+
+// Each player's lane and row, score, misses and tosses made.
+fn cards(run: Run) -> List<Text> {
+  run.players.map(
+    it => "{it.child.lane},{it.child.row} {it.score()} {it.misses()} {it.tosses.size}"
+  )
+}
+
+test "one player's marker is in another's way, and anyone may use a detour" {
+  expect cards(match_after(shared_detour[..2])) == ["1,2 175 0 1", "3,1 125 0 1"]
+  expect not match_after([a], names: ["Ann"]).judge(shared_detour[2]).is_miss()
+
+  var run = match_after(shared_detour[..3])
+  expect cards(run)[0] == "1,2 175 1 2" and run.detour == [at(1, 4)]
+  toss = run.play(shared_detour[3])
+  expect toss.steps().map(it => it.cell) == [at(3, 1), at(2, 0), at(1, 1), at(1, 2), at(1, 4)]
+  expect toss.score == 100 and cards(run) == ["1,2 175 1 2", "1,4 225 0 2"] and run.turn == 0
+}
+
+test "a marker that touches another child's square is caught, and only uses up a toss" {
+  run = match_after([a, each(p, beanbag_at(1090, 1250))])
+  expect run.tosses[1].outcome == :caught(0) and run.course.markers == [a]
+  expect cards(run) == ["1,2 175 0 1", "2,0 0 0 1"] and run.players[1].frontier == 0
+}
+
+test "a marker that's a millimeter clear of her square stays" {
+  run = match_after([a, beanbag_at(1091, 1250)])
+  expect run.tosses[1].lie == :off_course and run.course.markers.size == 2
+  expect cards(run) == ["1,2 175 0 1", "1,1 0 0 1"]
+}
+
+test "children share a square, and the earliest in the order catches" {
+  run = match_after([a, a, p], names: ["Ann", "Ben", "Cy"])
+  expect cards(run) == ["1,2 175 0 1", "1,2 175 0 1", "2,0 0 0 1"]
+  expect run.tosses[2].outcome == :caught(0)
+
+  // It goes by the order of play, and not by who's next or who got there first.
+  later = match_after([m, m, a, a, p], names: ["Ann", "Ben", "Cy"])
+  expect later.tosses[4].outcome == :caught(0)
+}
+
+test "a catch earns no detour, even when her way is closed" {
+  var run = match_after([a, beanbag_at(2250, 1250), a])
+  expect run.would_miss_reopen()
+  expect run.play(p).outcome == :caught(0) and run.detour.is_empty()
+}
+
+test "a child who has gone in catches nothing and is skipped, and keeps her score" {
+  var run = match_after(ann_goes_in[..8])
+  expect run.players[1].tosses.map(it => it.stays()) == [false, false, false, true]
+  expect cards(run) == ["1,2 175 3 4", "1,1 125 0 4"] and run.turn == 1
+  for _ in 0..3 { expect not run.is_over() and run.play(m).by == 1 }
+  expect run.is_over() and cards(run) == ["1,2 175 3 4", "1,1 125 3 7"]
+}
+
+test "the match ends after ten tosses each, and one who has used hers up still catches" {
+  var run = match_after(ten_rounds(p, p)[..19])
+  expect not run.is_over() and run.play(p).outcome == :caught(0)
+  expect run.is_over() and cards(run) == ["1,2 175 0 10", "2,0 0 0 10"]
+  expect run.play(q) fails Refusal.run_is_over
+}
