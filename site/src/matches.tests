@@ -1,6 +1,7 @@
 // The rules of a match, on course 7. player.tests has a map of it.
 import ./lineup { line_up }
 import ./marker { Marker }
+import ./players { place_among, ranked }
 import ./run { Refusal, Run }
 import ./sketch { at, beanbag_at }
 
@@ -92,4 +93,20 @@ test "the match ends after ten tosses each, and one who has used hers up still c
   expect not run.is_over() and run.play(p).outcome == :caught(0)
   expect run.is_over() and cards(run) == ["1,2 175 0 10", "2,0 0 0 10"]
   expect run.play(q) fails Refusal.run_is_over
+}
+
+fn standings(run: Run) -> List<Text> {
+  expect run.is_over()
+  ranked(run.players).map(it => "{place_among(run.players, it)} {it.friend.name} {it.score()}")
+}
+
+test "the highest score wins, then the fewest misses, and players still level share their place" {
+  expect standings(match_after(ann_goes_in)) == ["1 Ann 175", "2 Ben 125"]
+  expect standings(match_after(ten_rounds(p, q))) == ["1 Ann 175", "1 Ben 175"]
+  expect standings(match_after(ten_rounds(m, q))) == ["1 Ann 175", "2 Ben 175"]
+
+  three: List<Text> = ["Ann", "Ben", "Cy"]
+  expect standings(match_after(List.filled(9, m), names: three)) == ["1 Ann 0", "1 Ben 0", "1 Cy 0"]
+  expect standings(match_after([m, a, a, m, n, n, m, n, n, n, n], names: three))
+    == ["1 Ben 175", "1 Cy 175", "3 Ann 0"]
 }

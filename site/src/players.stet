@@ -106,3 +106,28 @@ pub fn next_turn(players: [Player], turn: Int) -> Int {
 }
 
 fn centimeters_to(marker: Marker) -> Int { marker.center.y / 10 }
+
+// 1 is a winner's. Players who are level share a place, and the next is then left out.
+pub fn place_among(players: [Player], player: Player) -> Int {
+  claim result == 1 + players.count(other => {
+    other.score() > player.score()
+      or (other.score() == player.score() and other.misses() < player.misses())
+  })
+
+  // Nobody wins with less ground than another player has.
+  claim if result == 1 {
+    every other in players { other.score() <= player.score() }
+  }
+
+  1 + players.count(other => (other.score(), player.misses()) > (player.score(), other.misses()))
+}
+
+// The best first, and otherwise in the order of play.
+pub fn ranked(players: [Player]) -> List<Player> {
+  claim is_permutation(result, players)
+  claim every i in 1..result.size {
+    place_among(players, result[i - 1]) <= place_among(players, result[i])
+  }
+
+  players.sorted_by(player => place_among(players, player))
+}
