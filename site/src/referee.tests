@@ -1,0 +1,133 @@
+// A slow, plain referee for whole matches, written from the rules' words. It takes the squares and
+// her choice of route from the run, and works out everything else for itself.
+import random { Rng }
+import ./course { Foot }
+import ./flight { launch, swayed, within_range }
+import ./grid { Cell, Point }
+import ./lineup { line_up }
+import ./marker { Kind, Marker }
+import ./players { Toss }
+import ./run { Run }
+import ./sketch { at }
+
+data Card {
+  cell: Cell = at(2, 0),
+  reached: Int = 0,
+  score: Int = 0,
+  misses: Int = 0,
+  tosses: Int = 0,
+}
+
+data Referee { cards: List<Card>, turn: Int? = 0, markers: List<Marker> = [] }
+
+// Whether the marker touches the cell, or any within this many of it.
+fn is_near(marker: Marker, cell: Cell, cells: Int) -> Bool {
+  across = max((marker.center.x - 500 * cell.lane - 250).abs() - 250 - 500 * cells, 0)
+  along = max((marker.center.y - 500 * cell.row - 250).abs() - 250 - 500 * cells, 0)
+  across * across + along * along <= marker.kind.radius * marker.kind.radius
+}
+
+fn is_clear_of_lines(marker: Marker) -> Bool {
+  [marker.center.x, marker.center.y].all(
+    it => (it.floor_mod(500) - 250).abs() + marker.kind.radius < 250 - 26
+  )
+}
+
+fn Referee.allows(self, squares: Map<Cell, Foot>, from: Cell, to: Cell) -> Bool {
+  (takeoff, landing) = (squares.get(from) else return false, squares.get(to) else return false)
+  (lanes, rows) = ((to.lane - from.lane).abs(), (to.row - from.row).abs())
+  is_hop = max(lanes, rows) == 1 and (takeoff == landing or [takeoff, landing].has(:both))
+  is_leap = (lanes, rows) is (0, 2) | (2, 0) | (2, 2) and takeoff == :both and landing == :both
+  (is_hop or is_leap) and not @markers.any(marker => is_near(marker, to, 0))
+}
+
+fn Referee.squares_open_to(self, squares: Map<Cell, Foot>, start: Cell) -> List<Cell> {
+  var found: List<Cell> = [start], done = 0
+  while done < found.size {
+    for cell, _ in squares {
+      if @allows(squares, found[done], cell) and not found.has(cell) { found.push(cell) }
+    }
+
+    done += 1
+  }
+
+  found
+}
+
+fn Referee.watch(edit self, squares: Map<Cell, Foot>, toss: Toss) {
+  (seat, marker) = (@turn else panic("the match is over"), toss.marker)
+  var card = @cards[seat]
+  card.tosses += 1
+  if @cards.find_where(it => it.misses < 3 and is_near(marker, it.cell, 0)) is some(catcher) {
+    expect toss.outcome == :caught(catcher)
+  } else {
+    @markers.push(marker)
+    if @squares_open_to(squares, card.cell).any(cell => is_near(marker, cell, 1)) {
+      cells = toss.steps().map(step => step.cell)
+      expect cells[0] == card.cell and toss.steps().all(step => squares.get(step.cell) == step.foot)
+      for i in 1..cells.size { expect @allows(squares, cells[i - 1], cells[i]) }
+      card.cell = cells[cells.size - 1]
+      expect is_near(marker, card.cell, 1)
+      ground = max(marker.center.y / 10 - card.reached, 0)
+      if squares.has(marker.center.cell()) and is_clear_of_lines(marker) { card.score += ground }
+      card.reached += ground
+    } else {
+      card.misses += 1
+    }
+  }
+
+  @cards[seat] = card
+  around = List.filled_by(@cards.size, i => (seat + 1 + i) % @cards.size)
+  @turn = around.first_where(it => @cards[it].misses < 3 and @cards[it].tosses < 10)
+}
+
+// She often aims at another child, and mostly thinks better of a toss that would miss.
+pub fn wild_toss(run: Run, edit rng: Rng) -> Marker {
+  loop {
+    (kind, child) = (Kind.all[rng.below(3)], run.player().child)
+    target = if rng.chance(0.25) {
+      run.players[rng.below(run.players.size)].child.center()
+    } else {
+      Point { x: rng.between(-500, 3000), y: child.center().y + rng.below(3500) }
+    }
+
+    aim = within_range(kind, child, target)
+    swaying = swayed(kind, child, aim, run.player().tosses.size, 300.0 * rng.float())
+    marker = launch(kind, child, swaying, rng.between(-100, 100)).marker
+    if run.preview(marker) is not :unreachable or rng.chance(0.4) { return marker }
+  }
+}
+
+pub fn unnamed_match(seed: Int) -> Run {
+  Run(seed, friends: line_up(List.filled(2 + seed % 3, "")))
+}
+
+test "a whole match goes as the referee says, toss by toss" (seed: u32) {
+  set_time_limit(120s)
+  var run = unnamed_match(seed), rng = random.new(seed)
+  var referee = Referee { cards: List.filled(run.players.size, Card {}) }
+  while referee.turn is some(seat) {
+    expect not run.is_over() and run.turn == seat
+    (squares, last_row) = (copy run.course.squares, run.last_row())
+    toss = run.play(wild_toss(run, edit rng))
+    referee.watch(squares, toss)
+    expect run.course.markers == referee.markers
+    expect referee.cards == run.players.map(it => Card {
+      cell: it.child,
+      reached: it.frontier,
+      score: it.score(),
+      misses: it.misses(),
+      tosses: it.tosses.size,
+    })
+
+    // A detour gets the child who missed farther than she could get before.
+    if run.detour.is_empty() { continue }
+    card = referee.cards[seat]
+    [before, after] = [squares, run.course.squares].map(
+      it => referee.squares_open_to(it, card.cell).map(cell => cell.row).max() else 0
+    ) else panic("there are two")
+    expect toss.is_miss() and card.misses < 3 and before < min(after, last_row)
+  }
+
+  expect run.is_over()
+}
