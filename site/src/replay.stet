@@ -1,21 +1,24 @@
-// Brings a run back from its course's number and its markers, which decide all the rest of it. The
-// rules judge each toss again, so nothing that was stored can get around them.
+// Brings a run back from its course's number, its players and the markers that they tossed, which
+// decide all the rest of it. The rules judge each toss again, so nothing that was stored can get
+// around them.
 import ./flight { Luck, could_toss, launch, swayed, tosses_have_a_limit, within_range }
 import ./grid { Point }
+import ./lineup { Friend, loner }
 import ./marker { Kind, Marker, marks }
 import ./run { Refusal, Run }
 
-// Returns none if there's a toss that she couldn't have made.
-pub fn replay(course_number: Int, markers: [Marker]) -> Run? {
+// Returns none if there's a toss that its player couldn't have made.
+pub fn replay(course_number: Int, markers: [Marker], friends: List<Friend> = [loner]) -> Run? {
+  require not friends.is_empty()
   claim terminates
   claim never panics
-  claim identical(result, played(Run(course_number), markers))
+  claim identical(result, played(Run(course_number, friends: friends), markers))
 
-  var run = Run(course_number)
+  var run = Run(course_number, friends: friends)
   for i, marker in markers {
-    invariant identical(some(run), played(Run(course_number), markers[..i]))
+    invariant identical(some(run), played(Run(course_number, friends: friends), markers[..i]))
 
-    proof stays_refused(Run(course_number), markers, i + 1)
+    proof stays_refused(Run(course_number, friends: friends), markers, i + 1)
     run = try after_toss(run, marker)
   }
 
@@ -29,7 +32,7 @@ fn after_toss(take run: Run, marker: Marker) -> Run? {
     == (run.is_over()
       or marks(marker, run.player().child)
       or not could_toss(marker, run.player().child, run.player().tosses.size))
-  claim if result is some(next) { next.course.markers == run.course.markers + [marker] }
+  claim if result is some(next) { next.tossed() == run.tossed() + [marker] }
 
   if not could_toss(marker, run.player().child, run.player().tosses.size) { return none }
   played_on(run, marker)
@@ -40,9 +43,9 @@ fn played_on(take run: Run, marker: Marker) -> Run? {
   run
 }
 
-// What a run comes to after these tosses, if she could have made each in its turn.
+// What a run comes to after these tosses, if each could have been made in its turn.
 pub spec fn played(start: Run, markers: [Marker]) -> Run? {
-  claim if result is some(run) { run.course.markers == start.course.markers + markers }
+  claim if result is some(run) { run.tossed() == start.tossed() + markers }
 
   last = markers.last() else return start
   after_toss(try played(start, markers[..markers.size - 1]), last)
@@ -57,7 +60,7 @@ proof fn stays_refused(start: Run, markers: [Marker], count: Int) {
 
 // Whether this run's markers bring back exactly this run, with all that decides how it goes on.
 pub spec fn comes_back(start: Run, run: Run) -> Bool {
-  identical(played(start, run.course.markers), some(run))
+  identical(played(start, run.tossed()), some(run))
 }
 
 pub proof fn a_new_run_comes_back(start: Run) {
@@ -97,6 +100,6 @@ proof fn plays_one_more(start: Run, run: Run, marker: Marker) {
   claim played_on(run, marker) is some(next) and comes_back(start, next)
 
   if played_on(run, marker) is some(next) {
-    prove next.course.markers[..next.course.markers.size - 1] == run.course.markers
+    prove next.tossed()[..next.tossed().size - 1] == run.tossed()
   }
 }

@@ -1,4 +1,7 @@
 import random
+import ./lineup { line_up }
+import ./matches { a, ann_goes_in, p, ten_rounds }
+import ./referee { unnamed_match, wild_toss }
 import ./sketch { at, beanbag_at }
 
 // player.tests has a map of course 7.
@@ -45,6 +48,40 @@ test "a run doesn't come back if she couldn't have made one of its tosses" {
   // Each toss is judged from where she then stood.
   expect replay(7, [beanbag_at(2250, 2250)]) is none
   expect replay(7, [beanbag_at(750, 1750), beanbag_at(750, 750)]) is none
+}
+
+test "a match comes back just as it was, catches and all, with the same player to toss" (
+  seed: u16,
+) {
+  var run = unnamed_match(seed), rng = random.new(seed)
+  for _ in 0..rng.below(45) {
+    if not run.is_over() { _ = run.play(wild_toss(run, edit rng)) }
+  }
+
+  back = replay(seed, run.tossed(), friends: run.friends()) else panic("it was dropped")
+  expect back.course == run.course and back.tosses == run.tosses and back.detour == run.detour
+  expect back.players == run.players and back.turn == run.turn
+}
+
+fn is_a_match(markers: [Marker]) -> Bool {
+  replay(7, markers, friends: line_up(["Ann", "Ben"])) is not none
+}
+
+test "a match doesn't come back with a toss after its end, or one that's out of its player's range" {
+  whole = each(ann_goes_in, ten_rounds(p, p))
+  expect is_a_match(whole) and not is_a_match(whole + [beanbag_at(-260, 1750)])
+
+  // This is in range for Ann, who has hopped out, but not for Ben.
+  far = beanbag_at(1250, 2750)
+  expect is_a_match([a, p, far]) and not is_a_match([a, far])
+}
+
+test "each player's arm tires with her own tosses, including those that are caught" {
+  // From the start, a beanbag can get to 1994 mm at first, and to 2014 mm after nine tosses.
+  nine_rounds = ten_rounds(p, p)[..19]
+  expect is_a_match([a, beanbag_at(1750, 1994)]) and not is_a_match([a, beanbag_at(1750, 1995)])
+  expect is_a_match(nine_rounds + [beanbag_at(1750, 2014)])
+  expect not is_a_match(nine_rounds + [beanbag_at(1750, 2015)])
 }
 
 // She looks at forty tosses, and passes up most of those that would miss.

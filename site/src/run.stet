@@ -76,6 +76,9 @@ pub fn Run.is_match(self) -> Bool { @players.size > 1 }
 
 pub fn Run.friends(self) -> List<Friend> { @players.map(player => player.friend) }
 
+// Every marker that has been tossed, including those that were caught.
+pub fn Run.tossed(self) -> List<Marker> { @tosses.map(toss => toss.marker) }
+
 pub fn Run.last_row(self) -> Int { @chalker.last_row() }
 
 pub fn Run.is_over(self) -> Bool {
