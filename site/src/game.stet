@@ -8,6 +8,7 @@ import ./kept { Attempt }
 import ./marker { Kind, Marker }
 import ./motion { Pose, Tumble }
 import ./route { Step, reachable_squares, step_on }
+import ./run { Run }
 import ./sound
 import ./wording { verdict_on_last_toss }
 
@@ -19,13 +20,14 @@ var attempt = first_attempt()
 pub live course_number = @attempt.course_number
 pub live run = @attempt.run
 pub live player = @run.player()
+pub live is_match = @run.is_match()
 pub var phase = Phase.waiting
 
 // The run only takes in a toss when the turn ends, but its marker is drawn as soon as it stops.
 var just_landed: Marker? = none
 
 // The markers that this tab last kept or brought back, and whether it has tossed any others since.
-var kept_markers = @run.course.markers
+var kept_markers = @run.tossed()
 var is_unsaved = false
 
 var window_size = Window.size()
@@ -53,20 +55,24 @@ pub live pose = if @phase is :hopping(moving) {
 pub live camera = Camera { width: F64(@window_size.0), height: F64(@window_size.1), focus: @focus }
 
 fn first_attempt() -> Attempt {
-  if linked_course() is some(number) { return kept.resume_or_start(number) }
+  if linked("match") is some(number) {
+    return kept.resume(:shared(number)) else kept.resume_or_start(number)
+  }
+
+  if linked("course") is some(number) { return kept.resume_or_start(number) }
   kept.resume_latest() else kept.resume_or_start(any_course())
 }
 
-fn linked_course() -> Int? { (try router.query("course")).to_int() }
+fn linked(name: Str) -> Int? { (try router.query(name)).to_int() }
 
 pub fn any_course() -> Int { 1 + Random.below(9999) }
 
 // Leaves this run for good. Another course may have a kept run, which a new one would replace.
 pub fn start(number: Int) {
   play_turn.stop()
-  kept.forget(@course_number, @kept_markers)
+  kept.forget(@attempt, @kept_markers)
   @attempt = if number == @course_number { Attempt(number) } else { kept.resume_or_start(number) }
-  @kept_markers = @run.course.markers
+  @kept_markers = @run.tossed()
   @is_unsaved = false
   @phase = :waiting
   @just_landed = none
@@ -75,14 +81,18 @@ pub fn start(number: Int) {
 }
 
 task keep_course_in_address {
-  restart on @course_number
+  restart on @course_number, @is_match
 
-  router.replace("?course={@course_number}")
+  if @is_match {
+    router.replace("?match={@course_number}")
+  } else {
+    router.replace("?course={@course_number}")
+  }
 }
 
 // The page may have gone before the turn ended, so a run that comes back may not have counted yet.
 task count_kept_run {
-  restart on @course_number
+  restart on @course_number, @is_match
 
   count_toward_best()
 }
@@ -117,12 +127,18 @@ pub action play_turn(flight: Flight) {
 
   var next = @attempt
   toss = next.run.play(flight.marker)
-  if next.run.player().score() > best.centimeters { next.has_beaten_best = true }
+  if beats_best(next.run) { next.has_beaten_best = true }
   @is_unsaved = not kept.keep(next)
-  if not @is_unsaved { @kept_markers = next.run.course.markers }
+  if not @is_unsaved { @kept_markers = next.run.tossed() }
   sound.wake()
   await fly(flight)
-  if toss.outcome is :reached(route) { await hop_along(route) } else { await look_for_a_way() }
+  if toss.stays() { @just_landed = flight.marker }
+  match toss.outcome {
+    :reached(route) => await hop_along(route)
+    :unreachable => await look_for_a_way()
+    :caught(_) => {}
+  }
+
   end_turn(next)
 }
 
@@ -132,7 +148,6 @@ fn fly(flight: Flight) {
   sound.play_landing(kind)
   skid_seconds = motion.skid_seconds(flight)
   await animate(skid_seconds, share => @phase = :flying(kind, motion.mid_skid(flight, share)))
-  @just_landed = flight.marker
 }
 
 fn hop_along(route: [Step]) {
@@ -159,5 +174,9 @@ fn end_turn(take next: Attempt) {
 }
 
 fn count_toward_best() {
-  if @player.score() > best.centimeters { best.raise_to(@player.score()) }
+  if beats_best(@run) { best.raise_to(@player.score()) }
+}
+
+fn beats_best(run: Run) -> Bool {
+  not run.is_match() and run.player().score() > best.centimeters
 }

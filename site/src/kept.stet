@@ -1,17 +1,26 @@
-// The runs that the browser keeps, one for each course that has been tossed on.
+// The runs that the browser keeps. A course has one slot for a solo run, and another for a match.
 import json { Json }
+import ./lineup { Friend, could_play, loner }
 import ./marker { Marker }
 import ./replay { replay }
 import ./run { Run }
 
+pub type Slot = solo(course_number: Int) | shared(course_number: Int)
+
 pub data Attempt { course_number: Int, run: Run, has_beaten_best: Bool = false }
 
-pub fn Attempt.new(course_number: Int) -> Attempt {
-  Attempt { course_number, run: Run(course_number) }
+pub fn Attempt.new(course_number: Int, friends: List<Friend> = [loner]) -> Attempt {
+  Attempt { course_number, run: Run(course_number, friends: friends) }
+}
+
+pub fn Attempt.slot(self) -> Slot {
+  if @run.is_match() { :shared(@course_number) } else { :solo(@course_number) }
 }
 
 // A run is stored whole at each toss, so two tabs on one course can't mix their tosses.
 data Stored {
+  // Only a match has these.
+  players: List<Friend>? = none,
   markers: List<Marker>,
   has_beaten_best: Bool,
   // This only saves replaying each finished run in the search for an unfinished one.
@@ -20,65 +29,106 @@ data Stored {
 
 Stored is Json { is_saved = true }
 
-const key_prefix = "run/"
-
-// The numbers of the courses that have been tossed on, the latest last.
-const order_key = "tossed_on"
-
-fn key_of(course_number: Int) -> Text { "{key_prefix}{course_number}" }
-
-fn read_stored(course_number: Int) -> Stored? {
-  json.try_decode<Stored>(try Storage.get(:local, key_of(course_number)))
+fn players_to_store(run: Run) -> List<Friend>? {
+  if run.is_match() { run.friends() } else { none }
 }
 
-fn erase(course_number: Int) { _ = Storage.set(:local, key_of(course_number), none) }
+// The keys of the slots that have been tossed in, the latest last.
+const order_key = "tossed_on"
 
-fn read_order() -> List<Int> {
+fn key_of(slot: Slot) -> Text {
+  match slot {
+    :solo(number) => "run/{number}"
+    :shared(number) => "match/{number}"
+  }
+}
+
+fn slot_with_key(key: Str) -> Slot? {
+  match key.cut('/') {
+    ("run", some(number)) => :solo(try number.to_int())
+    ("match", some(number)) => :shared(try number.to_int())
+    else => none
+  }
+}
+
+fn read_stored(slot: Slot) -> Stored? {
+  json.try_decode<Stored>(try Storage.get(:local, key_of(slot)))
+}
+
+fn erase(slot: Slot) { _ = Storage.set(:local, key_of(slot), none) }
+
+fn read_order() -> List<Text> {
   text = Storage.get(:local, order_key) else return []
-  json.try_decode<List<Int>>(text) else []
+
+  // Before there were matches, this was a list of courses' numbers.
+  if json.try_decode<List<Int>>(text) is some(numbers) {
+    return numbers.map(number => key_of(:solo(number)))
+  }
+
+  json.try_decode<List<Text>>(text) else []
 }
 
 // Returns false if the browser wouldn't store it.
 pub fn keep(attempt: Attempt) -> Bool {
-  Attempt { course_number, run, has_beaten_best } = attempt
-  stored = Stored { markers: run.course.markers, has_beaten_best, is_over: run.is_over() }
-  is_kept = Storage.set(:local, key_of(course_number), json.encode(stored))
-  order = read_order().filter(number => number != course_number) + [course_number]
+  (run, key) = (attempt.run, key_of(attempt.slot()))
+  stored = Stored {
+    players: players_to_store(run),
+    markers: run.tossed(),
+    has_beaten_best: attempt.has_beaten_best,
+    is_over: run.is_over(),
+  }
+
+  is_kept = Storage.set(:local, key, json.encode(stored))
+  order = read_order().filter(other => other != key) + [key]
   _ = Storage.set(:local, order_key, json.encode(order))
   is_kept
 }
 
-// Whatever is stored for this course is dropped, if it isn't a run that she could have played.
-fn resume(course_number: Int) -> Attempt? {
-  if read_stored(course_number) is some(stored)
-      and replay(course_number, stored.markers) is some(run) {
-    return Attempt { course_number, run, has_beaten_best: stored.has_beaten_best }
-  }
+// Whatever is stored in this slot is dropped, if it isn't a run that could have been played there.
+pub fn resume(slot: Slot) -> Attempt? {
+  attempt = play_back(slot)
+  if attempt is none { erase(slot) }
+  attempt
+}
 
-  erase(course_number)
-  none
+fn play_back(slot: Slot) -> Attempt? {
+  Stored { players, markers, has_beaten_best, .. } = try read_stored(slot)
+  match slot {
+    :solo(course_number) => Attempt {
+      course_number,
+      run: try replay(course_number, markers),
+      has_beaten_best,
+    }
+    :shared(course_number) => {
+      friends = try players
+      if not could_play(friends) { return none }
+      Attempt { course_number, run: try replay(course_number, markers, friends: friends) }
+    }
+  }
 }
 
 pub fn resume_or_start(course_number: Int) -> Attempt {
-  resume(course_number) else Attempt(course_number)
+  resume(:solo(course_number)) else Attempt(course_number)
 }
 
-// The unfinished run that was last tossed in. One that's missing from the order counts as the
-// oldest.
+// The unfinished run or match that was last tossed in. One that's missing from the order counts as
+// the oldest.
 pub fn resume_latest() -> Attempt? {
   order = read_order()
-  numbers = Storage.keys(:local).filter_map(key => key.strip_prefix(key_prefix)?.to_int())
-  for number in reverse numbers.sorted_by(it => order.find(it) else -1) {
-    if read_stored(number) is some(stored) and stored.is_over { continue }
-    if resume(number) is some(attempt) and not attempt.run.is_over() { return attempt }
+  slots = Storage.keys(:local).filter_map(key => slot_with_key(key))
+  for slot in reverse slots.sorted_by(it => order.find(key_of(it)) else -1) {
+    if read_stored(slot) is some(stored) and stored.is_over { continue }
+    if resume(slot) is some(attempt) and not attempt.run.is_over() { return attempt }
   }
 
   none
 }
 
-// If the course's kept run has other markers than these, it's another tab's, and so it stays.
-pub fn forget(course_number: Int, markers: [Marker]) {
-  if read_stored(course_number) is some(stored) and stored.markers == markers {
-    erase(course_number)
+// If what's kept in its slot has other markers than these, or other players, it's another tab's,
+// and so it stays.
+pub fn forget(attempt: Attempt, markers: [Marker]) {
+  stored = read_stored(attempt.slot()) else return
+  if stored.markers == markers and stored.players == players_to_store(attempt.run) {
+    erase(attempt.slot())
   }
 }

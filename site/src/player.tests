@@ -3,6 +3,7 @@ import json
 import test_tabs { BrowserTab, becomes_true, css, open_blank_tab }
 import ./camera { Camera, Pixel }
 import ./grid { Cell, Point }
+import ./lineup { line_up }
 import ./marker { Marker }
 import ./sway { Sway }
 
@@ -102,15 +103,32 @@ pub fn throw_to(tab: BrowserTab, from: Cell, rest: Point) {
 
 // What the browser keeps for an unfinished run with these markers, which has beaten the best.
 pub fn kept_text(markers: [Marker]) -> Text {
+  `{"markers":` + listed(markers) + `,"has_beaten_best":true,"is_over":false}`
+}
+
+pub fn kept_match_text(markers: [Marker], names: List<Text> = ["Ann", "Ben"]) -> Text {
+  players = line_up(names).map(it => json.fill(`{"name":?,"color":?}`, it.name, it.color.name))
+  tosses = `"markers":` + listed(markers)
+  `{"players":[` + players.join(",") + "],{tosses}" + `,"has_beaten_best":false,"is_over":false}`
+}
+
+fn listed(markers: [Marker]) -> Text {
   tosses = markers.map(
     it => json.fill(`{"kind":?,"center":{"x":?,"y":?}}`, it.kind.name, it.center.x, it.center.y)
   )
-  `{"markers":[` + tosses.join(",") + `],"has_beaten_best":true,"is_over":false}`
+  "[{tosses.join(",")}]"
 }
 
 pub fn resume_course_7(markers: [Marker]) -> BrowserTab {
   tab = open_course_7()
   tab.store(:local, "run/7", kept_text(markers))
   tab.reload()
+  tab
+}
+
+pub fn resume_match(markers: [Marker], names: List<Text> = ["Ann", "Ben"]) -> BrowserTab {
+  tab = open_course_7()
+  tab.store(:local, "match/7", kept_match_text(markers, names: names))
+  tab.visit("/?match=7")
   tab
 }
