@@ -7,7 +7,7 @@ import ./hand
 import ./marker { Kind }
 import ./marker_art { MarkerArt }
 import ./players { misses_allowed }
-import ./wording { meters, news_of_the_way_ahead, verdict_on_last_toss }
+import ./wording { meters, news_of_the_way_ahead, verdict_on_last_toss, whose_toss_it_was }
 
 pub view Scoreboard() {
   <dl class="panel scoreboard">
@@ -41,7 +41,10 @@ pub view Announcement() {
   <div class="announcement" role="status">
     if game.phase is :waiting {
       <p class="panel tone-{@verdict.tone.name}">
-        <strong>{@verdict.headline}</strong>
+        <strong>
+          if whose_toss_it_was(game.run) is some(whose) { <span class="whose">{whose}</span> }
+          {@verdict.headline}
+        </strong>
         <span>{@verdict.detail}</span>
         if news_of_the_way_ahead(game.run, game.is_walled_in) is some(news) { <em>{news}</em> }
       </p>

@@ -67,6 +67,13 @@ pub fn Player.has_a_toss(self, is_match: Bool) -> Bool {
   not @is_out() and (not is_match or @tosses.size < tosses_in_a_match)
 }
 
+// This is in a match, since a solo run has no limit.
+pub fn Player.tosses_left(self) -> Int {
+  claim (result > 0) == @has_a_toss(true)
+
+  if @is_out() { 0 } else { tosses_in_a_match - @tosses.size }
+}
+
 // The centimeters by which this marker is past any that she has reached.
 pub fn Player.new_ground(self, marker: Marker) -> Int {
   max(centimeters_to(marker), @frontier) - @frontier

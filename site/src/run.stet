@@ -76,6 +76,8 @@ pub fn Run.is_match(self) -> Bool { @players.size > 1 }
 
 pub fn Run.friends(self) -> List<Friend> { @players.map(player => player.friend) }
 
+pub fn Run.name_of(self, seat: Int) -> Str { @players[seat].friend.name }
+
 // Every marker that has been tossed, including those that were caught.
 pub fn Run.tossed(self) -> List<Marker> { @tosses.map(toss => toss.marker) }
 
@@ -166,8 +168,9 @@ pub fn Run.preview(self, marker: Marker) -> Outcome {
 }
 
 // Whether another miss would earn a detour that opens the course, if its marker kept out of the
-// way.
+// way. That's no use to her on her last toss.
 pub fn Run.would_miss_reopen(self) -> Bool {
+  if @is_match() and @player().tosses_left() <= 1 { return false }
   @player().misses() + 1 < misses_allowed and can_reopen(@course, @player().child, @last_row())
 }
 

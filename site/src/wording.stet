@@ -22,8 +22,10 @@ const invitation = Verdict {
 pub fn verdict_on_last_toss(run: Run) -> Verdict {
   claim if run.tosses.last() is some(last) {
     is_reached = last.outcome is :reached(_)
-    (result.headline == "Unreachable!") == (not is_reached and run.detour.is_empty())
-      and (result.headline == "She was stuck!") == (not is_reached and not run.detour.is_empty())
+    is_miss = last.outcome is :unreachable
+    (result.headline == "Unreachable!") == (is_miss and run.detour.is_empty())
+      and (result.headline == "She was stuck!") == (is_miss and not run.detour.is_empty())
+      and (result.headline == "Caught!") == (last.outcome is :caught(_))
       and (result.headline == "On the line") == (is_reached and last.lie == :on_chalk)
       and (result.headline == "Off the course") == (is_reached and last.lie == :off_course)
       and (result.headline == "No new ground")
@@ -44,12 +46,17 @@ pub fn verdict_on_last_toss(run: Run) -> Verdict {
   }
 
   toss = run.tosses.last() else return invitation
+  if toss.outcome is :caught(catcher) {
+    detail = "{run.name_of(catcher)} caught it, so it doesn't stay."
+    return Verdict { tone: :poor, headline: "Caught!", detail }
+  }
+
   if toss.is_miss() {
     // A detour often leads to the marker, so it may not be unreachable any more.
     headline = if run.detour.is_empty() { "Unreachable!" } else { "She was stuck!" }
     detail =
       "No hopping route got there. That's miss {run.players[toss.by].misses()} of {misses_allowed}."
-    return Verdict { tone: :bad, headline, detail }
+    return Verdict { tone: :bad, headline, detail: detail + after_a_miss(run, toss.by) }
   }
 
   match toss.lie {
@@ -64,12 +71,29 @@ pub fn verdict_on_last_toss(run: Run) -> Verdict {
   }
 }
 
+// A match's news is for the next player, so the verdict has to say what became of this one.
+fn after_a_miss(run: Run, seat: Int) -> Str {
+  if not run.is_match() { return "" }
+  if run.players[seat].is_out() { return " She goes in for dinner." }
+  if run.detour.is_empty() { "" } else { " She chalked a detour." }
+}
+
+pub fn whose_toss_it_was(run: Run) -> Text? {
+  if not run.is_match() { return none }
+  "{run.name_of((try run.tosses.last()).by)}'s toss: "
+}
+
 fn no_score(headline: Str, reason: Str) -> Verdict {
   Verdict { tone: :poor, headline, detail: "{reason}, so it scores nothing." }
 }
 
 pub fn news_of_the_way_ahead(run: Run, is_walled_in: Bool) -> Text? {
   if run.is_over() { return none }
+  if run.is_match() {
+    turn = "{run.name_of(run.turn)}'s turn."
+    return if is_walled_in { "{turn} {news_of_a_closed_way(run)}" } else { turn }
+  }
+
   has_detour = not run.detour.is_empty()
   if not is_walled_in {
     return if has_detour { "So she has chalked a detour." } else { none }
@@ -80,6 +104,10 @@ pub fn news_of_the_way_ahead(run: Run, is_walled_in: Bool) -> Text? {
   }
 
   if run.tosses.last() is some(toss) and toss.is_miss() { return "She has no room for a detour." }
+  news_of_a_closed_way(run)
+}
+
+fn news_of_a_closed_way(run: Run) -> Str {
   if run.would_miss_reopen() {
     return "The way ahead is closed. A detour will cost you a miss."
   }

@@ -1,4 +1,6 @@
 import random
+import ./matches { a, ann_goes_in, match_after, p, shared_detour }
+import ./referee { unnamed_match, wild_toss }
 import ./route { reachable_squares }
 import ./sketch { stone_at, stone_on }
 
@@ -55,5 +57,55 @@ test "the news is true of the way ahead, and of what a miss would buy" (seed: u3
     var after_a_miss = copy run
     expect after_a_miss.play(stone_at(-2000, 0)).is_miss()
     expect news.contains("A detour will cost you a miss") == not is_shut(after_a_miss)
+  }
+}
+
+fn all_that_is_said(run: Run) -> List<Text> {
+  verdict = verdict_on_last_toss(run)
+  news = news_of_the_way_ahead(run, is_shut(run)) else ""
+  [(whose_toss_it_was(run) else "") + verdict.headline, verdict.detail, news]
+}
+
+test "in a match, the verdict is on the last player's toss, and the news is for the next" {
+  expect all_that_is_said(match_after([]))[2] == "Ann's turn."
+  expect all_that_is_said(match_after([a, p]))
+    == ["Ben's toss: Caught!", "Ann caught it, so it doesn't stay.", "Ann's turn."]
+  expect all_that_is_said(match_after(shared_detour[..2])) == [
+    "Ben's toss: +1.25 m",
+    "A clean landing.",
+    "Ann's turn. The way ahead is closed. A detour will cost you a miss.",
+  ]
+  expect all_that_is_said(match_after(shared_detour[..3])) == [
+    "Ann's toss: She was stuck!",
+    "No hopping route got there. That's miss 1 of 3. She chalked a detour.",
+    "Ben's turn.",
+  ]
+  expect all_that_is_said(match_after(ann_goes_in[..7])) == [
+    "Ann's toss: Unreachable!",
+    "No hopping route got there. That's miss 3 of 3. She goes in for dinner.",
+    "Ben's turn.",
+  ]
+  expect all_that_is_said(match_after(ann_goes_in))[2].is_empty()
+}
+
+test "a detour isn't offered to a player who'd have no toss left to use it" {
+  rounds = shared_detour[..2] + List.filled(8, [a, p]).flat_map(it => it)
+  expect all_that_is_said(match_after(rounds[..16]))[2].ends_with("will cost you a miss.")
+  expect all_that_is_said(match_after(rounds))[2].ends_with("Claim what's left!")
+}
+
+test "a match's news is true of the child who's about to toss" (seed: u32) {
+  var run = unnamed_match(seed), rng = random.new(seed)
+  while not run.is_over() {
+    news = all_that_is_said(run)[2]
+    expect news.starts_with("Player {run.turn + 1}'s turn.")
+    expect news.contains("closed") == is_shut(run)
+    if news.contains("detour") {
+      var missed = copy run
+      child = missed.players[missed.play(stone_at(-2000, 0)).by].child
+      expect reachable_squares(missed.course, child).any(cell => cell.row >= run.last_row())
+    }
+
+    _ = run.play(wild_toss(run, edit rng))
   }
 }
