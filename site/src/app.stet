@@ -6,6 +6,7 @@ import ./help { Legend }
 import ./keys
 import ./panels { Announcement, Pocket, Scoreboard }
 import ./scene { Scene }
+import ./scores { MatchScoreboard }
 import ./sky { hour_at }
 import ./summary { Summary }
 import ./sway { RandomSway, Sway }
@@ -19,7 +20,7 @@ view Page() {
     <Scene/>
     <div class="panels">
       <Title/>
-      <Scoreboard/>
+      if game.is_match { <MatchScoreboard/> } else { <Scoreboard/> }
       <Announcement/>
       <Pocket/>
       <Toolbar/>

@@ -13,7 +13,7 @@ dd { display: flex; align-items: center; gap: 0.2rem; min-height: 1.5rem; margin
 .claimed { grid-column: 1 / -1 }
 .claimed dd { font: 700 2.3rem / 1.1 var(--font-heading); color: var(--both-feet) }
 
-.miss { display: grid; place-items: center; width: 1.4rem; height: 1.4rem; border-radius: 50%; background: #ffffff1c; color: #ffffff40 }
+.miss { display: grid; place-items: center; width: var(--miss-size, 1.4rem); height: var(--miss-size, 1.4rem); border-radius: 50%; background: #ffffff1c; color: #ffffff40 }
 .miss.used { background: #e5393b; color: white; animation: pop 0.4s }
 
 progress { width: 100%; min-width: 2.5rem; background: #ffffff1c; contain: inline-size }

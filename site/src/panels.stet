@@ -14,12 +14,7 @@ pub view Scoreboard() {
     <div class="claimed"><dt>"Claimed"</dt><dd>{meters(game.player.score())}</dd></div>
     <div class="misses">
       <dt>"Misses"</dt>
-      <dd>
-        <span class="sr-only">"{game.player.misses()} of {misses_allowed}"</span>
-        for i in 0..misses_allowed {
-          <span class="miss" class.used={i < game.player.misses()}><Icon name={icons.x}/></span>
-        }
-      </dd>
+      <dd><Misses count={game.player.misses()}/></dd>
     </div>
     <div class="arm" data-tip="Each toss tires her arm, and makes her aim sway more.">
       <dt>"Arm"</dt>
@@ -33,6 +28,13 @@ pub view Scoreboard() {
     </div>
     <div class="best"><dt>"Best"</dt><dd>{meters(best.centimeters)}</dd></div>
   </dl>
+}
+
+pub view Misses(count: Int) {
+  <span class="sr-only">"{count} of {misses_allowed}"</span>
+  for i in 0..misses_allowed {
+    <span class="miss" class.used={i < count}><Icon name={icons.x}/></span>
+  }
 }
 
 pub view Announcement() {

@@ -132,3 +132,14 @@ pub fn resume_match(markers: [Marker], names: List<Text> = ["Ann", "Ben"]) -> Br
   tab.visit("/?match=7")
   tab
 }
+
+// Each player's name, score, misses and tosses left. Whoever's turn it is has a star.
+pub fn scoreboard(tab: BrowserTab) -> List<Text> {
+  List.filled_by(tab.count(css(".players li")), seat => {
+    row = ".players li:nth-child({seat + 1})"
+    star = if tab.count(css("{row}[aria-current=true]")) == 1 { "*" } else { "" }
+    figures = tab.texts(css("{row} .name, {row} .score")).join(" ")
+    left = tab.texts(css("{row} .tosses-left"))[0].replace(" tosses left", "")
+    "{star}{figures}, {tab.count(css("{row} .miss.used"))} missed, {left} left"
+  })
+}
