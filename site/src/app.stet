@@ -16,7 +16,9 @@ import ./toolbar { Toolbar }
 with Sway = RandomSway {}
 
 view Page() {
-  <main class={hour_at(game.player.frontier).name} on.keydown={keys.press(event)}>
+  live farthest = game.run.players.map(player => player.frontier).max() else 0
+
+  <main class={hour_at(@farthest).name} on.keydown={keys.press(event)}>
     <Scene/>
     <div class="panels">
       <Title/>
@@ -26,7 +28,7 @@ view Page() {
       <Toolbar/>
       <Legend/>
     </div>
-    if game.run.is_over() { <Summary/> }
+    if game.has_ended { <Summary/> }
     <dialog.ConfirmDialog/>
     <tooltips.Tooltips/>
   </main>

@@ -12,9 +12,11 @@ import ./run { Run }
 import ./sound
 import ./wording { verdict_on_last_toss }
 
-pub type Phase = waiting | flying(Kind, Tumble) | hopping(Pose) | stumped
+// In a match, the view lingers on the result of a toss, and then moves on to the next child.
+pub type Phase = waiting | flying(Kind, Tumble) | hopping(Pose) | stumped | lingering | moving_on
 
 const flight_seconds = 0.6
+const lingering_time = 1500ms
 
 var attempt = first_attempt()
 pub live course_number = @attempt.course_number
@@ -34,6 +36,8 @@ var window_size = Window.size()
 var focus = @player.child.center().y
 
 pub live can_toss = @phase is :waiting and not @run.is_over()
+pub live is_between_tosses = @phase is :waiting | :lingering | :moving_on
+pub live has_ended = @phase is :waiting and @run.is_over()
 pub live is_under_way = not @run.tosses.is_empty() and not @run.is_over()
 pub live is_new_best = @attempt.has_beaten_best and @player.score() >= best.centimeters
 
@@ -50,6 +54,12 @@ pub live pose = if @phase is :hopping(moving) {
   moving
 } else {
   motion.standing(step_on(@run.course, @player.child))
+}
+
+live followed_y = if @phase is :lingering and @run.tosses.last() is some(toss) {
+  @run.players[toss.by].child.center().y
+} else {
+  @pose.point.y
 }
 
 pub live camera = Camera { width: F64(@window_size.0), height: F64(@window_size.1), focus: @focus }
@@ -112,11 +122,11 @@ task follow_window_size {
 
 // The camera trails her a little, so that the street glides by and doesn't jerk with each hop.
 task follow_child {
-  run while @focus != @pose.point.y
+  run while @focus != @followed_y and @phase is not :moving_on
 
   await each_frame(seconds => {
-    gap = @pose.point.y - @focus
-    @focus = @pose.point.y - (F64(gap) * (-7.0 * seconds).exp()).to_int_clamped()
+    gap = @followed_y - @focus
+    @focus = @followed_y - (F64(gap) * (-7.0 * seconds).exp()).to_int_clamped()
     true
   })
 }
@@ -140,6 +150,7 @@ pub action play_turn(flight: Flight) {
   }
 
   end_turn(next)
+  if @is_match { await hand_over() }
 }
 
 fn fly(flight: Flight) {
@@ -171,6 +182,15 @@ fn end_turn(take next: Attempt) {
   @phase = :waiting
   sound.play_verdict(verdict_on_last_toss(@run).tone)
   count_toward_best()
+}
+
+fn hand_over() {
+  @phase = :lingering
+  await sleep(lingering_time)
+  @phase = :moving_on
+  (from, to) = (@focus, @player.child.center().y)
+  await animate(motion.pan_seconds(from, to), share => @focus = motion.mid_pan(from, to, share))
+  @phase = :waiting
 }
 
 fn count_toward_best() {

@@ -39,7 +39,7 @@ pub live preview = game.run.preview(Marker { kind: @kind, center: @goal.center()
 
 task sway {
   run while game.can_toss
-  restart on game.course_number
+  restart on game.course_number, game.is_match
 
   @seconds_swaying = Sway.starting_seconds()
   await each_frame(seconds => {

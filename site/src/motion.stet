@@ -1,4 +1,4 @@
-// Where the child and a tossed marker are, at each moment of a turn.
+// Where the child, a tossed marker and the view are, at each moment of a turn.
 import ./course { Foot }
 import ./flight { Flight }
 import ./grid { Point }
@@ -40,6 +40,14 @@ pub fn mid_skid(flight: Flight, share: F64) -> Tumble {
 
 pub fn skid_seconds(flight: Flight) -> F64 {
   F64(flight.marker.center.y - flight.landing.y).sqrt() / 40.0
+}
+
+// The view takes longer over a long way, but never more than two seconds.
+pub fn pan_seconds(from: Int, to: Int) -> F64 { (F64((to - from).abs()).sqrt() / 80.0).clamp(0.1, 2.0) }
+
+// It starts and stops gently.
+pub fn mid_pan(from: Int, to: Int, share: F64) -> Int {
+  from + (F64(to - from) * share * share * (3.0 - 2.0 * share)).to_int_clamped()
 }
 
 // Rises from 0 to 1, and falls back.

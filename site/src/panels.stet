@@ -41,7 +41,7 @@ pub view Announcement() {
   live verdict = verdict_on_last_toss(game.run)
 
   <div class="announcement" role="status">
-    if game.phase is :waiting {
+    if game.is_between_tosses {
       <p class="panel tone-{@verdict.tone.name}">
         <strong>
           if whose_toss_it_was(game.run) is some(whose) { <span class="whose">{whose}</span> }

@@ -143,3 +143,9 @@ pub fn scoreboard(tab: BrowserTab) -> List<Text> {
     "{star}{figures}, {tab.count(css("{row} .miss.used"))} missed, {left} left"
   })
 }
+
+// Plays a match's turn through to when the next can be taken.
+pub fn take_turn(tab: BrowserTab, from: Cell, marker: Marker) {
+  throw_to(tab, from, marker.center)
+  expect becomes_true(20s, () => tab.count(css(".aim, .summary")) == 1)
+}

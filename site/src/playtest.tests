@@ -1,8 +1,9 @@
 // Whole runs on real courses, played by a robot that aims with care and times its tosses badly.
 import random { Rng }
 import ./chalker { Chalker }
-import ./flight { launch, swayed, within_range }
+import ./flight { could_toss, launch, swayed, within_range }
 import ./grid { Cell, Point, lane_count }
+import ./lineup { line_up }
 import ./marker { Kind, Marker }
 import ./route { find_route, reachable_squares }
 import ./run { Run }
@@ -78,6 +79,18 @@ pub fn perfect_run(is_done: fn(Run) -> Bool) -> Run {
   }
 
   run
+}
+
+// Ann gets 15 m ahead of Ben, who only ever drops a beanbag beside the start. It's his turn.
+pub fn lopsided_match() -> Run {
+  var run = Run(7, friends: line_up(["Ann", "Ben"]))
+  loop {
+    var markers = perfect_tosses(run).filter(it => could_toss(it, run.player().child, 0))
+    markers.retain(it => leaves_a_way(run, it) and run.preview(it) is :reached(_))
+    _ = run.play(markers[0])
+    if run.players[0].child.row >= 30 { return run }
+    _ = run.play(Marker { kind: :beanbag, center: Point { x: 1250, y: 750 } })
+  }
 }
 
 // After at least this many clean landings, she closes the course and misses.

@@ -36,7 +36,7 @@ pub view Scene() {
     <Pieces/>
     if game.can_toss { <AimGuide camera={game.camera} flight={hand.expected}/> }
     if game.phase is :stumped { <Puzzlement camera={game.camera} pose={game.pose}/> }
-    if game.phase is :waiting and game.run.tosses.last() is some(toss) {
+    if game.is_between_tosses and game.run.tosses.last() is some(toss) and game.camera.shows(toss.marker.center) {
       <Callout camera={game.camera} marker={toss.marker} verdict={verdict_on_last_toss(game.run)}/>
     }
   </svg>
@@ -52,7 +52,7 @@ view Street(camera: Camera) {
 // While she waits in front of a marker, she fades and the markers are drawn over her.
 view Pieces() {
   live is_in_the_way =
-    game.phase is :waiting and game.course.markers.any(it => would_hide(game.pose, it))
+    game.is_between_tosses and game.course.markers.any(it => would_hide(game.pose, it))
 
   if not @is_in_the_way { <Markers/> }
   if game.phase is :flying(kind, tumble) {
