@@ -7,8 +7,8 @@ path { stroke-linecap: round; stroke-linejoin: round }
 .sleeve { stroke: #fffaf0; stroke-width: 34 }
 .left .shoe { fill: #ff5fa2 }
 .right .shoe { fill: #27b4f0 }
-.dress { fill: #f2622e }
-.straps { stroke: #f2622e; stroke-width: 13 }
+.dress { fill: var(--paint) }
+.straps { stroke: var(--paint); stroke-width: 13 }
 .hair { fill: #2e1b14 }
 .parting { stroke: #5a3a2a; stroke-width: 4 }
 .bobble { fill: var(--both-feet) }

@@ -2,6 +2,7 @@
 import ./camera { Camera }
 import ./course { Foot }
 import ./grid { square_size }
+import ./lineup { Color }
 import ./marker { Kind, Marker }
 import ./marker_art { MarkerArt }
 import ./motion { Pose }
@@ -13,6 +14,18 @@ table lean(foot: Foot) -> Int {
   :both  => 0
 }
 
+// Three or four children are drawn smaller, so that they fit side by side in a square.
+table size(seats: Int) -> F64 {
+  3    => 0.9
+  4    => 0.8
+  else => 1.0
+}
+
+// In a match she fades less, so that her color still tells her from the others.
+fn faded_opacity(seats: Int) -> F64 {
+  if seats == 1 { 0.45 } else { 0.7 }
+}
+
 // On the screen she covers the next row and the edge of the one after. In an outer lane her arm
 // gets to the next lane's line, so this is a little wider than her own lane.
 pub fn would_hide(pose: Pose, marker: Marker) -> Bool {
@@ -20,15 +33,24 @@ pub fn would_hide(pose: Pose, marker: Marker) -> Bool {
   across.abs() - marker.kind.radius < square_size / 2 + 100 and 0 < along <= 2 * square_size
 }
 
-pub view Child(camera: Camera, pose: Pose, holding: Kind?, is_see_through: Bool) {
+pub view Child(
+  camera: Camera,
+  pose: Pose,
+  color: Color,
+  seats: Int,
+  holding: Kind?,
+  is_see_through: Bool,
+) {
   live bounce = min(pose.height / 130.0, 1.0)
   live arm_degrees = (if pose.foot == :both { 18.0 } else { 62.0 }) + 45.0 * @bounce
 
   <g
     class="child"
-    opacity={if is_see_through { 0.45 } else { 1.0 }}
+    data-color={color.name}
+    style.--paint={color.paint}
+    opacity={if is_see_through { faded_opacity(seats) } else { 1.0 }}
     class.airborne={pose.height > 0.0}
-    transform={camera.standing_at(pose.point)}
+    transform="{camera.standing_at(pose.point)} scale({size(seats)})"
   >
     <ellipse class="shadow" rx={90.0 - 25.0 * @bounce} ry="30"/>
     <g transform="translate(0 {-pose.height}) rotate({lean(pose.foot)})">

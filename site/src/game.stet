@@ -50,10 +50,11 @@ pub live course = if @just_landed is some(marker) {
 pub live reachable = reachable_squares(@course, @player.child)
 pub live is_walled_in = not @reachable.any(cell => cell.row >= @run.last_row())
 
+// This is the child whose turn it is.
 pub live pose = if @phase is :hopping(moving) {
-  moving
+  in_own_spot(@run.turn, moving)
 } else {
-  motion.standing(step_on(@run.course, @player.child))
+  waiting_pose(@run.turn)
 }
 
 live followed_y = if @phase is :lingering and @run.tosses.last() is some(toss) {
@@ -63,6 +64,14 @@ live followed_y = if @phase is :lingering and @run.tosses.last() is some(toss) {
 }
 
 pub live camera = Camera { width: F64(@window_size.0), height: F64(@window_size.1), focus: @focus }
+
+pub fn waiting_pose(seat: Int) -> Pose {
+  in_own_spot(seat, motion.standing(step_on(@run.course, @run.players[seat].child)))
+}
+
+fn in_own_spot(seat: Int, pose: Pose) -> Pose {
+  Pose { ..pose, point: motion.own_spot(pose.point, seat, @run.players.size) }
+}
 
 fn first_attempt() -> Attempt {
   if linked("match") is some(number) {

@@ -1,6 +1,6 @@
 // What she's about to toss, and where the player is aiming it.
 import ./camera { Pixel }
-import ./flight { launch, swayed, within_range }
+import ./flight { Flight, Luck, launch, swayed, within_range }
 import ./frames { each_frame }
 import ./game
 import ./grid { Point }
@@ -30,12 +30,17 @@ live aim = within_range(@kind, game.player.child, Point {
 live swaying_aim = swayed(@kind, game.player.child, @aim, game.player.tosses.size, @seconds_swaying)
 
 // What a toss would do right now, with middling luck.
-pub live expected = launch(@kind, game.player.child, @swaying_aim, 0)
+pub live expected = flight_with(0)
 
 // The cell that she's trying for, leaving the sway aside, and what would come of a marker in its
 // middle.
 pub live goal = launch(@kind, game.player.child, @aim, 0).marker.center.cell()
 pub live preview = game.run.preview(Marker { kind: @kind, center: @goal.center() })
+
+// It's drawn from where she stands, which in a match is off the middle that it's judged from.
+fn flight_with(luck: Luck) -> Flight {
+  Flight { ..launch(@kind, game.player.child, @swaying_aim, luck), start: game.pose.point }
+}
 
 task sway {
   run while game.can_toss
@@ -77,7 +82,7 @@ pub fn nudge(across: Int, along: Int) {
 
 pub fn toss() {
   if not game.can_toss { return }
-  game.play_turn(launch(@kind, game.player.child, @swaying_aim, Random.below(201) - 100))
+  game.play_turn(flight_with(Random.below(201) - 100))
 }
 
 pub fn press(event: PointerEvent) {

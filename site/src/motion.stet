@@ -1,7 +1,7 @@
 // Where the child, a tossed marker and the view are, at each moment of a turn.
 import ./course { Foot }
 import ./flight { Flight }
-import ./grid { Point }
+import ./grid { Point, line_width, square_size }
 import ./route { Step }
 
 // Heights are in millimeters. In the air, her foot is the one that she's about to land on.
@@ -20,6 +20,12 @@ pub fn mid_hop(from: Step, to: Step, share: F64) -> Pose {
   length = max((to.cell.lane - from.cell.lane).abs(), (to.cell.row - from.cell.row).abs())
   point = from.cell.center().toward(to.cell.center(), flown)
   Pose { point, foot: to.foot, height: 130.0 * F64(length) * arch(flown) }
+}
+
+// Each child keeps to her own strip of every square, so that any of them can share one.
+pub fn own_spot(middle: Point, seat: Int, seats: Int) -> Point {
+  strip = (square_size - line_width) / seats
+  Point { ..middle, x: middle.x + strip * (2 * seat + 1 - seats) / 2 }
 }
 
 // She hurries over a long route.
@@ -43,7 +49,9 @@ pub fn skid_seconds(flight: Flight) -> F64 {
 }
 
 // The view takes longer over a long way, but never more than two seconds.
-pub fn pan_seconds(from: Int, to: Int) -> F64 { (F64((to - from).abs()).sqrt() / 80.0).clamp(0.1, 2.0) }
+pub fn pan_seconds(from: Int, to: Int) -> F64 {
+  (F64((to - from).abs()).sqrt() / 80.0).clamp(0.1, 2.0)
+}
 
 // It starts and stops gently.
 pub fn mid_pan(from: Int, to: Int, share: F64) -> Int {

@@ -5,6 +5,7 @@ import ./camera { Camera, Pixel }
 import ./grid { Cell, Point }
 import ./lineup { line_up }
 import ./marker { Marker }
+import ./ruler { numbers_in }
 import ./sway { Sway }
 
 // With this, a toss that's made at once flies just where it was pointed.
@@ -148,4 +149,13 @@ pub fn scoreboard(tab: BrowserTab) -> List<Text> {
 pub fn take_turn(tab: BrowserTab, from: Cell, marker: Marker) {
   throw_to(tab, from, marker.center)
   expect becomes_true(20s, () => tab.count(css(".aim, .summary")) == 1)
+}
+
+pub fn child_in(color: Str) -> Text { ".child[data-color={color}]" }
+
+// In a match she's off to one side of the middle, but less than 200 mm.
+pub fn has_a_spot_on(tab: BrowserTab, color: Str, lane: Int, row: Int) -> Bool {
+  (child, middle) = (drawn_at(tab, child_in(color)), drawn_at(tab, "{square(lane, row)} > g"))
+  scale = numbers_in(tab, "{square(lane, row)} > g", "transform")[2]
+  child.y == middle.y and (child.x - middle.x).abs() < 200.0 * scale
 }

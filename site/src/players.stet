@@ -116,10 +116,11 @@ fn centimeters_to(marker: Marker) -> Int { marker.center.y / 10 }
 
 // 1 is a winner's. Players who are level share a place, and the next is then left out.
 pub fn place_among(players: [Player], player: Player) -> Int {
-  claim result == 1 + players.count(other => {
-    other.score() > player.score()
-      or (other.score() == player.score() and other.misses() < player.misses())
-  })
+  claim result
+    == 1 + players.count(other => {
+      other.score() > player.score()
+        or (other.score() == player.score() and other.misses() < player.misses())
+    })
 
   // Nobody wins with less ground than another player has.
   claim if result == 1 {

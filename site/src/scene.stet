@@ -5,8 +5,9 @@ import ./game
 import ./ground { Grain, Ground }
 import ./guides { AimGuide, Callout, RouteGuide }
 import ./hand
+import ./marker { Kind }
 import ./marker_art { PlacedMarker }
-import ./motion { Tumble }
+import ./motion { Pose, Tumble }
 import ./sky { Sky }
 import ./squares { FreshChalk, Squares }
 import ./street { Gardens, overhang }
@@ -36,7 +37,9 @@ pub view Scene() {
     <Pieces/>
     if game.can_toss { <AimGuide camera={game.camera} flight={hand.expected}/> }
     if game.phase is :stumped { <Puzzlement camera={game.camera} pose={game.pose}/> }
-    if game.is_between_tosses and game.run.tosses.last() is some(toss) and game.camera.shows(toss.marker.center) {
+    if game.is_between_tosses
+        and game.run.tosses.last() is some(toss)
+        and game.camera.shows(toss.marker.center) {
       <Callout camera={game.camera} marker={toss.marker} verdict={verdict_on_last_toss(game.run)}/>
     }
   </svg>
@@ -51,20 +54,56 @@ view Street(camera: Camera) {
 
 // While she waits in front of a marker, she fades and the markers are drawn over her.
 view Pieces() {
-  live is_in_the_way =
-    game.is_between_tosses and game.course.markers.any(it => would_hide(game.pose, it))
+  live is_in_the_way = game.is_between_tosses and hides_a_marker(game.pose)
 
+  <OtherChildren/>
   if not @is_in_the_way { <Markers/> }
   if game.phase is :flying(kind, tumble) {
     <PlacedMarker camera={game.camera} kind={kind} tumble={tumble}/>
   }
-  <Child
-    camera={game.camera}
-    pose={game.pose}
-    holding={if game.can_toss { hand.kind } else { none }}
-    is_see_through={@is_in_the_way}
-  />
+  if not (game.is_match and game.player.is_out()) and game.camera.shows(game.pose.point) {
+    <Child
+      key={game.run.turn}
+      camera={game.camera}
+      pose={game.pose}
+      color={game.player.friend.color}
+      seats={game.run.players.size}
+      holding={if game.can_toss { hand.kind } else { caught_by(game.run.turn) }}
+      is_see_through={@is_in_the_way}
+    />
+  }
   if @is_in_the_way { <Markers/> }
+}
+
+// These are under every marker and the ring, and fade in front of either. The farthest come first.
+view OtherChildren() {
+  live others = List
+    .filled_by(game.run.players.size, seat => seat)
+    .filter(seat => seat != game.run.turn and not game.run.players[seat].is_out())
+    .sorted_by(seat => -game.waiting_pose(seat).point.y)
+
+  for seat in @others {
+    pose = game.waiting_pose(seat)
+    if not game.camera.shows(pose.point) { continue }
+    <Child
+      camera={game.camera}
+      pose={pose}
+      color={game.run.players[seat].friend.color}
+      seats={game.run.players.size}
+      holding={caught_by(seat)}
+      is_see_through={
+        hides_a_marker(pose) or (game.can_toss and would_hide(pose, hand.expected.marker))
+      }
+    />
+  }
+}
+
+fn hides_a_marker(pose: Pose) -> Bool { game.course.markers.any(it => would_hide(pose, it)) }
+
+// She holds up what she has caught, until the view moves on.
+fn caught_by(seat: Int) -> Kind? {
+  toss = try game.run.tosses.last()
+  if game.phase is :lingering and toss.outcome == :caught(seat) { toss.marker.kind } else { none }
 }
 
 view Markers() {
