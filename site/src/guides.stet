@@ -13,6 +13,8 @@ const curve_pieces = 16
 const leap_height = 260.0
 const leap_lean = 350.0
 
+const child_height = 390.0
+
 // A callout is centered at least this many pixels from the side, so that it isn't cut off.
 const callout_margin = 100.0
 
@@ -46,6 +48,17 @@ pub view RouteGuide(camera: Camera, goal: Cell, outcome: Outcome) {
     top = camera.pixel(Point { ..goal.center(), y: (goal.row + 1) * square_size })
     <text class="no-route" x={top.x} y={top.y - 7.0}>"No route"</text>
   }
+}
+
+// This goes above the child who stands in the goal.
+pub view CatchGuide(camera: Camera, goal: Cell, catcher: Str) {
+  live pixel = in_air(camera, Tumble { point: goal.center(), height: child_height })
+  live x = clear_of_the_sides(camera, @pixel.x)
+
+  <text class="catch tone-poor" y={@pixel.y - 24.0}>
+    <tspan x={@x}>"{catcher} "</tspan>
+    <tspan x={@x} dy="17">"would catch it"</tspan>
+  </text>
 }
 
 view Move(camera: Camera, from: Cell, to: Cell) {
@@ -87,12 +100,16 @@ pub view Callout(camera: Camera, marker: Marker, verdict: Verdict) {
 
   <text
     class="callout tone-{verdict.tone.name}"
-    x={max(min(@pixel.x, camera.width - callout_margin), callout_margin)}
+    x={clear_of_the_sides(camera, @pixel.x)}
     y={@pixel.y - 16.0}
     aria-hidden="true"
   >
     {verdict.headline}
   </text>
+}
+
+fn clear_of_the_sides(camera: Camera, x: F64) -> F64 {
+  max(min(x, camera.width - callout_margin), callout_margin)
 }
 
 fn in_air(camera: Camera, tumble: Tumble) -> Pixel {

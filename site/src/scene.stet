@@ -3,7 +3,7 @@ import ./camera { Camera }
 import ./child { Child, Puzzlement, would_hide }
 import ./game
 import ./ground { Grain, Ground }
-import ./guides { AimGuide, Callout, RouteGuide }
+import ./guides { AimGuide, Callout, CatchGuide, RouteGuide }
 import ./hand
 import ./marker { Kind }
 import ./marker_art { PlacedMarker }
@@ -35,6 +35,9 @@ pub view Scene() {
       <FreshChalk camera={game.camera} cell={cell}/>
     }
     <Pieces/>
+    if game.can_toss and hand.preview is :caught(catcher) {
+      <CatchGuide camera={game.camera} goal={hand.goal} catcher={game.run.name_of(catcher)}/>
+    }
     if game.can_toss { <AimGuide camera={game.camera} flight={hand.expected}/> }
     if game.phase is :stumped { <Puzzlement camera={game.camera} pose={game.pose}/> }
     if game.is_between_tosses

@@ -1,9 +1,9 @@
 // How a match's turns follow each other on the page.
 import test_tabs { BrowserTab, becomes_true, css, wait }
-import ./matches { a, ann_goes_in, m, q, shared_detour }
+import ./matches { a, ann_goes_in, m, p, q, shared_detour }
 import ./player {
-  SteadyStart, announcement, finish_turn, is_aiming, point_at_ground, resume_match, scoreboard,
-  square, take_turn, throw_to,
+  SteadyStart, aim_at, announcement, finish_turn, is_aiming, point_at_ground, resume_match,
+  scoreboard, square, take_turn, throw_to,
 }
 import ./playtest { lopsided_match }
 import ./ruler { desktop, ruler_at }
@@ -81,6 +81,21 @@ test "the faded squares and the news are for the child who's about to toss" {
   take_turn(tab, at(4, 4), beanbag_at(2250, 2900))
   expect announcement(tab)[2].starts_with("Ben's turn. The way ahead is closed.")
   expect tab.count(css("{square(3, 5)}.cut_off, {square(4, 2)}.reachable")) == 2
+}
+
+test "the preview says who would catch a marker, and she does" {
+  set_time_limit(120s)
+  tab = resume_match([a, a], names: ["Ann", "Ben", "Cy"])
+  tab.press("1")
+  aim_at(tab, 1740, 950)
+  expect tab.count(css(".route")) == 1 and tab.count(css(".catch")) == 0
+  aim_at(tab, 740, 950)
+  expect tab.texts(css(".catch")) == ["Ann would catch it"]
+    and tab.count(css(".catch ~ .child")) == 0
+  expect tab.count(css(".route")) == 0 and not tab.is_visible("No route")
+  take_turn(tab, at(2, 0), p)
+  expect announcement(tab)[..2] == ["Cy's toss: Caught!", "Ann caught it, so it doesn't stay."]
+  expect scoreboard(tab)[2] == "Cy 0.00 m, 0 missed, 9 left" and tab.count(css(".marker")) == 2
 }
 
 test "the last toss's result is seen before the summary" {
