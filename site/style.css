@@ -101,7 +101,7 @@ main {
   display: grid;
   grid-template:
     "title news tools" auto
-    "score news ." auto
+    "score news company" auto
     "pocket . legend" 1fr
     / 14.5rem 1fr 14.5rem;
   gap: 0.45rem 1rem;
@@ -130,10 +130,10 @@ dialog { background: var(--slate) }
   .panels {
     inset: 0.5rem;
     grid-template:
-      "title score score" auto
-      "pocket . news" 1fr
-      "pocket . tools" auto
-      / auto 1fr 25%;
+      "title company score score" auto
+      "pocket . . news" 1fr
+      "pocket . . tools" auto
+      / auto auto 1fr 25%;
     gap: 0.35rem;
   }
 }
@@ -141,10 +141,10 @@ dialog { background: var(--slate) }
 @media (orientation: portrait) {
   .panels {
     grid-template:
-      "title tools" auto
-      "score score" auto
-      "news news" auto
-      "pocket pocket" 1fr
-      / 1fr auto;
+      "title company tools" auto
+      "score score score" auto
+      "news news news" auto
+      "pocket pocket pocket" 1fr
+      / 1fr auto auto;
   }
 }

@@ -12,6 +12,7 @@ import ./summary { Summary }
 import ./sway { RandomSway, Sway }
 import ./title { Title }
 import ./toolbar { Toolbar }
+import ./who_plays { WhoPlays }
 
 with Sway = RandomSway {}
 
@@ -29,6 +30,7 @@ view Page() {
       <Legend/>
     </div>
     if game.has_ended { <Summary/> }
+    if game.is_choosing_players { <WhoPlays/> }
     <dialog.ConfirmDialog/>
     <tooltips.Tooltips/>
   </main>

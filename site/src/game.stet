@@ -5,6 +5,7 @@ import ./camera { Camera }
 import ./flight { Flight }
 import ./frames { animate, each_frame }
 import ./kept { Attempt }
+import ./lineup { Friend }
 import ./marker { Kind, Marker }
 import ./motion { Pose, Tumble }
 import ./route { Step, reachable_squares, step_on }
@@ -32,6 +33,9 @@ var just_landed: Marker? = none
 var kept_markers = @run.tossed()
 var is_unsaved = false
 
+// While a match's address asks who's playing, the course's solo run waits behind the question.
+pub var is_choosing_players = linked("match") is not none and not @is_match
+
 var window_size = Window.size()
 var focus = @player.child.center().y
 
@@ -39,7 +43,10 @@ pub live can_toss = @phase is :waiting and not @run.is_over()
 pub live is_between_tosses = @phase is :waiting | :lingering | :moving_on
 pub live has_ended = @phase is :waiting and @run.is_over()
 pub live is_under_way = not @run.tosses.is_empty() and not @run.is_over()
+pub live could_be_lost = @is_unsaved and not @run.is_over()
 pub live is_new_best = @attempt.has_beaten_best and @player.score() >= best.centimeters
+
+pub live leaving_question: Text = if @is_match { "Leave this match?" } else { "Leave this run?" }
 
 pub live course = if @just_landed is some(marker) {
   @run.course.with_marker(marker)
@@ -88,9 +95,29 @@ pub fn any_course() -> Int { 1 + Random.below(9999) }
 
 // Leaves this run for good. Another course may have a kept run, which a new one would replace.
 pub fn start(number: Int) {
-  play_turn.stop()
   kept.forget(@attempt, @kept_markers)
-  @attempt = if number == @course_number { Attempt(number) } else { kept.resume_or_start(number) }
+  open(if number == @course_number { Attempt(number) } else { kept.resume_or_start(number) })
+}
+
+pub fn choose_players() { @is_choosing_players = true }
+
+pub fn stop_choosing_players() {
+  @is_choosing_players = false
+  Window.focus("scene")
+}
+
+pub fn start_match(friends: List<Friend>, replacing: Attempt? = none) {
+  if replacing is some(old_match) { kept.forget(old_match, old_match.run.tossed()) }
+  open(Attempt(@course_number, friends: friends))
+}
+
+pub fn play_alone() { open(kept.resume_or_start(@course_number)) }
+
+// This forgets nothing, since even a toss that's in the air has been kept.
+pub fn open(take next: Attempt) {
+  play_turn.stop()
+  @attempt = next
+  @is_choosing_players = false
   @kept_markers = @run.tossed()
   @is_unsaved = false
   @phase = :waiting
@@ -100,6 +127,7 @@ pub fn start(number: Int) {
 }
 
 task keep_course_in_address {
+  run while not @is_choosing_players
   restart on @course_number, @is_match
 
   if @is_match {
@@ -111,15 +139,16 @@ task keep_course_in_address {
 
 // The page may have gone before the turn ended, so a run that comes back may not have counted yet.
 task count_kept_run {
+  run while not @is_choosing_players
   restart on @course_number, @is_match
 
   count_toward_best()
 }
 
 task ask_before_losing_run {
-  run while @is_unsaved and not @run.is_over()
+  run while @could_be_lost
 
-  await router.ask_before_leaving("Leave this run?")
+  await router.ask_before_leaving(@leaving_question)
 }
 
 task follow_window_size {

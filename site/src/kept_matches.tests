@@ -1,9 +1,10 @@
-import test_tabs { css }
-import ./matches { a, ann_goes_in, p }
+import test_tabs { BrowserTab, css, wait }
+import ./matches { a, ann_goes_in, m, p, shared_detour }
 import ./player {
-  SteadyStart, best_shown, kept_match_text, kept_text, open_course_7, resume_match, throw_to,
+  SteadyStart, announcement, best_shown, claimed, enter_names, has_a_spot_on, is_aiming, scoreboard,
+  take_turn, toss_beanbag, kept_match_text, kept_text, open_course_7, resume_match, throw_to,
 }
-import ./sketch { at }
+import ./sketch { at, beanbag_at }
 import ./sway { Sway }
 
 with test_tabs, Sway = SteadyStart {}
@@ -44,4 +45,80 @@ test "runs that were kept before there were matches stay in their order" {
   tab.visit("/?match=7")
   tab.press("space")
   expect tab.stored(:local, "tossed_on") == `["run/9","run/5","run/6","match/7"]`
+}
+
+fn is_after_the_shared_detour(tab: BrowserTab) -> Bool {
+  scoreboard(tab) == ["*Ann 1.75 m, 1 missed, 8 left", "Ben 2.25 m, 0 missed, 8 left"]
+    and announcement(tab)[0] == "Ben's toss: +1.00 m"
+    and has_a_spot_on(tab, "orange", 1, 2)
+    and has_a_spot_on(tab, "blue", 1, 4)
+    and tab.count(css(".marker")) == 4
+    and is_aiming(tab)
+}
+
+test "a match outlasts a reload in mid-toss, and a visit to the solo run" {
+  set_time_limit(240s)
+  tab = open_course_7()
+  take_turn(tab, at(2, 0), beanbag_at(2250, 1250))
+  tab.click("Play with friends")
+  enter_names(tab, ["Ann", "Ben"])
+  expect tab.count(css(".marker")) == 0
+  for i, from in [at(2, 0), at(2, 0), at(1, 2)] { take_turn(tab, from, shared_detour[i]) }
+  throw_to(tab, at(3, 1), shared_detour[3].center)
+  wait(200ms)
+  tab.reload()
+  expect tab.browser_messages().is_empty() and is_after_the_shared_detour(tab)
+  tab.visit("/")
+  expect tab.address() == "/?match=7" and is_after_the_shared_detour(tab)
+  tab.click("Play alone")
+  expect claimed(tab) == "1.25 m" and best_shown(tab) == "1.25 m"
+  expect tab.count(css(".marker")) == 1 and tab.address() == "/?course=7"
+  tab.click("Play with friends")
+  expect tab.is_visible("Ann has 1.75 m. Ben has 2.25 m.")
+  tab.click("Continue it")
+  expect tab.address() == "/?match=7" and is_after_the_shared_detour(tab)
+}
+
+test "a kept match that can't be read or played is dropped, and the solo run and the best stay" {
+  set_time_limit(120s)
+  whole = kept_match_text(shared_detour)
+  damaged = each(
+    "{whole.first_bytes(whole.size / 2)}",
+    kept_match_text([a], names: ["Ann", "Ben", "Cy", "Di"])
+      .replace(`"violet"}`, `"violet"},{"name":"Eve","color":"blue"}`),
+    kept_match_text(ann_goes_in + [m]),
+    kept_match_text([a, beanbag_at(1250, 2750)]),
+    kept_match_text([a], names: ["Ann"]),
+    kept_match_text([], names: []),
+    kept_match_text([a], names: ["Ann", "ann"]),
+    kept_text([a]),
+  )
+  tab = open_course_7()
+  tab.store(:local, "best", `{"centimeters":120}`)
+  tab.store(:local, "run/7", kept_text([p]))
+  tab.store(:local, "match/7", damaged)
+  tab.visit("/?match=7")
+  expect tab.is_visible("Who's playing?") and tab.stored(:local, "match/7") is none
+  expect tab.stored(:local, "run/7") == kept_text([p]) and best_shown(tab) == "1.20 m"
+}
+
+test "going between a run and a match asks first, only if the last toss couldn't be saved" {
+  set_time_limit(120s)
+  tab = open_course_7()
+  tab.set_storage_full(true)
+  toss_beanbag(tab, 740, 1450)
+  tab.click("Play with friends")
+  tab.click("Leave it")
+  tab.click("Cancel")
+  expect claimed(tab) == "1.74 m" and tab.browser_messages().is_empty()
+  tab.click("Play with friends")
+  tab.click("Leave it")
+  enter_names(tab, ["Ann", "Ben"])
+  expect tab.address() == "/?match=7" and tab.browser_messages().is_empty()
+  tab.press("space")
+  tab.click("Play alone")
+  expect tab.is_visible("Leave this match?")
+  tab.click("Keep hopping")
+  tab.reload()
+  expect tab.browser_messages() == ["Leave site?"]
 }

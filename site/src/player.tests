@@ -159,3 +159,10 @@ pub fn has_a_spot_on(tab: BrowserTab, color: Str, lane: Int, row: Int) -> Bool {
   scale = numbers_in(tab, "{square(lane, row)} > g", "transform")[2]
   child.y == middle.y and (child.x - middle.x).abs() < 200.0 * scale
 }
+
+// Answers "Who's playing?".
+pub fn enter_names(tab: BrowserTab, names: [Str]) {
+  tab.click("{names.size} players")
+  for seat, name in names { tab.type("Player {seat + 1}'s name", name) }
+  tab.click("Start the match")
+}

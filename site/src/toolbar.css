@@ -1,4 +1,5 @@
 .toolbar { grid-area: tools; display: flex; gap: 0.35rem; align-self: start; justify-self: end }
+.company { grid-area: company; align-self: start; justify-self: end }
 
 button {
   display: flex;

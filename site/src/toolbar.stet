@@ -7,12 +7,16 @@ import ./sound
 
 pub view Toolbar() {
   var shows_help = false
+  live company: Text = if game.is_match { "Play alone" } else { "Play with friends" }
 
   fn close_help() {
     @shows_help = false
     Window.focus("scene")
   }
 
+  <button class="plain panel company" aria-label={@company} on.click={await change_company()}>
+    <Icon name={if game.is_match { icons.user } else { icons.users }}/><span>{@company}</span>
+  </button>
   <div class="toolbar">
     <button class="plain panel" aria-label="New course" on.click={await start_over()}>
       <Icon name={icons.shuffle}/><span>"New course"</span>
@@ -39,18 +43,24 @@ pub view Toolbar() {
 }
 
 fn start_over() {
-  if game.is_under_way {
-    detail = "What you've claimed so far still counts toward your best."
-    if not await dialog.confirm(
-      "Leave this run?",
-      detail: detail,
-      accept: "Leave it",
-      decline: "Keep hopping",
-    ) {
-      Window.focus("scene")
-      return
-    }
-  }
-
+  detail = "What you've claimed so far still counts toward your best."
+  if game.is_under_way and not await agrees_to_leave(detail) { return }
   game.start(game.any_course())
+}
+
+fn change_company() {
+  detail = "This browser couldn't save its last toss, so it won't come back as it is now."
+  if game.could_be_lost and not await agrees_to_leave(detail) { return }
+  if game.is_match { game.play_alone() } else { game.choose_players() }
+}
+
+fn agrees_to_leave(detail: Str) -> Bool {
+  agrees = await dialog.confirm(
+    game.leaving_question,
+    detail: detail,
+    accept: "Leave it",
+    decline: "Keep hopping",
+  )
+  if not agrees { Window.focus("scene") }
+  agrees
 }

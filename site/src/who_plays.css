@@ -1,0 +1,6 @@
+h2, p, footer { margin: 0 }
+form { gap: 0.75rem }
+.names { display: grid; grid-template-columns: repeat(auto-fit, minmax(11rem, 1fr)); gap: 0.5rem }
+input { border-left: 0.5rem solid var(--paint) }
+[role="alert"] { color: var(--alarm); overflow-wrap: anywhere }
+footer button:not(.primary) { background: #ffffff24 }

@@ -1,0 +1,74 @@
+// The dialog that starts a match, or continues the one that's kept on this course.
+import widgets/dialog
+import ./game
+import ./kept
+import ./lineup {
+  Color, Friend, fewest_players, line_up, most_players, name_for_seat, objection_to,
+}
+import ./run { Run }
+import ./wording { meters }
+
+pub view WhoPlays() {
+  var kept_match = kept.resume(:shared(game.course_number))
+  var is_replacing = false
+
+  <dialog.Dialog aria-label="Play with friends" on.close={game.stop_choosing_players()}>
+    if @kept_match is some(attempt) and not @is_replacing {
+      <KeptMatch
+        run={attempt.run}
+        on.resume={game.open(attempt)}
+        on.replace={@is_replacing = true}
+      />
+    } else {
+      <Names on.start={game.start_match(value, replacing: @kept_match)}/>
+    }
+  </dialog.Dialog>
+}
+
+view KeptMatch(run: Run, on.resume, on.replace) {
+  <div class="stack">
+    <h2>"Course {game.course_number} has a {if run.is_over() { "finished " } else { "" }}match"</h2>
+    <p>{run.players.map(it => "{it.friend.name} has {meters(it.score())}.").join(" ")}</p>
+    <footer class="row">
+      <button class="primary" autofocus on.click={on.resume()}>"Continue it"</button>
+      <button on.click={on.replace()}>"Replace it"</button>
+      <button on.click={game.stop_choosing_players()}>"Cancel"</button>
+    </footer>
+  </div>
+}
+
+view Names(on.start: List<Friend>) {
+  var count = fewest_players
+  var typed: List<Text> = List.filled(most_players, "")
+  var has_tried = false
+  live friends = line_up(@typed[..@count])
+  live objection = objection_to(@friends)
+
+  <form on.submit={if @objection is none { on.start(@friends) } else { @has_tried = true }}>
+    <h2>"Who's playing?"</h2>
+    <div class="segmented" role="group" aria-label="How many players">
+      for choice in fewest_players..=most_players {
+        <button type="button" aria-pressed={choice == @count} on.click={@count = choice}>
+          "{choice} players"
+        </button>
+      }
+    </div>
+    <div class="names">
+      for seat in 0..@count {
+        <input
+          aria-label="{name_for_seat(seat)}'s name"
+          placeholder={name_for_seat(seat)}
+          autocomplete="off"
+          autofocus={seat == 0}
+          style.--paint={Color.all[seat].paint}
+          value={edit @typed[seat]}
+        />
+      }
+    </div>
+    if @has_tried and @objection is some(reason) { <p role="alert">{reason}</p> }
+    <footer class="row">
+      <button class="primary">"Start the match"</button>
+      <button type="button" on.click={game.stop_choosing_players()}>"Cancel"</button>
+    </footer>
+  </form>
+}
