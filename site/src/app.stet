@@ -8,7 +8,7 @@ import ./panels { Announcement, Pocket, Scoreboard }
 import ./scene { Scene }
 import ./scores { MatchScoreboard }
 import ./sky { hour_at }
-import ./summary { Summary }
+import ./summary { MatchSummary, Summary }
 import ./sway { RandomSway, Sway }
 import ./title { Title }
 import ./toolbar { Toolbar }
@@ -29,7 +29,9 @@ view Page() {
       <Toolbar/>
       <Legend/>
     </div>
-    if game.has_ended { <Summary/> }
+    if game.has_ended {
+      if game.is_match { <MatchSummary/> } else { <Summary/> }
+    }
     if game.is_choosing_players { <WhoPlays/> }
     <dialog.ConfirmDialog/>
     <tooltips.Tooltips/>

@@ -5,7 +5,7 @@ import ./camera { Camera }
 import ./flight { Flight }
 import ./frames { animate, each_frame }
 import ./kept { Attempt }
-import ./lineup { Friend }
+import ./lineup { Friend, first_moved_to_last }
 import ./marker { Kind, Marker }
 import ./motion { Pose, Tumble }
 import ./route { Step, reachable_squares, step_on }
@@ -91,12 +91,26 @@ fn first_attempt() -> Attempt {
 
 fn linked(name: Str) -> Int? { (try router.query(name)).to_int() }
 
-pub fn any_course() -> Int { 1 + Random.below(9999) }
+fn any_course() -> Int { 1 + Random.below(9999) }
 
 // Leaves this run for good. Another course may have a kept run, which a new one would replace.
 pub fn start(number: Int) {
   kept.forget(@attempt, @kept_markers)
   open(if number == @course_number { Attempt(number) } else { kept.resume_or_start(number) })
+}
+
+pub fn start_another_course() {
+  if not @is_match { return start(any_course()) }
+
+  // These players mustn't be given another match, or replace it.
+  number = kept.course_free_for_a_match(any_course(), kept.slots_in_use() + [@attempt.slot()])
+  kept.forget(@attempt, @kept_markers)
+  open(Attempt(number, friends: @run.friends()))
+}
+
+pub fn rematch() {
+  kept.forget(@attempt, @kept_markers)
+  open(Attempt(@course_number, friends: first_moved_to_last(@run.friends())))
 }
 
 pub fn choose_players() { @is_choosing_players = true }

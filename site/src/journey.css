@@ -7,3 +7,5 @@ path { opacity: 0.42 }
 .both { fill: var(--both-feet) }
 polyline { fill: none; stroke: white; stroke-width: 80; stroke-linecap: round; stroke-linejoin: round }
 .missed { fill: none; stroke: var(--alarm); stroke-width: 18 }
+.trail polyline { stroke: var(--paint) }
+.trail circle { fill: var(--paint); stroke: var(--slate); stroke-width: 30 }

@@ -111,12 +111,22 @@ pub fn resume_or_start(course_number: Int) -> Attempt {
   resume(:solo(course_number)) else Attempt(course_number)
 }
 
+pub fn slots_in_use() -> List<Slot> { Storage.keys(:local).filter_map(key => slot_with_key(key)) }
+
+// The first course, from this number on, whose slot for a match isn't among those.
+pub fn course_free_for_a_match(from: Int, taken: [Slot]) -> Int {
+  var number = from
+  while taken.has(:shared(number)) { number += 1 }
+  number
+}
+
+expect course_free_for_a_match(5, [:shared(6), :solo(7), :shared(5), :shared(8)]) == 7
+
 // The unfinished run or match that was last tossed in. One that's missing from the order counts as
 // the oldest.
 pub fn resume_latest() -> Attempt? {
   order = read_order()
-  slots = Storage.keys(:local).filter_map(key => slot_with_key(key))
-  for slot in reverse slots.sorted_by(it => order.find(key_of(it)) else -1) {
+  for slot in reverse slots_in_use().sorted_by(it => order.find(key_of(it)) else -1) {
     if read_stored(slot) is some(stored) and stored.is_over { continue }
     if resume(slot) is some(attempt) and not attempt.run.is_over() { return attempt }
   }

@@ -25,3 +25,10 @@ footer { justify-content: center; margin-top: 1rem }
 button:not(.primary) { background: #ffffff24 }
 
 .total { font: 700 clamp(2.6rem, 12vw, 4rem) / 1.1 var(--font-heading); color: var(--both-feet) }
+
+/* This leaves "Play alone" showing. */
+.of-match { top: 3.5rem; grid-auto-rows: max-content; grid-template-columns: minmax(0, 1fr); max-height: calc(100% - 4rem); padding: clamp(0.75rem, 3vmin, 2rem) }
+.of-match h2 { color: var(--both-feet); overflow-wrap: anywhere }
+.of-match footer { margin-top: 0 }
+.standings :global(:is(th, td)) { padding: 0.25rem 0.4rem }
+.player { padding-left: 0.4rem; border-left: 0.4rem solid var(--paint); font-weight: 700; white-space: normal; overflow-wrap: anywhere }

@@ -1,8 +1,12 @@
-// What's shown when a run ends: the score, and a map of the whole journey.
+// What's shown when a run ends: the scores, and a map of the whole journey.
+import fields
+import extra/data_table
 import ./best
 import ./game
 import ./journey { Journey }
-import ./wording { meters }
+import ./lineup { Color }
+import ./players { place_among, ranked }
+import ./wording { meters, who_won }
 
 pub view Summary() {
   live scores = game.run.tosses.map(toss => toss.score)
@@ -28,11 +32,50 @@ pub view Summary() {
       <div><dt>"Hops"</dt><dd>{game.run.tosses.sum(toss => toss.hops())}</dd></div>
     </dl>
     <footer class="row">
-      <button class="primary" on.click={game.start(game.any_course())}>"Try a new course"</button>
+      <button class="primary" on.click={game.start_another_course()}>"Try a new course"</button>
       <button on.click={game.start(game.course_number)}>
         "Replay course {game.course_number}"
       </button>
     </footer>
     <small>"Send this page's address to a friend, and they'll get the same course."</small>
+  </section>
+}
+
+data Standing { place: Int, name: Text, color: Color, score: Text, misses: Int }
+Standing is fields.Fields
+
+pub view MatchSummary() {
+  live standings = ranked(game.run.players).map(player => Standing {
+    place: place_among(game.run.players, player),
+    name: player.friend.name,
+    color: player.friend.color,
+    score: meters(player.score()),
+    misses: player.misses(),
+  })
+
+  live columns = [
+    data_table.column("place", "Place", sortable: false),
+    data_table.column("name", "Player", sortable: false),
+    data_table.column("score", "Claimed", sortable: false, numeric: true),
+    data_table.column("misses", "Misses", sortable: false, numeric: true),
+  ]
+  live table = data_table.table(@standings, standing => standing.name, @columns)
+
+  <section class="panel summary of-match" aria-label="How the match went" tabindex="-1" autofocus>
+    <h2>{who_won(game.run)}</h2>
+    <data_table.Table table={@table} label="Standings" cards={false} class="standings">
+      view cell(standing, field) {
+        if field == "name" {
+          <span class="player" style.--paint={standing.color.paint}>{standing.name}</span>
+        } else {
+          {@table.cell_text(standing, field)}
+        }
+      }
+    </data_table.Table>
+    <Journey run={game.run}/>
+    <footer class="row">
+      <button class="primary" on.click={game.rematch()}>"Rematch"</button>
+      <button on.click={game.start_another_course()}>"Try a new course"</button>
+    </footer>
   </section>
 }

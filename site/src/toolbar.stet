@@ -43,9 +43,14 @@ pub view Toolbar() {
 }
 
 fn start_over() {
-  detail = "What you've claimed so far still counts toward your best."
+  detail = if game.is_match {
+    "It will be forgotten, and the same players will start on another course."
+  } else {
+    "What you've claimed so far still counts toward your best."
+  }
+
   if game.is_under_way and not await agrees_to_leave(detail) { return }
-  game.start(game.any_course())
+  game.start_another_course()
 }
 
 fn change_company() {

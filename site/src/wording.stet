@@ -1,5 +1,5 @@
 // What the page says about a run.
-import ./players { misses_allowed }
+import ./players { misses_allowed, place_among }
 import ./route { Step, leads_to }
 import ./run { Run }
 
@@ -113,4 +113,11 @@ fn news_of_a_closed_way(run: Run) -> Str {
   }
 
   "The way ahead is closed. Claim what's left!"
+}
+
+pub fn who_won(run: Run) -> Text {
+  winners = run.players.filter(player => place_among(run.players, player) == 1)
+  var names = winners.map(player => player.friend.name)
+  last = names.pop() else panic("somebody is always first")
+  if names.is_empty() { "{last} wins!" } else { "{names.join(", ")} and {last} share the win!" }
 }
