@@ -101,8 +101,9 @@ main {
   display: grid;
   grid-template:
     "title news tools" auto
-    "score news company" auto
-    "pocket . legend" 1fr
+    "title news company" auto
+    "score news legend" 1fr
+    "pocket . legend" auto
     / 14.5rem 1fr 14.5rem;
   gap: 0.45rem 1rem;
   pointer-events: none;
@@ -136,6 +137,15 @@ dialog { background: var(--slate) }
       / auto auto 1fr 25%;
     gap: 0.35rem;
   }
+
+  /* The title gives up its room to the players. */
+  .panels.for-match {
+    grid-template:
+      "company news score" auto
+      "pocket news score" 1fr
+      "pocket . tools" auto
+      / auto 1fr auto;
+  }
 }
 
 @media (orientation: portrait) {
@@ -146,5 +156,14 @@ dialog { background: var(--slate) }
       "news news news" auto
       "pocket pocket pocket" 1fr
       / 1fr auto auto;
+  }
+
+  .panels.for-match {
+    grid-template:
+      "company tools" auto
+      "score score" auto
+      "news news" auto
+      "pocket pocket" 1fr
+      / 1fr auto;
   }
 }

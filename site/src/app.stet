@@ -21,8 +21,8 @@ view Page() {
 
   <main class={hour_at(@farthest).name} on.keydown={keys.press(event)}>
     <Scene/>
-    <div class="panels">
-      <Title/>
+    <div class="panels" class.for-match={game.is_match}>
+      <Title steps_aside={game.is_match}/>
       if game.is_match { <MatchScoreboard/> } else { <Scoreboard/> }
       <Announcement/>
       <Pocket/>

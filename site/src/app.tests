@@ -1,7 +1,7 @@
 import test_tabs { BrowserTab, becomes_true, css, open_tab, wait }
 import ./player {
   SteadyStart, aim_at, announcement, claimed, drawn_at, finish_turn, is_aiming, open_course_7,
-  square, stands_on, toss_beanbag,
+  resume_match, square, stands_on, toss_beanbag,
 }
 import ./run { Run }
 import ./sway { Sway }
@@ -167,4 +167,15 @@ test "with one miss left, the page doesn't promise a detour" {
 test "random clicks and keys break nothing" {
   set_time_limit(120s)
   open_course_7().run_random_steps(60)
+}
+
+test "random clicks and keys break nothing in a match" {
+  set_time_limit(120s)
+  resume_match([], names: ["Ann", "Ben", "Cy"]).run_random_steps(60)
+}
+
+test "How to play explains a match" {
+  tab = open_course_7()
+  tab.click("How to play")
+  expect tab.is_visible("Playing with friends") and tab.has_text(css(".help"), "ten tosses each")
 }

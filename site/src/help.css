@@ -1,4 +1,4 @@
-h2, p, ul, li { margin: 0 }
+h2, h3, p, ul, li { margin: 0 }
 h2 { outline: none }
 
 .rules { display: grid; gap: 0.55rem; padding: 0; list-style: none }

@@ -55,6 +55,17 @@ pub view Help(on.close) {
         "As you aim, orange spots show where she'd land, and an arch shows a leap. "
         "Faded squares are the ones that she can't get to."
       </p>
+      <h3>"Playing with friends"</h3>
+      <p>
+        "Two to four players take turns on one course, with ten tosses each. "
+        "Each has her own child, and scores the ground past her own farthest marker. "
+        "Anyone's marker is in everyone's way, and anyone may use a detour. Children can share a square."
+      </p>
+      <p>
+        "A marker that touches another child's square is caught. It uses up a toss, but doesn't stay, score or count as a miss. "
+        "After three misses a child goes in for dinner, and keeps her score. "
+        "The highest score wins, and then the fewest misses. A match doesn't count toward your best."
+      </p>
       <details>
         <summary>"Keys"</summary>
         <shortcuts.Sheet commands={keys.commands}/>

@@ -14,7 +14,17 @@ pub view Journey(run: Run) {
   live strips = (F64(@rows) / 36.0).sqrt().ceil().to_int_clamped()
   live strip_length = @rows.ceil_div(@strips) * square_size
 
-  <div class="journey" role="img" aria-label={if run.is_match() { "A map of each child's hops and the markers" } else { "A map of her hops and your markers" }}>
+  <div
+    class="journey"
+    role="img"
+    aria-label={
+      if run.is_match() {
+        "A map of each child's hops and the markers"
+      } else {
+        "A map of her hops and your markers"
+      }
+    }
+  >
     for strip in 0..@strips {
       height = lane_count * square_size + 2 * margin
       <svg viewBox="{strip * @strip_length} {-margin} {@strip_length} {height}">
@@ -52,6 +62,8 @@ fn trail(run: Run, seat: Int) -> Text {
 }
 
 // Trails that use the same squares run side by side.
-fn spot(run: Run, seat: Int, cell: Cell) -> Point { own_spot(cell.center(), seat, run.players.size) }
+fn spot(run: Run, seat: Int, cell: Cell) -> Point {
+  own_spot(cell.center(), seat, run.players.size)
+}
 
 fn on_map(point: Point) -> Text { "{point.y},{point.x}" }

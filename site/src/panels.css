@@ -46,6 +46,9 @@ progress { width: 100%; min-width: 2.5rem; background: #ffffff1c; contain: inlin
   .announcement { justify-self: end }
   .announcement p { padding: 0.35rem 0.8rem; font-size: 0.8rem }
   .announcement strong { font-size: 1rem }
+  .announcement.of-match { justify-self: center }
+  .announcement.of-match p { padding: 0.3rem 0.5rem; font-size: 0.75rem; line-height: 1.2 }
+  .announcement.of-match strong { font-size: 0.9rem; line-height: 1.2 }
   .pocket { justify-self: start }
   .pocket button { grid-template-columns: 1.4rem 1fr; gap: 0.15rem 0.35rem; align-content: start; padding: 0.5rem; font-size: 0.85rem }
   .pocket svg { grid-row: auto }
@@ -56,4 +59,9 @@ progress { width: 100%; min-width: 2.5rem; background: #ffffff1c; contain: inlin
   .scoreboard { justify-content: space-between; justify-self: start; width: min(100%, 27rem) }
   .announcement { justify-self: center }
   .pocket { grid-template-columns: repeat(3, minmax(0, 11rem)); justify-self: center }
+}
+
+@media (height < 360px) {
+  .announcement.of-match p { padding: 0.2rem 0.4rem; font-size: 0.7rem; line-height: 1.15 }
+  .announcement.of-match strong { font-size: 0.8rem; line-height: 1.15 }
 }

@@ -40,7 +40,7 @@ pub view Misses(count: Int) {
 pub view Announcement() {
   live verdict = verdict_on_last_toss(game.run)
 
-  <div class="announcement" role="status">
+  <div class="announcement" class.of-match={game.is_match} role="status">
     if game.is_between_tosses {
       <p class="panel tone-{@verdict.tone.name}">
         <strong>

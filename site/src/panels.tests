@@ -1,7 +1,10 @@
-import test_tabs { BoundingBox, css, wait }
+import test_tabs { BoundingBox, BrowserTab, becomes_true, css, wait }
 import ./camera { Camera }
 import ./grid { Point }
-import ./player { SteadyStart, open_course_7, toss_beanbag }
+import ./matches { a, m, p, shared_detour }
+import ./player {
+  SteadyStart, announcement, enter_names, kept_text, open_course_7, resume_match, toss_beanbag,
+}
 import ./sway { Sway }
 
 with test_tabs, Sway = SteadyStart {}
@@ -41,16 +44,74 @@ test "in a window of any shape, the panels fit, and cover neither each other nor
   toss_beanbag(tab, 740, 1450)
   toss_beanbag(tab, 2040, 950)
   expect tab.count(css(".announcement em")) == 1
-  for width in [360, 568, 667, 844, 979, 980, 1280] {
-    for height in [300, 390, 559, 560, 640, 950, 1200] {
-      if max(width, height) < 568 { continue }
-      tab.resize(width, height)
-      panels = tab.bounding_boxes(css(".panel"))
-      for i, panel in panels {
-        expect panel.x + panel.width <= F64(width) and panel.y + panel.height <= F64(height)
-        expect not rows_in_play(width, height).any(row => row.overlaps(panel))
-        expect not panels[..i].any(other => other.overlaps(panel))
-      }
+  for (width, height) in windows() {
+    tab.resize(width, height)
+    expect_panels_to_fit(tab, ".panel", width, height)
+  }
+}
+
+fn windows() -> List<(Int, Int)> {
+  [360, 568, 667, 844, 979, 980, 1280]
+    .flat_map(width => [300, 390, 559, 560, 640, 950, 1200].map(height => (width, height)))
+    .filter(((width, height)) => max(width, height) >= 568)
+}
+
+fn expect_panels_to_fit(tab: BrowserTab, selector: Str, width: Int, height: Int) {
+  panels = tab.bounding_boxes(css(selector))
+  for i, panel in panels {
+    expect panel.x + panel.width <= F64(width) and panel.y + panel.height <= F64(height)
+    expect not rows_in_play(width, height).any(row => row.overlaps(panel))
+    expect not panels[..i].any(other => other.overlaps(panel))
+  }
+}
+
+// No letter is wider than these.
+const long_names: List<Text> = ["WWWWWWWWWWWW", "MMMMMMMMMMMM", "WMWMWMWMWMWM", "MWMWMWMWMWMW"]
+
+fn is_inside(inner: BoundingBox, outer: BoundingBox) -> Bool {
+  outer.x <= inner.x
+    and inner.x + inner.width <= outer.x + outer.width
+    and outer.y <= inner.y
+    and inner.y + inner.height <= outer.y + outer.height
+}
+
+test "a match's panels fit too, with four long names, and every figure can be read" {
+  set_time_limit(300s)
+
+  // The first player's third miss has the longest verdict, and the course is closed to the second.
+  tab = resume_match([m, m, m, m, m, a, shared_detour[1], p, m], names: long_names)
+  expect announcement(tab)[1].ends_with("dinner.") and announcement(tab)[2].ends_with("a miss.")
+  for (width, height) in windows() {
+    tab.resize(width, height)
+    expect_panels_to_fit(tab, ".panel:not(h1)", width, height)
+    board = tab.bounding_box(css(".players"))
+    figures = tab.bounding_boxes(css(".name, .score, .strikes, .tosses-left"))
+    expect figures.size == 16 and not tab.overflows_horizontally(css(".players"))
+    for i, figure in figures {
+      expect is_inside(figure, board) and figure.height >= 12.0
+      expect not figures[..i].any(other => other.overlaps(figure))
     }
   }
+}
+
+test "the summaries and the question fit a phone, and leave a way between a run and a match" {
+  set_time_limit(120s)
+  (width, height) = each((360, 640), (568, 300), (1280, 800))
+  tab = resume_match(List.filled(12, m), names: long_names)
+  tab.resize(width, height)
+  expect becomes_true(
+    60s,
+    () => tab.bounding_box(css(".summary")).width >= F64(min(width - 16, 704)),
+  )
+  expect not tab.overflows_horizontally(css(".summary"))
+  expect not tab.overflows_horizontally(css(".standings"))
+  tab.store(:local, "run/7", kept_text([m, m, m]))
+  tab.click("Play alone")
+  expect tab.is_visible("Replay course 7")
+  expect not tab.bounding_box(css(".summary")).overlaps(tab.bounding_box("Play with friends"))
+  tab.click("Play with friends")
+  expect not tab.overflows_horizontally(css("dialog[open]"))
+  tab.click("Replace it")
+  enter_names(tab, ["Ann", "Ben", "Cy", "Di"])
+  expect tab.count(css(".child")) == 4
 }

@@ -22,3 +22,14 @@ li :global(svg) { width: 80%; height: 80% }
 .score { font-family: var(--font-heading); white-space: nowrap }
 .strikes { display: flex; gap: 0.1rem }
 .tosses-left { min-width: 2.8em; font-size: 0.8rem; text-align: end; white-space: nowrap }
+
+@media (width < 980px) or (height < 560px) or (orientation: portrait) {
+  .players { gap: 0.1rem; width: 10.5rem; padding: 0.25rem; border-radius: 0.7rem }
+  li { --miss-size: 0.8rem; gap: 0 0.25rem; padding: 0.1rem 0.25rem; border-left-width: 0.3rem; line-height: 1.15 }
+  .name, .score { font-size: 0.78rem }
+  .tosses-left { font-size: 0.75rem }
+}
+
+@media (orientation: portrait) {
+  .players { grid-template-columns: 1fr 1fr; justify-self: center; width: min(100%, 27rem) }
+}

@@ -1,11 +1,12 @@
+/* This leaves "Play with friends" or "Play alone" showing above it. */
 .summary {
   position: absolute;
-  inset: 0.5rem;
+  inset: 3.5rem 0.5rem 0.5rem;
   display: grid;
   gap: 0.5rem;
   max-width: 44rem;
   height: fit-content;
-  max-height: calc(100% - 1rem);
+  max-height: calc(100% - 4rem);
   margin: auto;
   padding: clamp(1rem, 4vw, 2rem);
   overflow: auto;
@@ -26,9 +27,10 @@ button:not(.primary) { background: #ffffff24 }
 
 .total { font: 700 clamp(2.6rem, 12vw, 4rem) / 1.1 var(--font-heading); color: var(--both-feet) }
 
-/* This leaves "Play alone" showing. */
-.of-match { top: 3.5rem; grid-auto-rows: max-content; grid-template-columns: minmax(0, 1fr); max-height: calc(100% - 4rem); padding: clamp(0.75rem, 3vmin, 2rem) }
-.of-match h2 { color: var(--both-feet); overflow-wrap: anywhere }
+.of-match { grid-auto-rows: max-content; grid-template-columns: minmax(0, 1fr); padding: clamp(0.75rem, 3vmin, 2rem) }
+.of-match h2 { font-size: clamp(1.1rem, 5vmin, 1.8rem); color: var(--both-feet); overflow-wrap: anywhere }
 .of-match footer { margin-top: 0 }
-.standings :global(:is(th, td)) { padding: 0.25rem 0.4rem }
+.standings, .standings :global(:is(div, table, thead, tr, th, td)) { background: none }
+.standings :global(:is(th, td)) { height: auto; padding: 0.25rem 0.4rem }
+.standings :global(:is(th, td):first-child) { width: 3.5rem }
 .player { padding-left: 0.4rem; border-left: 0.4rem solid var(--paint); font-weight: 700; white-space: normal; overflow-wrap: anywhere }

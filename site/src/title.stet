@@ -13,8 +13,9 @@ const letters: List<Text> = [
   "M2 0 L3 29 M18 1 L17 30 M2 15 L18 16",
 ]
 
-pub view Title() {
-  <h1 class="panel">
+// In a small window it can step aside, and is then only for screen readers.
+pub view Title(steps_aside: Bool) {
+  <h1 class="panel" class.aside={steps_aside}>
     <svg viewBox="-3 -4 224 38" role="img" aria-label="Hopscotch">
       for i, letter in letters key i { <path d={letter} transform="translate({i * 25} 0)"/> }
     </svg>

@@ -15,4 +15,6 @@ button {
 
 @media (width < 980px) or (height < 560px) or (orientation: portrait) {
   span { display: none }
+  .company.in-match { justify-self: start }
+  .company.in-match span { display: inline }
 }

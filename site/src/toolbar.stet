@@ -14,7 +14,12 @@ pub view Toolbar() {
     Window.focus("scene")
   }
 
-  <button class="plain panel company" aria-label={@company} on.click={await change_company()}>
+  <button
+    class="plain panel company"
+    class.in-match={game.is_match}
+    aria-label={@company}
+    on.click={await change_company()}
+  >
     <Icon name={if game.is_match { icons.user } else { icons.users }}/><span>{@company}</span>
   </button>
   <div class="toolbar">

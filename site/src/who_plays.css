@@ -4,3 +4,10 @@ form { gap: 0.75rem }
 input { border-left: 0.5rem solid var(--paint) }
 [role="alert"] { color: var(--alarm); overflow-wrap: anywhere }
 footer button:not(.primary) { background: #ffffff24 }
+
+@media (height < 400px) {
+  .who-plays { padding: 0.75rem 1rem }
+  form { gap: 0.4rem }
+  footer { padding: 0; border: 0 }
+  [role="alert"] { font-size: 0.85rem }
+}
