@@ -54,7 +54,7 @@ pub live course = if @just_landed is some(marker) {
   @run.course
 }
 
-pub live reachable = reachable_squares(@course, @player.child)
+pub live reachable = reachable_squares(@course, @run.player().child)
 pub live is_walled_in = not @reachable.any(cell => cell.row >= @run.last_row())
 
 // This is the child whose turn it is.

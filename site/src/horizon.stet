@@ -7,8 +7,9 @@ import ./grid { Cell, Point, square_size }
 import ./marker { Kind, is_reached_from_nearby, is_within_reach }
 import ./run { Run }
 
+// This is for a view that's on any of the children, or on its way between two of them.
 pub proof fn course_passes_the_horizon(run: Run, camera: Camera) {
-  require camera.focus <= (run.player().child.row + 1) * square_size
+  require any player in run.players { camera.focus <= (player.child.row + 1) * square_size }
   claim is_drawn_beyond(run, camera.farthest_y())
 
   joins_every_row(run.course, run.chalker.last_fork)
@@ -22,14 +23,10 @@ pub proof fn course_passes_every_toss(
   seconds: F64,
   luck: Luck,
 ) {
-  spec aim = swayed(
-    kind,
-    run.player().child,
-    within_range(kind, run.player().child, target),
-    run.player().tosses.size,
-    seconds,
-  )
-  spec marker = launch(kind, run.player().child, aim, luck).marker
+  spec child = run.player().child
+  spec tosses_made = run.player().tosses.size
+  spec aim = swayed(kind, child, within_range(kind, child, target), tosses_made, seconds)
+  spec marker = launch(kind, child, aim, luck).marker
   claim is_drawn_beyond(run, marker.center.y + kind.radius)
 
   // The page only shows new rows when a turn ends, so these have to last until she has hopped out.
@@ -41,7 +38,7 @@ pub proof fn course_passes_every_toss(
     }
   }
 
-  tosses_have_a_limit(kind, run.player().child, target, run.player().tosses.size, seconds, luck)
+  tosses_have_a_limit(kind, child, target, tosses_made, seconds, luck)
   is_reached_from_nearby(marker)
   joins_every_row(run.course, run.chalker.last_fork)
 }

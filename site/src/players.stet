@@ -82,6 +82,7 @@ pub fn Player.new_ground(self, marker: Marker) -> Int {
 // Counts a toss of hers, and moves her child out to it if she got there.
 pub fn Player.record(edit self, toss: Toss) {
   proved require not @is_out() and is_fairly_scored(toss) and toss.score <= @new_ground(toss.marker)
+  proved require if toss.outcome is :reached(route) { route.size > 0 }
 
   @tosses.push(toss)
   if toss.outcome is :reached(route) {

@@ -79,17 +79,13 @@ pub proof fn a_run_still_comes_back_after_a_toss(
 ) {
   require comes_back(start, run) and not run.is_over()
 
-  spec aim = swayed(
-    kind,
-    run.player().child,
-    within_range(kind, run.player().child, target),
-    run.player().tosses.size,
-    seconds,
-  )
-  spec marker = launch(kind, run.player().child, aim, luck).marker
+  spec child = run.player().child
+  spec tosses_made = run.player().tosses.size
+  spec aim = swayed(kind, child, within_range(kind, child, target), tosses_made, seconds)
+  spec marker = launch(kind, child, aim, luck).marker
   claim played_on(run, marker) is some(next) and comes_back(start, next)
 
-  tosses_have_a_limit(kind, run.player().child, target, run.player().tosses.size, seconds, luck)
+  tosses_have_a_limit(kind, child, target, tosses_made, seconds, luck)
   plays_one_more(start, run, marker)
 }
 

@@ -7,7 +7,7 @@ import ./detour { can_reopen, plan_detour }
 import ./grid { Cell }
 import ./lineup { Friend, loner }
 import ./marker { Marker, marks }
-import ./players { Outcome, Player, Toss, misses_allowed, next_turn }
+import ./players { Outcome, Player, Toss, is_fairly_scored, misses_allowed, next_turn }
 import ./route { Step, find_route, is_closed, leads_to }
 
 // The course is drawn far enough ahead to reach the horizon even after the longest toss.
@@ -26,9 +26,10 @@ pub type Run {
   pub readonly chalker: Chalker,
 }
   claim 0 <= @turn < @players.size
-  // Each player has just her own tosses.
+  // Each player has just her own tosses, and none of them costs her ground.
   claim every toss in @tosses { 0 <= toss.by < @players.size }
   claim every seat, player in @players { player.tosses == @tosses.filter(toss => toss.by == seat) }
+  claim every toss in @tosses { is_fairly_scored(toss) }
   // Nobody makes more than ten tosses in a match, and it's never stuck on a player who can't toss.
   claim every player in @players { @players.size == 1 or player.tosses.size <= 10 }
   claim every player in @players {
@@ -196,6 +197,11 @@ pub fn Run.play(edit self, marker: Marker) -> Toss {
     @players[tosser].child == before.child and @players[tosser].frontier == before.frontier
   }
 
+  // No marker stays on a square that another child stands on.
+  claim if succeeds and result.stays() {
+    every player in old @players { player.misses() == 3 or not marks(marker, player.child) }
+  }
+
   // The scoreboard's figures move by just what this toss earned.
   claim if succeeds {
     @players[tosser].score() == before.score() + result.score
@@ -239,6 +245,11 @@ pub fn Run.play(edit self, marker: Marker) -> Toss {
   @players[toss.by].record(toss)
   @turn = next_turn(@players, toss.by)
   child = @players[toss.by].child
+  prove is_open(@course, child)
+  prove every seat, player in @players {
+    if seat == @turn or not player.is_out() { is_open(@course, player.child) }
+  }
+
   proof stays_joined(old @course, @course, @chalker.last_fork)
   @chalker.draw_to(edit @course, child.row + rows_ahead)
   @detour = []

@@ -12,7 +12,11 @@ pub view WhoPlays() {
   var kept_match = kept.resume(:shared(game.course_number))
   var is_replacing = false
 
-  <dialog.Dialog class="who-plays" aria-label="Play with friends" on.close={game.stop_choosing_players()}>
+  <dialog.Dialog
+    class="who-plays"
+    aria-label="Play with friends"
+    on.close={game.stop_choosing_players()}
+  >
     if @kept_match is some(attempt) and not @is_replacing {
       <KeptMatch
         run={attempt.run}
