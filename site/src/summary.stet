@@ -59,7 +59,7 @@ pub view MatchSummary() {
     data_table.column("score", "Claimed", sortable: false, numeric: true),
     data_table.column("misses", "Misses", sortable: false, numeric: true),
   ]
-  live table = data_table.table(@standings, standing => standing.name, @columns)
+  live table = data_table.table(@standings, standing => standing.color.name, @columns)
 
   <section class="panel summary of-match" aria-label="How the match went" tabindex="-1" autofocus>
     <h2>{who_won(game.run)}</h2>
