@@ -1,6 +1,6 @@
 # Hopscotch to the Horizon
 
-A distance game on an endless chalk course. Toss a beanbag, a stone or a bottle cap into a square, and a child hops out to it. Each clean landing claims the new ground up to it, but the marker stays, and she can never use that square again. Three unreachable tosses end the run.
+A distance game on an endless chalk course. Toss a beanbag, a stone or a bottle cap into a square, and a child hops out to it. Each clean landing claims the new ground up to it, but the marker stays, and she can never use that square again. Three unreachable tosses end the run. Two to four friends can also take turns in a match.
 
 Point and click to toss, or drag a finger and lift it. On a keyboard, the arrows aim, Space tosses, and 1, 2 and 3 pick a marker. Her aim sways, and more so as she tires. The address holds the course's number, so a friend can try the same one. The browser keeps your best score and your runs, so you can close the page and come back.
 
@@ -38,7 +38,7 @@ SPEC.md leaves these open, and this is how the page settles them.
 - The browser asks before a reload or leaving only if the run under way couldn't be saved. Play goes on either way. If you then leave, the run comes back as it last was saved.
 - If the whole browser is killed, it can lose its last minute of saves.
 
-A run is kept as its markers, and the rules judge those again. So a change to how a course is drawn, a route or a detour is chosen, or a marker flies would alter or drop the runs that players have kept.
+A run is kept as the markers that were tossed, and the rules judge those again. So a change to how a course is drawn, a route or a detour is chosen, or a marker flies would alter or drop the runs and matches that players have kept.
 
 ### Matches
 
@@ -53,6 +53,7 @@ Two to four players can play a match on one device. The rules above hold for eac
 - **The end.** Each player has ten tosses. After her third miss, her child goes in for dinner: she leaves the course, keeps her score and is skipped. One who has only used up her tosses stays put. The match ends when nobody has a toss to make.
 - **Places** go by the highest score, and then the fewest misses. Players still level share their place, so after two winners comes third.
 - **Between turns** the view stays on the result, and then moves to the next child. No toss is taken until it's there. The faded squares, the preview and the news are for her.
+- **Each child keeps to her own strip of a square,** so that they can share one. Her toss is still judged from its middle. A waiting child is drawn under the markers and the ring, and fades in front of them.
 - **Afterward,** "Rematch" starts the same course afresh, with the first player moved to last. "Try a new course" and "New course" take the same players, in the same order, to a course that has no kept match. Each player keeps her color, and all three forget just the match that they leave.
 
 ### Kept matches
@@ -66,46 +67,55 @@ Two to four players can play a match on one device. The rules above hold for eac
 
 ## What's proved
 
-These hold for every course and every toss. Positions are whole millimeters, and a marker is a disc.
+These hold for every course and every toss, alone or in a match, where "she" is the player who tosses. Positions are whole millimeters, and a marker is a disc.
 
 **Her route**
 
-- Every step of her route is on a drawn square that no marker touches, including the one just tossed. It's made with that square's foot, by a legal hop or leap. The route starts where she stands and ends beside the marker.
-- A toss is a miss exactly when no such route exists. The verdict says "Unreachable!" only if there's still none on the squares that are drawn with it. After a detour it says "She was stuck!"
+- Every step of her route is on a drawn square that nobody's marker touches, including the one just tossed. It's made with that square's foot, by a legal hop or leap. The route starts where she stands and ends beside the marker.
+- A toss that isn't caught is a miss exactly when no such route exists. The verdict says "Unreachable!" only if there's still none on the squares that are drawn with it. After a detour it says "She was stuck!"
 - The squares that the search finds, which decide what's faded, are exactly those that a legal route ends on.
 
 **The score and the verdict**
 
-- A marker that touches chalk scores zero, and so does one that's unreachable or in no square. Any other scores just the new ground, so the total never exceeds the distance to the farthest marker that she has reached.
+- A marker that touches chalk scores zero, and so does one that's unreachable, caught or in no square. Any other scores just the new ground, so the total never exceeds the distance to the farthest marker that she has reached.
 - A run starts with nothing claimed. Each toss adds just its own score to the total, and a miss adds one to the misses.
 - A marker that she reaches is called "On the line" exactly when it touches chalk, and "Off the course" exactly when it touches no square. Any other lies wholly inside a square. The verdict is a good one exactly when the toss scored, and then it gives that toss's score. Writing that in meters is only tested.
-- The run is over exactly when three tosses have been unreachable, and it then takes no more.
+- A solo run is over exactly when three tosses have been unreachable, and it then takes no more.
+
+**A match**
+
+- Until she goes in, every child stands on a drawn square that no marker touches.
+- A toss never changes another player's place, score, misses or count of tosses, which is what tires her arm.
+- A marker is caught exactly when it touches the square of another child who hasn't gone in, and by the earliest such in the order. It then doesn't stay, isn't a miss, earns no detour, and leaves her place and her ground as they were. It still counts as a toss. The verdict says "Caught!" exactly then, and the name in it is only tested.
+- The turn goes to the next player around who has a toss to make. Nobody makes more than ten, or any after her third miss. The match is over exactly when everyone has made ten or missed three.
+- A player's place is one more than the number who have a higher score, or the same with fewer misses. The ranking has everyone once, in order of place.
 
 **The course**
 
-- Every marker stays where it fell, and a square never changes once it's drawn. Every square is in one of the five lanes, and none is behind the start.
+- Every marker that isn't caught stays where it fell, and a square never changes once it's drawn. Every square is in one of the five lanes, and none is behind the start.
 - However she aims, no marker ends up on the square that she's standing on, or more than 5.05 m ahead of her.
-- Leaving markers aside, the course can be hopped from the start to at least 30 rows beyond her. That's past her horizon, past any toss, and past the horizon from wherever that toss has her stop.
-- A detour comes only after the first or second miss, and only if no legal route got to the course's last fork. It has at most six squares, each of them new, for both feet and under no marker. The only other squares that a toss adds are beyond that fork, and a miss adds none of those.
+- Leaving markers aside, the course can be hopped from the start to at least 30 rows beyond every child. That's past each one's horizon, past any toss, and past the horizon from wherever that toss has her stop.
+- A detour comes only after her first or second miss, and only if no legal route of hers got to the course's last fork. It has at most six squares, each of them new, for both feet and under no marker. The only other squares that a toss adds are beyond that fork, and a miss adds none of those.
 
-**A run that's brought back**
+**A run or a match that's brought back**
 
-- After any tosses that she can make, a run's markers bring back exactly that run, including all that decides how it goes on.
+- After any tosses that she can make, a run's players and the markers that they tossed bring back exactly that run, including whose turn it is and all that decides how it goes on.
 - Any list of markers is either refused, or gives the run that the rules make of just those tosses. So the rules above for her route and the score hold whatever was stored.
-- A list is refused if it has a toss after the third miss, on her own square, off the sidewalk, or where no flight and skid within her range would end. How much her sway adds to that range is only tested.
+- A list is refused if it has a toss after the end, on her own square, off the sidewalk, or where no flight and skid within her range would end. How much her sway adds to that range is only tested.
 
 **Every turn ends.** Starting a run or bringing one back, searching the course, judging a toss and playing it always come to an end, and never panic, however long the run has been, unless memory runs out.
 
-The main claims are in run.stet, route.stet, flight.stet, replay.stet, horizon.stet and wording.stet. The terms that they use are defined in grid.stet, marker.stet, course.stet, route.stet and chalker.stet.
+The main claims are in run.stet, players.stet, route.stet, flight.stet, replay.stet, horizon.stet and wording.stet. The terms that they use are defined in grid.stet, marker.stet, course.stet, route.stet and chalker.stet.
 
 ### Where the proofs stop
 
 - No claim says what the page draws, or that it hands the rules the right aim.
-- No claim covers writing a run's markers to the browser, reading them back, or choosing which run to open or forget.
+- No claim covers writing a run's players and markers to the browser, reading them back, or choosing which run to open or forget.
+- No claim covers names, or that a match has two to four players.
 - No claim says that she ever gets a detour, or that one helps.
 - The claims about aiming, flight, the horizon and the verdict's words cover calls that return. Those functions, the animation and the views aren't proved never to panic.
 - The horizon is covered where a turn starts and where it stops. If a route went far past its marker and doubled back, the player could glimpse the course's end on the way.
-- No claim says how long a turn takes. The searches for faded squares, for a detour and for a marker with no route cover the whole course, so they get slower as a run goes on. Timed by hand in Chromium on a desktop machine, a kept run of 160 tosses opens in 0.6 s, and one of 640 in 1.5 s.
+- No claim says how long a turn takes. The searches for faded squares, for a detour and for a marker with no route cover the whole course, so they get slower as a run goes on. Timed by hand in Chromium on a desktop machine, a kept run of 160 tosses opens in 0.6 s, and one of 640 in 1.5 s. A match of four, 39 tosses in, opens in 0.2 s.
 
 ## What's only tested
 
@@ -120,8 +130,13 @@ The main claims are in run.stet, route.stet, flight.stet, replay.stet, horizon.s
 - The rules for kept runs, with reloads during a turn, two tabs, damaged runs and full storage. Picking a kept course at random isn't tested.
 - That a toss made at once strays as much as a later one, however the turn began. Most other page tests start her sway from nothing, so that they can land an exact toss.
 - That a leap's arch clears the middle of the space between, that she fades in front of a marker, and that the ring is on top. Their colors were only judged from pictures.
+- Whole matches, toss by toss, against a slow referee that's written from the rules' words.
+- That eight solo runs come back just as they did before there were matches.
+- A match on the page: names, the scoreboard, the preview of a catch, whose news and faded squares are shown, the view's move to a child 15 m away, the summary and a rematch.
+- That up to four children on one square don't overlap in head or dress, and that a waiting one is under the markers and the ring.
+- The rules for kept matches, and that a match never counts toward the best. Skipping a course that has a kept match is tested without the page.
 - Each marker's range, skid and sway, the controls and the best score.
-- That no panel is cut off, or covers her row or one that she can aim at, in 45 windows from 568 by 300 and 360 by 640 up.
+- That no panel is cut off, or covers her row or one that she can aim at, in 45 windows from 568 by 300 and 360 by 640 up. That includes a match of four with names of 12 wide letters.
 
 A test plays a turn with the sound on, but nothing checks how it sounds.
 
@@ -131,11 +146,13 @@ It's all in site/src.
 
 | Part | Files |
 |-|-|
-| The rules, which have no vars or views | grid, marker, course, route, chalker, detour, flight, run, replay |
+| The rules, which have no vars or views | grid, marker, course, route, chalker, detour, flight, lineup, players, run, replay |
 | Only claims and lemmas | horizon, proofs/chalker, proofs/flight |
 | Other plain functions | camera, motion, wording |
 | State and input | game, hand, sway, keys, kept, best, sound, frames |
 | The picture | scene, sky, street, ground, squares, guides, marker_art, child |
-| The panels | app, title, panels, toolbar, help, summary, journey |
+| The panels | app, title, panels, scores, toolbar, who_plays, help, summary, journey |
 
-The page uses Stet's look, icons, dialogs, tooltips and shortcuts. A toss's verdict isn't a toast, since it has to stay until the next toss. The summary is a plain panel and not a dialog, since a dialog can be dismissed and there's no game left behind it.
+A match is a `Run` that has several players, so one set of rules and claims serves both.
+
+The page uses Stet's look, icons, dialogs, tooltips and shortcuts, and its data table for a match's ranking. A match's scoreboard is a list and not a data table, since on a phone it has to fold into two lines a player, two abreast, with no header. A toss's verdict isn't a toast, since it has to stay until the next toss. The summary is a plain panel and not a dialog, since a dialog can be dismissed and there's no game left behind it.
