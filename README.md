@@ -1,6 +1,6 @@
 # Hopscotch to the Horizon
 
-A distance game on an endless chalk course. Toss a beanbag, a stone or a bottle cap into a square, and a child hops out to it. Each clean landing claims the new ground up to it, but the marker stays, and she can never use that square again. Three unreachable tosses end the run. Two to four friends can also take turns in a match.
+A distance game on an endless chalk course. Toss a beanbag, a stone or a bottle cap into a square, and a child hops out to it. Each clean landing claims the new ground up to it, but the marker stays, and she can never use that square again. Three unreachable tosses end the run. Two to four friends can also take turns in a match, and play on when it ends.
 
 Point and click to toss, or drag a finger and lift it. On a keyboard, the arrows aim, Space tosses, and 1, 2 and 3 pick a marker. Her aim sways, and more so as she tires. The address holds the course's number, so a friend can try the same one. The browser keeps your best score and your runs, so you can close the page and come back.
 
@@ -50,18 +50,30 @@ Two to four players can play a match on one device. The rules above hold for eac
 - **The course is shared.** Anyone's marker forbids its squares to everyone. Children never block each other, and may share a square.
 - **A detour** is planned for the child who missed, and anyone may use it. Her way counts as closed wherever markers have closed it, even beyond her horizon. The news doesn't offer a detour for her last toss, since she couldn't use it.
 - **Catching.** If a marker stops touching a square that another child stands on, she catches it, or the earliest in the order does if several could. It doesn't stay, scores nothing, loses no ground, isn't a miss and earns no detour. It still uses a toss and tires the arm.
-- **The end.** Each player has ten tosses. After her third miss, her child goes in for dinner: she leaves the course, keeps her score and is skipped. One who has only used up her tosses stays put. The match ends when nobody has a toss to make.
+- **The end.** Each player starts with ten tosses. After her third miss, her child goes in for dinner: she leaves the course, keeps her score and is skipped. One who has only used up her tosses stays put. The match ends when nobody has a toss to make.
 - **Places** go by the highest score, and then the fewest misses. Players still level share their place, so after two winners comes third.
 - **Between turns** the view stays on the result, and then moves to the next child. No toss is taken until it's there. The faded squares, the preview and the news are for her.
 - **Each child keeps to her own strip of a square,** so that they can share one. Her toss is still judged from its middle. A waiting child is drawn under the markers and the ring, and fades in front of them.
-- **Afterward,** "Rematch" starts the same course afresh, with the first player moved to last. "Try a new course" and "New course" take the same players, in the same order, to a course that has no kept match. Each player keeps her color, and all three forget just the match that they leave.
+- **Afterward,** they can play on, as below. "Rematch" starts the same course afresh, with the first player moved to last. "Try a new course" and "New course" take the same players, in the same order, to a course that has no kept match. Each player keeps her color, and all three forget just the match that they leave.
+
+### Playing on
+
+A match's summary offers "Play on", any number of times. A solo run's doesn't.
+
+- Every player gets exactly five tosses, whatever she had left, and her misses go back to none. From then on, only the misses since count, toward dinner, a detour and her place.
+- The children who went in come back out, and each child carries on from where she last stood.
+- **If a marker has landed on a child's square since she went in,** she can't stand there, and the marker stays. So she comes back out on the last square that she hopped on that's still free, and is no farther along the course. No toss can touch the starting square, so there always is one. She keeps her score and her ground.
+- No score, marker or square changes, and each arm is as tired as it was.
+- The first player in the order tosses first, and the view is on her child at once. The news says that the match plays on, in place of the last verdict, until the next toss.
+- The summary's scores and its map are of the whole match.
 
 ### Kept matches
 
 - The browser keeps one match for each course, beside its solo run, by the rules for kept runs. So it's kept from its first toss.
 - A match's address is `?match=7`, and asks who's playing if no match is kept there. Closing that question opens the course's solo run.
 - An address with no course opens whichever unfinished run or match was last tossed in.
-- A kept match is also dropped if its players couldn't have started one.
+- "Play on" is kept at once, just as a toss is, and the match is then unfinished again.
+- A kept match is also dropped if its players couldn't have started one, or if it played on before it had ended.
 - A match never counts toward the best.
 - Going between a run and a match asks first if the one under way couldn't be saved.
 
