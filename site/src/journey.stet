@@ -57,8 +57,7 @@ view Plan(run: Run) {
 }
 
 fn trail(run: Run, seat: Int) -> Text {
-  steps = run.players[seat].tosses.flat_map(toss => toss.steps())
-  steps.map(step => on_map(spot(run, seat, step.cell))).join(" ")
+  run.players[seat].trail().map(step => on_map(spot(run, seat, step.cell))).join(" ")
 }
 
 // Trails that use the same squares run side by side.

@@ -95,7 +95,7 @@ test "the match ends after ten tosses each, and one who has used hers up still c
   expect run.play(q) fails Refusal.run_is_over
 }
 
-fn standings(run: Run) -> List<Text> {
+pub fn standings(run: Run) -> List<Text> {
   expect run.is_over()
   ranked(run.players).map(it => "{place_among(run.players, it)} {it.friend.name} {it.score()}")
 }

@@ -8,6 +8,7 @@ import ./route { Step }
 
 pub const misses_allowed = 3
 pub const tosses_in_a_match = 10
+const tosses_for_playing_on = 5
 
 // A player is known by her seat, which is her position in the order of play.
 pub type Outcome = reached(route: List<Step>) | unreachable | caught(catcher: Int)
@@ -34,8 +35,13 @@ pub type Player {
   pub readonly tosses: List<Toss> = [],
   // Centimeters from the start to the farthest marker that she has reached.
   pub readonly frontier: Int = 0,
+  // In a match, she has no toss left once she has made this many in all.
+  pub readonly toss_limit: Int = tosses_in_a_match,
+  // The misses that she made before the match last played on.
+  pub readonly forgiven_misses: Int = 0,
 }
-  claim @tosses.count(toss => toss.outcome is :unreachable) <= 3
+  claim 0 <= @forgiven_misses <= @tosses.count(toss => toss.outcome is :unreachable)
+  claim @tosses.count(toss => toss.outcome is :unreachable) - @forgiven_misses <= 3
   // No stretch of sidewalk is scored twice.
   claim @tosses.sum(toss => toss.score) <= @frontier and @frontier >= 0
   // No toss costs her ground, and one that's said to score nothing didn't score.
@@ -53,25 +59,27 @@ pub fn Player.score(self) -> Int {
   @tosses.sum(toss => toss.score)
 }
 
-pub fn Player.misses(self) -> Int { @tosses.count(toss => toss.outcome is :unreachable) }
+pub fn Player.misses(self) -> Int {
+  @tosses.count(toss => toss.outcome is :unreachable) - @forgiven_misses
+}
 
 pub fn Player.is_out(self) -> Bool {
-  claim result == (@tosses.count(toss => toss.outcome is :unreachable) == 3)
+  claim result == (@tosses.count(toss => toss.outcome is :unreachable) - @forgiven_misses == 3)
 
   @misses() >= misses_allowed
 }
 
 pub fn Player.has_a_toss(self, is_match: Bool) -> Bool {
-  claim result == (@misses() < 3 and not (is_match and @tosses.size >= 10))
+  claim result == (@misses() < 3 and not (is_match and @tosses.size >= @toss_limit))
 
-  not @is_out() and (not is_match or @tosses.size < tosses_in_a_match)
+  not @is_out() and (not is_match or @tosses.size < @toss_limit)
 }
 
 // This is in a match, since a solo run has no limit.
 pub fn Player.tosses_left(self) -> Int {
   claim (result > 0) == @has_a_toss(true)
 
-  if @is_out() { 0 } else { tosses_in_a_match - @tosses.size }
+  if @is_out() { 0 } else { @toss_limit - @tosses.size }
 }
 
 // The centimeters by which this marker is past any that she has reached.
@@ -90,6 +98,16 @@ pub fn Player.record(edit self, toss: Toss) {
     @frontier = max(@frontier, centimeters_to(toss.marker))
   }
 }
+
+// Gives her a fresh allowance of tosses and misses, with her child on this square.
+pub fn Player.play_on(edit self, square: Cell) {
+  @child = square
+  @toss_limit = @tosses.size + tosses_for_playing_on
+  @forgiven_misses += @misses()
+}
+
+// Every square that she has hopped from or to, in order.
+pub fn Player.trail(self) -> List<Step> { @tosses.flat_map(toss => toss.steps()) }
 
 // The next seat around whose player has a toss to make. If nobody has, the turn stays where it is.
 pub fn next_turn(players: [Player], turn: Int) -> Int {

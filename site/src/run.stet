@@ -13,7 +13,7 @@ import ./route { Step, find_route, is_closed, leads_to }
 // The course is drawn far enough ahead to reach the horizon even after the longest toss.
 const rows_ahead = 30
 
-pub type Refusal = run_is_over | lands_on_child
+pub type Refusal = run_is_over | lands_on_child | not_a_finished_match
 
 pub type Run {
   pub readonly course: Course,
@@ -21,6 +21,8 @@ pub type Run {
   pub readonly players: List<Player>,
   pub readonly turn: Int = 0,
   pub readonly tosses: List<Toss> = [],
+  // How many tosses had been made each time that the match played on.
+  pub readonly played_on_after: List<Int> = [],
   // The squares that were chalked after the last toss.
   pub readonly detour: List<Cell> = [],
   pub readonly chalker: Chalker,
@@ -30,8 +32,15 @@ pub type Run {
   claim every toss in @tosses { 0 <= toss.by < @players.size }
   claim every seat, player in @players { player.tosses == @tosses.filter(toss => toss.by == seat) }
   claim every toss in @tosses { is_fairly_scored(toss) }
-  // Nobody makes more than ten tosses in a match, and it's never stuck on a player who can't toss.
-  claim every player in @players { @players.size == 1 or player.tosses.size <= 10 }
+  // Only a match plays on. Until it does, each player has ten tosses, and every miss counts.
+  claim every count in @played_on_after { @players.size > 1 and count <= @tosses.size }
+  claim every player in @players {
+    if @played_on_after.is_empty() { player.toss_limit == 10 and player.forgiven_misses == 0 }
+  }
+  // Nobody makes more tosses than she was given, and it's never stuck on a player who can't toss.
+  claim every player in @players {
+    @players.size == 1 or player.tosses.size <= player.toss_limit
+  }
   claim every player in @players {
     if player.has_a_toss(@players.size > 1) { @players[@turn].has_a_toss(@players.size > 1) }
   }
@@ -86,7 +95,7 @@ pub fn Run.last_row(self) -> Int { @chalker.last_row() }
 
 pub fn Run.is_over(self) -> Bool {
   claim result == every player in @players {
-    player.misses() == 3 or (@players.size > 1 and player.tosses.size == 10)
+    player.misses() == 3 or (@players.size > 1 and player.tosses.size == player.toss_limit)
   }
 
   not @player().has_a_toss(@is_match())
@@ -211,6 +220,8 @@ pub fn Run.play(edit self, marker: Marker) -> Toss {
 
   // It tires her own arm, and changes nothing of any other player's.
   claim if succeeds { @players[tosser].tosses.size == before.tosses.size + 1 }
+  claim @players[tosser].toss_limit == before.toss_limit
+  claim @played_on_after == old @played_on_after
   claim @players.size == old @players.size and @players[tosser].friend == before.friend
   claim every seat, player in old @players { seat == tosser or @players[seat] == player }
   claim if succeeds { @turn == next_turn(@players, tosser) }
@@ -275,4 +286,25 @@ fn Run.chalk_detour(edit self, child: Cell) {
   }
 
   proof stays_joined(old @course, @course, @chalker.last_fork)
+}
+
+// Carries on a match that has ended, with five more tosses each and no misses.
+pub fn Run.play_on(edit self) {
+  if not (@is_match() and @is_over()) { fail Refusal.not_a_finished_match }
+  squares = @players.map(player => @square_to_carry_on_from(player))
+  for seat, square in squares { @players[seat].play_on(square) }
+  @turn = 0
+  @played_on_after.push(@tosses.size)
+}
+
+// A marker may have landed on her square since she went in, and she can never stand on a marked
+// one. She then goes back along her trail, past any part of it that would move her forward.
+fn Run.square_to_carry_on_from(self, player: Player) -> Cell {
+  if @course.is_free(player.child) { return player.child }
+  step =
+    player.trail().last_where(it => it.cell.row <= player.child.row and @course.is_free(it.cell))
+
+  // Her trail begins on the starting square, which no child can toss a marker onto. If one has been
+  // put there by hand, she joins the child who tossed last.
+  step?.cell else @player().child
 }
