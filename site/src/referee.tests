@@ -16,6 +16,8 @@ data Card {
   score: Int = 0,
   misses: Int = 0,
   tosses: Int = 0,
+  tosses_left: Int = 10,
+  stood_on: List<Cell> = [],
 }
 
 data Referee { cards: List<Card>, turn: Int? = 0, markers: List<Marker> = [] }
@@ -58,6 +60,7 @@ fn Referee.watch(edit self, squares: Map<Cell, Foot>, toss: Toss) {
   (seat, marker) = (@turn else panic("the match is over"), toss.marker)
   var card = @cards[seat]
   card.tosses += 1
+  card.tosses_left -= 1
   if @cards.find_where(it => it.misses < 3 and is_near(marker, it.cell, 0)) is some(catcher) {
     expect toss.outcome == :caught(catcher)
   } else {
@@ -67,6 +70,7 @@ fn Referee.watch(edit self, squares: Map<Cell, Foot>, toss: Toss) {
       expect cells[0] == card.cell and toss.steps().all(step => squares.get(step.cell) == step.foot)
       for i in 1..cells.size { expect @allows(squares, cells[i - 1], cells[i]) }
       card.cell = cells[cells.size - 1]
+      card.stood_on.append(cells)
       expect is_near(marker, card.cell, 1)
       ground = max(marker.center.y / 10 - card.reached, 0)
       if squares.has(marker.center.cell()) and is_clear_of_lines(marker) { card.score += ground }
@@ -76,9 +80,35 @@ fn Referee.watch(edit self, squares: Map<Cell, Foot>, toss: Toss) {
     }
   }
 
+  if card.misses == 3 { card.tosses_left = 0 }
   @cards[seat] = card
   around = List.filled_by(@cards.size, i => (seat + 1 + i) % @cards.size)
-  @turn = around.first_where(it => @cards[it].misses < 3 and @cards[it].tosses < 10)
+  @turn = around.first_where(it => @cards[it].tosses_left > 0)
+}
+
+fn Referee.play_on(edit self) {
+  @turn = 0
+  for edit card in @cards {
+    card.misses = 0
+    card.tosses_left = 5
+    var way_back = card.stood_on.filter(cell => cell.row <= card.cell.row)
+    while @markers.any(marker => is_near(marker, card.cell, 0)) {
+      card.cell = way_back.pop() else panic("a marker is on the starting square")
+    }
+  }
+}
+
+fn Referee.expect_to_agree_with(self, run: Run) {
+  expect run.course.markers == @markers
+  expect @cards == run.players.map(it => Card {
+    cell: it.child,
+    reached: it.frontier,
+    score: it.score(),
+    misses: it.misses(),
+    tosses: it.tosses.size,
+    tosses_left: it.tosses_left(),
+    stood_on: it.trail().map(step => step.cell),
+  })
 }
 
 // She often aims at another child, and mostly thinks better of a toss that would miss.
@@ -102,23 +132,13 @@ pub fn unnamed_match(seed: Int) -> Run {
   Run(seed, friends: line_up(List.filled(2 + seed % 3, "")))
 }
 
-test "a whole match goes as the referee says, toss by toss" (seed: u32) {
-  set_time_limit(120s)
-  var run = unnamed_match(seed), rng = random.new(seed)
-  var referee = Referee { cards: List.filled(run.players.size, Card {}) }
+fn play_to_the_end(edit run: Run, edit referee: Referee, edit rng: Rng) {
   while referee.turn is some(seat) {
     expect not run.is_over() and run.turn == seat
     (squares, last_row) = (copy run.course.squares, run.last_row())
     toss = run.play(wild_toss(run, edit rng))
     referee.watch(squares, toss)
-    expect run.course.markers == referee.markers
-    expect referee.cards == run.players.map(it => Card {
-      cell: it.child,
-      reached: it.frontier,
-      score: it.score(),
-      misses: it.misses(),
-      tosses: it.tosses.size,
-    })
+    referee.expect_to_agree_with(run)
 
     // A detour gets the child who missed farther than she could get before.
     if run.detour.is_empty() { continue }
@@ -130,4 +150,19 @@ test "a whole match goes as the referee says, toss by toss" (seed: u32) {
   }
 
   expect run.is_over()
+}
+
+test "a whole match goes as the referee says, toss by toss, and as it plays on twice" (seed: u32) {
+  set_time_limit(240s)
+  var run = unnamed_match(seed), rng = random.new(seed)
+  var referee = Referee { cards: List.filled(run.players.size, Card {}) }
+  play_to_the_end(edit run, edit referee, edit rng)
+  for _ in 0..2 {
+    squares = copy run.course.squares
+    run.play_on()
+    referee.play_on()
+    referee.expect_to_agree_with(run)
+    expect run.course.squares == squares
+    play_to_the_end(edit run, edit referee, edit rng)
+  }
 }

@@ -1,11 +1,12 @@
+import ./lineup { line_up }
 import ./sketch { at, sketch, stone_at, stone_on }
 
 // A run on a sketch whose bottom line has the child's square in its third place. Its chalker has
 // already used up the first hundred rows, so it adds nothing nearby.
-fn run_on(lines: [Str]) -> Run {
+fn run_on(lines: [Str], friends: List<Friend> = [loner]) -> Run {
   var chalker = Chalker(0), elsewhere = Course()
   chalker.draw_to(edit elsewhere, 100)
-  Run { course: sketch(lines), players: [Player(loner)], chalker }
+  Run { course: sketch(lines), players: friends.map(friend => Player(friend)), chalker }
 }
 
 const two_lanes = ["..BB", "..LR", "..LR", "..BB", "..LR", "..LR", "..B."]
@@ -56,4 +57,18 @@ test "a marker is judged however far away it is" {
   (x, y) = (each(Int.min_value(), 1250, Int.max_value()), each(Int.min_value(), Int.max_value()))
   toss = run_on(two_lanes).judge(stone_at(x, y))
   expect toss.is_miss() and toss.lie == :off_course and toss.score == 0
+}
+
+test "going back from a marked square never moves her forward, though her route doubled back" {
+  var run = run_on([".LLL.", "L...L", ".L...", "..B.."], friends: line_up(["Ann", "Ben"]))
+  expect run.play(stone_on(4, 1)).steps()[5..].map(it => it.cell) == [at(3, 3), at(4, 2)]
+  on_the_lawn = stone_at(-2000, 0)
+  for _ in 0..3 {
+    expect not run.play(stone_on(4, 2)).stays() and run.play(on_the_lawn).is_miss()
+  }
+
+  expect run.play(stone_on(4, 2)).stays()
+  while not run.is_over() { _ = run.play(on_the_lawn) }
+  run.play_on()
+  expect run.players[0].child == at(0, 2)
 }
