@@ -1,28 +1,37 @@
-// Brings a run back from its course's number, its players and the markers that they tossed, which
-// decide all the rest of it. The rules judge each toss again, so nothing that was stored can get
-// around them.
+// Brings a run back from its course's number, its players, the markers that they tossed and when
+// they played on, which decide all the rest of it. The rules judge each of those again, so nothing
+// that was stored can get around them.
 import ./flight { Luck, could_toss, launch, swayed, tosses_have_a_limit, within_range }
 import ./grid { Point }
 import ./lineup { Friend, loner }
 import ./marker { Kind, Marker, marks }
 import ./run { Refusal, Run }
 
-// Returns none if there's a toss that its player couldn't have made.
-pub fn replay(course_number: Int, markers: [Marker], friends: List<Friend> = [loner]) -> Run? {
+// Returns none if there's a toss that its player couldn't have made, or if it played on anywhere
+// but at the end of a match.
+pub fn replay(
+  course_number: Int,
+  markers: [Marker],
+  friends: List<Friend> = [loner],
+  played_on_after: [Int] = [],
+) -> Run? {
   require not friends.is_empty()
+  spec start = Run(course_number, friends: friends)
   claim terminates
   claim never panics
-  claim identical(result, played(Run(course_number, friends: friends), markers))
+  claim identical(result, brought_back(start, markers, played_on_after))
 
   var run = Run(course_number, friends: friends)
   for i, marker in markers {
-    invariant identical(some(run), played(Run(course_number, friends: friends), markers[..i]))
+    invariant identical(some(run), played(start, markers[..i], played_on_after))
 
-    proof stays_refused(Run(course_number, friends: friends), markers, i + 1)
+    proof stays_refused(start, markers, played_on_after, i + 1)
     run = try after_toss(run, marker)
+    if played_on_after.has(i + 1) { run = try after_playing_on(run) }
   }
 
-  run
+  // This refuses a count that's repeated, out of order, or not that of any toss.
+  if run.played_on_after == played_on_after { run } else { none }
 }
 
 fn after_toss(take run: Run, marker: Marker) -> Run? {
@@ -35,32 +44,49 @@ fn after_toss(take run: Run, marker: Marker) -> Run? {
   claim if result is some(next) { next.tossed() == run.tossed() + [marker] }
 
   if not could_toss(marker, run.player().child, run.player().tosses.size) { return none }
-  played_on(run, marker)
+  with_toss(run, marker)
 }
 
-fn played_on(take run: Run, marker: Marker) -> Run? {
+fn with_toss(take run: Run, marker: Marker) -> Run? {
   _ = run.play(marker) catch Refusal(_) { return none }
   run
 }
 
-// What a run comes to after these tosses, if each could have been made in its turn.
-pub spec fn played(start: Run, markers: [Marker]) -> Run? {
+fn after_playing_on(take run: Run) -> Run? {
+  run.play_on() catch Refusal(_) { return none }
+  run
+}
+
+// What a run comes to after these tosses, if each could have been made in its turn, and it could
+// play on after each of those that are counted.
+spec fn played(start: Run, markers: [Marker], played_on_after: [Int]) -> Run? {
   claim if result is some(run) { run.tossed() == start.tossed() + markers }
 
   last = markers.last() else return start
-  after_toss(try played(start, markers[..markers.size - 1]), last)
+  run = try after_toss(try played(start, markers[..markers.size - 1], played_on_after), last)
+  if played_on_after.has(markers.size) { after_playing_on(run) } else { run }
 }
 
-proof fn stays_refused(start: Run, markers: [Marker], count: Int) {
+pub spec fn brought_back(start: Run, markers: [Marker], played_on_after: [Int]) -> Run? {
+  run = try played(start, markers, played_on_after)
+  if run.played_on_after == played_on_after { run } else { none }
+}
+
+proof fn stays_refused(start: Run, markers: [Marker], played_on_after: [Int], count: Int) {
   require 0 <= count <= markers.size
-  claim if played(start, markers[..count]) is none { played(start, markers) is none }
+  claim if played(start, markers[..count], played_on_after) is none {
+    played(start, markers, played_on_after) is none
+  }
 
-  if count < markers.size { stays_refused(start, markers[..markers.size - 1], count) }
+  if count < markers.size {
+    stays_refused(start, markers[..markers.size - 1], played_on_after, count)
+  }
 }
 
-// Whether this run's markers bring back exactly this run, with all that decides how it goes on.
+// Whether what's kept of this run brings back exactly this run, with all that decides how it goes
+// on.
 pub spec fn comes_back(start: Run, run: Run) -> Bool {
-  identical(played(start, run.tossed()), some(run))
+  identical(brought_back(start, run.tossed(), run.played_on_after), some(run))
 }
 
 pub proof fn a_new_run_comes_back(start: Run) {
@@ -83,7 +109,7 @@ pub proof fn a_run_still_comes_back_after_a_toss(
   spec tosses_made = run.player().tosses.size
   spec aim = swayed(kind, child, within_range(kind, child, target), tosses_made, seconds)
   spec marker = launch(kind, child, aim, luck).marker
-  claim played_on(run, marker) is some(next) and comes_back(start, next)
+  claim with_toss(run, marker) is some(next) and comes_back(start, next)
 
   tosses_have_a_limit(kind, child, target, tosses_made, seconds, luck)
   plays_one_more(start, run, marker)
@@ -93,9 +119,9 @@ proof fn plays_one_more(start: Run, run: Run, marker: Marker) {
   require comes_back(start, run) and not run.is_over()
   require could_toss(marker, run.player().child, run.player().tosses.size)
     and not marks(marker, run.player().child)
-  claim played_on(run, marker) is some(next) and comes_back(start, next)
+  claim with_toss(run, marker) is some(next) and comes_back(start, next)
 
-  if played_on(run, marker) is some(next) {
+  if with_toss(run, marker) is some(next) {
     prove next.tossed()[..next.tossed().size - 1] == run.tossed()
   }
 }

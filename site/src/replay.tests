@@ -1,6 +1,7 @@
 import random
 import ./lineup { line_up }
-import ./matches { a, ann_goes_in, p, ten_rounds }
+import ./matches { a, ann_goes_in, m, p, q, ten_rounds }
+import ./playing_on { ann_carries_on, both_go_in, five_rounds }
 import ./referee { unnamed_match, wild_toss }
 import ./sketch { at, beanbag_at }
 
@@ -63,8 +64,39 @@ test "a match comes back just as it was, catches and all, with the same player t
   expect back.players == run.players and back.turn == run.turn
 }
 
-fn is_a_match(markers: [Marker]) -> Bool {
-  replay(7, markers, friends: line_up(["Ann", "Ben"])) is not none
+test "a match comes back just as it was, however often it has played on" (seed: u16) {
+  set_time_limit(120s)
+  var run = unnamed_match(seed), rng = random.new(seed)
+  for _ in 0..rng.below(120) {
+    if run.is_over() { run.play_on() } else { _ = run.play(wild_toss(run, edit rng)) }
+  }
+
+  back = replay(seed, run.tossed(), friends: run.friends(), played_on_after: run.played_on_after)
+    else panic("it was dropped")
+  expect back.course == run.course and back.tosses == run.tosses and back.detour == run.detour
+  expect back.players == run.players and back.turn == run.turn
+  expect back.played_on_after == run.played_on_after
+}
+
+fn is_a_match(markers: [Marker], played_on_after: [Int] = []) -> Bool {
+  replay(7, markers, friends: line_up(["Ann", "Ben"]), played_on_after: played_on_after) is not none
+}
+
+test "a match doesn't come back if it played on anywhere but at its end" {
+  expect not is_a_match([a], played_on_after: [1]) and not is_a_match([], played_on_after: [0])
+  markers = both_go_in + ann_carries_on
+  expect is_a_match(markers, played_on_after: [7]) and is_a_match(both_go_in, played_on_after: [7])
+  wrong: List<List<Int>> = [[], [6], [8], [7, 7], [0, 7], [-1, 7], [7, 10], [7, 11]]
+  for counts in wrong { expect not is_a_match(markers, played_on_after: counts) }
+  expect replay(7, [m, m, m], played_on_after: [3]) is none
+}
+
+test "a toss after a match's second end needs it to have played on again" {
+  whole = ten_rounds(m, q) + five_rounds
+  expect is_a_match(whole, played_on_after: [20])
+  expect not is_a_match(whole + [a], played_on_after: [20])
+  expect is_a_match(whole + [a], played_on_after: [20, 30])
+  expect not is_a_match(whole + [a], played_on_after: [30, 20])
 }
 
 test "a match doesn't come back with a toss after its end, or one that's out of its player's range" {
@@ -82,6 +114,13 @@ test "each player's arm tires with her own tosses, including those that are caug
   expect is_a_match([a, beanbag_at(1750, 1994)]) and not is_a_match([a, beanbag_at(1750, 1995)])
   expect is_a_match(nine_rounds + [beanbag_at(1750, 2014)])
   expect not is_a_match(nine_rounds + [beanbag_at(1750, 2015)])
+}
+
+test "playing on doesn't rest her arm" {
+  // From the start, a beanbag can get to 2017 mm after ten tosses.
+  rounds = ten_rounds(p, p) + [a]
+  expect is_a_match(rounds + [beanbag_at(1750, 2017)], played_on_after: [20])
+  expect not is_a_match(rounds + [beanbag_at(1750, 2018)], played_on_after: [20])
 }
 
 // She looks at forty tosses, and passes up most of those that would miss.
