@@ -29,8 +29,8 @@ pub var phase = Phase.waiting
 // The run only takes in a toss when the turn ends, but its marker is drawn as soon as it stops.
 var just_landed: Marker? = none
 
-// The markers that this tab last kept or brought back, and whether it has tossed any others since.
-var kept_markers = @run.tossed()
+// The moves that this tab last kept or brought back, and whether it has made any others since.
+var kept_moves = @attempt.moves()
 var is_unsaved = false
 
 // While a match's address asks who's playing, the course's solo run waits behind the question.
@@ -95,7 +95,7 @@ fn any_course() -> Int { 1 + Random.below(9999) }
 
 // Leaves this run for good. Another course may have a kept run, which a new one would replace.
 pub fn start(number: Int) {
-  kept.forget(@attempt, @kept_markers)
+  kept.forget(@attempt, @kept_moves)
   open(if number == @course_number { Attempt(number) } else { kept.resume_or_start(number) })
 }
 
@@ -104,12 +104,12 @@ pub fn start_another_course() {
 
   // These players mustn't be given another match, or replace it.
   number = kept.course_free_for_a_match(any_course(), kept.slots_in_use() + [@attempt.slot()])
-  kept.forget(@attempt, @kept_markers)
+  kept.forget(@attempt, @kept_moves)
   open(Attempt(number, friends: @run.friends()))
 }
 
 pub fn rematch() {
-  kept.forget(@attempt, @kept_markers)
+  kept.forget(@attempt, @kept_moves)
   open(Attempt(@course_number, friends: first_moved_to_last(@run.friends())))
 }
 
@@ -121,7 +121,7 @@ pub fn stop_choosing_players() {
 }
 
 pub fn start_match(friends: List<Friend>, replacing: Attempt? = none) {
-  if replacing is some(old_match) { kept.forget(old_match, old_match.run.tossed()) }
+  if replacing is some(old_match) { kept.forget(old_match, old_match.moves()) }
   open(Attempt(@course_number, friends: friends))
 }
 
@@ -132,7 +132,7 @@ pub fn open(take next: Attempt) {
   play_turn.stop()
   @attempt = next
   @is_choosing_players = false
-  @kept_markers = @run.tossed()
+  @kept_moves = @attempt.moves()
   @is_unsaved = false
   @phase = :waiting
   @just_landed = none
@@ -191,7 +191,7 @@ pub action play_turn(flight: Flight) {
   toss = next.run.play(flight.marker)
   if beats_best(next.run) { next.has_beaten_best = true }
   @is_unsaved = not kept.keep(next)
-  if not @is_unsaved { @kept_markers = next.run.tossed() }
+  if not @is_unsaved { @kept_moves = next.moves() }
   sound.wake()
   await fly(flight)
   if toss.stays() { @just_landed = flight.marker }

@@ -17,17 +17,30 @@ pub fn Attempt.slot(self) -> Slot {
   if @run.is_match() { :shared(@course_number) } else { :solo(@course_number) }
 }
 
+// All that has been done in a run, which tells one tab's from another's.
+pub data Moves { markers: List<Marker>, played_on_after: List<Int> }
+
+pub fn Attempt.moves(self) -> Moves {
+  Moves { markers: @run.tossed(), played_on_after: @run.played_on_after }
+}
+
 // A run is stored whole at each toss, so two tabs on one course can't mix their tosses.
 data Stored {
   // Only a match has these.
   players: List<Friend>? = none,
   markers: List<Marker>,
+  // Only a match that has played on has this.
+  played_on_after: List<Int>? = none,
   has_beaten_best: Bool,
   // This only saves replaying each finished run in the search for an unfinished one.
   is_over: Bool,
 }
 
 Stored is Json { is_saved = true }
+
+fn Stored.moves(self) -> Moves {
+  Moves { markers: @markers, played_on_after: @played_on_after else [] }
+}
 
 fn players_to_store(run: Run) -> List<Friend>? {
   if run.is_match() { run.friends() } else { none }
@@ -74,6 +87,7 @@ pub fn keep(attempt: Attempt) -> Bool {
   stored = Stored {
     players: players_to_store(run),
     markers: run.tossed(),
+    played_on_after: if run.played_on_after.is_empty() { none } else { run.played_on_after },
     has_beaten_best: attempt.has_beaten_best,
     is_over: run.is_over(),
   }
@@ -92,17 +106,19 @@ pub fn resume(slot: Slot) -> Attempt? {
 }
 
 fn play_back(slot: Slot) -> Attempt? {
-  Stored { players, markers, has_beaten_best, .. } = try read_stored(slot)
+  stored = try read_stored(slot)
+  Moves { markers, played_on_after } = stored.moves()
   match slot {
     :solo(course_number) => Attempt {
       course_number,
-      run: try replay(course_number, markers),
-      has_beaten_best,
+      run: try replay(course_number, markers, played_on_after: played_on_after),
+      has_beaten_best: stored.has_beaten_best,
     }
     :shared(course_number) => {
-      friends = try players
+      friends = try stored.players
       if not could_play(friends) { return none }
-      Attempt { course_number, run: try replay(course_number, markers, friends: friends) }
+      run = try replay(course_number, markers, friends: friends, played_on_after: played_on_after)
+      Attempt { course_number, run }
     }
   }
 }
@@ -134,11 +150,11 @@ pub fn resume_latest() -> Attempt? {
   none
 }
 
-// If what's kept in its slot has other markers than these, or other players, it's another tab's,
+// If what's kept in its slot has other moves than these, or other players, it's another tab's,
 // and so it stays.
-pub fn forget(attempt: Attempt, markers: [Marker]) {
+pub fn forget(attempt: Attempt, moves: Moves) {
   stored = read_stored(attempt.slot()) else return
-  if stored.markers == markers and stored.players == players_to_store(attempt.run) {
+  if stored.moves() == moves and stored.players == players_to_store(attempt.run) {
     erase(attempt.slot())
   }
 }

@@ -1,9 +1,10 @@
 import test_tabs { BrowserTab, css, wait }
-import ./matches { a, ann_goes_in, m, p, shared_detour }
+import ./matches { a, ann_goes_in, m, p, q, shared_detour, ten_rounds }
 import ./player {
   SteadyStart, announcement, best_shown, claimed, enter_names, has_a_spot_on, is_aiming, scoreboard,
   take_turn, toss_beanbag, kept_match_text, kept_text, open_course_7, resume_match, throw_to,
 }
+import ./playing_on { ann_carries_on, both_go_in, five_rounds }
 import ./sketch { at, beanbag_at }
 import ./sway { Sway }
 
@@ -88,6 +89,8 @@ test "a kept match that can't be read or played is dropped, and the solo run and
       .replace(`"violet"}`, `"violet"},{"name":"Eve","color":"blue"}`),
     kept_match_text(ann_goes_in + [m]),
     kept_match_text([a, beanbag_at(1250, 2750)]),
+    kept_match_text([a], played_on_after: [1]),
+    kept_match_text(ten_rounds(m, q) + five_rounds + [a], played_on_after: [20]),
     kept_match_text([a], names: ["Ann"]),
     kept_match_text([], names: []),
     kept_match_text([a], names: ["Ann", "ann"]),
@@ -100,6 +103,21 @@ test "a kept match that can't be read or played is dropped, and the solo run and
   tab.visit("/?match=7")
   expect tab.is_visible("Who's playing?") and tab.stored(:local, "match/7") is none
   expect tab.stored(:local, "run/7") == kept_text([p]) and best_shown(tab) == "1.20 m"
+}
+
+test "a match that has played on comes back, and is kept with that at each toss" {
+  tab = resume_match(both_go_in + ann_carries_on[..2], played_on_after: [7])
+  expect scoreboard(tab) == ["*Ann 1.75 m, 0 missed, 4 left", "Ben 0.00 m, 0 missed, 4 left"]
+  throw_to(tab, at(1, 2), ann_carries_on[2].center)
+  expect tab.stored(:local, "match/7")
+    == kept_match_text(both_go_in + ann_carries_on, played_on_after: [7])
+}
+
+test "a kept solo run that played on is dropped" {
+  tab = open_course_7()
+  tab.store(:local, "run/7", kept_text([m, m, m]).replace("],", `],"played_on_after":[3],`))
+  tab.reload()
+  expect tab.stored(:local, "run/7") is none and tab.count(css(".marker")) == 0
 }
 
 test "going between a run and a match asks first, only if the last toss couldn't be saved" {

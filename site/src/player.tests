@@ -107,9 +107,17 @@ pub fn kept_text(markers: [Marker]) -> Text {
   `{"markers":` + listed(markers) + `,"has_beaten_best":true,"is_over":false}`
 }
 
-pub fn kept_match_text(markers: [Marker], names: List<Text> = ["Ann", "Ben"]) -> Text {
+pub fn kept_match_text(
+  markers: [Marker],
+  names: List<Text> = ["Ann", "Ben"],
+  played_on_after: List<Int> = [],
+) -> Text {
   players = line_up(names).map(it => json.fill(`{"name":?,"color":?}`, it.name, it.color.name))
-  tosses = `"markers":` + listed(markers)
+  var tosses = `"markers":` + listed(markers)
+  if not played_on_after.is_empty() {
+    tosses += `,"played_on_after":` + json.encode(played_on_after)
+  }
+
   `{"players":[` + players.join(",") + "],{tosses}" + `,"has_beaten_best":false,"is_over":false}`
 }
 
@@ -127,9 +135,17 @@ pub fn resume_course_7(markers: [Marker]) -> BrowserTab {
   tab
 }
 
-pub fn resume_match(markers: [Marker], names: List<Text> = ["Ann", "Ben"]) -> BrowserTab {
+pub fn resume_match(
+  markers: [Marker],
+  names: List<Text> = ["Ann", "Ben"],
+  played_on_after: List<Int> = [],
+) -> BrowserTab {
   tab = open_course_7()
-  tab.store(:local, "match/7", kept_match_text(markers, names: names))
+  tab.store(
+    :local,
+    "match/7",
+    kept_match_text(markers, names: names, played_on_after: played_on_after),
+  )
   tab.visit("/?match=7")
   tab
 }

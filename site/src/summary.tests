@@ -75,7 +75,11 @@ test "a new course has the same players, and only the match that they left is fo
 
 test "a rematch doesn't forget a match that another tab has kept since" {
   tab = resume_match(ann_goes_in)
-  newer = each(kept_match_text([a]), kept_match_text(ann_goes_in, names: ["Cy", "Di"]))
+  newer = each(
+    kept_match_text([a]),
+    kept_match_text(ann_goes_in, names: ["Cy", "Di"]),
+    kept_match_text(ann_goes_in, played_on_after: [11]),
+  )
   tab.store(:local, "match/7", newer)
   tab.press_in("Rematch", "enter")
   expect tab.stored(:local, "match/7") == newer
