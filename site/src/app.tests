@@ -178,4 +178,5 @@ test "How to play explains a match" {
   tab = open_course_7()
   tab.click("How to play")
   expect tab.is_visible("Playing with friends") and tab.has_text(css(".help"), "ten tosses each")
+  expect tab.has_text(css(".help"), "Play on")
 }

@@ -113,6 +113,13 @@ pub fn rematch() {
   open(Attempt(@course_number, friends: first_moved_to_last(@run.friends())))
 }
 
+pub fn play_on() {
+  var next = @attempt
+  next.run.play_on()
+  keep(next)
+  show(next)
+}
+
 pub fn choose_players() { @is_choosing_players = true }
 
 pub fn stop_choosing_players() {
@@ -129,11 +136,20 @@ pub fn play_alone() { open(kept.resume_or_start(@course_number)) }
 
 // This forgets nothing, since even a toss that's in the air has been kept.
 pub fn open(take next: Attempt) {
+  @kept_moves = next.moves()
+  @is_unsaved = false
+  show(next)
+}
+
+fn keep(next: Attempt) {
+  @is_unsaved = not kept.keep(next)
+  if not @is_unsaved { @kept_moves = next.moves() }
+}
+
+fn show(take next: Attempt) {
   play_turn.stop()
   @attempt = next
   @is_choosing_players = false
-  @kept_moves = @attempt.moves()
-  @is_unsaved = false
   @phase = :waiting
   @just_landed = none
   @focus = @player.child.center().y
@@ -190,8 +206,7 @@ pub action play_turn(flight: Flight) {
   var next = @attempt
   toss = next.run.play(flight.marker)
   if beats_best(next.run) { next.has_beaten_best = true }
-  @is_unsaved = not kept.keep(next)
-  if not @is_unsaved { @kept_moves = next.moves() }
+  keep(next)
   sound.wake()
   await fly(flight)
   if toss.stays() { @just_landed = flight.marker }

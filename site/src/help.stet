@@ -66,6 +66,11 @@ pub view Help(on.close) {
         "After three misses a child goes in for dinner, and keeps her score. "
         "The highest score wins, and then the fewest misses. A match doesn't count toward your best."
       </p>
+      <p>
+        "When a match ends, choose “Play on” to carry on from there, as often as you like. "
+        "Everyone keeps her score, and has five tosses and no misses. "
+        "A child who went in comes back out where she stood, or back along her hops if a marker has landed there."
+      </p>
       <details>
         <summary>"Keys"</summary>
         <shortcuts.Sheet commands={keys.commands}/>

@@ -91,6 +91,13 @@ pub fn Run.name_of(self, seat: Int) -> Str { @players[seat].friend.name }
 // Every marker that has been tossed, including those that were caught.
 pub fn Run.tossed(self) -> List<Marker> { @tosses.map(toss => toss.marker) }
 
+pub fn Run.has_just_played_on(self) -> Bool { @played_on_after.last() == @tosses.size }
+
+// The toss that there's a verdict on. Playing on leaves none, until the next.
+pub fn Run.latest_toss(self) -> Toss? {
+  if @has_just_played_on() { none } else { @tosses.last() }
+}
+
 pub fn Run.last_row(self) -> Int { @chalker.last_row() }
 
 pub fn Run.is_over(self) -> Bool {

@@ -41,7 +41,7 @@ pub view Scene() {
     if game.can_toss { <AimGuide camera={game.camera} flight={hand.expected}/> }
     if game.phase is :stumped { <Puzzlement camera={game.camera} pose={game.pose}/> }
     if game.is_between_tosses
-        and game.run.tosses.last() is some(toss)
+        and game.run.latest_toss() is some(toss)
         and game.camera.shows(toss.marker.center) {
       <Callout camera={game.camera} marker={toss.marker} verdict={verdict_on_last_toss(game.run)}/>
     }

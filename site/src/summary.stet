@@ -76,6 +76,7 @@ pub view MatchSummary() {
     <footer class="row">
       <button class="primary" on.click={game.rematch()}>"Rematch"</button>
       <button on.click={game.start_another_course()}>"Try a new course"</button>
+      <button on.click={game.play_on()}>"Play on"</button>
     </footer>
   </section>
 }

@@ -11,7 +11,7 @@ with test_tabs, Sway = SteadyStart {}
 
 const three: List<Text> = ["Ann", "Ben", "Cy"]
 
-fn results(tab: BrowserTab) -> List<Text> {
+pub fn results(tab: BrowserTab) -> List<Text> {
   tab.texts(css(".summary h2")) + tab.texts(css(".summary td")).chunks(4).map(row => row.join(" "))
 }
 

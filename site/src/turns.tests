@@ -71,6 +71,20 @@ test "the view stays on the result, goes 15 m to the next child, and takes no to
   }
 }
 
+test "when a match plays on, the view is at once on the first child, 15 m from the last to toss" {
+  set_time_limit(120s)
+  var run = lopsided_match()
+  while not run.is_over() {
+    beside_her = beanbag_at(run.player().child.center().x, run.player().child.center().y + 515)
+    _ = run.play(beside_her)
+  }
+
+  tab = resume_match(run.tossed())
+  expect run.turn == 1 and not is_in_view(tab, run, 0)
+  tab.press_in("Play on", "enter")
+  expect is_in_view(tab, run, 0) and is_aiming(tab)
+}
+
 test "the faded squares and the news are for the child who's about to toss" {
   set_time_limit(120s)
 

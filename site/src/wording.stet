@@ -19,8 +19,14 @@ const invitation = Verdict {
   detail: "She can never step there again, so leave her a way past.",
 }
 
+const playing_on = Verdict {
+  tone: :plain,
+  headline: "The match plays on",
+  detail: "Everyone has five tosses, and no misses.",
+}
+
 pub fn verdict_on_last_toss(run: Run) -> Verdict {
-  claim if run.tosses.last() is some(last) {
+  claim if run.latest_toss() is some(last) {
     is_reached = last.outcome is :reached(_)
     is_miss = last.outcome is :unreachable
     (result.headline == "Unreachable!") == (is_miss and run.detour.is_empty())
@@ -33,19 +39,20 @@ pub fn verdict_on_last_toss(run: Run) -> Verdict {
   }
 
   // The verdict is shown with the course as it is now, which may have gained a detour.
-  claim if run.tosses.last() is some(last) and result.headline == "Unreachable!" {
+  claim if run.latest_toss() is some(last) and result.headline == "Unreachable!" {
     every route: List<Step> {
       not leads_to(run.course, run.players[last.by].child, route, last.marker)
     }
   }
 
   // The player is congratulated for each toss that scored, and for no other.
-  claim (result.tone == :good) == (run.tosses.last() is some(last) and last.score > 0)
-  claim if run.tosses.last() is some(last) and last.score > 0 {
+  claim (result.tone == :good) == (run.latest_toss() is some(last) and last.score > 0)
+  claim if run.latest_toss() is some(last) and last.score > 0 {
     result.headline == "+{meters(last.score)}"
   }
 
-  toss = run.tosses.last() else return invitation
+  if run.has_just_played_on() { return playing_on }
+  toss = run.latest_toss() else return invitation
   if toss.outcome is :caught(catcher) {
     detail = "{run.name_of(catcher)} caught it, so it doesn't stay."
     return Verdict { tone: :poor, headline: "Caught!", detail }
@@ -80,7 +87,7 @@ fn after_a_miss(run: Run, seat: Int) -> Str {
 
 pub fn whose_toss_it_was(run: Run) -> Text? {
   if not run.is_match() { return none }
-  "{run.name_of((try run.tosses.last()).by)}'s toss: "
+  "{run.name_of((try run.latest_toss()).by)}'s toss: "
 }
 
 fn no_score(headline: Str, reason: Str) -> Verdict {

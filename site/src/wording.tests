@@ -1,5 +1,6 @@
 import random
-import ./matches { a, ann_goes_in, match_after, p, shared_detour }
+import ./matches { a, ann_goes_in, m, match_after, p, q, shared_detour, ten_rounds }
+import ./playing_on { both_go_in, played_on }
 import ./referee { unnamed_match, wild_toss }
 import ./route { reachable_squares }
 import ./sketch { stone_at, stone_on }
@@ -92,6 +93,21 @@ test "a detour isn't offered to a player who'd have no toss left to use it" {
   rounds = shared_detour[..2] + List.filled(8, [a, p]).flat_map(it => it)
   expect all_that_is_said(match_after(rounds[..16]))[2].ends_with("will cost you a miss.")
   expect all_that_is_said(match_after(rounds))[2].ends_with("Claim what's left!")
+}
+
+test "playing on takes the last verdict's place, until the next toss" {
+  expect all_that_is_said(played_on(match_after(both_go_in)))
+    == ["The match plays on", "Everyone has five tosses, and no misses.", "Ann's turn."]
+  expect all_that_is_said(played_on(match_after(both_go_in), then: [a]))[0]
+    == "Ann's toss: No new ground"
+  expect all_that_is_said(played_on(match_after(both_go_in), then: [a, m]))[1]
+    .ends_with("miss 1 of 3.")
+}
+
+test "after playing on, a detour is offered until her last toss" {
+  ended = match_after(ten_rounds(m, q))
+  expect all_that_is_said(played_on(ended, then: [a, q, a, q, a, q]))[2].ends_with("a miss.")
+  expect all_that_is_said(played_on(ended, then: [a, q, a, q, a, q, a, q]))[2].ends_with("left!")
 }
 
 test "a match's news is true of the child who's about to toss" (seed: u32) {
