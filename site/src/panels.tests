@@ -1,10 +1,11 @@
 import test_tabs { BoundingBox, BrowserTab, becomes_true, css, wait }
 import ./camera { Camera }
 import ./grid { Point }
-import ./matches { a, m, p, shared_detour }
+import ./matches { a, m, match_after, p, shared_detour }
 import ./player {
   SteadyStart, announcement, enter_names, kept_text, open_course_7, resume_match, toss_beanbag,
 }
+import ./playtest { long_match }
 import ./sway { Sway }
 
 with test_tabs, Sway = SteadyStart {}
@@ -81,6 +82,23 @@ test "a match's panels fit too, with four long names, and every figure can be re
   // The first player's third miss has the longest verdict, and the course is closed to the second.
   tab = resume_match([m, m, m, m, m, a, shared_detour[1], p, m], names: long_names)
   expect announcement(tab)[1].ends_with("dinner.") and announcement(tab)[2].ends_with("a miss.")
+  expect_a_match_to_fit(tab)
+}
+
+test "they still fit when a match plays on with a score of over 100 m" {
+  set_time_limit(300s)
+  run = long_match(long_names, 7)
+  expect run.players.any(player => player.score() > 10_000)
+  tab = resume_match(
+    run.tossed(),
+    names: long_names,
+    played_on_after: run.played_on_after + [run.tosses.size],
+  )
+  expect announcement(tab)[0] == "The match plays on"
+  expect_a_match_to_fit(tab)
+}
+
+fn expect_a_match_to_fit(tab: BrowserTab) {
   for (width, height) in windows() {
     tab.resize(width, height)
     expect_panels_to_fit(tab, ".panel:not(h1)", width, height)
@@ -114,4 +132,29 @@ test "the summaries and the question fit a phone, and leave a way between a run 
   tab.click("Replace it")
   enter_names(tab, ["Ann", "Ben", "Cy", "Di"])
   expect tab.count(css(".child")) == 4
+}
+
+test "a match's three buttons are in sight without scrolling, however long its map is" {
+  set_time_limit(300s)
+  run = each(match_after(List.filled(12, m), names: long_names), long_match(long_names, 7))
+  (width, height) = each((360, 640), (568, 300), (844, 390), (1280, 800))
+  tab = resume_match(run.tossed(), names: long_names, played_on_after: run.played_on_after)
+  tab.resize(width, height)
+  expect becomes_true(
+    60s,
+    () => tab.bounding_box(css(".summary")).width >= F64(min(width - 16, 704)),
+  )
+  summary = tab.bounding_box(css(".summary"))
+  expect summary.y + summary.height <= F64(height)
+    and not tab.overflows_horizontally(css(".summary"))
+  labels = ["Rematch", "Try a new course", "Play on"]
+  buttons = labels.map(label => tab.bounding_box(label))
+  for i, button in buttons {
+    expect is_inside(button, summary) and button.height >= 30.0
+    expect not tab.overflows_horizontally(labels[i])
+    expect not buttons[..i].any(other => other.overlaps(button))
+  }
+
+  tab.click("Play on")
+  expect tab.count(css(".summary")) == 0 and announcement(tab)[0] == "The match plays on"
 }

@@ -93,6 +93,24 @@ pub fn lopsided_match() -> Run {
   }
 }
 
+// Each player goes as far as she can without closing the course. If she has no such toss, she
+// misses. It has ended, after playing on this many times.
+pub fn long_match(names: [Text], times: Int) -> Run {
+  var run = Run(7, friends: line_up(names))
+  while not (run.is_over() and run.played_on_after.size == times) {
+    if run.is_over() { run.play_on() }
+    child = run.player().child
+    marker = perfect_tosses(run).first_where(it => {
+      could_toss(it, child, 0) and run.preview(it) is :reached(_) and leaves_a_way(run, it)
+    })
+
+    far = within_range(:cap, child, Point { x: 2760, y: Int.max_value() })
+    _ = run.play(marker else launch(:cap, child, far, 0).marker)
+  }
+
+  run
+}
+
 // After at least this many clean landings, she closes the course and misses.
 pub fn run_with_detour(tosses: Int) -> Run {
   var run = perfect_run(

@@ -27,9 +27,13 @@ button:not(.primary) { background: #ffffff24 }
 
 .total { font: 700 clamp(2.6rem, 12vw, 4rem) / 1.1 var(--font-heading); color: var(--both-feet) }
 
-.of-match { grid-auto-rows: max-content; grid-template-columns: minmax(0, 1fr); padding: clamp(0.75rem, 3vmin, 2rem) }
+.of-match { grid-auto-rows: max-content; grid-template-columns: minmax(0, 1fr); padding: var(--edge) var(--edge) 0; --edge: clamp(0.75rem, 3vmin, 2rem) }
 .of-match h2 { font-size: clamp(1.1rem, 5vmin, 1.8rem); color: var(--both-feet); overflow-wrap: anywhere }
-.of-match footer { margin-top: 0 }
+
+/* The buttons stay in sight while the ranking and a long match's map scroll behind them. */
+.of-match footer { position: sticky; bottom: 0; z-index: 2; gap: 0.4rem; margin-top: -0.5rem; padding: 0.5rem 0 var(--edge); background: var(--slate) }
+.of-match footer button { padding-inline: clamp(0.55rem, 2.5vw, 1rem) }
+
 .standings, .standings :global(:is(div, table, thead, tr, th, td)) { background: none }
 .standings :global(:is(th, td)) { height: auto; padding: 0.25rem 0.4rem }
 .standings :global(:is(th, td):first-child) { width: 3.5rem }
