@@ -1,4 +1,5 @@
 // How an aim turns into a marker on the ground: her arm's sway, the flight, and the skid.
+import ./chalker { home }
 import ./grid { Cell, Point, is_on_grid, lane_count, square_size }
 import ./marker { Kind, Marker, clears_cells_behind, marks }
 
@@ -88,6 +89,7 @@ pub fn launch(kind: Kind, child: Cell, aim: Point, luck: Luck) -> Flight {
 
   // However she aims, no marker ends up on the square that she's standing on.
   claim not marks(result.marker, child)
+  claim if child.row >= 0 { not marks(result.marker, home) }
 
   (start, landing) = (child.center(), ahead_of(child, aim))
   (across, along) = (landing.x - start.x, landing.y - start.y)
@@ -97,6 +99,10 @@ pub fn launch(kind: Kind, child: Cell, aim: Point, luck: Luck) -> Flight {
   y = landing.y + along * slide * smoothness / 10_000
   marker = Marker { kind, center: Point { x: x.clamp(left_limit, right_limit), y } }
   proof clears_cells_behind(marker, child)
+  prove if child.row >= 0 { not marks(marker, home) } by {
+    if child.row >= 0 { clears_cells_behind(marker, home) }
+  }
+
   Flight { start, landing, marker }
 }
 
@@ -123,6 +129,8 @@ pub fn could_toss(marker: Marker, child: Cell, tosses_made: Size) -> Bool {
   claim result
     == (is_on_sidewalk_ahead(marker.center, child)
       and any luck in -100..=100 { could_toss_with(marker, child, tosses_made, luck) })
+
+  claim if result { not marks(marker, home) }
 
   // No marker gets onto the course from farther than she can throw, or where no skid would end.
   claim if result {

@@ -99,15 +99,30 @@ pub fn Player.record(edit self, toss: Toss) {
   }
 }
 
-// Gives her a fresh allowance of tosses and misses, with her child on this square.
-pub fn Player.play_on(edit self, square: Cell) {
-  @child = square
-  @toss_limit = @tosses.size + tosses_for_playing_on
-  @forgiven_misses += @misses()
+// The same player with a fresh allowance of tosses and misses, and her child on this square.
+pub fn Player.playing_on(self, square: Cell) -> Player {
+  Player {
+    ..self,
+    child: square,
+    toss_limit: @tosses.size + tosses_for_playing_on,
+    forgiven_misses: @forgiven_misses + @misses(),
+  }
 }
 
 // Every square that she has hopped from or to, in order.
-pub fn Player.trail(self) -> List<Step> { @tosses.flat_map(toss => toss.steps()) }
+pub fn Player.trail(self) -> List<Step> {
+  claim every cell: Cell {
+    result.any(step => step.cell == cell) == has_hopped_on(@tosses, cell)
+  }
+
+  @tosses.flat_map(toss => toss.steps())
+}
+
+pub spec fn has_hopped_on(tosses: [Toss], cell: Cell) -> Bool {
+  any toss in tosses {
+    toss.outcome is :reached(route) and any step in route { step.cell == cell }
+  }
+}
 
 // The next seat around whose player has a toss to make. If nobody has, the turn stays where it is.
 pub fn next_turn(players: [Player], turn: Int) -> Int {

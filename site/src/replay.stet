@@ -1,6 +1,8 @@
 // Brings a run back from its course's number, its players, the markers that they tossed and when
 // they played on, which decide all the rest of it. The rules judge each of those again, so nothing
 // that was stored can get around them.
+import ./chalker { home }
+import ./course { is_open }
 import ./flight { Luck, could_toss, launch, swayed, tosses_have_a_limit, within_range }
 import ./grid { Point }
 import ./lineup { Friend, loner }
@@ -20,6 +22,11 @@ pub fn replay(
   claim terminates
   claim never panics
   claim identical(result, brought_back(start, markers, played_on_after))
+  claim if result is some(run) {
+    run.tossed() == markers and run.played_on_after == played_on_after
+  }
+
+  claim if result is some(run) { is_open(run.course, home) }
 
   var run = Run(course_number, friends: friends)
   for i, marker in markers {
@@ -42,12 +49,17 @@ fn after_toss(take run: Run, marker: Marker) -> Run? {
       or marks(marker, run.player().child)
       or not could_toss(marker, run.player().child, run.player().tosses.size))
   claim if result is some(next) { next.tossed() == run.tossed() + [marker] }
+  claim if result is some(next) and is_open(run.course, home) { is_open(next.course, home) }
 
   if not could_toss(marker, run.player().child, run.player().tosses.size) { return none }
   with_toss(run, marker)
 }
 
 fn with_toss(take run: Run, marker: Marker) -> Run? {
+  claim if result is some(next) and is_open(run.course, home) and not marks(marker, home) {
+    is_open(next.course, home)
+  }
+
   _ = run.play(marker) catch Refusal(_) { return none }
   run
 }
@@ -61,6 +73,9 @@ fn after_playing_on(take run: Run) -> Run? {
 // play on after each of those that are counted.
 spec fn played(start: Run, markers: [Marker], played_on_after: [Int]) -> Run? {
   claim if result is some(run) { run.tossed() == start.tossed() + markers }
+
+  // The starting square stays free, so a child whose square is marked has somewhere to go back to.
+  claim if result is some(run) and is_open(start.course, home) { is_open(run.course, home) }
 
   last = markers.last() else return start
   run = try after_toss(try played(start, markers[..markers.size - 1], played_on_after), last)
@@ -123,5 +138,30 @@ proof fn plays_one_more(start: Run, run: Run, marker: Marker) {
 
   if with_toss(run, marker) is some(next) {
     prove next.tossed()[..next.tossed().size - 1] == run.tossed()
+    prove next.played_on_after == run.played_on_after
+    prove not run.played_on_after.has(next.tossed().size)
+    prove identical(played(start, next.tossed(), run.played_on_after), some(next))
+  }
+}
+
+pub proof fn a_match_still_comes_back_after_playing_on(start: Run, run: Run) {
+  require comes_back(start, run) and run.is_match() and run.is_over()
+  claim after_playing_on(run) is some(next) and comes_back(start, next)
+
+  if after_playing_on(run) is some(next) {
+    markers = run.tossed()
+    ignores_later_counts(start, markers[..markers.size - 1], run.played_on_after, markers.size)
+  }
+}
+
+proof fn ignores_later_counts(start: Run, markers: [Marker], played_on_after: [Int], count: Int) {
+  require count > markers.size
+  claim identical(
+    played(start, markers, played_on_after + [count]),
+    played(start, markers, played_on_after),
+  )
+
+  if markers.size > 0 {
+    ignores_later_counts(start, markers[..markers.size - 1], played_on_after, count)
   }
 }

@@ -7,7 +7,9 @@ import ./detour { can_reopen, plan_detour }
 import ./grid { Cell }
 import ./lineup { Friend, loner }
 import ./marker { Marker, marks }
-import ./players { Outcome, Player, Toss, is_fairly_scored, misses_allowed, next_turn }
+import ./players {
+  Outcome, Player, Toss, has_hopped_on, is_fairly_scored, misses_allowed, next_turn,
+}
 import ./route { Step, find_route, is_closed, leads_to }
 
 // The course is drawn far enough ahead to reach the horizon even after the longest toss.
@@ -33,7 +35,7 @@ pub type Run {
   claim every seat, player in @players { player.tosses == @tosses.filter(toss => toss.by == seat) }
   claim every toss in @tosses { is_fairly_scored(toss) }
   // Only a match plays on. Until it does, each player has ten tosses, and every miss counts.
-  claim every count in @played_on_after { @players.size > 1 and count <= @tosses.size }
+  claim every count in @played_on_after { @players.size > 1 and 0 < count <= @tosses.size }
   claim every player in @players {
     if @played_on_after.is_empty() { player.toss_limit == 10 and player.forgiven_misses == 0 }
   }
@@ -48,6 +50,9 @@ pub type Run {
   claim every seat, player in @players {
     if seat == @turn or not player.is_out() { is_open(@course, player.child) }
   }
+  // One who has gone in left from a drawn square, which can't be marked before the next toss.
+  claim every player in @players { @course.squares.has(player.child) }
+  claim if @tosses.last() is some(last) { is_open(@course, @players[last.by].child) }
   // Every marker that wasn't caught stays where it fell.
   claim @course.markers == @tosses.filter(toss => toss.stays()).map(toss => toss.marker)
   claim @players.size > 1 or every toss in @tosses { toss.stays() }
@@ -229,9 +234,12 @@ pub fn Run.play(edit self, marker: Marker) -> Toss {
   claim if succeeds { @players[tosser].tosses.size == before.tosses.size + 1 }
   claim @players[tosser].toss_limit == before.toss_limit
   claim @played_on_after == old @played_on_after
+  claim if succeeds { @latest_toss() == result }
   claim @players.size == old @players.size and @players[tosser].friend == before.friend
   claim every seat, player in old @players { seat == tosser or @players[seat] == player }
   claim if succeeds { @turn == next_turn(@players, tosser) }
+
+  claim every lying in @course.markers { lying == marker or (old @course).markers.has(lying) }
 
   // A square that has been drawn never changes.
   claim every cell, foot in old @course.squares { @course.squares.get(cell) == foot }
@@ -297,21 +305,74 @@ fn Run.chalk_detour(edit self, child: Cell) {
 
 // Carries on a match that has ended, with five more tosses each and no misses.
 pub fn Run.play_on(edit self) {
+  claim terminates
+  claim never panics
+  claim succeeds == (old @players.size > 1 and old @is_over())
+  claim if fails { identical(self, old self) }
+
+  // It changes no score, marker or square, nobody's ground, and nobody's arm.
+  claim identical(@course, old @course) and @tosses == old @tosses and @detour == old @detour
+  claim @players.size == old @players.size and every seat, before in old @players {
+    after = @players[seat]
+    after.friend == before.friend
+      and after.score() == before.score()
+      and after.frontier == before.frontier
+      and after.tosses == before.tosses
+  }
+
+  // Everyone has exactly five tosses and no misses, and the first in the order goes first.
+  claim if succeeds {
+    every player in @players {
+      player.toss_limit == player.tosses.size + 5
+        and player.tosses_left() == 5
+        and player.misses() == 0
+    }
+  }
+
+  claim if succeeds { @turn == 0 and not @is_over() and @has_just_played_on() }
+  claim if succeeds { @played_on_after == old @played_on_after + [@tosses.size] }
+
+  // No child comes back onto a marked square, and none is moved who didn't have to be.
+  claim if succeeds {
+    every player in @players { is_open(@course, player.child) }
+  }
+
+  claim every seat, before in old @players {
+    if is_open(@course, before.child) { @players[seat].child == before.child }
+  }
+
+  // One who has to be moved goes to a square that she has been on, and never forward. replay.stet
+  // shows that no toss marks the starting square.
+  claim every seat, before in old @players {
+    if is_open(@course, home) { is_where_she_was_or_behind(before, @players[seat].child) }
+  }
+
   if not (@is_match() and @is_over()) { fail Refusal.not_a_finished_match }
-  squares = @players.map(player => @square_to_carry_on_from(player))
-  for seat, square in squares { @players[seat].play_on(square) }
+  @players = @players.map(player => player.playing_on(@square_to_carry_on_from(player)))
   @turn = 0
   @played_on_after.push(@tosses.size)
+}
+
+spec fn is_where_she_was_or_behind(player: Player, cell: Cell) -> Bool {
+  has_stood_there = cell == player.child or cell == home or has_hopped_on(player.tosses, cell)
+  has_stood_there and cell.row <= player.child.row
 }
 
 // A marker may have landed on her square since she went in, and she can never stand on a marked
 // one. She then goes back along her trail, past any part of it that would move her forward.
 fn Run.square_to_carry_on_from(self, player: Player) -> Cell {
-  if @course.is_free(player.child) { return player.child }
-  step =
-    player.trail().last_where(it => it.cell.row <= player.child.row and @course.is_free(it.cell))
+  proved require @players.has(player)
+  claim is_open(@course, result) and @last_row() >= result.row + rows_ahead
+  claim if is_open(@course, player.child) { result == player.child }
+  claim if is_open(@course, home) { is_where_she_was_or_behind(player, result) }
 
-  // Her trail begins on the starting square, which no child can toss a marker onto. If one has been
-  // put there by hand, she joins the child who tossed last.
-  step?.cell else @player().child
+  if @course.is_free(player.child) { return player.child }
+  squares = [home] + player.trail().map(step => step.cell)
+  way_back = squares.filter(it => it.row <= player.child.row and @course.is_free(it))
+  prove squares[0] == home and home.row <= player.child.row
+  prove if is_open(@course, home) { way_back.has(home) }
+
+  // No child can toss a marker onto the starting square. If one has been put there by hand, and
+  // nothing else is free, she joins the child who tossed last.
+  way_back.last() else @player().child
 }

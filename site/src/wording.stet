@@ -38,6 +38,8 @@ pub fn verdict_on_last_toss(run: Run) -> Verdict {
         == (is_reached and last.lie == :clean and last.score == 0)
   }
 
+  claim (result.headline == "The match plays on") == run.has_just_played_on()
+
   // The verdict is shown with the course as it is now, which may have gained a detour.
   claim if run.latest_toss() is some(last) and result.headline == "Unreachable!" {
     every route: List<Step> {
