@@ -138,7 +138,6 @@ proof fn plays_one_more(start: Run, run: Run, marker: Marker) {
 
   if with_toss(run, marker) is some(next) {
     prove next.tossed()[..next.tossed().size - 1] == run.tossed()
-    prove next.played_on_after == run.played_on_after
     prove not run.played_on_after.has(next.tossed().size)
     prove identical(played(start, next.tossed(), run.played_on_after), some(next))
   }
