@@ -38,7 +38,7 @@ SPEC.md leaves these open, and this is how the page settles them.
 - The browser asks before a reload or leaving only if the run under way couldn't be saved. Play goes on either way. If you then leave, the run comes back as it last was saved.
 - If the whole browser is killed, it can lose its last minute of saves.
 
-A run is kept as the markers that were tossed, and the rules judge those again. So a change to how a course is drawn, a route or a detour is chosen, or a marker flies would alter or drop the runs and matches that players have kept.
+A run is kept as the markers that were tossed, and when a match played on, and the rules judge those again. So a change to how a course is drawn, a route or a detour is chosen, a marker flies or a child comes back out would alter or drop the runs and matches that players have kept.
 
 ### Matches
 
@@ -65,7 +65,7 @@ A match's summary offers "Play on", any number of times. A solo run's doesn't.
 - **If a marker has landed on a child's square since she went in,** she can't stand there, and the marker stays. So she comes back out on the last square that she hopped on that's still free, and is no farther along the course. No toss can touch the starting square, so there always is one. She keeps her score and her ground.
 - No score, marker or square changes, and each arm is as tired as it was.
 - The first player in the order tosses first, and the view is on her child at once. The news says that the match plays on, in place of the last verdict, until the next toss.
-- The summary's scores and its map are of the whole match.
+- The summary's scores and its map are of the whole match. Its three buttons stay in sight, and the rest scrolls if it has to.
 
 ### Kept matches
 
@@ -79,7 +79,7 @@ A match's summary offers "Play on", any number of times. A solo run's doesn't.
 
 ## What's proved
 
-These hold for every course and every toss, alone or in a match, where "she" is the player who tosses. Positions are whole millimeters, and a marker is a disc.
+These hold for every course and every toss, alone or in a match, where "she" is the player who tosses, and her misses are those since the match last played on. Positions are whole millimeters, and a marker is a disc.
 
 **Her route**
 
@@ -96,38 +96,46 @@ These hold for every course and every toss, alone or in a match, where "she" is 
 
 **A match**
 
-- Until she goes in, every child stands on a drawn square that no marker touches.
+- Unless she has gone in, every child stands on a drawn square that no marker touches.
 - A toss never changes another player's place, score, misses or count of tosses, which is what tires her arm.
 - A marker is caught exactly when it touches the square of another child who hasn't gone in, and by the earliest such in the order. It then doesn't stay, isn't a miss, earns no detour, and leaves her place and her ground as they were. It still counts as a toss. The verdict says "Caught!" exactly then, and the name in it is only tested.
-- The turn goes to the next player around who has a toss to make. Nobody makes more than ten, or any after her third miss. The match is over exactly when everyone has made ten or missed three.
+- The turn goes to the next player around who has a toss to make. Nobody makes more than the ten that she starts with, or the five that playing on gives her, or any after her third miss. The match is over exactly when everyone has made them all or missed three.
 - A player's place is one more than the number who have a higher score, or the same with fewer misses. The ranking has everyone once, in order of place.
+
+**Playing on**
+
+- A match can play on exactly when it's over, and a solo run never can.
+- That changes no score, marker or square, and nobody's ground or count of tosses, which is what tires her arm.
+- Everyone then has exactly five tosses and no misses, and it's the first player's turn.
+- Every child is then on a drawn square that no marker touches. If the one where she last stood is free, it's that one. Otherwise it's one that she has stood on, no farther along the course. That it's the last such is only tested.
+- The verdict says "The match plays on" from then until the next toss, and at no other time.
 
 **The course**
 
 - Every marker that isn't caught stays where it fell, and a square never changes once it's drawn. Every square is in one of the five lanes, and none is behind the start.
-- However she aims, no marker ends up on the square that she's standing on, or more than 5.05 m ahead of her.
+- However she aims, no marker ends up on the square that she's standing on, on the starting square, or more than 5.05 m ahead of her.
 - Leaving markers aside, the course can be hopped from the start to at least 30 rows beyond every child. That's past each one's horizon, past any toss, and past the horizon from wherever that toss has her stop.
 - A detour comes only after her first or second miss, and only if no legal route of hers got to the course's last fork. It has at most six squares, each of them new, for both feet and under no marker. The only other squares that a toss adds are beyond that fork, and a miss adds none of those.
 
 **A run or a match that's brought back**
 
-- After any tosses that she can make, a run's players and the markers that they tossed bring back exactly that run, including whose turn it is and all that decides how it goes on.
-- Any list of markers is either refused, or gives the run that the rules make of just those tosses. So the rules above for her route and the score hold whatever was stored.
-- A list is refused if it has a toss after the end, on her own square, off the sidewalk, or where no flight and skid within her range would end. How much her sway adds to that range is only tested.
+- After any tosses that she can make, and however often it has played on, a run's players, the markers that they tossed and when they played on bring back exactly that run, including whose turn it is and all that decides how it goes on.
+- Any list of markers is either refused, or gives the run that the rules make of just those tosses, playing on at just the points that were kept. So the rules above for her route and the score hold whatever was stored.
+- A list is refused if it plays on anywhere but at a match's end, or has a toss after an end that it didn't play on from. So is one with a toss on her own square, off the sidewalk, or where no flight and skid within her range would end. How much her sway adds to that range is only tested.
 
-**Every turn ends.** Starting a run or bringing one back, searching the course, judging a toss and playing it always come to an end, and never panic, however long the run has been, unless memory runs out.
+**Every turn ends.** Starting a run or bringing one back, searching the course, judging a toss, playing it and playing on always come to an end, and never panic, however long the run has been, unless memory runs out.
 
 The main claims are in run.stet, players.stet, route.stet, flight.stet, replay.stet, horizon.stet and wording.stet. The terms that they use are defined in grid.stet, marker.stet, course.stet, route.stet and chalker.stet.
 
 ### Where the proofs stop
 
 - No claim says what the page draws, or that it hands the rules the right aim.
-- No claim covers writing a run's players and markers to the browser, reading them back, or choosing which run to open or forget.
+- No claim covers writing a run's players, its markers and when it played on to the browser, reading them back, or choosing which run to open or forget.
 - No claim covers names, or that a match has two to four players.
 - No claim says that she ever gets a detour, or that one helps.
 - The claims about aiming, flight, the horizon and the verdict's words cover calls that return. Those functions, the animation and the views aren't proved never to panic.
 - The horizon is covered where a turn starts and where it stops. If a route went far past its marker and doubled back, the player could glimpse the course's end on the way.
-- No claim says how long a turn takes. The searches for faded squares, for a detour and for a marker with no route cover the whole course, so they get slower as a run goes on. Timed by hand in Chromium on a desktop machine, a kept run of 160 tosses opens in 0.6 s, and one of 640 in 1.5 s. A match of four, 39 tosses in, opens in 0.2 s.
+- No claim says how long a turn takes. The searches for faded squares, for a detour and for a marker with no route cover the whole course, so they get slower as a run goes on. Timed by hand in Chromium on a desktop machine, a kept run of 160 tosses opens in 0.6 s, and one of 640 in 1.5 s. A match of four, 39 tosses in, opens in 0.2 s. Each miss repeats those searches when a match is brought back, so one of four that has played on 10 times opens in 0.3 s, 30 times in 1 to 2 s, and 100 times, with 1,900 tosses and 600 misses, in 16 s.
 
 ## What's only tested
 
@@ -142,13 +150,14 @@ The main claims are in run.stet, players.stet, route.stet, flight.stet, replay.s
 - The rules for kept runs, with reloads during a turn, two tabs, damaged runs and full storage. Picking a kept course at random isn't tested.
 - That a toss made at once strays as much as a later one, however the turn began. Most other page tests start her sway from nothing, so that they can land an exact toss.
 - That a leap's arch clears the middle of the space between, that she fades in front of a marker, and that the ring is on top. Their colors were only judged from pictures.
-- Whole matches, toss by toss, against a slow referee that's written from the rules' words.
+- Whole matches, toss by toss, against a slow referee that's written from the rules' words. Each plays on twice.
 - That eight solo runs come back just as they did before there were matches.
 - A match on the page: names, the scoreboard, the preview of a catch, whose news and faded squares are shown, the view's move to a child 15 m away, the summary and a rematch.
+- Playing on, on the page: the button, the scoreboard, the news, the view, the next summary and its map, and that it's kept at once, with full storage and another tab too.
 - That up to four children on one square don't overlap in head or dress, and that a waiting one is under the markers and the ring.
 - The rules for kept matches, and that a match never counts toward the best. Skipping a course that has a kept match is tested without the page.
 - Each marker's range, skid and sway, the controls and the best score.
-- That no panel is cut off, or covers her row or one that she can aim at, in 45 windows from 568 by 300 and 360 by 640 up. That includes a match of four with names of 12 wide letters.
+- That no panel is cut off, or covers her row or one that she can aim at, in 45 windows from 568 by 300 and 360 by 640 up. That includes a match of four with names of 12 wide letters, and a score of over 100 m. A match's three buttons are checked in a desktop's window and a phone's, upright and on its side.
 
 A test plays a turn with the sound on, but nothing checks how it sounds.
 

@@ -87,7 +87,7 @@ fn swing(size: F64, angle: F64) -> Int {
 pub fn launch(kind: Kind, child: Cell, aim: Point, luck: Luck) -> Flight {
   claim result.marker.kind == kind and result.marker.center.y >= result.landing.y
 
-  // However she aims, no marker ends up on the square that she's standing on.
+  // However she aims, no marker ends up on the square that she's standing on, or on the first.
   claim not marks(result.marker, child)
   claim if child.row >= 0 { not marks(result.marker, home) }
 

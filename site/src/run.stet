@@ -239,6 +239,7 @@ pub fn Run.play(edit self, marker: Marker) -> Toss {
   claim every seat, player in old @players { seat == tosser or @players[seat] == player }
   claim if succeeds { @turn == next_turn(@players, tosser) }
 
+  // No marker but this one is added.
   claim every lying in @course.markers { lying == marker or (old @course).markers.has(lying) }
 
   // A square that has been drawn never changes.
