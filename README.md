@@ -79,63 +79,79 @@ A match's summary offers "Play on", any number of times. A solo run's doesn't.
 
 ## What's proved
 
-These hold for every course and every toss, alone or in a match, where "she" is the player who tosses, and her misses are those since the match last played on. Positions are whole millimeters, and a marker is a disc.
+These hold for every course and every toss, alone or in a match. They're proved of the rules, and what the page draws or stores is only tested. "She" is the player who tosses, and her misses are those since the match last played on. Positions are whole millimeters, and a marker is a disc.
 
 **Her route**
 
 - Every step of her route is on a drawn square that nobody's marker touches, including the one just tossed. It's made with that square's foot, by a legal hop or leap. The route starts where she stands and ends beside the marker.
-- A toss that isn't caught is a miss exactly when no such route exists. The verdict says "Unreachable!" only if there's still none on the squares that are drawn with it. After a detour it says "She was stuck!"
-- The squares that the search finds, which decide what's faded, are exactly those that a legal route ends on.
+- A toss that isn't caught is a miss exactly when no such route exists. The verdict says "Unreachable!" only if the course still has none after the turn. If the miss earned a detour, it says "She was stuck!"
+- A square counts as one that she can get to exactly when a legal route ends on it. That decides which squares are faded.
 
 **The score and the verdict**
 
 - A marker that touches chalk scores zero, and so does one that's unreachable, caught or in no square. Any other scores just the new ground, so the total never exceeds the distance to the farthest marker that she has reached.
 - A run starts with nothing claimed. Each toss adds just its own score to the total, and a miss adds one to the misses.
-- A marker that she reaches is called "On the line" exactly when it touches chalk, and "Off the course" exactly when it touches no square. Any other lies wholly inside a square. The verdict is a good one exactly when the toss scored, and then it gives that toss's score. Writing that in meters is only tested.
+- A marker that she reaches is called "On the line" exactly when it touches chalk, and "Off the course" exactly when it touches no square. Any other that she reaches lies wholly inside a square.
+- The verdict congratulates her exactly when the toss scored, and then gives that toss's score. Writing that in meters is only tested.
 - A solo run is over exactly when three tosses have been unreachable, and it then takes no more.
 
 **A match**
 
-- Unless she has gone in, every child stands on a drawn square that no marker touches.
-- A toss never changes another player's place, score, misses or count of tosses, which is what tires her arm.
-- A marker is caught exactly when it touches the square of another child who hasn't gone in, and by the earliest such in the order. It then doesn't stay, isn't a miss, earns no detour, and leaves her place and her ground as they were. It still counts as a toss. The verdict says "Caught!" exactly then, and the name in it is only tested.
+- Every child who hasn't gone in for dinner stands on a drawn square that no marker touches.
+- A toss never changes another player's square, score, misses or count of tosses, which is what tires her arm.
+- A marker is caught exactly when it touches the square of another child who hasn't gone in. If several could catch it, the earliest in the order does. The verdict says "Caught!" of just those markers, and the name in it is only tested.
+- A caught marker counts as a toss. It doesn't stay, isn't a miss and earns no detour, and the child who tossed it keeps her square and her ground.
 - The turn goes to the next player around who has a toss to make. Nobody makes more than the ten that she starts with, or the five that playing on gives her, or any after her third miss. The match is over exactly when everyone has made them all or missed three.
-- A player's place is one more than the number who have a higher score, or the same with fewer misses. The ranking has everyone once, in order of place.
+- A player's place is one more than the number who have a higher score, or the same with fewer misses. The ranking has everyone once, in order of place. The heading that names the winners is only tested.
 
 **Playing on**
 
 - A match can play on exactly when it's over, and a solo run never can.
 - That changes no score, marker or square, and nobody's ground or count of tosses, which is what tires her arm.
 - Everyone then has exactly five tosses and no misses, and it's the first player's turn.
-- Every child is then on a drawn square that no marker touches. If the one where she last stood is free, it's that one. Otherwise it's one that she has stood on, no farther along the course. That it's the last such is only tested.
+- Every child is then on a drawn square that no marker touches. She stays where she last stood, if that square is free. Otherwise she goes to one that she stood on earlier, no farther along the course. That it's the latest of those is only tested.
 - The verdict says "The match plays on" from then until the next toss, and at no other time.
 
 **The course**
 
 - Every marker that isn't caught stays where it fell, and a square never changes once it's drawn. Every square is in one of the five lanes, and none is behind the start.
 - However she aims, no marker ends up on the square that she's standing on, on the starting square, or more than 5.05 m ahead of her.
-- Leaving markers aside, the course can be hopped from the start to at least 30 rows beyond every child. That's past each one's horizon, past any toss, and past the horizon from wherever that toss has her stop.
-- A detour comes only after her first or second miss, and only if no legal route of hers got to the course's last fork. It has at most six squares, each of them new, for both feet and under no marker. The only other squares that a toss adds are beyond that fork, and a miss adds none of those.
+- Leaving markers aside, the course can be hopped from the start to at least 30 rows beyond every child. That's farther than any toss goes, and beyond the horizon both before and after she hops out to it.
+- A detour comes only after her first or second miss, and only if she had no legal route to the far end of the course that's been drawn. It has at most six squares, each of them new, for both feet and under no marker.
+- Apart from a detour, squares are only added beyond that far end, and only after she has reached a marker.
 
 **A run or a match that's brought back**
 
-- After any tosses that she can make, and however often it has played on, a run's players, the markers that they tossed and when they played on bring back exactly that run, including whose turn it is and all that decides how it goes on.
-- Any list of markers is either refused, or gives the run that the rules make of just those tosses, playing on at just the points that were kept. So the rules above for her route and the score hold whatever was stored.
-- A list is refused if it plays on anywhere but at a match's end, or has a toss after an end that it didn't play on from. So is one with a toss on her own square, off the sidewalk, or where no flight and skid within her range would end. How much her sway adds to that range is only tested.
+A run is kept as a record of its course, its players, the markers that they tossed and when they played on.
 
-**Every turn ends.** Starting a run or bringing one back, searching the course, judging a toss, playing it and playing on always come to an end, and never panic, however long the run has been, unless memory runs out.
+- That record brings back exactly the same run, including whose turn it is, however often it has played on.
+- Any record, even a damaged one, is either refused or played through by the rules, just as it's written. So the rules above hold whatever was stored.
+- A record is refused if it plays on anywhere but at a match's end, or has a toss after the end without playing on.
+- It's also refused if a marker is on her own square, off the sidewalk, or where no toss within her range could stop. How much her sway adds to that range is only tested.
+
+**The rules always finish.** Starting a run, bringing one back, finding where she can hop, judging a toss, playing it and playing on never loop forever or panic, unless memory runs out. They can be slow, as below.
 
 The main claims are in run.stet, players.stet, route.stet, flight.stet, replay.stet, horizon.stet and wording.stet. The terms that they use are defined in grid.stet, marker.stet, course.stet, route.stet and chalker.stet.
 
 ### Where the proofs stop
 
 - No claim says what the page draws, or that it hands the rules the right aim.
-- No claim covers writing a run's players, its markers and when it played on to the browser, reading them back, or choosing which run to open or forget.
-- No claim covers names, or that a match has two to four players.
-- No claim says that she ever gets a detour, or that one helps.
-- The claims about aiming, flight, the horizon and the verdict's words cover calls that return. Those functions, the animation and the views aren't proved never to panic.
+- No claim covers writing a run's record to the browser, reading it back, or choosing which run to open or forget. Nor does one say that a run kept by an earlier version of the page comes back the same.
+- No claim covers names, the best score, or that a match has two to four players.
+- No claim says that she ever gets a detour, that one helps, or that the news of the way ahead is right.
+- The code for aiming, flight, the horizon, the verdict, the news, the animation and the views isn't proved never to panic. What's claimed of it holds whenever it doesn't.
 - The horizon is covered where a turn starts and where it stops. If a route went far past its marker and doubled back, the player could glimpse the course's end on the way.
-- No claim says how long a turn takes. The searches for faded squares, for a detour and for a marker with no route cover the whole course, so they get slower as a run goes on. Timed by hand in Chromium on a desktop machine, a kept run of 160 tosses opens in 0.6 s, and one of 640 in 1.5 s. A match of four, 39 tosses in, opens in 0.2 s. Each miss repeats those searches when a match is brought back, so one of four that has played on 10 times opens in 0.3 s, 30 times in 1 to 2 s, and 100 times, with 1,900 tosses and 600 misses, in 16 s.
+- No claim says how long anything takes. Turns get slower as the course grows, and so does opening a kept run, above all one with many misses. These times to open one were measured by hand, in Chromium on a desktop machine, and vary with how it was played.
+
+| What's kept | Time to open |
+|-|-|
+| A solo run of 160 tosses | 0.6 s |
+| A solo run of 640 tosses | 1.5 s |
+| A match of four, 39 tosses in | 0.2 s |
+| One that has played on 10 times | 0.3 to 0.7 s |
+| 30 times | 1 to 5 s |
+| 100 times | 16 to 80 s |
+| 149 times | about 4 minutes |
 
 ## What's only tested
 
