@@ -1,0 +1,121 @@
+// A page that's behind what's kept, on course 7. player.tests has a map of it.
+import test_tabs { BrowserTab, css }
+import ./matches { a, n, q }
+import ./player {
+  SteadyStart, announcement, best_shown, claimed, enter_names, finish_turn, is_aiming,
+  kept_match_text, kept_text, open_course_7, resume_course_7, resume_match, scoreboard, stands_on,
+  take_turn, throw_to,
+}
+import ./playing_on { both_go_in }
+import ./sketch { at, beanbag_at }
+import ./sway { Sway }
+
+with test_tabs, Sway = SteadyStart {}
+
+const b = beanbag_at(1250, 2250)
+const c = beanbag_at(1750, 3250)
+
+const went_on = "The game went on elsewhere."
+
+fn come_back_to(tab: BrowserTab) {
+  tab.hide()
+  tab.show()
+}
+
+fn markers_shown(tab: BrowserTab) -> Int { tab.count(css(".marker")) }
+
+test "a page that comes back into view shows the later tosses, and carries on from them" {
+  set_time_limit(120s)
+  tab = resume_course_7([a])
+  tab.hide()
+  tab.store(:local, "run/7", kept_text([a, b, c]), is_heard: false)
+  tab.show()
+  expect claimed(tab) == "3.25 m" and best_shown(tab) == "3.25 m" and markers_shown(tab) == 3
+  expect announcement(tab) == [went_on, "+1.00 m", "A clean landing."]
+  tab.press("space")
+  finish_turn(tab)
+  expect not announcement(tab).has(went_on)
+  tab.reload()
+  expect markers_shown(tab) == 4
+}
+
+test "a page that was never told catches up when it's asked to toss, and tosses nothing" {
+  tab = resume_course_7([a])
+  tab.store(:local, "run/7", kept_text([a, b, c]), is_heard: false)
+  expect claimed(tab) == "1.75 m"
+  tab.press("space")
+  expect tab.stored(:local, "run/7") == kept_text([a, b, c])
+  expect is_aiming(tab) and claimed(tab) == "3.25 m" and announcement(tab)[0] == went_on
+}
+
+test "Play on or Rematch in a second tab catches up with the first, and erases nothing" {
+  set_time_limit(120s)
+  (first, second) = (resume_match(both_go_in), resume_match(both_go_in))
+  first.click("Play on")
+  take_turn(first, at(1, 2), b)
+  second.click(each("Play on", "Rematch"))
+  board: List<Text> = ["Ann 2.25 m, 0 missed, 4 left", "*Ben 0.00 m, 0 missed, 5 left"]
+  expect scoreboard(first) == board and scoreboard(second) == board
+  expect announcement(second)[0] == went_on
+  second.reload()
+  expect scoreboard(second) == board
+}
+
+// Ann has tossed A when the question appears, and then another tab makes two more tosses.
+fn ask_about_a_match_that_goes_on(first_press: Str? = none) -> BrowserTab {
+  other = resume_match([a])
+  tab = open_course_7()
+  tab.click("Play with friends")
+  expect tab.is_visible("Ann has 1.75 m. Ben has 0.00 m.")
+  if first_press is some(button) { tab.click(button) }
+  take_turn(other, at(2, 0), q)
+  take_turn(other, at(1, 2), n)
+  tab
+}
+
+test "Continue it opens the match as it's kept at that moment" {
+  set_time_limit(120s)
+  tab = ask_about_a_match_that_goes_on()
+  tab.click("Continue it")
+  expect scoreboard(tab) == ["Ann 1.75 m, 1 missed, 8 left", "*Ben 1.75 m, 0 missed, 9 left"]
+}
+
+test "Replace it asks again if the match has changed, before the names are given or after" {
+  set_time_limit(120s)
+  is_choosing_names = each(false, true)
+  tab = ask_about_a_match_that_goes_on(
+    first_press: if is_choosing_names { "Replace it" } else { none }
+  )
+  if is_choosing_names { enter_names(tab, ["Cy", "Di"]) } else { tab.click("Replace it") }
+  expect tab.is_visible("Ann has 1.75 m. Ben has 1.75 m.") and tab.is_visible(went_on)
+  expect tab.stored(:local, "match/7") == kept_match_text([a, q, n])
+  tab.click("Replace it")
+  enter_names(tab, ["Cy", "Di"])
+  expect scoreboard(tab)[0] == "*Cy 0.00 m, 0 missed, 10 left"
+  expect tab.stored(:local, "match/7") is none
+}
+
+test "if its run has been forgotten or damaged, a page carries on and keeps the whole run" {
+  set_time_limit(120s)
+  (other, tab) = (resume_course_7([a]), resume_course_7([a]))
+  damage: Text? = each(none, some("\{"), some(kept_text([a, beanbag_at(1250, 100_250)])))
+  other.click("New course")
+  other.click("Leave it")
+  if damage is some(text) { other.store(:local, "run/7", text) }
+  come_back_to(tab)
+  expect claimed(tab) == "1.75 m" and not announcement(tab).has(went_on)
+  throw_to(tab, at(1, 2), b.center)
+  tab.reload()
+  expect markers_shown(tab) == 2 and claimed(tab) == "2.25 m"
+}
+
+test "a toss that couldn't be saved doesn't make a page behind" {
+  set_time_limit(120s)
+  tab = resume_course_7([a])
+  tab.set_storage_full(true)
+  take_turn(tab, at(1, 2), b)
+  come_back_to(tab)
+  expect claimed(tab) == "2.25 m" and stands_on(tab, 3, 5)
+  take_turn(tab, at(3, 5), c)
+  expect claimed(tab) == "3.25 m"
+}
