@@ -95,7 +95,7 @@ fn any_course() -> Int { 1 + Random.below(9999) }
 
 // Leaves this run for good. Another course may have a kept run, which a new one would replace.
 pub fn start(number: Int) {
-  kept.forget(@attempt, @kept_moves)
+  kept.forget(@attempt.slot(), @kept_moves)
   open(if number == @course_number { Attempt(number) } else { kept.resume_or_start(number) })
 }
 
@@ -104,12 +104,12 @@ pub fn start_another_course() {
 
   // These players mustn't be given another match, or replace it.
   number = kept.course_free_for_a_match(any_course(), kept.slots_in_use() + [@attempt.slot()])
-  kept.forget(@attempt, @kept_moves)
+  kept.forget(@attempt.slot(), @kept_moves)
   open(Attempt(number, friends: @run.friends()))
 }
 
 pub fn rematch() {
-  kept.forget(@attempt, @kept_moves)
+  kept.forget(@attempt.slot(), @kept_moves)
   open(Attempt(@course_number, friends: first_moved_to_last(@run.friends())))
 }
 
@@ -128,7 +128,7 @@ pub fn stop_choosing_players() {
 }
 
 pub fn start_match(friends: List<Friend>, replacing: Attempt? = none) {
-  if replacing is some(old_match) { kept.forget(old_match, old_match.moves()) }
+  if replacing is some(old_match) { kept.forget(old_match.slot(), old_match.moves()) }
   open(Attempt(@course_number, friends: friends))
 }
 
@@ -142,7 +142,7 @@ pub fn open(take next: Attempt) {
 }
 
 fn keep(next: Attempt) {
-  @is_unsaved = not kept.keep(next)
+  @is_unsaved = not kept.keep(next, @kept_moves)
   if not @is_unsaved { @kept_moves = next.moves() }
 }
 

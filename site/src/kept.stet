@@ -17,11 +17,15 @@ pub fn Attempt.slot(self) -> Slot {
   if @run.is_match() { :shared(@course_number) } else { :solo(@course_number) }
 }
 
-// All that has been done in a run, which tells one tab's from another's.
-pub data Moves { markers: List<Marker>, played_on_after: List<Int> }
+// All that has been done in a run, and in a match who did it. It tells one page's from another's.
+pub data Moves { players: List<Friend>?, markers: List<Marker>, played_on_after: List<Int> }
 
 pub fn Attempt.moves(self) -> Moves {
-  Moves { markers: @run.tossed(), played_on_after: @run.played_on_after }
+  Moves {
+    players: players_to_store(@run),
+    markers: @run.tossed(),
+    played_on_after: @run.played_on_after,
+  }
 }
 
 // A run is stored whole at each toss, so two tabs on one course can't mix their tosses.
@@ -38,8 +42,12 @@ data Stored {
 
 Stored is Json { is_saved = true }
 
-fn Stored.moves(self) -> Moves {
-  Moves { markers: @markers, played_on_after: @played_on_after else [] }
+fn Stored.moves(self, slot: Slot) -> Moves {
+  Moves {
+    players: if slot is :shared(_) { @players } else { none },
+    markers: @markers,
+    played_on_after: @played_on_after else [],
+  }
 }
 
 fn players_to_store(run: Run) -> List<Friend>? {
@@ -81,8 +89,18 @@ fn read_order() -> List<Text> {
   json.try_decode<List<Text>>(text) else []
 }
 
-// Returns false if the browser wouldn't store it.
-pub fn keep(attempt: Attempt) -> Bool {
+// `seen` is what this page last kept or brought back. Returns false if it wasn't stored.
+pub fn keep(attempt: Attempt, seen: Moves) -> Bool {
+  spec slot = attempt.slot()
+
+  // It only ever replaces nothing, what this page has seen, or what can't be brought back.
+  claim before Storage.set(_, _, _) {
+    last read_stored(slot) returned found
+      and (found is none
+        or (found is some(stored) and stored.moves(slot) == seen)
+        or last play_back(slot) returned none)
+  }
+
   (run, key) = (attempt.run, key_of(attempt.slot()))
   stored = Stored {
     players: players_to_store(run),
@@ -107,7 +125,7 @@ pub fn resume(slot: Slot) -> Attempt? {
 
 fn play_back(slot: Slot) -> Attempt? {
   stored = try read_stored(slot)
-  Moves { markers, played_on_after } = stored.moves()
+  Moves { players, markers, played_on_after } = stored.moves(slot)
   match slot {
     :solo(course_number) => Attempt {
       course_number,
@@ -115,7 +133,7 @@ fn play_back(slot: Slot) -> Attempt? {
       has_beaten_best: stored.has_beaten_best,
     }
     :shared(course_number) => {
-      friends = try stored.players
+      friends = try players
       if not could_play(friends) { return none }
       run = try replay(course_number, markers, friends: friends, played_on_after: played_on_after)
       Attempt { course_number, run }
@@ -150,11 +168,13 @@ pub fn resume_latest() -> Attempt? {
   none
 }
 
-// If what's kept in its slot has other moves than these, or other players, it's another tab's,
-// and so it stays.
-pub fn forget(attempt: Attempt, moves: Moves) {
-  stored = read_stored(attempt.slot()) else return
-  if stored.moves() == moves and stored.players == players_to_store(attempt.run) {
-    erase(attempt.slot())
+// If what's kept isn't what this page has seen, it's another page's, and so it stays.
+pub fn forget(slot: Slot, seen: Moves) {
+  claim before Storage.set(_, key, _) {
+    key == key_of(slot)
+      and last read_stored(slot) returned some(stored)
+      and stored.moves(slot) == seen
   }
+
+  if read_stored(slot) is some(stored) and stored.moves(slot) == seen { erase(slot) }
 }
