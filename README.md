@@ -32,13 +32,24 @@ SPEC.md leaves these open, and this is how the page settles them.
 - The browser keeps one run for each course that has been tossed on. That course's address brings it back just as it was, and a finished one comes back as its summary.
 - A toss is kept as it leaves her hand. If the page goes during that turn, the run comes back with the turn finished, and that's when the toss counts toward the best.
 - An address with no course, or a garbled one, opens the unfinished run that was last tossed in. If there's none, it picks a course at random.
-- "New course" and the summary's two buttons forget the run that they leave, and no other. Opening another address forgets nothing. If a course that's picked at random has a kept run, that comes back.
-- **If two tabs play one course, only the run of the tab that tossed last is kept,** whole. The other tab can't forget it by leaving, but replaces it by tossing.
+- "New course" and the summary's two buttons forget the run that they leave, and no other, and only as this page has shown it. Opening another address forgets nothing. If a course that's picked at random has a kept run, that comes back.
 - A kept run that can't be read, or has a toss that she couldn't have made, is dropped, and its course starts afresh. The best score stays.
 - The browser asks before a reload or leaving only if the run under way couldn't be saved. Play goes on either way. If you then leave, the run comes back as it last was saved.
 - If the whole browser is killed, it can lose its last minute of saves.
 
 A run is kept as the markers that were tossed, and when a match played on, and the rules judge those again. So a change to how a course is drawn, a route or a detour is chosen, a marker flies or a child comes back out would alter or drop the runs and matches that players have kept.
+
+### A page that's behind
+
+No page replaces or forgets kept play that it hasn't shown. This holds for a second tab, and for a page that Back returns to.
+
+- A page is behind if what's kept for its run or match isn't what it last kept or brought back.
+- It then catches up, showing what's kept as a reload would. It does so when it comes back into view, and at the latest when it's asked to toss, play on, replay or rematch. That request isn't carried out, and a double click on "Replay" or "Rematch" is one request.
+- Until the next toss in that run or match, the news says that the game went on elsewhere. So does a summary, since it can cover the news.
+- Leaving for another course forgets only the page's own play. That doesn't include tosses that it caught up with while it was asking whether to leave.
+- If nothing is kept any more, or it's damaged, the page carries on, and its next toss keeps the whole run.
+- Tosses that couldn't be saved don't make a page behind, but are given up if it catches up.
+- **If two tabs toss in the same instant, one of those tosses can be lost,** since a browser has no lock on what it keeps.
 
 ### Matches
 
@@ -71,6 +82,7 @@ A match's summary offers "Play on", any number of times. A solo run's doesn't.
 
 - The browser keeps one match for each course, beside its solo run, by the rules for kept runs. So it's kept from its first toss.
 - A match's address is `?match=7`, and asks who's playing if no match is kept there. Closing that question opens the course's solo run.
+- "Continue it" opens the match as it's kept at that moment, or as it was offered if it's no longer kept. "Replace it" asks again if the match has changed, and so does "Start the match", even if none was kept when the question appeared.
 - An address with no course opens whichever unfinished run or match was last tossed in.
 - "Play on" is kept at once, just as a toss is, and the match is then unfinished again.
 - A kept match is also dropped if its players couldn't have started one, or if it played on before it had ended.

@@ -10,6 +10,7 @@
   --slate: #262838;
   --faint-chalk: #c6c9d8;
   --alarm: #ff8f85;
+  --notice: #ffc48a;
   --font-size: 16px;
   --font-heading: "Chalkboard SE", ui-rounded, "Comic Sans MS", var(--font-sans);
 

@@ -1,6 +1,6 @@
 // A page that's behind what's kept, on course 7. player.tests has a map of it.
-import test_tabs { BrowserTab, css }
-import ./matches { a, n, q }
+import test_tabs { BrowserTab, becomes_true, css, wait }
+import ./matches { a, m, n, q }
 import ./player {
   SteadyStart, announcement, best_shown, claimed, enter_names, finish_turn, is_aiming,
   kept_match_text, kept_text, open_course_7, resume_course_7, resume_match, scoreboard, stands_on,
@@ -36,7 +36,9 @@ test "a page that comes back into view shows the later tosses, and carries on fr
   finish_turn(tab)
   expect not announcement(tab).has(went_on)
   tab.reload()
-  expect markers_shown(tab) == 4
+
+  // She has hopped past some of the markers, so it's her arm that shows all four tosses.
+  expect tab.attribute(css("progress"), "value") == "36"
 }
 
 test "a page that was never told catches up when it's asked to toss, and tosses nothing" {
@@ -118,4 +120,77 @@ test "a toss that couldn't be saved doesn't make a page behind" {
   expect claimed(tab) == "2.25 m" and stands_on(tab, 3, 5)
   take_turn(tab, at(3, 5), c)
   expect claimed(tab) == "3.25 m"
+}
+
+test "catching up gives up a turn under way and tosses that weren't saved, and doesn't ask" {
+  set_time_limit(120s)
+  tab = resume_course_7([a])
+  tab.set_storage_full(true)
+  tab.press("space")
+  tab.hide()
+  tab.set_storage_full(false)
+  tab.store(:local, "run/7", kept_text([a, b]))
+  tab.show()
+  wait(5s)
+  expect claimed(tab) == "2.25 m" and markers_shown(tab) == 2 and stands_on(tab, 3, 5)
+  tab.reload()
+  expect tab.browser_messages().is_empty()
+}
+
+test "the news of it outlasts playing on, but not a rematch, and a summary gives it too" {
+  (button, still_says_so) = each(("Play on", true), ("Rematch", false))
+  tab = resume_match([a])
+  tab.store(:local, "match/7", kept_match_text(both_go_in))
+  tab.press("space")
+  expect tab.texts(css(".summary .elsewhere")) == [went_on] and tab.is_focused(css(".summary"))
+  tab.click(button)
+  expect is_aiming(tab) and announcement(tab).has(went_on) == still_says_so
+}
+
+test "a double click on Replay catches up, and doesn't forget the run that it brings" {
+  set_time_limit(120s)
+  tab = resume_course_7([m, m, m])
+  expect becomes_true(60s, () => tab.bounding_box(css(".summary")).width >= 704.0)
+  tab.store(:local, "run/7", kept_text([a, n, n, n]))
+  tab.double_click("Replay course 7")
+  expect tab.texts(css(".total")) == ["1.75 m"]
+  expect tab.stored(:local, "run/7") == kept_text([a, n, n, n])
+}
+
+test "Leave it doesn't forget tosses that the page caught up with behind the question" {
+  tab = resume_course_7([a])
+  tab.click("New course")
+  tab.store(:local, "run/7", kept_text([a, b]))
+  come_back_to(tab)
+  tab.click("Leave it")
+  expect tab.address() != "/?course=7" and tab.stored(:local, "run/7") == kept_text([a, b])
+}
+
+test "the names stay if the solo run catches up behind them, and don't replace a new match" {
+  tab = resume_course_7([a])
+  tab.click("Play with friends")
+  tab.type("Player 1's name", "Cy")
+  tab.store(:local, "run/7", kept_text([a, b]))
+  tab.store(:local, "match/7", kept_match_text([a]))
+  come_back_to(tab)
+  expect tab.value("Player 1's name") == "Cy" and claimed(tab) == "2.25 m"
+  tab.click("Start the match")
+  expect tab.is_visible("Ann has 1.75 m. Ben has 0.00 m.")
+  expect tab.stored(:local, "match/7") == kept_match_text([a])
+}
+
+test "Continue it opens the match that it offered, if that has since been forgotten" {
+  tab = resume_match([a])
+  for button in ["Play alone", "Play with friends"] { tab.click(button) }
+  tab.store(:local, "match/7", none)
+  tab.click("Continue it")
+  expect scoreboard(tab) == ["Ann 1.75 m, 0 missed, 9 left", "*Ben 0.00 m, 0 missed, 10 left"]
+}
+
+test "a solo run that was stored with players still comes back, and isn't behind itself" {
+  tab = open_course_7()
+  tab.store(:local, "run/7", kept_match_text([a]))
+  tab.reload()
+  tab.press("space")
+  expect claimed(tab) == "1.75 m" and not is_aiming(tab)
 }

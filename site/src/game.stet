@@ -4,7 +4,7 @@ import ./best
 import ./camera { Camera }
 import ./flight { Flight }
 import ./frames { animate, each_frame }
-import ./kept { Attempt }
+import ./kept { Attempt, Moves }
 import ./lineup { Friend, first_moved_to_last }
 import ./marker { Kind, Marker }
 import ./motion { Pose, Tumble }
@@ -29,9 +29,12 @@ pub var phase = Phase.waiting
 // The run only takes in a toss when the turn ends, but its marker is drawn as soon as it stops.
 var just_landed: Marker? = none
 
-// The moves that this tab last kept or brought back, and whether it has made any others since.
-var kept_moves = @attempt.moves()
+// The moves that this page last kept or brought back, and whether it has made any others since.
+pub var kept_moves = @attempt.moves()
 var is_unsaved = false
+
+// This is true from when the page catches up until its next toss.
+pub var went_on_elsewhere = false
 
 // While a match's address asks who's playing, the course's solo run waits behind the question.
 pub var is_choosing_players = linked("match") is not none and not @is_match
@@ -93,31 +96,37 @@ fn linked(name: Str) -> Int? { (try router.query(name)).to_int() }
 
 fn any_course() -> Int { 1 + Random.below(9999) }
 
-// Leaves this run for good. Another course may have a kept run, which a new one would replace.
-pub fn start(number: Int) {
-  kept.forget(@attempt.slot(), @kept_moves)
-  open(if number == @course_number { Attempt(number) } else { kept.resume_or_start(number) })
-}
+// Leaves this run for good, and forgets it if what's kept is still `leaving`.
+pub fn start_another_course(leaving: Moves) {
+  kept.forget(@attempt.slot(), leaving)
 
-pub fn start_another_course() {
-  if not @is_match { return start(any_course()) }
+  // Another course may have a kept run, which a new one would replace.
+  if not @is_match { return open(kept.resume_or_start(any_course())) }
 
   // These players mustn't be given another match, or replace it.
   number = kept.course_free_for_a_match(any_course(), kept.slots_in_use() + [@attempt.slot()])
-  kept.forget(@attempt.slot(), @kept_moves)
   open(Attempt(number, friends: @run.friends()))
 }
 
-pub fn rematch() {
+// This is a replay, or a rematch.
+pub fn start_afresh() {
+  if catch_up() { return }
   kept.forget(@attempt.slot(), @kept_moves)
   open(Attempt(@course_number, friends: first_moved_to_last(@run.friends())))
 }
 
 pub fn play_on() {
+  if catch_up() { return }
   var next = @attempt
   next.run.play_on()
   keep(next)
   show(next)
+}
+
+pub fn toss(flight: Flight) {
+  if catch_up() { return }
+  @went_on_elsewhere = false
+  play_turn(flight)
 }
 
 pub fn choose_players() { @is_choosing_players = true }
@@ -136,6 +145,20 @@ pub fn play_alone() { open(kept.resume_or_start(@course_number)) }
 
 // This forgets nothing, since even a toss that's in the air has been kept.
 pub fn open(take next: Attempt) {
+  @is_choosing_players = false
+  @went_on_elsewhere = false
+  take_up(next)
+}
+
+// Returns whether this page was behind. If so, it now shows what's kept.
+fn catch_up() -> Bool {
+  take_up(kept.unseen(@attempt.slot(), @kept_moves) else return false)
+  @went_on_elsewhere = true
+  count_toward_best()
+  true
+}
+
+fn take_up(take next: Attempt) {
   @kept_moves = next.moves()
   @is_unsaved = false
   show(next)
@@ -149,11 +172,10 @@ fn keep(next: Attempt) {
 fn show(take next: Attempt) {
   play_turn.stop()
   @attempt = next
-  @is_choosing_players = false
   @phase = :waiting
   @just_landed = none
   @focus = @player.child.center().y
-  Window.focus("scene")
+  Window.focus(if @has_ended { "summary" } else { "scene" })
 }
 
 task keep_course_in_address {
@@ -173,6 +195,14 @@ task count_kept_run {
   restart on @course_number, @is_match
 
   count_toward_best()
+}
+
+// A page that Back returns to has been frozen, and heard nothing of what was kept meanwhile.
+task catch_up_in_view {
+  loop {
+    await Window.wait_for(["visibilitychange", "pageshow"])
+    if Window.is_visible() { _ = catch_up() }
+  }
 }
 
 task ask_before_losing_run {
@@ -200,7 +230,7 @@ task follow_child {
 }
 
 // The whole turn is settled and kept at once, and the rest of this only shows it.
-pub action play_turn(flight: Flight) {
+action play_turn(flight: Flight) {
   skip if running
 
   var next = @attempt

@@ -56,11 +56,14 @@ test "the best outlasts a reload, and a worse run in another tab doesn't lower i
   aim_at(tab, 740, 1450)
   aim_at(other, 740, 950)
   tab.press("space")
+
+  // With nothing kept, the other tab isn't behind, and so plays a run of its own.
+  tab.store(:local, "run/7", none)
   other.press("space")
   wait(3s)
   expect claimed(other) == "1.22 m" and best_shown(other) == "1.74 m"
 
-  // The other tab tossed last, so its run is the one that comes back.
+  // The other tab's run is the one that's kept, and so comes back.
   tab.reload()
   expect claimed(tab) == "1.22 m" and best_shown(tab) == "1.74 m"
 }

@@ -82,7 +82,7 @@ pub fn nudge(across: Int, along: Int) {
 
 pub fn toss() {
   if not game.can_toss { return }
-  game.play_turn(flight_with(Random.below(201) - 100))
+  game.toss(flight_with(Random.below(201) - 100))
 }
 
 pub fn press(event: PointerEvent) {

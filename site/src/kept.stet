@@ -101,6 +101,7 @@ pub fn keep(attempt: Attempt, seen: Moves) -> Bool {
         or last play_back(slot) returned none)
   }
 
+  if unseen(attempt.slot(), seen) is not none { return false }
   (run, key) = (attempt.run, key_of(attempt.slot()))
   stored = Stored {
     players: players_to_store(run),
@@ -139,6 +140,12 @@ fn play_back(slot: Slot) -> Attempt? {
       Attempt { course_number, run }
     }
   }
+}
+
+// What's kept in this slot, if it can be brought back and isn't what this page has seen.
+pub fn unseen(slot: Slot, seen: read Moves?) -> Attempt? {
+  stored = try read_stored(slot)
+  if stored.moves(slot) == seen { none } else { play_back(slot) }
 }
 
 pub fn resume_or_start(course_number: Int) -> Attempt {

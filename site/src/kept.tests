@@ -145,7 +145,7 @@ test "the browser asks while the last toss isn't saved, and the next save has th
   expect tab.count(css(".marker")) == if recovers { 3 } else { 1 }
 }
 
-test "of two tabs on one course, the last to toss is kept whole, even if the other leaves" {
+test "of two tabs on one course, the one that's behind loses nothing by tossing or leaving" {
   set_time_limit(120s)
   (tab, other) = (open_course_7(), open_course_7())
   toss_beanbag(tab, 740, 950)
@@ -153,7 +153,7 @@ test "of two tabs on one course, the last to toss is kept whole, even if the oth
   other.press("space")
   toss_beanbag(tab, 740, 950)
   finish_turn(other)
-  expect other.count(css(".marker")) == 1 and other.count(css(".miss.used")) == 1
+  expect other.count(css(".marker")) == 1 and other.count(css(".miss.used")) == 0
   shown = tab.texts(css(".scoreboard, .announcement"))
   other.click("New course")
   other.click("Leave it")

@@ -23,7 +23,7 @@ progress { width: 100%; min-width: 2.5rem; background: #ffffff1c; contain: inlin
 .announcement p { display: grid; max-width: 30rem; margin: 0; padding: 0.55rem 1.3rem; font-size: 0.92rem; pointer-events: none; animation: pop 0.3s }
 .announcement strong { font: 700 1.25rem / 1.35 var(--font-heading); color: var(--tone) }
 .announcement .whose { color: #fffaf0 }
-.announcement em { font-style: normal; font-weight: 700; color: #ffc48a }
+.announcement :is(b, em) { font-style: normal; font-weight: 700; color: var(--notice) }
 
 .pocket { grid-area: pocket; display: grid; gap: 0.45rem; align-self: end }
 

@@ -7,7 +7,9 @@ import ./hand
 import ./marker { Kind }
 import ./marker_art { MarkerArt }
 import ./players { misses_allowed }
-import ./wording { meters, news_of_the_way_ahead, verdict_on_last_toss, whose_toss_it_was }
+import ./wording {
+  meters, news_from_elsewhere, news_of_the_way_ahead, verdict_on_last_toss, whose_toss_it_was,
+}
 
 pub view Scoreboard() {
   <dl class="panel scoreboard">
@@ -43,6 +45,7 @@ pub view Announcement() {
   <div class="announcement" class.of-match={game.is_match} role="status">
     if game.is_between_tosses {
       <p class="panel tone-{@verdict.tone.name}">
+        if game.went_on_elsewhere { <b>{news_from_elsewhere}</b> }
         <strong>
           if whose_toss_it_was(game.run) is some(whose) { <span class="whose">{whose}</span> }
           {@verdict.headline}

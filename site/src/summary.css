@@ -25,6 +25,7 @@ dd { font: 700 1.3rem var(--font-heading) }
 footer { justify-content: center; margin-top: 1rem }
 button:not(.primary) { background: #ffffff24 }
 
+.elsewhere { font-weight: 700; color: var(--notice) }
 .total { font: 700 clamp(2.6rem, 12vw, 4rem) / 1.1 var(--font-heading); color: var(--both-feet) }
 
 .of-match { grid-auto-rows: max-content; grid-template-columns: minmax(0, 1fr); padding: var(--edge) var(--edge) 0; --edge: clamp(0.75rem, 3vmin, 2rem) }

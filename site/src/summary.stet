@@ -6,12 +6,13 @@ import ./game
 import ./journey { Journey }
 import ./lineup { Color }
 import ./players { place_among, ranked }
-import ./wording { meters, who_won }
+import ./wording { meters, news_from_elsewhere, who_won }
 
 pub view Summary() {
   live scores = game.run.tosses.map(toss => toss.score)
 
-  <section class="panel summary" aria-label="How the run went" tabindex="-1" autofocus>
+  <section id="summary" class="panel summary" aria-label="How the run went" tabindex="-1" autofocus>
+    <NewsFromElsewhere/>
     <h2>"Time to come in for dinner!"</h2>
     <p>"That was the third unreachable toss. You claimed"</p>
     <p class="total">{meters(game.player.score())}</p>
@@ -32,10 +33,10 @@ pub view Summary() {
       <div><dt>"Hops"</dt><dd>{game.run.tosses.sum(toss => toss.hops())}</dd></div>
     </dl>
     <footer class="row">
-      <button class="primary" on.click={game.start_another_course()}>"Try a new course"</button>
-      <button on.click={game.start(game.course_number)}>
-        "Replay course {game.course_number}"
+      <button class="primary" on.click={game.start_another_course(game.kept_moves)}>
+        "Try a new course"
       </button>
+      <button on.click={start_afresh(event)}>"Replay course {game.course_number}"</button>
     </footer>
     <small>"Send this page's address to a friend, and they'll get the same course."</small>
   </section>
@@ -61,7 +62,14 @@ pub view MatchSummary() {
   ]
   live table = data_table.table(@standings, standing => standing.color.name, @columns)
 
-  <section class="panel summary of-match" aria-label="How the match went" tabindex="-1" autofocus>
+  <section
+    id="summary"
+    class="panel summary of-match"
+    aria-label="How the match went"
+    tabindex="-1"
+    autofocus
+  >
+    <NewsFromElsewhere/>
     <h2>{who_won(game.run)}</h2>
     <data_table.Table table={@table} label="Standings" cards={false} class="standings">
       view cell(standing, field) {
@@ -74,9 +82,19 @@ pub view MatchSummary() {
     </data_table.Table>
     <Journey run={game.run}/>
     <footer class="row">
-      <button class="primary" on.click={game.rematch()}>"Rematch"</button>
-      <button on.click={game.start_another_course()}>"Try a new course"</button>
+      <button class="primary" on.click={start_afresh(event)}>"Rematch"</button>
+      <button on.click={game.start_another_course(game.kept_moves)}>"Try a new course"</button>
       <button on.click={game.play_on()}>"Play on"</button>
     </footer>
   </section>
+}
+
+// A summary can cover the news, so it says this too.
+view NewsFromElsewhere() {
+  if game.went_on_elsewhere { <p class="elsewhere">{news_from_elsewhere}</p> }
+}
+
+// If the first half of a double click catches up, the second mustn't forget what that brought.
+fn start_afresh(click: PointerEvent) {
+  if click.click_count <= 1 { game.start_afresh() }
 }

@@ -54,8 +54,10 @@ fn start_over() {
     "What you've claimed so far still counts toward your best."
   }
 
+  // The page may catch up behind the question, and the answer isn't about those tosses.
+  asked_about = copy game.kept_moves
   if game.is_under_way and not await agrees_to_leave(detail) { return }
-  game.start_another_course()
+  game.start_another_course(asked_about)
 }
 
 fn change_company() {

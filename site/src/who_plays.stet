@@ -6,11 +6,31 @@ import ./lineup {
   Color, Friend, fewest_players, line_up, most_players, name_for_seat, objection_to,
 }
 import ./run { Run }
-import ./wording { meters }
+import ./wording { meters, news_from_elsewhere }
 
 pub view WhoPlays() {
   var kept_match = kept.resume(:shared(game.course_number))
   var is_replacing = false
+  var went_on_elsewhere = false
+
+  // Returns whether the kept match has changed. If so, the question is now about it as it stands.
+  fn catch_up() -> Bool {
+    slot = kept.Slot.shared(game.course_number)
+    @kept_match = kept.unseen(slot, @kept_match.map(it => it.moves())) else return false
+    @is_replacing = false
+    @went_on_elsewhere = true
+    true
+  }
+
+  fn continue_match() {
+    _ = catch_up()
+    game.open(@kept_match else panic("only a kept match is offered"))
+  }
+
+  // If the first half of a double click asks again, the second isn't an answer.
+  fn replace_match(click: PointerEvent) {
+    if click.click_count <= 1 and not catch_up() { @is_replacing = true }
+  }
 
   <dialog.Dialog
     class="who-plays"
@@ -20,22 +40,24 @@ pub view WhoPlays() {
     if @kept_match is some(attempt) and not @is_replacing {
       <KeptMatch
         run={attempt.run}
-        on.resume={game.open(attempt)}
-        on.replace={@is_replacing = true}
+        went_on_elsewhere={@went_on_elsewhere}
+        on.resume={continue_match()}
+        on.replace={replace_match(value)}
       />
     } else {
-      <Names on.start={game.start_match(value, replacing: @kept_match)}/>
+      <Names on.start={if not catch_up() { game.start_match(value, replacing: @kept_match) }}/>
     }
   </dialog.Dialog>
 }
 
-view KeptMatch(run: Run, on.resume, on.replace) {
+view KeptMatch(run: Run, went_on_elsewhere: Bool, on.resume, on.replace: PointerEvent) {
   <div class="stack">
     <h2>"Course {game.course_number} has a {if run.is_over() { "finished " } else { "" }}match"</h2>
+    if went_on_elsewhere { <p role="alert">{news_from_elsewhere}</p> }
     <p>{run.players.map(it => "{it.friend.name} has {meters(it.score())}.").join(" ")}</p>
     <footer class="row">
       <button class="primary" autofocus on.click={on.resume()}>"Continue it"</button>
-      <button on.click={on.replace()}>"Replace it"</button>
+      <button on.click={on.replace(event)}>"Replace it"</button>
       <button on.click={game.stop_choosing_players()}>"Cancel"</button>
     </footer>
   </div>

@@ -13,6 +13,8 @@ pub fn meters(centimeters: Int) -> Text {
 
 expect [0, 7, 1205].map(meters) == ["0.00 m", "0.07 m", "12.05 m"]
 
+pub const news_from_elsewhere = "The game went on elsewhere."
+
 const invitation = Verdict {
   tone: :plain,
   headline: "Toss a marker into a square",
