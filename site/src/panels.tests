@@ -3,10 +3,11 @@ import ./camera { Camera }
 import ./grid { Point }
 import ./matches { a, m, match_after, p, shared_detour }
 import ./player {
-  SteadyStart, announcement, enter_names, kept_text, open_course_7, resume_course_7, resume_match,
-  toss_beanbag,
+  SteadyStart, announcement, enter_names, kept_match_text, kept_text, open_course_7,
+  resume_course_7, resume_match, toss_beanbag,
 }
-import ./playtest { long_match }
+import ./playtest { long_match, run_with_detour, thrown_away }
+import ./run { Run }
 import ./sway { Sway }
 
 with test_tabs, Sway = SteadyStart {}
@@ -173,4 +174,51 @@ test "the shortest solo run's distance and buttons are in sight without scrollin
   for i, part in parts {
     expect is_inside(part, summary) and not parts[..i].any(other => other.overlaps(part))
   }
+}
+
+// The page catches up with it, since the news of that makes a summary its tallest.
+fn show_summary_of(run: Run) -> BrowserTab {
+  tab = if run.is_match() { resume_match([a]) } else { resume_course_7([a]) }
+  if run.is_match() {
+    text = kept_match_text(run.tossed(), names: long_names, played_on_after: run.played_on_after)
+    tab.store(:local, "match/7", text)
+  } else {
+    tab.store(:local, "run/7", kept_text(run.tossed()))
+  }
+
+  tab.press("space")
+  wait_for_summary(tab, 1280)
+  tab
+}
+
+test "every summary shows its result and its buttons in any window, and scrolls to the rest" {
+  set_time_limit(300s)
+  tab = show_summary_of(match each((false, false), (false, true), (true, false), (true, true)) {
+    (false, false) => thrown_away(Run(7))
+    (false, true) => thrown_away(run_with_detour(160))
+    (true, false) => match_after(List.filled(12, m), names: long_names)
+    (true, true) => long_match(long_names, 7)
+  })
+
+  for (width, height) in windows() {
+    tab.resize(width, height)
+    summary = tab.bounding_box(css(".summary"))
+    expect summary.y + summary.height <= F64(height)
+    expect not tab.overflows_horizontally(css(".summary"))
+    parts = tab.bounding_boxes(css(".summary :is(.elsewhere, h2, .total, footer)"))
+    for i, part in parts {
+      expect is_inside(part, summary) and not parts[..i].any(other => other.overlaps(part))
+    }
+
+    expect tab.bounding_boxes(css(".summary button")).all(button => is_inside(button, summary))
+  }
+
+  // At the end of the scroll, nothing is left behind the buttons or below them.
+  tab.resize(568, 300)
+  tab.scroll_by(css(".summary"), 0.0, 9000.0)
+  expect becomes_true(60s, () => {
+    footer = tab.bounding_box(css(".summary footer"))
+    tab.bounding_boxes(css(".journey svg, .summary :is(dl, small, table)"))
+      .all(part => part.y + part.height <= footer.y + 1.0)
+  })
 }

@@ -104,10 +104,19 @@ pub fn long_match(names: [Text], times: Int) -> Run {
       could_toss(it, child, 0) and run.preview(it) is :reached(_) and leaves_a_way(run, it)
     })
 
-    far = within_range(:cap, child, Point { x: 2760, y: Int.max_value() })
-    _ = run.play(marker else launch(:cap, child, far, 0).marker)
+    _ = run.play(marker else wild_toss(child))
   }
 
+  run
+}
+
+fn wild_toss(child: Cell) -> Marker {
+  launch(:cap, child, within_range(:cap, child, Point { x: 2760, y: Int.max_value() }), 0).marker
+}
+
+// The same run, with wild tosses until it ends.
+pub fn thrown_away(take run: Run) -> Run {
+  while not run.is_over() { _ = run.play(wild_toss(run.player().child)) }
   run
 }
 
