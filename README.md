@@ -25,6 +25,7 @@ SPEC.md leaves these open, and this is how the page settles them.
 - **The route preview** is for the middle of the lit cell, so it holds still as she sways. A marker that crosses that cell's edge can be reached though it said "No route", or be a miss though it showed one. It has a spot on each square that she'd land on, and an arch for a leap.
 - **While she waits** in front of a marker, she fades, so that it and the lines around it show.
 - **Her sway** begins each turn, the first included, at a point that can't be foreseen. So tossing at once is no steadier than tossing blindly later.
+- **A summary's buttons stay in sight,** alone or in a match, and the rest scrolls if it has to. The distance, or who won, shows without scrolling.
 - **A run outlasts the page,** as below.
 
 ### Kept runs
@@ -76,7 +77,7 @@ A match's summary offers "Play on", any number of times. A solo run's doesn't.
 - **If a marker has landed on a child's square since she went in,** she can't stand there, and the marker stays. So she comes back out on the last square that she hopped on that's still free, and is no farther along the course. No toss can touch the starting square, so there always is one. She keeps her score and her ground.
 - No score, marker or square changes, and each arm is as tired as it was.
 - The first player in the order tosses first, and the view is on her child at once. The news says that the match plays on, in place of the last verdict, until the next toss.
-- The summary's scores and its map are of the whole match. Its three buttons stay in sight, and the rest scrolls if it has to.
+- The summary's scores and its map are of the whole match.
 
 ### Kept matches
 

@@ -1,14 +1,18 @@
 /* This leaves "Play with friends" or "Play alone" showing above it. */
 .summary {
+  --edge: clamp(0.75rem, 3vmin, 2rem);
+
   position: absolute;
   inset: 3.5rem 0.5rem 0.5rem;
   display: grid;
+  grid-auto-rows: max-content;
+  grid-template-columns: minmax(0, 1fr);
   gap: 0.5rem;
   max-width: 44rem;
   height: fit-content;
   max-height: calc(100% - 4rem);
   margin: auto;
-  padding: clamp(1rem, 4vw, 2rem);
+  padding: var(--edge) var(--edge) 0;
   overflow: auto;
   outline: none;
   box-shadow: 0 0 0 100vmax #10112488;
@@ -18,22 +22,21 @@
 
 h2, p, dl, dd { margin: 0 }
 h2 { font-size: 1.5rem }
+small { margin-block: 0.5rem }
 dt, small { font-size: 0.8rem; color: var(--faint-chalk) }
 dl { display: grid; grid-template-columns: repeat(3, 1fr); gap: 0.5rem; align-items: end }
 dl div { display: block }
 dd { font: 700 1.3rem var(--font-heading) }
-footer { justify-content: center; margin-top: 1rem }
+
+/* The buttons stay in sight while the figures and a long map scroll behind them. */
+footer { position: sticky; bottom: 0; z-index: 2; justify-content: center; gap: 0.4rem; margin-top: -0.5rem; padding: 0.5rem 0 var(--edge); background: var(--slate) }
+footer button { padding-inline: clamp(0.55rem, 2.5vw, 1rem) }
 button:not(.primary) { background: #ffffff24 }
 
 .elsewhere { font-weight: 700; color: var(--notice) }
-.total { font: 700 clamp(2.6rem, 12vw, 4rem) / 1.1 var(--font-heading); color: var(--both-feet) }
+.total { font: 700 clamp(2.6rem, 12vmin, 4rem) / 1.1 var(--font-heading); color: var(--both-feet) }
 
-.of-match { grid-auto-rows: max-content; grid-template-columns: minmax(0, 1fr); padding: var(--edge) var(--edge) 0; --edge: clamp(0.75rem, 3vmin, 2rem) }
 .of-match h2 { font-size: clamp(1.1rem, 5vmin, 1.8rem); color: var(--both-feet); overflow-wrap: anywhere }
-
-/* The buttons stay in sight while the ranking and a long match's map scroll behind them. */
-.of-match footer { position: sticky; bottom: 0; z-index: 2; gap: 0.4rem; margin-top: -0.5rem; padding: 0.5rem 0 var(--edge); background: var(--slate) }
-.of-match footer button { padding-inline: clamp(0.55rem, 2.5vw, 1rem) }
 
 .standings, .standings :global(:is(div, table, thead, tr, th, td)) { background: none }
 .standings :global(:is(th, td)) { height: auto; padding: 0.25rem 0.4rem }

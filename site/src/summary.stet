@@ -32,13 +32,13 @@ pub view Summary() {
       <div><dt>"Biggest claim"</dt><dd>{meters(@scores.max() else 0)}</dd></div>
       <div><dt>"Hops"</dt><dd>{game.run.tosses.sum(toss => toss.hops())}</dd></div>
     </dl>
+    <small>"Send this page's address to a friend, and they'll get the same course."</small>
     <footer class="row">
       <button class="primary" on.click={game.start_another_course(game.kept_moves)}>
         "Try a new course"
       </button>
       <button on.click={start_afresh(event)}>"Replay course {game.course_number}"</button>
     </footer>
-    <small>"Send this page's address to a friend, and they'll get the same course."</small>
   </section>
 }
 
