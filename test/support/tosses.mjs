@@ -1,0 +1,18 @@
+// Runs and matches on course 7, as the browser keeps them. site/src/player.tests has a map of it.
+export const beanbag = (x, y) => ({ kind: "beanbag", center: { x, y } });
+
+export const a = beanbag(750, 1750);
+export const b = beanbag(1250, 2250);
+export const c = beanbag(1750, 3250);
+export const m = beanbag(-260, 1750);
+export const p = beanbag(750, 1250);
+export const q = beanbag(2250, 1750);
+
+const colors = ["orange", "blue", "lime", "violet"];
+
+export const solo = (markers) => ({ markers });
+
+export const match = (markers, names = ["Ann", "Ben"]) => ({
+  players: names.map((name, seat) => ({ name, color: colors[seat] })),
+  markers,
+});
