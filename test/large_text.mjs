@@ -16,7 +16,7 @@ await withTab(async (tab) => {
   for (const [size, width, height] of [[24, 1280, 800], [20, 1024, 700], [24, 360, 640]]) {
     await tab.setTextSize(size);
     await tab.resize(width, height);
-    for (const fault of await tab.run(faultsOfPanels, 2)) faults.push(`${width} wide: ${fault}`);
+    for (const fault of await tab.run(faultsOfPanels)) faults.push(`${width} wide: ${fault}`);
   }
 
   assert.deepEqual(faults, []);

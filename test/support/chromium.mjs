@@ -93,6 +93,18 @@ class Tab {
     await this.run((...entry) => localStorage.setItem(...entry), kept.players ? "match/7" : "run/7", text);
   }
 
+  // Shows this run or match along with the news that the page has caught up with it.
+  async catchUpWith(kept) {
+    await this.resume({ ...kept, markers: [] });
+    await this.keep(kept);
+    await this.press(" ");
+  }
+
+  async click(selector) {
+    await this.run((it) => document.querySelector(it).click(), selector);
+    await this.settle();
+  }
+
   async press(key) {
     for (const type of ["keyDown", "keyUp"]) await this.send("Input.dispatchKeyEvent", { type, key });
     await this.settle();
@@ -107,7 +119,6 @@ class Tab {
   // This is the browser's own setting for the size of text.
   async setTextSize(pixels) {
     await this.send("Page.setFontSizes", { fontSizes: { standard: pixels } });
-    await this.settle();
   }
 }
 

@@ -8,6 +8,9 @@ export const m = beanbag(-260, 1750);
 export const p = beanbag(750, 1250);
 export const q = beanbag(2250, 1750);
 
+// No letter is wider than these.
+export const longNames = ["WWWWWWWWWWWW", "MMMMMMMMMMMM", "WMWMWMWMWMWM", "MWMWMWMWMWMW"];
+
 const colors = ["orange", "blue", "lime", "violet"];
 
 export const solo = (markers) => ({ markers });

@@ -1,0 +1,31 @@
+#!/usr/bin/env node
+// With their longest news and figures, the panels fit any window at any size of text.
+import assert from "node:assert/strict";
+import { withTab } from "./support/chromium.mjs";
+import { faultsOfPanels, textSizeOf } from "./support/layout.mjs";
+import { faultsInAnyWindow } from "./support/sweep.mjs";
+import { a, beanbag, longNames, m, match, p, q, solo } from "./support/tosses.mjs";
+
+// In each, the last toss has a long verdict and the way ahead is closed.
+const screens = [solo([a, q, q]), match([m, m, m, m, m, a, beanbag(2250, 1250), p, m], longNames)];
+
+await withTab(async (tab) => {
+  for (const screen of screens) {
+    await tab.catchUpWith(screen);
+    await tab.run(() => {
+      for (const score of document.querySelectorAll(".claimed dd, .best dd, .score")) {
+        score.textContent = "300.00 m";
+      }
+    });
+    assert.deepEqual(await faultsInAnyWindow(tab, faultsOfPanels), []);
+  }
+
+  // Where there's room, text is half as large again at 24 px as at 16.
+  await tab.resize(1920, 1080);
+  for (const selector of [".announcement p", ".name", ".score", ".pocket strong", ".company", ".legend"]) {
+    await tab.setTextSize(16);
+    const usualSize = await tab.run(textSizeOf, selector);
+    await tab.setTextSize(24);
+    assert.equal(((await tab.run(textSizeOf, selector)) / usualSize).toFixed(2), "1.50", selector);
+  }
+});
