@@ -26,6 +26,7 @@ SPEC.md leaves these open, and this is how the page settles them.
 - **While she waits** in front of a marker, she fades, so that it and the lines around it show.
 - **Her sway** begins each turn, the first included, at a point that can't be foreseen. So tossing at once is no steadier than tossing blindly later.
 - **A summary's buttons stay in sight,** alone or in a match, and the rest scrolls if it has to. The distance, or who won, shows without scrolling.
+- **Text follows the browser's setting** where there's room, and stays smaller where there isn't, though never under its size at 16 px. So on a small phone only "How to play" grows. Words that are drawn on the course keep their size.
 - **A run outlasts the page,** as below.
 
 ### Kept runs
@@ -46,7 +47,7 @@ No page replaces or forgets kept play that it hasn't shown. This holds for a sec
 
 - A page is behind if what's kept for its run or match isn't what it last kept or brought back.
 - It then catches up, showing what's kept as a reload would. It does so when it comes back into view, and at the latest when it's asked to toss, play on, replay or rematch. That request isn't carried out, and a double click on "Replay" or "Rematch" is one request.
-- Until the next toss in that run or match, the news says that the game went on elsewhere. So does a summary, since it can cover the news.
+- Until the next toss in that run or match, the news says that the game went on elsewhere. So does a summary, since it can cover the news. In a window under 360 px high, that takes the place of the verdict's detail.
 - Leaving for another course forgets only the page's own play. That doesn't include tosses that it caught up with while it was asking whether to leave.
 - If nothing is kept any more, or it's damaged, the page carries on, and its next toss keeps the whole run.
 - Tosses that couldn't be saved don't make a page behind, but are given up if it catches up.

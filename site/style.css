@@ -11,11 +11,21 @@
   --faint-chalk: #c6c9d8;
   --alarm: #ff8f85;
   --notice: #ffc48a;
-  --font-size: 16px;
+  --font-size: 1rem;
   --font-heading: "Chalkboard SE", ui-rounded, "Comic Sans MS", var(--font-sans);
 
+  /* The panels are measured in rems, and fit any window when that's 16px. So a rem follows the
+     browser's text size only up to --room, which is the most that each layout below can take. Here
+     a side is 15.5rem wide, the course is 87vh wide, and the left side is 35rem high. */
+  --room: min((100vw - 87vh) / 31, 100vh / 35, 100vw / 61);
+
+  font-size: min(1rem, max(16px, var(--room)));
   color-scheme: dark;
 }
+
+/* This is the browser's text size, for whatever has more room than the panels. */
+@property --chosen-size { syntax: "<length>"; inherits: true; initial-value: 16px }
+body { font-size: medium; --chosen-size: 1em }
 
 /* The street's colors at each hour of the day. */
 .noon {
@@ -82,6 +92,7 @@ main {
   position: fixed;
   inset: 0;
   overflow: hidden;
+  font-size: 1rem;
 }
 
 .scene {
@@ -124,11 +135,13 @@ main {
 .tone-bad { --tone: var(--alarm) }
 
 dialog, dialog::backdrop { pointer-events: auto }
-dialog { background: var(--slate) }
+dialog { background: var(--slate); font-size: var(--chosen-size) }
 
 @keyframes pop { from { opacity: 0; scale: 0.7 } }
 
 @media (width < 980px) or (height < 560px) {
+  :root { --room: min(100vw / 41, 100vh / 22.5) }
+
   .panels {
     inset: 0.5rem;
     grid-template:
@@ -150,6 +163,8 @@ dialog { background: var(--slate) }
 }
 
 @media (orientation: portrait) {
+  :root { --room: min(100vw / 22.5, 100vh / 40) }
+
   .panels {
     grid-template:
       "title company tools" auto

@@ -6,8 +6,14 @@ import { faultsOfPanels, textSizeOf } from "./support/layout.mjs";
 import { faultsInAnyWindow } from "./support/sweep.mjs";
 import { a, beanbag, longNames, m, match, p, q, solo } from "./support/tosses.mjs";
 
-// In each, the last toss has a long verdict and the way ahead is closed.
-const screens = [solo([a, q, q]), match([m, m, m, m, m, a, beanbag(2250, 1250), p, m], longNames)];
+const screens = [
+  // In these two, the last toss has a long verdict and the way ahead is closed.
+  solo([a, q, q]),
+  match([m, m, m, m, m, a, beanbag(2250, 1250), p, m], longNames),
+  // In these, the child whose turn it is stands at the right-hand edge of lane 4.
+  match([a, q, m]),
+  match([m, m, m, q, m, m, m], longNames),
+];
 
 await withTab(async (tab) => {
   for (const screen of screens) {

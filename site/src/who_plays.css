@@ -1,3 +1,4 @@
+.who-plays { font-size: clamp(1rem, 4.4vmin, var(--chosen-size)) }
 h2, p, footer { margin: 0 }
 form { gap: 0.75rem }
 .names { display: grid; grid-template-columns: repeat(auto-fit, minmax(11rem, 1fr)); gap: 0.5rem }
@@ -9,5 +10,5 @@ footer button:not(.primary) { background: #ffffff24 }
   .who-plays { padding: 0.75rem 1rem }
   form { gap: 0.4rem }
   footer { padding: 0; border: 0 }
-  [role="alert"] { font-size: 0.85rem }
+  [role="alert"] { font-size: 0.85em }
 }

@@ -119,6 +119,15 @@ class Tab {
   // This is the browser's own setting for the size of text.
   async setTextSize(pixels) {
     await this.send("Page.setFontSizes", { fontSizes: { standard: pixels } });
+
+    // Chromium only restyles the root for this, unless the root's own size changes.
+    await this.run(() => {
+      for (const display of ["none", ""]) {
+        document.body.style.display = display;
+        document.body.getBoundingClientRect();
+      }
+      for (const animation of document.getAnimations()) animation.cancel();
+    });
   }
 }
 

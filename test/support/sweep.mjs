@@ -4,7 +4,7 @@
 const windows = [360, 568, 667, 844, 979, 980, 1280]
   .flatMap((width) => [300, 390, 559, 560, 640, 950, 1200].map((height) => [width, height]))
   .filter(([width, height]) => Math.max(width, height) >= 568)
-  .concat([[412, 915], [768, 1024], [1024, 700], [1280, 800], [1366, 650], [1920, 1080]]);
+  .concat([[412, 915], [768, 1024], [1024, 700], [1280, 800], [1366, 650], [1920, 1080], [1080, 1920]]);
 
 export async function faultsInAnyWindow(tab, findFaults) {
   const faults = [];
