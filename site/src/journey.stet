@@ -1,18 +1,14 @@
 // Draws a whole run from above, with the start on the left.
 import ./grid { Cell, Point, lane_count, square_size }
+import ./map_sheet { sheet_for }
 import ./marker_art { MarkerArt }
 import ./motion { own_spot }
 import ./run { Run }
 
-const fewest_rows = 24
 const margin = 650
 
-// A long run wraps onto several strips, as lines of text do.
 pub view Journey(run: Run) {
-  live last_marker_row = run.course.markers.map(marker => marker.center.cell().row).max() else 0
-  live rows = max(@last_marker_row + 2, fewest_rows)
-  live strips = (F64(@rows) / 36.0).sqrt().ceil().to_int_clamped()
-  live strip_length = @rows.ceil_div(@strips) * square_size
+  live sheet = sheet_for(run)
 
   <div
     class="journey"
@@ -25,9 +21,9 @@ pub view Journey(run: Run) {
       }
     }
   >
-    for strip in 0..@strips {
+    for strip in 0..@sheet.strips {
       height = lane_count * square_size + 2 * margin
-      <svg viewBox="{strip * @strip_length} {-margin} {@strip_length} {height}">
+      <svg viewBox="{strip * @sheet.strip_length} {-margin} {@sheet.strip_length} {height}">
         <Plan run={run}/>
       </svg>
     }

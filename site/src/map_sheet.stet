@@ -1,0 +1,29 @@
+// How much of the course a summary's map takes in.
+import ./grid { square_size }
+import ./run { Run }
+
+const fewest_rows = 24
+
+// A long run wraps onto several strips, as lines of text do. Their length is in millimeters.
+pub data Sheet { strips: Int, strip_length: Int }
+
+pub fn sheet_for(run: Run) -> Sheet {
+  spec end = result.strips * result.strip_length
+
+  // It has the whole of every square that a child has hopped on, and of the one that she's on now.
+  claim every player in run.players {
+    every step in player.trail() { (step.cell.row + 1) * square_size <= end }
+  }
+
+  claim every player in run.players { (player.child.row + 1) * square_size <= end }
+
+  // It has every marker that stayed, with a square's length beyond it to draw it in.
+  claim every toss in run.tosses {
+    if toss.stays() { toss.marker.center.y + square_size <= end }
+  }
+
+  last_marker_row = run.course.markers.map(marker => marker.center.cell().row).max() else 0
+  rows = max(last_marker_row + 2, fewest_rows)
+  strips = (F64(rows) / 36.0).sqrt().ceil().to_int_clamped()
+  Sheet { strips, strip_length: rows.ceil_div(strips) * square_size }
+}
