@@ -26,6 +26,7 @@ SPEC.md leaves these open, and this is how the page settles them.
 - **While she waits** in front of a marker, she fades, so that it and the lines around it show.
 - **Her sway** begins each turn, the first included, at a point that can't be foreseen. So tossing at once is no steadier than tossing blindly later.
 - **A summary's buttons stay in sight,** alone or in a match, and the rest scrolls if it has to. The distance, or who won, shows without scrolling.
+- **A summary's map** shows each whole trail, each child's dot in a match, and every marker that stayed. A long one wraps onto several strips.
 - **Text follows the browser's setting** where there's room, and stays smaller where there isn't, though never under its size at 16 px. So on a small phone only "How to play" grows. Words that are drawn on the course keep their size.
 - **A run outlasts the page,** as below.
 

@@ -1,5 +1,6 @@
 // How much of the course a summary's map takes in.
 import ./grid { square_size }
+import ./players { Player }
 import ./run { Run }
 
 const fewest_rows = 24
@@ -23,7 +24,15 @@ pub fn sheet_for(run: Run) -> Sheet {
   }
 
   last_marker_row = run.course.markers.map(marker => marker.center.cell().row).max() else 0
-  rows = max(last_marker_row + 2, fewest_rows)
+  last_hop_row = run.players.map(player => farthest_row_of(player)).max() else 0
+  rows = max(max(last_marker_row, last_hop_row) + 2, fewest_rows)
   strips = (F64(rows) / 36.0).sqrt().ceil().to_int_clamped()
   Sheet { strips, strip_length: rows.ceil_div(strips) * square_size }
+}
+
+// A route can pass its marker, and then end there or double back.
+fn farthest_row_of(player: Player) -> Int {
+  claim result >= player.child.row and every step in player.trail() { result >= step.cell.row }
+
+  max(player.trail().map(step => step.cell.row).max() else 0, player.child.row)
 }
