@@ -116,6 +116,34 @@ class Tab {
     await this.settle();
   }
 
+  // A theme is "usual", or else "dark" or "light" with forced colors.
+  async setTheme(theme) {
+    const features = [
+      { name: "forced-colors", value: theme === "usual" ? "none" : "active" },
+      { name: "prefers-color-scheme", value: theme === "light" ? "light" : "dark" },
+    ];
+    await this.send("Emulation.setEmulatedMedia", { features });
+    await this.settle();
+  }
+
+  // What's on the screen where this element is, as rows of [red, green, blue].
+  async picture(selector) {
+    await this.settle();
+    const { data } = await this.send("Page.captureScreenshot", { optimizeForSpeed: true });
+    return this.run(async (selector, png) => {
+      const bytes = Uint8Array.from(atob(png), (it) => it.charCodeAt(0));
+      const box = document.querySelector(selector).getBoundingClientRect();
+      const [x, y, width, height] = [box.x, box.y, box.width, box.height].map(Math.round);
+      const canvas = new OffscreenCanvas(width, height).getContext("2d");
+      canvas.drawImage(await createImageBitmap(new Blob([bytes])), -x, -y);
+      const { data } = canvas.getImageData(0, 0, width, height);
+      const pixel = (i) => [...data.slice(4 * i, 4 * i + 3)];
+      return Array.from({ length: height }, (_, row) =>
+        Array.from({ length: width }, (_, column) => pixel(row * width + column)),
+      );
+    }, selector, data);
+  }
+
   // This is the browser's own setting for the size of text.
   async setTextSize(pixels) {
     await this.send("Page.setFontSizes", { fontSizes: { standard: pixels } });
