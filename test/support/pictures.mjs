@@ -9,6 +9,12 @@ export function difference(one, other) {
   return pairs.filter(([a, b]) => Math.abs(lightness(a) - lightness(b)) > 0.25).length / pairs.length;
 }
 
+// How far its lightest pixel is from its darkest, from 0 to 1.
+export function contrastIn(picture) {
+  const values = picture.flat().map(lightness);
+  return Math.max(...values) - Math.min(...values);
+}
+
 // How many pixels have this color, which is written as in CSS.
 export function countOf(color, picture) {
   const wanted = color.match(/\w\w/g).map((hex) => parseInt(hex, 16));
