@@ -13,3 +13,8 @@ h2 { outline: none }
 @media (width < 980px) or (height < 560px) or (orientation: portrait) {
   .legend { display: none }
 }
+
+/* Chalk needs a dark ground, whatever the theme. */
+@media (forced-colors: active) {
+  .example :global(svg) { forced-color-adjust: none; background: var(--slate) }
+}

@@ -9,3 +9,8 @@ polyline { fill: none; stroke: white; stroke-width: 80; stroke-linecap: round; s
 .missed { fill: none; stroke: var(--alarm); stroke-width: 18 }
 .trail polyline { stroke: var(--paint) }
 .trail circle { fill: var(--paint); stroke: var(--slate); stroke-width: 30 }
+
+/* Chalk needs a dark ground, whatever the theme. */
+@media (forced-colors: active) {
+  svg { forced-color-adjust: none; background: var(--slate) }
+}

@@ -13,8 +13,8 @@ dd { display: flex; align-items: center; gap: 0.2rem; min-height: 1.5rem; margin
 .claimed { grid-column: 1 / -1 }
 .claimed dd { font: 700 2.3rem / 1.1 var(--font-heading); color: var(--both-feet) }
 
-.miss { display: grid; place-items: center; width: var(--miss-size, 1.4rem); height: var(--miss-size, 1.4rem); border-radius: 50%; background: #ffffff1c; color: #ffffff40 }
-.miss.used { background: #e5393b; color: white; animation: pop 0.4s }
+.miss { display: grid; place-items: center; width: var(--miss-size, 1.4rem); height: var(--miss-size, 1.4rem); border: 1.5px solid color-mix(in srgb, currentColor 55%, transparent); border-radius: 50% }
+.miss.used { border: 0; background: #e5393b; color: white; animation: pop 0.4s }
 
 progress { width: 100%; min-width: 2.5rem; background: #ffffff1c; contain: inline-size }
 .best dd { font-size: 0.9rem }
@@ -78,4 +78,12 @@ progress { width: 100%; min-width: 2.5rem; background: #ffffff1c; contain: inlin
 
   /* The verdict's detail makes way for the news that the game went on elsewhere. */
   .announcement b ~ span { display: none }
+}
+
+/* Forced colors would replace the backgrounds that these are shown by. */
+@media (forced-colors: active) {
+  .miss.used, .pocket button[aria-pressed="true"] { forced-color-adjust: none; background: CanvasText; color: Canvas }
+  progress { forced-color-adjust: none; border: 1px solid CanvasText; background: Canvas }
+  progress::-webkit-progress-value { background: CanvasText }
+  progress::-moz-progress-bar { background: CanvasText }
 }

@@ -35,7 +35,11 @@ pub view Scoreboard() {
 pub view Misses(count: Int) {
   <span class="sr-only">"{count} of {misses_allowed}"</span>
   for i in 0..misses_allowed {
-    <span class="miss" class.used={i < count}><Icon name={icons.x}/></span>
+    if i < count {
+      <span class="miss used"><Icon name={icons.x}/></span>
+    } else {
+      <span class="miss"></span>
+    }
   }
 }
 

@@ -15,7 +15,6 @@ li {
 }
 
 li[aria-current="true"] { background: #fffaf0; color: var(--slate) }
-li[aria-current="true"] :global(.miss:not(.used)) { background: #2628381c; color: #26283850 }
 li :global(svg) { width: 80%; height: 80% }
 
 .name { grid-column: 1 / -1; font-size: 0.9rem; overflow-wrap: anywhere }
@@ -32,4 +31,11 @@ li :global(svg) { width: 80%; height: 80% }
 
 @media (orientation: portrait) {
   .players { grid-template-columns: 1fr 1fr; justify-self: center; width: min(100%, 27rem) }
+}
+
+/* A player's own color stays, and all else is in the theme's. */
+@media (forced-colors: active) {
+  li { forced-color-adjust: none; color: CanvasText }
+  li[aria-current="true"] { background: CanvasText; color: Canvas }
+  li[aria-current="true"] :global(.miss.used) { background: Canvas; color: CanvasText }
 }

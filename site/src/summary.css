@@ -48,3 +48,9 @@ button:not(.primary) { background: #ffffff24 }
 @media (width >= 980px) and (height >= 560px) and (orientation: landscape) {
   .summary { max-width: min(44rem, 100vw - 26rem) }
 }
+
+/* Forced colors take away the shadow that sets it apart from the panels behind it. */
+@media (forced-colors: active) {
+  .summary { outline: 2px solid }
+  .player { forced-color-adjust: none; color: CanvasText }
+}

@@ -12,3 +12,8 @@ footer button:not(.primary) { background: #ffffff24 }
   footer { padding: 0; border: 0 }
   [role="alert"] { font-size: 0.85em }
 }
+
+@media (forced-colors: active) {
+  input { forced-color-adjust: none; border-color: FieldText FieldText FieldText var(--paint); outline-color: Highlight; background: Field; color: FieldText }
+  input::placeholder { color: GrayText }
+}

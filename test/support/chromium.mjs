@@ -129,19 +129,22 @@ class Tab {
   // What's on the screen where this element is, as rows of [red, green, blue].
   async picture(selector) {
     await this.settle();
-    const { data } = await this.send("Page.captureScreenshot", { optimizeForSpeed: true });
-    return this.run(async (selector, png) => {
-      const bytes = Uint8Array.from(atob(png), (it) => it.charCodeAt(0));
+    const [x, y, width, height] = await this.run((selector) => {
       const box = document.querySelector(selector).getBoundingClientRect();
-      const [x, y, width, height] = [box.x, box.y, box.width, box.height].map(Math.round);
+      return [box.x, box.y, box.width, box.height].map(Math.round);
+    }, selector);
+    const clip = { x, y, width, height, scale: 1 };
+    const { data } = await this.send("Page.captureScreenshot", { clip, optimizeForSpeed: true });
+    return this.run(async (png, width, height) => {
+      const bytes = Uint8Array.from(atob(png), (it) => it.charCodeAt(0));
       const canvas = new OffscreenCanvas(width, height).getContext("2d");
-      canvas.drawImage(await createImageBitmap(new Blob([bytes])), -x, -y);
+      canvas.drawImage(await createImageBitmap(new Blob([bytes])), 0, 0);
       const { data } = canvas.getImageData(0, 0, width, height);
       const pixel = (i) => [...data.slice(4 * i, 4 * i + 3)];
       return Array.from({ length: height }, (_, row) =>
         Array.from({ length: width }, (_, column) => pixel(row * width + column)),
       );
-    }, selector, data);
+    }, data, width, height);
   }
 
   // This is the browser's own setting for the size of text.
