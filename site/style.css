@@ -135,7 +135,7 @@ main {
 .tone-bad { --tone: var(--alarm) }
 
 dialog, dialog::backdrop { pointer-events: auto }
-dialog { background: var(--slate); font-size: var(--chosen-size) }
+dialog { background: var(--slate); font-size: clamp(1rem, 4.4vmin, var(--chosen-size)) }
 
 @keyframes pop { from { opacity: 0; scale: 0.7 } }
 

@@ -18,11 +18,17 @@ await withTab(async (tab) => {
   await tab.click("dialog[open] button:nth-child(2)");
   assert.deepEqual(await faultsInAnyWindow(tab, faultsOfDialog), []);
 
-  // A dialog scrolls, so its text has room to grow even on a phone.
+  await tab.resume(match([m]));
+  await tab.click("[aria-label='New course']");
+  assert.deepEqual(await faultsInAnyWindow(tab, faultsOfDialog), []);
+
   await tab.resume(solo([]));
   await tab.click("[aria-label='How to play']");
+  await tab.click(".help summary");
+  assert.deepEqual(await faultsInAnyWindow(tab, faultsOfDialog), []);
+
+  // That one is meant to scroll, so its text has room to grow even on a phone.
   await tab.resize(360, 640);
   await tab.setTextSize(24);
-  assert.equal(await tab.run(textSizeOf, "dialog[open] p"), 24);
-  assert.deepEqual(await tab.run(faultsOfDialog), []);
+  assert.equal(await tab.run(textSizeOf, ".help p"), 24);
 });

@@ -8,7 +8,8 @@ h2 { outline: none }
 .legend { grid-area: legend; display: grid; gap: 0.6rem; align-self: end; font-size: 0.8rem; line-height: 1.25 }
 .legend p { padding-top: 0.6rem; border-top: 1px solid #ffffff26; color: var(--faint-chalk) }
 
-.help { display: grid; gap: 0.9rem }
+/* This is meant to scroll, so its text has room in any window. */
+.help { display: grid; gap: 0.9rem; font-size: var(--chosen-size) }
 
 @media (width < 980px) or (height < 560px) or (orientation: portrait) {
   .legend { display: none }

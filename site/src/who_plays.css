@@ -1,4 +1,3 @@
-.who-plays { font-size: clamp(1rem, 4.4vmin, var(--chosen-size)) }
 h2, p, footer { margin: 0 }
 form { gap: 0.75rem }
 .names { display: grid; grid-template-columns: repeat(auto-fit, minmax(11rem, 1fr)); gap: 0.5rem }
