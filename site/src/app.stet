@@ -30,7 +30,12 @@ view Page() {
       <Legend/>
     </div>
     if game.has_ended {
-      if game.is_match { <MatchSummary/> } else { <Summary/> }
+      // The key starts it afresh if the page catches up with another ending.
+      if game.is_match {
+        <MatchSummary key={game.kept_moves}/>
+      } else {
+        <Summary key={game.kept_moves}/>
+      }
     }
     if game.is_choosing_players { <WhoPlays/> }
     <dialog.ConfirmDialog/>

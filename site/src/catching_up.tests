@@ -157,6 +157,18 @@ test "a double click on Replay catches up, and doesn't forget the run that it br
   expect tab.stored(:local, "run/7") == kept_text([a, n, n, n])
 }
 
+test "a summary that catches up with another starts from its top, as after a reload" {
+  set_time_limit(120s)
+  tab = resume_course_7([m, m, m])
+  tab.resize(568, 300)
+  expect becomes_true(60s, () => tab.bounding_box(css(".summary")).width >= 552.0)
+  tab.scroll_by(css(".summary"), 0.0, 9000.0)
+  expect becomes_true(60s, () => tab.bounding_box(css(".total")).y < 0.0)
+  tab.store(:local, "run/7", kept_text([a, n, n, n]))
+  tab.click("Replay course 7")
+  expect tab.bounding_box(css(".elsewhere")).y > tab.bounding_box(css(".summary")).y
+}
+
 test "Leave it doesn't forget tosses that the page caught up with behind the question" {
   tab = resume_course_7([a])
   tab.click("New course")
