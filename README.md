@@ -6,10 +6,11 @@ Point and click to toss, or drag a finger and lift it. On a keyboard, the arrows
 
 It's a web page of HTML and SVG, written in Stet. Stet's pages are experimental, and this one has only been tried in Chromium.
 
-    stet run --watch    # serves the page, and needs Node 22.15 or later
-    stet test           # runs the tests, some of them in Chromium
-    stet prove          # proves the claims
-    stet release        # writes the site to site/dist
+    stet run --watch     # serves the page, and needs Node 22.15 or later
+    stet test            # runs the tests, some of them in Chromium
+    stet test --scripts  # also tries the built site with Back, larger text and forced colors
+    stet prove           # proves the claims
+    stet release         # writes the site to site/dist
 
 ## The rules
 
@@ -95,7 +96,7 @@ A match's summary offers "Play on", any number of times. A solo run's doesn't.
 
 ## What's proved
 
-These hold for every course and every toss, alone or in a match. They're proved of the rules, and what the page draws or stores is only tested. "She" is the player who tosses, and her misses are those since the match last played on. Positions are whole millimeters, and a marker is a disc.
+These hold for every course and every toss, alone or in a match. They're proved of the rules, and what the page draws is only tested. "She" is the player who tosses, and her misses are those since the match last played on. Positions are whole millimeters, and a marker is a disc.
 
 **Her route**
 
@@ -145,19 +146,27 @@ A run is kept as a record of its course, its players, the markers that they toss
 - A record is refused if it plays on anywhere but at a match's end, or has a toss after the end without playing on.
 - It's also refused if a marker is on her own square, off the sidewalk, or where no toss within her range could stop. How much her sway adds to that range is only tested.
 
+**Replacing and forgetting what's kept**
+
+- Saving first reads what's kept. It writes only if that's missing, can't be brought back, or has just the players, tosses and playing on that the page says it has seen.
+- Forgetting erases a run or a match only if it's just what the page says it has seen.
+- That the page says so truthfully, and catches up, is only tested.
+
+**A summary's map** is long enough for every square that a child has hopped on or stands on, and for every marker that stayed. Its width, and drawing those on it, are only tested.
+
 **The rules always finish.** Starting a run, bringing one back, finding where she can hop, judging a toss, playing it and playing on never loop forever or panic, unless memory runs out. They can be slow, as below.
 
-The main claims are in run.stet, players.stet, route.stet, flight.stet, replay.stet, horizon.stet and wording.stet. The terms that they use are defined in grid.stet, marker.stet, course.stet, route.stet and chalker.stet.
+The main claims are in run.stet, players.stet, route.stet, flight.stet, replay.stet, kept.stet, map_sheet.stet, horizon.stet and wording.stet. The terms that they use are defined in grid.stet, marker.stet, course.stet, route.stet and chalker.stet.
 
 ### Where the proofs stop
 
 - No claim says what the page draws, or that it hands the rules the right aim.
-- No claim covers writing a run's record to the browser, reading it back, or choosing which run to open or forget. Nor does one say that a run kept by an earlier version of the page comes back the same.
+- No claim covers what's written to the browser for a run, reading it back, dropping a damaged one, or choosing which run to open or forget. Nor does one say that a run kept by an earlier version of the page comes back the same.
 - No claim covers names, the best score, or that a match has two to four players.
 - No claim says that she ever gets a detour, that one helps, or that the news of the way ahead is right.
-- The code for aiming, flight, the horizon, the verdict, the news, the animation and the views isn't proved never to panic. What's claimed of it holds whenever it doesn't.
+- The code for aiming, flight, the horizon, the verdict, the news, storage, the map, the animation and the views isn't proved never to panic. What's claimed of it holds whenever it doesn't.
 - The horizon is covered where a turn starts and where it stops. If a route went far past its marker and doubled back, the player could glimpse the course's end on the way.
-- No claim says how long anything takes. Turns get slower as the course grows, and so does opening a kept run, above all one with many misses. These times to open one were measured by hand, in Chromium on a desktop machine, and vary with how it was played.
+- No claim says how long anything takes. Turns get slower as the course grows, and so does opening a kept run or catching up with one, above all one with many misses. These times to open one were measured by hand, in Chromium on a desktop machine, and vary with how it was played.
 
 | What's kept | Time to open |
 |-|-|
@@ -171,7 +180,7 @@ The main claims are in run.stet, players.stet, route.stet, flight.stet, replay.s
 
 ## What's only tested
 
-- That the page shows what those rules decide: the squares, their fading, the route preview, the verdict, the score and the summary. These tests all use the start of course 7.
+- That the page shows what those rules decide: the squares, their fading, the route preview, the verdict, the score and the summary. Nearly all of these tests use the start of course 7.
 - That the chalk and all three markers are drawn within 2 mm of where they're judged, in a desktop's window and a phone's, after the camera has moved. The chalk and a beanbag are also measured while it moves.
 - Her feet at every frame of several turns, with each foot, a leap over a marker, a miss and a detour.
 - That her route has the fewest hops.
@@ -180,6 +189,7 @@ The main claims are in run.stet, players.stet, route.stet, flight.stet, replay.s
 - That no miss would have been reachable if more of the course had been drawn.
 - A run of over 160 tosses and 300 m, with its detour and its end, played without the page. The page brings it back just after the detour.
 - The rules for kept runs, with reloads during a turn, two tabs, damaged runs and full storage. Picking a kept course at random isn't tested.
+- The rules for a page that's behind, with two pages taking random steps against a model of them, and with Back in Chromium's own back/forward cache.
 - That a toss made at once strays as much as a later one, however the turn began. Most other page tests start her sway from nothing, so that they can land an exact toss.
 - That a leap's arch clears the middle of the space between, that she fades in front of a marker, and that the ring is on top. Their colors were only judged from pictures.
 - Whole matches, toss by toss, against a slow referee that's written from the rules' words. Each plays on twice.
@@ -189,19 +199,22 @@ The main claims are in run.stet, players.stet, route.stet, flight.stet, replay.s
 - That up to four children on one square don't overlap in head or dress, and that a waiting one is under the markers and the ring.
 - The rules for kept matches, and that a match never counts toward the best. Skipping a course that has a kept match is tested without the page.
 - Each marker's range, skid and sway, the controls and the best score.
-- That no panel is cut off, or covers her row or one that she can aim at, in 45 windows from 568 by 300 and 360 by 640 up. That includes a match of four with names of 12 wide letters, and a score of over 100 m. A match's three buttons are checked in a desktop's window and a phone's, upright and on its side.
+- That no panel is cut off, or covers her row or one that she can aim at, in 45 windows from 568 by 300 and 360 by 640 up. That includes a match of four with names of 12 wide letters, and a score of over 100 m. In the same windows, every summary shows its result and its buttons, after a run of over 300 m too.
+- That the panels, the dialogs and the shortest summaries still fit with the browser's text at 18, 20 and 24 px, in those windows and seven more, and that text grows in a large one.
+- That a map has a trail that passes its marker, and markers at both verges and along a run of over 300 m.
+- From pictures, that the misses, the arm's bar, the turn, the players' colors, the picked marker and a map's trail show in the usual theme, and with dark or light forced colors. Those were emulated, and no real high-contrast theme was tried.
 
 A test plays a turn with the sound on, but nothing checks how it sounds.
 
 ## The code
 
-It's all in site/src.
+It's all in site/src. The scripts in test/ drive Chromium themselves, since Stet's page tests can't set the browser's text size, force its colors or use its back/forward cache.
 
 | Part | Files |
 |-|-|
 | The rules, which have no vars or views | grid, marker, course, route, chalker, detour, flight, lineup, players, run, replay |
 | Only claims and lemmas | horizon, proofs/chalker, proofs/flight |
-| Other plain functions | camera, motion, wording |
+| Other plain functions | camera, motion, map_sheet, wording |
 | State and input | game, hand, sway, keys, kept, best, sound, frames |
 | The picture | scene, sky, street, ground, squares, guides, marker_art, child |
 | The panels | app, title, panels, scores, toolbar, who_plays, help, summary, journey |
