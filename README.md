@@ -28,7 +28,7 @@ SPEC.md leaves these open, and this is how the page settles them.
 - **Her sway** begins each turn, the first included, at a point that can't be foreseen. So tossing at once is no steadier than tossing blindly later.
 - **A summary's buttons stay in sight,** alone or in a match, and the rest scrolls if it has to. The distance, or who won, shows without scrolling.
 - **A summary's map** shows each whole trail, each child's dot in a match, and every marker that stayed. A long one wraps onto several strips.
-- **Text follows the browser's setting** where there's room, and stays smaller where there isn't, though never under its size at 16 px. So on a small phone only "How to play" grows. Words that are drawn on the course keep their size.
+- **Text follows the browser's setting** where there's room. Where there isn't, it stays smaller, but is never shrunk below what a setting of 16 px gives. So on a small phone only "How to play" grows. Words that are drawn on the course keep their size.
 - **A used miss is a disc with a cross, and an unused one is an empty ring.** With forced colors, the panels take the theme's, but each player keeps her own, and a map keeps its dark ground. Whose turn it is and the marker that's picked are shown in reverse.
 - **A run outlasts the page,** as below.
 
