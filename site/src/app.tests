@@ -1,10 +1,11 @@
 import test_tabs { BrowserTab, becomes_true, css, open_tab, wait }
-import ./player {
-  SteadyStart, aim_at, announcement, claimed, drawn_at, finish_turn, is_aiming, open_course_7,
-  resume_match, square, stands_on, toss_beanbag,
-}
 import ./run { Run }
 import ./sway { Sway }
+import ./testing/course_7 { three_names }
+import ./testing/page {
+  SteadyStart, aim_at, announcement, claimed, finish_turn, is_aiming, open_course_7, resume_match,
+  square, stands_on, toss_beanbag,
+}
 
 with test_tabs, Sway = SteadyStart {}
 
@@ -171,7 +172,7 @@ test "random clicks and keys break nothing" {
 
 test "random clicks and keys break nothing in a match" {
   set_time_limit(120s)
-  resume_match([], names: ["Ann", "Ben", "Cy"]).run_random_steps(60)
+  resume_match([], names: three_names).run_random_steps(60)
 }
 
 test "How to play explains a match" {

@@ -1,19 +1,15 @@
-// A page that's behind what's kept, on course 7. player.tests has a map of it.
+// A page that's behind what's kept, on course 7. testing/course_7.tests has a map of it.
 import test_tabs { BrowserTab, becomes_true, css, wait }
-import ./matches { a, m, n, q }
-import ./player {
+import ./sway { Sway }
+import ./testing/course_7 { a, b, both_go_in, c, m, n, q }
+import ./testing/page {
   SteadyStart, announcement, best_shown, claimed, enter_names, finish_turn, is_aiming,
   kept_match_text, kept_text, open_course_7, resume_course_7, resume_match, scoreboard, stands_on,
   take_turn, throw_to,
 }
-import ./playing_on { both_go_in }
-import ./sketch { at, beanbag_at }
-import ./sway { Sway }
+import ./testing/sketch { at, beanbag_at }
 
 with test_tabs, Sway = SteadyStart {}
-
-const b = beanbag_at(1250, 2250)
-const c = beanbag_at(1750, 3250)
 
 const went_on = "The game went on elsewhere."
 

@@ -1,13 +1,12 @@
 import test_tabs { BrowserTab, css, wait }
 import ./grid { Point }
-import ./guides { aim_past_a_beanbag }
-import ./player {
-  finish_turn, SteadyStart, aim_at, drawn_at, is_aiming, open_course_7, square, stands_on,
-  toss_beanbag,
-}
-import ./ruler { desktop, numbers_in, phone, ruler_at }
-import ./sketch { at }
 import ./sway { Sway }
+import ./testing/page {
+  SteadyStart, aim_at, aim_past_a_beanbag, drawn_at, finish_turn, is_aiming, open_course_7, square,
+  stands_on, toss_beanbag,
+}
+import ./testing/ruler { desktop, numbers_in, phone, ruler_at }
+import ./testing/sketch { at }
 
 with test_tabs, Sway = SteadyStart {}
 

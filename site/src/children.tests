@@ -1,14 +1,14 @@
 // How a match's children are drawn.
 import test_tabs { BrowserTab, css, wait }
-import ./matches { a, ann_goes_in, n, p, shared_detour }
-import ./player {
+import ./sway { Sway }
+import ./testing/course_7 { a, ann_goes_in, n, p, shared_detour }
+import ./testing/page {
   SteadyStart, aim_at, child_in, drawn_at, has_a_spot_on, kept_match_text, resume_match, square,
   take_turn, throw_to,
 }
-import ./playtest { lopsided_match }
-import ./ruler { desktop, numbers_in, phone, ruler_at }
-import ./sketch { at, beanbag_at }
-import ./sway { Sway }
+import ./testing/robots { lopsided_match }
+import ./testing/ruler { desktop, numbers_in, phone, ruler_at }
+import ./testing/sketch { at, beanbag_at }
 
 with test_tabs, Sway = SteadyStart {}
 

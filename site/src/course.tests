@@ -1,4 +1,4 @@
-import ./sketch { at, sketch, stone_at }
+import ./testing/sketch { at, sketch, stone_at }
 
 test "she can keep to one foot or use both, but can't swap feet in the air" {
   course = sketch(["LRB", ".L."])

@@ -1,5 +1,5 @@
 import random
-import ./sketch { Tile, at, sketch, tiled }
+import ./testing/sketch { Tile, at, sketch, tiled }
 
 test "an open course needs no detour" {
   expect plan_detour(sketch(["L", "L", "B"]), at(0, 0), 2).is_empty()

@@ -1,9 +1,9 @@
 import test_tabs { BrowserTab, css, open_tab, wait }
-import ./player {
+import ./sway { Sway }
+import ./testing/page {
   SteadyStart, aim_at, best_shown, claimed, finish_turn, is_aiming, open_course_7, stands_on,
   toss_beanbag,
 }
-import ./sway { Sway }
 
 with test_tabs, Sway = SteadyStart {}
 

@@ -1,17 +1,7 @@
-import test_tabs { BrowserTab, css }
-import ./player { aim_at, claimed, drawn_at, resume_course_7, square, stands_on }
-import ./ruler { Lens, Ruler, desktop, is_at, numbers_in, phone }
-import ./sketch { at, beanbag_at }
-
-// She stands just behind a beanbag, and aims at the square for both feet that's two beyond it.
-pub fn aim_past_a_beanbag(lens: Lens) -> BrowserTab {
-  tab = resume_course_7([beanbag_at(1750, 1750), beanbag_at(2250, 2900), beanbag_at(1750, 3250)])
-  tab.resize(lens.width, lens.height)
-  expect stands_on(tab, 3, 5) and claimed(tab) == "0.35 m"
-  tab.press("1")
-  aim_at(tab, 1740, 1450)
-  tab
-}
+import test_tabs { css }
+import ./testing/page { aim_past_a_beanbag, drawn_at, square }
+import ./testing/ruler { Ruler, desktop, is_at, numbers_in, phone }
+import ./testing/sketch { at }
 
 test "the preview jumps over a marked square, and lands only on the one beyond" with test_tabs {
   set_time_limit(120s)

@@ -1,9 +1,9 @@
 import test_tabs { becomes_true, css, wait }
-import ./player {
+import ./sway { Sway }
+import ./testing/page {
   SteadyStart, aim_at, drawn_at, finish_turn, first_camera, is_aiming, open_course_7,
   point_at_ground, square, stands_on,
 }
-import ./sway { Sway }
 
 with test_tabs, Sway = SteadyStart {}
 

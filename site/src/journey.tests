@@ -1,10 +1,9 @@
 import test_tabs { BrowserTab, css }
 import ./marker { Kind, Marker }
-import ./player { kept_match_text, kept_text, open_course_7, resume_course_7 }
-import ./playtest { run_with_detour, thrown_away }
-import ./ruler { numbers_in }
-import ./sketch { beanbag_at }
-import ./summary { results }
+import ./testing/page { kept_match_text, kept_text, open_course_7, results, resume_course_7 }
+import ./testing/robots { run_with_detour, thrown_away }
+import ./testing/ruler { numbers_in }
+import ./testing/sketch { beanbag_at }
 
 with test_tabs
 

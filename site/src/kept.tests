@@ -1,21 +1,15 @@
 import test_tabs { BrowserTab, css, wait }
-import ./player {
+import ./sway { Sway }
+import ./testing/course_7 { a, c, d, m, r, solo_detour }
+import ./testing/page {
   SteadyStart, aim_at, announcement, best_shown, claimed, finish_turn, is_aiming, kept_text,
   open_course_7, resume_course_7, square, stands_on, throw_to, toss_beanbag,
 }
-import ./playtest { run_with_detour }
-import ./sketch { at, beanbag_at }
-import ./sway { Sway }
+import ./testing/robots { run_with_detour }
+import ./testing/sketch { at, beanbag_at }
 import ./wording { meters }
 
 with test_tabs, Sway = SteadyStart {}
-
-// On course 7, A and B close both branches, C is a miss that earns a detour, and D is beyond that.
-const a = beanbag_at(750, 1750)
-const b = beanbag_at(2250, 2250)
-const c = beanbag_at(1750, 3250)
-const d = beanbag_at(1750, 2750)
-const miss = beanbag_at(-260, 1750)
 
 fn is_fresh(tab: BrowserTab) -> Bool {
   claimed(tab) == "0.00 m"
@@ -27,12 +21,12 @@ fn is_fresh(tab: BrowserTab) -> Bool {
 test "a reload brings a run back, detour and all, and it plays on" {
   set_time_limit(240s)
   tab = open_course_7()
-  for (from, marker) in [(at(2, 0), a), (at(1, 2), b), (at(4, 3), c)] {
+  for (from, marker) in [(at(2, 0), a), (at(1, 2), r), (at(4, 3), c)] {
     throw_to(tab, from, marker.center)
     finish_turn(tab)
   }
 
-  expect tab.stored(:local, "run/7") == kept_text([a, b, c])
+  expect tab.stored(:local, "run/7") == kept_text(solo_detour)
   tab.reload()
   expect tab.browser_messages().is_empty() and is_aiming(tab)
   expect claimed(tab) == "2.25 m" and tab.count(css(".miss.used")) == 1
@@ -66,7 +60,7 @@ test "a reload during a toss's flight shows that turn finished, and it counts to
   expect not is_aiming(tab) and best_shown(tab) == "0.00 m"
   tab.reload()
   expect stands_on(tab, 1, 2) and claimed(tab) == "1.75 m" and best_shown(tab) == "1.75 m"
-  throw_to(tab, at(1, 2), b.center)
+  throw_to(tab, at(1, 2), r.center)
   finish_turn(tab)
   throw_to(tab, at(4, 3), c.center)
   tab.reload()
@@ -90,7 +84,7 @@ test "a finished run comes back as its summary, until either of its buttons forg
   set_time_limit(120s)
   tab = open_course_7()
   for _ in 0..3 {
-    throw_to(tab, at(2, 0), miss.center)
+    throw_to(tab, at(2, 0), m.center)
     finish_turn(tab)
   }
 
@@ -116,13 +110,13 @@ test "a run that beat the best is still a new best after reloads" {
 
 test "a kept run that can't be read or played is dropped, and the best stays" {
   set_time_limit(120s)
-  whole = kept_text([a, b, c])
+  whole = kept_text(solo_detour)
   damaged = each(
     "{whole.first_bytes(whole.size / 2)}",
-    kept_text([miss, miss, miss, a]),
+    kept_text([m, m, m, a]),
     kept_text([beanbag_at(1250, 250)]),
     kept_text([beanbag_at(1250, 100_250)]),
-    kept_text([a, b, beanbag_at(Int.min_value(), Int.max_value())]),
+    kept_text([a, r, beanbag_at(Int.min_value(), Int.max_value())]),
     whole.replace("beanbag", "brick"),
   )
   tab = open_course_7()
@@ -214,7 +208,7 @@ test "an address with no course finds a run if the order is lost, but never a fi
   tab.store(:local, "tossed_on", "[7")
   tab.visit("/")
   expect tab.address() == "/?course=7"
-  tab.store(:local, "run/7", kept_text([miss, miss, miss]))
+  tab.store(:local, "run/7", kept_text([m, m, m]))
   tab.visit("/")
   expect tab.address() != "/?course=7" and is_fresh(tab)
 }

@@ -1,12 +1,14 @@
 import test_tabs { BrowserTab, css, wait }
-import ./matches { a, ann_goes_in, m, p, q, shared_detour, ten_rounds }
-import ./player {
-  SteadyStart, announcement, best_shown, claimed, enter_names, has_a_spot_on, is_aiming, scoreboard,
-  take_turn, toss_beanbag, kept_match_text, kept_text, open_course_7, resume_match, throw_to,
-}
-import ./playing_on { ann_carries_on, both_go_in, five_rounds }
-import ./sketch { at, beanbag_at }
 import ./sway { Sway }
+import ./testing/course_7 {
+  a, ann_carries_on, ann_goes_in, both_go_in, five_rounds, m, p, q, shared_detour, ten_rounds,
+}
+import ./testing/page {
+  SteadyStart, announcement, best_shown, claimed, enter_names, has_a_spot_on, is_aiming,
+  kept_match_text, kept_text, open_course_7, resume_match, scoreboard, take_turn, throw_to,
+  toss_beanbag,
+}
+import ./testing/sketch { at, beanbag_at }
 
 with test_tabs, Sway = SteadyStart {}
 

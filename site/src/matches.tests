@@ -1,38 +1,9 @@
-// The rules of a match, on course 7. player.tests has a map of it.
-import ./lineup { line_up }
-import ./marker { Marker }
-import ./players { place_among, ranked }
+// The rules of a match, on course 7. testing/course_7.tests has a map of it.
 import ./run { Refusal, Run }
-import ./sketch { at, beanbag_at }
-
-// A, P and Q are in the middles of squares, and M and N are at the sidewalk's left edge.
-pub const a = beanbag_at(750, 1750)
-pub const p = beanbag_at(750, 1250)
-pub const q = beanbag_at(2250, 1750)
-pub const m = beanbag_at(-260, 1750)
-pub const n = beanbag_at(-260, 2750)
-
-// Ben's first marker makes Ann miss, and he then uses her detour.
-pub const shared_detour: List<Marker> = [
-  a,
-  beanbag_at(2250, 1250),
-  beanbag_at(1250, 2750),
-  beanbag_at(1250, 2250),
-]
-
-// Ann goes in after her fourth toss, and Ben then has the course to himself.
-pub const ann_goes_in: List<Marker> = [a, p, n, p, n, p, n, p, m, m, m]
-
-// Ann tosses A ten times, and Ben tosses P between his first and his last.
-pub fn ten_rounds(first: Marker, last: Marker) -> List<Marker> {
-  ([first] + List.filled(8, p) + [last]).flat_map(marker => [a, marker])
+import ./testing/course_7 {
+  a, ann_goes_in, m, match_after, n, p, q, shared_detour, standings, ten_rounds, three_names,
 }
-
-pub fn match_after(markers: [Marker], names: List<Text> = ["Ann", "Ben"]) -> Run {
-  var run = Run(7, friends: line_up(names))
-  for marker in markers { _ = run.play(marker) }
-  run
-}
+import ./testing/sketch { at, beanbag_at }
 
 // Each player's lane and row, score, misses and tosses made.
 fn cards(run: Run) -> List<Text> {
@@ -65,12 +36,12 @@ test "a marker that's a millimeter clear of her square stays" {
 }
 
 test "children share a square, and the earliest in the order catches" {
-  run = match_after([a, a, p], names: ["Ann", "Ben", "Cy"])
+  run = match_after([a, a, p], names: three_names)
   expect cards(run) == ["1,2 175 0 1", "1,2 175 0 1", "2,0 0 0 1"]
   expect run.tosses[2].outcome == :caught(0)
 
   // It goes by the order of play, and not by who's next or who got there first.
-  later = match_after([m, m, a, a, p], names: ["Ann", "Ben", "Cy"])
+  later = match_after([m, m, a, a, p], names: three_names)
   expect later.tosses[4].outcome == :caught(0)
 }
 
@@ -95,18 +66,13 @@ test "the match ends after ten tosses each, and one who has used hers up still c
   expect run.play(q) fails Refusal.run_is_over
 }
 
-pub fn standings(run: Run) -> List<Text> {
-  expect run.is_over()
-  ranked(run.players).map(it => "{place_among(run.players, it)} {it.friend.name} {it.score()}")
-}
-
 test "the highest score wins, then the fewest misses, and players still level share their place" {
   expect standings(match_after(ann_goes_in)) == ["1 Ann 175", "2 Ben 125"]
   expect standings(match_after(ten_rounds(p, q))) == ["1 Ann 175", "1 Ben 175"]
   expect standings(match_after(ten_rounds(m, q))) == ["1 Ann 175", "2 Ben 175"]
 
-  three: List<Text> = ["Ann", "Ben", "Cy"]
-  expect standings(match_after(List.filled(9, m), names: three)) == ["1 Ann 0", "1 Ben 0", "1 Cy 0"]
-  expect standings(match_after([m, a, a, m, n, n, m, n, n, n, n], names: three))
+  expect standings(match_after(List.filled(9, m), names: three_names))
+    == ["1 Ann 0", "1 Ben 0", "1 Cy 0"]
+  expect standings(match_after([m, a, a, m, n, n, m, n, n, n, n], names: three_names))
     == ["1 Ben 175", "1 Cy 175", "3 Ann 0"]
 }

@@ -1,4 +1,4 @@
-import ./sketch { at }
+import ./testing/sketch { at }
 
 test "during a hop she only touches the ground on its two squares, each with its own foot" {
   (from, to) = (Step { cell: at(1, 1), foot: :left }, Step { cell: at(2, 2), foot: :both })

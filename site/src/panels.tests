@@ -1,14 +1,14 @@
 import test_tabs { BoundingBox, BrowserTab, becomes_true, css, wait }
 import ./camera { Camera }
 import ./grid { Point }
-import ./matches { a, m, match_after, p, shared_detour }
-import ./player {
+import ./run { Run }
+import ./sway { Sway }
+import ./testing/course_7 { a, m, match_after, p, shared_detour }
+import ./testing/page {
   SteadyStart, announcement, enter_names, kept_match_text, kept_text, open_course_7,
   resume_course_7, resume_match, toss_beanbag,
 }
-import ./playtest { long_match, run_with_detour, thrown_away }
-import ./run { Run }
-import ./sway { Sway }
+import ./testing/robots { long_match, run_with_detour, thrown_away }
 
 with test_tabs, Sway = SteadyStart {}
 

@@ -1,18 +1,16 @@
 // Playing on, from a match's summary.
 import test_tabs { becomes_true, css, wait }
-import ./matches { a, ann_goes_in, m, n, q, ten_rounds }
-import ./player {
-  SteadyStart, announcement, best_shown, has_a_spot_on, is_aiming, kept_match_text, resume_course_7,
-  resume_match, scoreboard, square, take_turn,
-}
-import ./playing_on { ann_carries_on, both_go_in, five_rounds }
-import ./sketch { at, beanbag_at }
-import ./summary { results }
 import ./sway { Sway }
+import ./testing/course_7 {
+  a, ann_carries_on, ann_goes_in, both_go_in, five_rounds, m, n, q, ten_rounds, three_names,
+}
+import ./testing/page {
+  SteadyStart, announcement, best_shown, has_a_spot_on, is_aiming, kept_match_text, results,
+  resume_course_7, resume_match, scoreboard, square, take_turn,
+}
+import ./testing/sketch { at, beanbag_at }
 
 with test_tabs, Sway = SteadyStart {}
-
-const three: List<Text> = ["Ann", "Ben", "Cy"]
 
 test "only a match's summary offers to play on" {
   expect resume_match(both_go_in).texts(css(".summary button"))
@@ -23,7 +21,7 @@ test "only a match's summary offers to play on" {
 
 test "everyone comes back out with five tosses, and the news takes the verdict's place" {
   set_time_limit(120s)
-  tab = resume_match(List.filled(9, m), names: three)
+  tab = resume_match(List.filled(9, m), names: three_names)
   expect tab.count(css(".child")) == 0 and tab.count(css(".callout")) == 1
   tab.press_in("Play on", "enter")
   expect scoreboard(tab) == [
@@ -42,7 +40,7 @@ test "everyone comes back out with five tosses, and the news takes the verdict's
 
 test "the next summary is of the whole match, and offers to play on again" {
   markers = List.filled(9, m) + [a, m, m, n, m, m, n, m, m, n]
-  tab = resume_match(markers, names: three, played_on_after: [9])
+  tab = resume_match(markers, names: three_names, played_on_after: [9])
   expect results(tab) == ["Ann wins!", "1 Ann 1.75 m 3", "2 Ben 0.00 m 3", "2 Cy 0.00 m 3"]
   expect tab.count(css(".journey .stitches")) == 19 and tab.count(css(".journey .missed")) == 18
   tab.click("Play on")
@@ -52,7 +50,7 @@ test "the next summary is of the whole match, and offers to play on again" {
     "Cy 0.00 m, 0 missed, 5 left",
   ]
   expect tab.stored(:local, "match/7")
-    == kept_match_text(markers, names: three, played_on_after: [9, 19])
+    == kept_match_text(markers, names: three_names, played_on_after: [9, 19])
 }
 
 test "earlier misses don't count in the ranking, and the other buttons start afresh" {

@@ -1,22 +1,10 @@
-// The rules of playing on, on course 7. player.tests has a map of it.
-import ./marker { Marker }
-import ./matches { a, ann_goes_in, m, match_after, n, p, q, standings, ten_rounds }
+// The rules of playing on, on course 7. testing/course_7.tests has a map of it.
 import ./run { Refusal, Run }
-import ./sketch { at, beanbag_at }
-
-// Ann tosses A and then N three times, while Ben tosses M three times.
-pub const both_go_in: List<Marker> = [a, m, n, m, n, m, n]
-
-// Once they've played on, Ann gets no new ground, catches Ben's toss, and then scores.
-pub const ann_carries_on: List<Marker> = [a, p, beanbag_at(1250, 2250)]
-
-pub const five_rounds: List<Marker> = [a, q, a, q, a, q, a, q, a, q]
-
-pub fn played_on(take run: Run, then: [Marker] = []) -> Run {
-  run.play_on()
-  for marker in then { _ = run.play(marker) }
-  run
+import ./testing/course_7 {
+  a, ann_carries_on, ann_goes_in, both_go_in, five_rounds, m, match_after, n, played_on, q,
+  standings, ten_rounds, three_names,
 }
+import ./testing/sketch { at, beanbag_at }
 
 // Each player's lane and row, score, misses and tosses left.
 fn cards(run: Run) -> List<Text> {
@@ -26,7 +14,7 @@ fn cards(run: Run) -> List<Text> {
 }
 
 test "a match plays on any number of times, each with five tosses and three misses to use" {
-  var run = played_on(match_after(List.filled(9, m), names: ["Ann", "Ben", "Cy"]))
+  var run = played_on(match_after(List.filled(9, m), names: three_names))
   expect cards(run) == List.filled(3, "2,0 0 0 5") and run.course.markers.size == 9
   expect run.play(a).score == 175 and cards(run)[0] == "1,2 175 0 4"
   for marker in [m, m, n, m, m, n, m, m, n] { _ = run.play(marker) }

@@ -2,13 +2,12 @@
 // her choice of route from the run, and works out everything else for itself.
 import random { Rng }
 import ./course { Foot }
-import ./flight { launch, swayed, within_range }
-import ./grid { Cell, Point }
-import ./lineup { line_up }
-import ./marker { Kind, Marker }
+import ./grid { Cell }
+import ./marker { Marker }
 import ./players { Toss }
 import ./run { Run }
-import ./sketch { at }
+import ./testing/robots { unnamed_match, wild_toss }
+import ./testing/sketch { at }
 
 data Card {
   cell: Cell = at(2, 0),
@@ -109,27 +108,6 @@ fn Referee.expect_to_agree_with(self, run: Run) {
     tosses_left: it.tosses_left(),
     stood_on: it.trail().map(step => step.cell),
   })
-}
-
-// She often aims at another child, and mostly thinks better of a toss that would miss.
-pub fn wild_toss(run: Run, edit rng: Rng) -> Marker {
-  loop {
-    (kind, child) = (Kind.all[rng.below(3)], run.player().child)
-    target = if rng.chance(0.25) {
-      run.players[rng.below(run.players.size)].child.center()
-    } else {
-      Point { x: rng.between(-500, 3000), y: child.center().y + rng.below(3500) }
-    }
-
-    aim = within_range(kind, child, target)
-    swaying = swayed(kind, child, aim, run.player().tosses.size, 300.0 * rng.float())
-    marker = launch(kind, child, swaying, rng.between(-100, 100)).marker
-    if run.preview(marker) is not :unreachable or rng.chance(0.4) { return marker }
-  }
-}
-
-pub fn unnamed_match(seed: Int) -> Run {
-  Run(seed, friends: line_up(List.filled(2 + seed % 3, "")))
 }
 
 fn play_to_the_end(edit run: Run, edit referee: Referee, edit rng: Rng) {

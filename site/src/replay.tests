@@ -1,14 +1,14 @@
 import random
 import ./lineup { line_up }
-import ./matches { a, ann_goes_in, m, p, q, ten_rounds }
-import ./playing_on { ann_carries_on, both_go_in, five_rounds }
-import ./referee { unnamed_match, wild_toss }
-import ./sketch { at, beanbag_at }
+import ./testing/course_7 {
+  a, ann_carries_on, ann_goes_in, both_go_in, five_rounds, m, p, q, r, solo_detour, ten_rounds,
+}
+import ./testing/robots { unnamed_match, wild_toss }
+import ./testing/sketch { at, beanbag_at }
 
-// player.tests has a map of course 7.
+// testing/course_7.tests has a map of course 7.
 test "a run's markers bring back its score, its miss, its detour and her place" {
-  markers = [beanbag_at(750, 1750), beanbag_at(2250, 2250), beanbag_at(1750, 3250)]
-  run = replay(7, markers) else panic("it was dropped")
+  run = replay(7, solo_detour) else panic("it was dropped")
   expect run.player().score() == 225 and run.player().misses() == 1
   expect run.player().child == at(4, 3) and run.detour == [at(1, 4)]
 }
@@ -40,15 +40,14 @@ test "a run comes back just as it was, however wildly she tossed" (seed: u16) {
 }
 
 test "a run doesn't come back if she couldn't have made one of its tosses" {
-  miss = beanbag_at(-260, 1750)
-  expect replay(7, [miss, miss, miss]) is some(run) and run.is_over()
-  expect replay(7, [miss, miss, miss, beanbag_at(750, 1750)]) is none
+  expect replay(7, [m, m, m]) is some(run) and run.is_over()
+  expect replay(7, [m, m, m, a]) is none
   expect replay(7, [beanbag_at(1250, 250)]) is none
   expect replay(7, [beanbag_at(1250, 100_250)]) is none
 
   // Each toss is judged from where she then stood.
-  expect replay(7, [beanbag_at(2250, 2250)]) is none
-  expect replay(7, [beanbag_at(750, 1750), beanbag_at(750, 750)]) is none
+  expect replay(7, [r]) is none
+  expect replay(7, [a, beanbag_at(750, 750)]) is none
 }
 
 test "a match comes back just as it was, catches and all, with the same player to toss" (
@@ -101,7 +100,7 @@ test "a toss after a match's second end needs it to have played on again" {
 
 test "a match doesn't come back with a toss after its end, or one that's out of its player's range" {
   whole = each(ann_goes_in, ten_rounds(p, p))
-  expect is_a_match(whole) and not is_a_match(whole + [beanbag_at(-260, 1750)])
+  expect is_a_match(whole) and not is_a_match(whole + [m])
 
   // This is in range for Ann, who has hopped out, but not for Ben.
   far = beanbag_at(1250, 2750)

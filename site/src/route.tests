@@ -1,4 +1,4 @@
-import ./sketch { Tile, at, sketch, stone_on, tiled }
+import ./testing/sketch { Tile, at, sketch, stone_on, tiled }
 
 // The route from the bottom left to a stone that's tossed on a cell, as "lane,row foot" for each
 // step.

@@ -1,5 +1,5 @@
 import ./lineup { line_up }
-import ./sketch { at, sketch, stone_at, stone_on }
+import ./testing/sketch { at, sketch, stone_at, stone_on }
 
 // A run on a sketch whose bottom line has the child's square in its third place. Its chalker has
 // already used up the first hundred rows, so it adds nothing nearby.

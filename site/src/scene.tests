@@ -1,12 +1,12 @@
 import test_tabs { BrowserTab, css, wait }
 import ./grid { Cell }
-import ./player {
+import ./run { Run }
+import ./sway { Sway }
+import ./testing/page {
   SteadyStart, aim_at, drawn_at, finish_turn, first_camera, open_course_7, square, stands_on,
   toss_beanbag,
 }
-import ./ruler { Lens, Ruler, desktop, is_at, numbers_in, phone, ruler_at }
-import ./run { Run }
-import ./sway { Sway }
+import ./testing/ruler { Ruler, desktop, is_at, numbers_in, phone, ruler_at }
 
 with test_tabs, Sway = SteadyStart {}
 

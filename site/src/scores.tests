@@ -1,6 +1,6 @@
 import test_tabs { css }
-import ./matches { ann_goes_in, shared_detour }
-import ./player { announcement, resume_match, scoreboard }
+import ./testing/course_7 { ann_goes_in, shared_detour }
+import ./testing/page { announcement, resume_match, scoreboard }
 
 with test_tabs
 

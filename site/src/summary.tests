@@ -1,19 +1,13 @@
-import test_tabs { BrowserTab, css }
-import ./matches { a, ann_goes_in, m, n, p, q, ten_rounds }
-import ./player {
-  SteadyStart, aim_at, has_a_spot_on, is_aiming, kept_match_text, kept_text, resume_match,
+import test_tabs { css }
+import ./sway { Sway }
+import ./testing/course_7 { a, ann_goes_in, m, n, p, q, ten_rounds, three_names }
+import ./testing/page {
+  SteadyStart, aim_at, has_a_spot_on, is_aiming, kept_match_text, kept_text, results, resume_match,
   scoreboard, take_turn,
 }
-import ./sketch { at }
-import ./sway { Sway }
+import ./testing/sketch { at }
 
 with test_tabs, Sway = SteadyStart {}
-
-const three: List<Text> = ["Ann", "Ben", "Cy"]
-
-pub fn results(tab: BrowserTab) -> List<Text> {
-  tab.texts(css(".summary h2")) + tab.texts(css(".summary td")).chunks(4).map(row => row.join(" "))
-}
 
 test "the summary names the winners, and ranks everyone" {
   set_time_limit(120s)
@@ -38,7 +32,7 @@ test "the map has each child's own trail, and none of the markers that were caug
 
 test "a rematch starts the course afresh with the first player last, and forgets only that match" {
   set_time_limit(120s)
-  tab = resume_match(List.filled(8, m), names: three)
+  tab = resume_match(List.filled(8, m), names: three_names)
   for key in ["run/7", "match/8"] { tab.store(:local, key, "another") }
   take_turn(tab, at(2, 0), m)
   expect results(tab)

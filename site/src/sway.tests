@@ -2,9 +2,9 @@
 import test_tabs { BrowserTab, css, wait }
 import ./flight { launch, swayed }
 import ./grid { Point }
-import ./player { drawn_at, finish_turn, first_camera, open_course_7, resume_course_7 }
-import ./playtest { perfect_run }
-import ./sketch { at }
+import ./testing/page { drawn_at, finish_turn, first_camera, open_course_7, resume_course_7 }
+import ./testing/robots { perfect_run }
+import ./testing/sketch { at }
 
 with test_tabs
 

@@ -1,15 +1,15 @@
 // How a match's turns follow each other on the page.
 import test_tabs { BrowserTab, becomes_true, css, wait }
-import ./matches { a, ann_goes_in, m, p, q, shared_detour }
-import ./player {
+import ./run { Run }
+import ./sway { Sway }
+import ./testing/course_7 { a, ann_goes_in, m, p, q, shared_detour, three_names }
+import ./testing/page {
   SteadyStart, aim_at, announcement, finish_turn, is_aiming, point_at_ground, resume_match,
   scoreboard, square, take_turn, throw_to,
 }
-import ./playtest { lopsided_match }
-import ./ruler { desktop, ruler_at }
-import ./run { Run }
-import ./sketch { at, beanbag_at }
-import ./sway { Sway }
+import ./testing/robots { lopsided_match }
+import ./testing/ruler { desktop, ruler_at }
+import ./testing/sketch { at, beanbag_at }
 
 with test_tabs, Sway = SteadyStart {}
 
@@ -99,7 +99,7 @@ test "the faded squares and the news are for the child who's about to toss" {
 
 test "the preview says who would catch a marker, and she does" {
   set_time_limit(120s)
-  tab = resume_match([a, a], names: ["Ann", "Ben", "Cy"])
+  tab = resume_match([a, a], names: three_names)
   tab.press("1")
   aim_at(tab, 1740, 950)
   expect tab.count(css(".route")) == 1 and tab.count(css(".catch")) == 0

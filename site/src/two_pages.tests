@@ -2,9 +2,10 @@
 // says what each step may do to what's kept.
 import random
 import test_tabs { BrowserTab, css, wait }
-import ./matches { m }
-import ./player { aim_at, announcement, enter_names, open_course_7, resume_course_7, resume_match }
-import ./playing_on { both_go_in }
+import ./testing/course_7 { both_go_in, m }
+import ./testing/page {
+  aim_at, announcement, enter_names, open_course_7, resume_course_7, resume_match,
+}
 
 with test_tabs
 

@@ -1,10 +1,10 @@
 import test_tabs { css, role, wait }
-import ./matches { a, shared_detour }
-import ./player {
+import ./sway { Sway }
+import ./testing/course_7 { a, shared_detour }
+import ./testing/page {
   SteadyStart, claimed, enter_names, is_aiming, kept_match_text, open_course_7, resume_course_7,
   resume_match, scoreboard,
 }
-import ./sway { Sway }
 
 with test_tabs, Sway = SteadyStart {}
 

@@ -1,11 +1,12 @@
 import random
-import ./matches { a, ann_goes_in, m, match_after, p, q, shared_detour, ten_rounds }
-import ./playing_on { both_go_in, played_on }
-import ./referee { unnamed_match, wild_toss }
 import ./route { reachable_squares }
-import ./sketch { stone_at, stone_on }
+import ./testing/course_7 {
+  a, ann_goes_in, both_go_in, m, match_after, p, played_on, q, shared_detour, ten_rounds,
+}
+import ./testing/robots { unnamed_match, wild_toss }
+import ./testing/sketch { stone_at, stone_on }
 
-// player.tests has a map of course 7.
+// testing/course_7.tests has a map of course 7.
 test "each kind of toss gets its own verdict" {
   var run = Run(7)
   tosses = [

@@ -1,4 +1,5 @@
-// Runs and matches on course 7, as the browser keeps them. site/src/player.tests has a map of it.
+// Runs and matches on course 7, as the browser keeps them.
+// site/src/testing/course_7.tests has a map of it, and the same markers.
 export const beanbag = (x, y) => ({ kind: "beanbag", center: { x, y } });
 
 export const a = beanbag(750, 1750);

@@ -1,12 +1,14 @@
 // Helpers with which page tests play the game, and read the picture back.
 import json
 import test_tabs { BrowserTab, becomes_true, css, open_blank_tab }
-import ./camera { Camera, Pixel }
-import ./grid { Cell, Point }
-import ./lineup { line_up }
-import ./marker { Marker }
-import ./ruler { numbers_in }
-import ./sway { Sway }
+import ../camera { Camera, Pixel }
+import ../grid { Cell, Point }
+import ../lineup { line_up }
+import ../marker { Marker }
+import ../sway { Sway }
+import ./course_7 { c }
+import ./ruler { Lens, numbers_in }
+import ./sketch { beanbag_at }
 
 // With this, a toss that's made at once flies just where it was pointed.
 pub data SteadyStart {}
@@ -15,21 +17,6 @@ pub SteadyStart is Sway {
   fn starting_seconds(self) -> F64 { 0.0 }
 }
 
-// Course 7 begins like this, with lanes 0 to 4 from the left.
-//
-//  12  . R R . .
-//  11  B B . . .
-//  10  . R L . .
-//   9  . R . L .
-//   8  . R . B .
-//   7  . R . B .
-//   6  . . R L .
-//   5  . . B B .
-//   4  . . R . R
-//   3  . R . . R
-//   2  . B . . R
-//   1  . B . R .
-//   0  . . B . .
 pub fn open_course_7() -> BrowserTab {
   tab = open_blank_tab()
   tab.resize(1280, 800)
@@ -181,4 +168,19 @@ pub fn enter_names(tab: BrowserTab, names: [Str]) {
   tab.click("{names.size} players")
   for seat, name in names { tab.type("Player {seat + 1}'s name", name) }
   tab.click("Start the match")
+}
+
+// A match's summary: its heading, and then each row of its ranking.
+pub fn results(tab: BrowserTab) -> List<Text> {
+  tab.texts(css(".summary h2")) + tab.texts(css(".summary td")).chunks(4).map(row => row.join(" "))
+}
+
+// She stands just behind a beanbag, and aims at the square for both feet that's two beyond it.
+pub fn aim_past_a_beanbag(lens: Lens) -> BrowserTab {
+  tab = resume_course_7([beanbag_at(1750, 1750), beanbag_at(2250, 2900), c])
+  tab.resize(lens.width, lens.height)
+  expect stands_on(tab, 3, 5) and claimed(tab) == "0.35 m"
+  tab.press("1")
+  aim_at(tab, 1740, 1450)
+  tab
 }

@@ -1,7 +1,7 @@
 // Helpers with which tests draw a small course.
-import ./course { Course, Foot }
-import ./grid { Cell, Point }
-import ./marker { Marker }
+import ../course { Course, Foot }
+import ../grid { Cell, Point }
+import ../marker { Marker }
 
 // The last line is row 0. L, R and B are squares for the left foot, the right foot and both, and an
 // x is a square for both feet that has a stone on it.

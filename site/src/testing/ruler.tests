@@ -1,7 +1,7 @@
 // Measures the picture in millimeters of sidewalk. It doesn't use Camera, so that a slip there
 // can't move the drawing and the ruler together.
 import test_tabs { BrowserTab, css }
-import ./player { square }
+import ./page { square }
 
 // These are pixels. The drop is from the horizon to the focus, and the scale is a millimeter there.
 pub data Lens { width: Int, height: Int, horizon: F64, drop: F64, scale: F64 }
