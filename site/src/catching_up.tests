@@ -5,7 +5,7 @@ import ./testing/course_7 { a, b, both_go_in, c, m, n, q }
 import ./testing/page {
   SteadyStart, announcement, best_shown, claimed, enter_names, finish_turn, is_aiming,
   kept_match_text, kept_text, open_course_7, resume_course_7, resume_match, scoreboard, stands_on,
-  take_turn, throw_to,
+  take_turn, throw_to, wait_for_summary,
 }
 import ./testing/sketch { at, beanbag_at }
 
@@ -146,7 +146,7 @@ test "the news of it outlasts playing on, but not a rematch, and a summary gives
 test "a double click on Replay catches up, and doesn't forget the run that it brings" {
   set_time_limit(120s)
   tab = resume_course_7([m, m, m])
-  expect becomes_true(60s, () => tab.bounding_box(css(".summary")).width >= 704.0)
+  wait_for_summary(tab)
   tab.store(:local, "run/7", kept_text([a, n, n, n]))
   tab.double_click("Replay course 7")
   expect tab.texts(css(".total")) == ["1.75 m"]
@@ -157,7 +157,7 @@ test "a summary that catches up with another starts from its top, as after a rel
   set_time_limit(120s)
   tab = resume_course_7([m, m, m])
   tab.resize(568, 300)
-  expect becomes_true(60s, () => tab.bounding_box(css(".summary")).width >= 552.0)
+  wait_for_summary(tab, window_width: 568)
   tab.scroll_by(css(".summary"), 0.0, 9000.0)
   expect becomes_true(60s, () => tab.bounding_box(css(".total")).y < 0.0)
   tab.store(:local, "run/7", kept_text([a, n, n, n]))

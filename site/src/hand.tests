@@ -1,8 +1,8 @@
-import test_tabs { becomes_true, css, wait }
+import test_tabs { css, wait }
 import ./sway { Sway }
 import ./testing/page {
   SteadyStart, aim_at, drawn_at, finish_turn, first_camera, is_aiming, open_course_7,
-  point_at_ground, square, stands_on,
+  point_at_ground, square, stands_on, wait_for_summary,
 }
 
 with test_tabs, Sway = SteadyStart {}
@@ -105,13 +105,7 @@ test "a double click on a button that then goes tosses nothing, but the next cli
     finish_turn(tab)
   }
 
-  if opener.is_empty() {
-    // The summary's buttons move until it has popped up to its full width.
-    expect becomes_true(60s, () => tab.bounding_box(css(".summary")).width >= 704.0)
-  } else {
-    tab.click(opener)
-  }
-
+  if opener.is_empty() { wait_for_summary(tab) } else { tab.click(opener) }
   tab.double_click(button)
   expect is_aiming(tab)
   wait(600ms)

@@ -6,7 +6,7 @@ import ./sway { Sway }
 import ./testing/course_7 { a, m, match_after, p, shared_detour }
 import ./testing/page {
   SteadyStart, announcement, enter_names, kept_match_text, kept_text, open_course_7,
-  resume_course_7, resume_match, toss_beanbag,
+  resume_course_7, resume_match, toss_beanbag, wait_for_summary,
 }
 import ./testing/robots { long_match, run_with_detour, thrown_away }
 
@@ -119,7 +119,7 @@ test "the summaries and the question fit a phone, and leave a way between a run 
   (width, height) = each((360, 640), (568, 300), (1280, 800))
   tab = resume_match(List.filled(12, m), names: long_names)
   tab.resize(width, height)
-  wait_for_summary(tab, width)
+  wait_for_summary(tab, window_width: width)
   expect not tab.overflows_horizontally(css(".summary"))
   expect not tab.overflows_horizontally(css(".standings"))
   tab.store(:local, "run/7", kept_text([m, m, m]))
@@ -139,7 +139,7 @@ test "a match's three buttons are in sight without scrolling, however long its m
   (width, height) = each((360, 640), (568, 300), (844, 390), (1280, 800))
   tab = resume_match(run.tossed(), names: long_names, played_on_after: run.played_on_after)
   tab.resize(width, height)
-  wait_for_summary(tab, width)
+  wait_for_summary(tab, window_width: width)
   summary = tab.bounding_box(css(".summary"))
   expect summary.y + summary.height <= F64(height)
     and not tab.overflows_horizontally(css(".summary"))
@@ -155,19 +155,12 @@ test "a match's three buttons are in sight without scrolling, however long its m
   expect tab.count(css(".summary")) == 0 and announcement(tab)[0] == "The match plays on"
 }
 
-fn wait_for_summary(tab: BrowserTab, width: Int) {
-  expect becomes_true(
-    60s,
-    () => tab.bounding_box(css(".summary")).width >= F64(min(width - 16, 704)),
-  )
-}
-
 test "the shortest solo run's distance and buttons are in sight without scrolling" {
   set_time_limit(120s)
   (width, height) = each((844, 390), (568, 300), (360, 640), (1366, 650))
   tab = resume_course_7([m, m, m])
   tab.resize(width, height)
-  wait_for_summary(tab, width)
+  wait_for_summary(tab, window_width: width)
   summary = tab.bounding_box(css(".summary"))
   expect summary.y + summary.height <= F64(height)
   parts = [css(".total"), "Try a new course", "Replay course 7"].map(it => tab.bounding_box(it))
@@ -187,7 +180,7 @@ fn show_summary_of(run: Run) -> BrowserTab {
   }
 
   tab.press("space")
-  wait_for_summary(tab, 1280)
+  wait_for_summary(tab)
   tab
 }
 

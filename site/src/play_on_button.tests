@@ -1,12 +1,12 @@
 // Playing on, from a match's summary.
-import test_tabs { becomes_true, css, wait }
+import test_tabs { css, wait }
 import ./sway { Sway }
 import ./testing/course_7 {
   a, ann_carries_on, ann_goes_in, both_go_in, five_rounds, m, n, q, ten_rounds, three_names,
 }
 import ./testing/page {
   SteadyStart, announcement, best_shown, has_a_spot_on, is_aiming, kept_match_text, results,
-  resume_course_7, resume_match, scoreboard, square, take_turn,
+  resume_course_7, resume_match, scoreboard, square, take_turn, wait_for_summary,
 }
 import ./testing/sketch { at, beanbag_at }
 
@@ -135,9 +135,7 @@ test "New course forgets a match that has just played on, whether or not that wa
 test "a double click on Play on tosses nothing" {
   set_time_limit(120s)
   tab = resume_match(both_go_in)
-
-  // The summary's buttons move until it has popped up to its full width.
-  expect becomes_true(60s, () => tab.bounding_box(css(".summary")).width >= 704.0)
+  wait_for_summary(tab)
   tab.double_click("Play on")
   wait(1s)
   expect is_aiming(tab) and scoreboard(tab)[0] == "*Ann 1.75 m, 0 missed, 5 left"

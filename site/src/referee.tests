@@ -6,7 +6,8 @@ import ./grid { Cell }
 import ./marker { Marker }
 import ./players { Toss }
 import ./run { Run }
-import ./testing/robots { unnamed_match, wild_toss }
+import ./testing/course_7 { cards }
+import ./testing/robots { random_match_toss, unnamed_match }
 import ./testing/sketch { at }
 
 data Card {
@@ -114,7 +115,7 @@ fn play_to_the_end(edit run: Run, edit referee: Referee, edit rng: Rng) {
   while referee.turn is some(seat) {
     expect not run.is_over() and run.turn == seat
     (squares, last_row) = (copy run.course.squares, run.last_row())
-    toss = run.play(wild_toss(run, edit rng))
+    toss = run.play(random_match_toss(run, edit rng))
     referee.watch(squares, toss)
     referee.expect_to_agree_with(run)
 

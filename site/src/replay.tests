@@ -3,7 +3,7 @@ import ./lineup { line_up }
 import ./testing/course_7 {
   a, ann_carries_on, ann_goes_in, both_go_in, five_rounds, m, p, q, r, solo_detour, ten_rounds,
 }
-import ./testing/robots { unnamed_match, wild_toss }
+import ./testing/robots { any_kind, random_match_toss, random_toss, steady_toss, unnamed_match }
 import ./testing/sketch { at, beanbag_at }
 
 // testing/course_7.tests has a map of course 7.
@@ -16,21 +16,7 @@ test "a run's markers bring back its score, its miss, its detour and her place" 
 test "a run comes back just as it was, however wildly she tossed" (seed: u16) {
   var run = Run(seed), rng = random.new(seed)
   for _ in 0..rng.below(20) {
-    if run.is_over() { break }
-    kind = Kind.all[rng.below(3)]
-    target = Point {
-      x: rng.between(-500, 3000),
-      y: run.player().child.center().y + rng.below(3500),
-    }
-
-    aim = swayed(
-      kind,
-      run.player().child,
-      within_range(kind, run.player().child, target),
-      run.tosses.size,
-      300.0 * rng.float(),
-    )
-    _ = run.play(launch(kind, run.player().child, aim, rng.between(-100, 100)).marker)
+    if not run.is_over() { _ = run.play(random_toss(run, edit rng)) }
   }
 
   back = replay(seed, run.course.markers) else panic("it was dropped")
@@ -55,7 +41,7 @@ test "a match comes back just as it was, catches and all, with the same player t
 ) {
   var run = unnamed_match(seed), rng = random.new(seed)
   for _ in 0..rng.below(45) {
-    if not run.is_over() { _ = run.play(wild_toss(run, edit rng)) }
+    if not run.is_over() { _ = run.play(random_match_toss(run, edit rng)) }
   }
 
   back = replay(seed, run.tossed(), friends: run.friends()) else panic("it was dropped")
@@ -67,7 +53,7 @@ test "a match comes back just as it was, however often it has played on" (seed: 
   set_time_limit(120s)
   var run = unnamed_match(seed), rng = random.new(seed)
   for _ in 0..rng.below(120) {
-    if run.is_over() { run.play_on() } else { _ = run.play(wild_toss(run, edit rng)) }
+    if run.is_over() { run.play_on() } else { _ = run.play(random_match_toss(run, edit rng)) }
   }
 
   back = replay(seed, run.tossed(), friends: run.friends(), played_on_after: run.played_on_after)
@@ -127,10 +113,9 @@ fn wander(seed: Int) -> List<Marker> {
   var run = Run(seed), rng = random.new(seed)
   for _ in 0..40 {
     if run.is_over() { break }
-    kind = Kind.all[rng.below(3)]
+    kind = any_kind(edit rng)
     target = Point { x: rng.below(2500), y: run.player().child.center().y + rng.below(3000) }
-    marker =
-      launch(kind, run.player().child, within_range(kind, run.player().child, target), 0).marker
+    marker = steady_toss(run, kind, target)
     if run.preview(marker) is :reached(_) or rng.chance(0.3) { _ = run.play(marker) }
   }
 

@@ -3,7 +3,7 @@ import ./route { reachable_squares }
 import ./testing/course_7 {
   a, ann_goes_in, both_go_in, m, match_after, p, played_on, q, shared_detour, ten_rounds,
 }
-import ./testing/robots { unnamed_match, wild_toss }
+import ./testing/robots { random_match_toss, unnamed_match }
 import ./testing/sketch { stone_at, stone_on }
 
 // testing/course_7.tests has a map of course 7.
@@ -123,6 +123,6 @@ test "a match's news is true of the child who's about to toss" (seed: u32) {
       expect reachable_squares(missed.course, child).any(cell => cell.row >= run.last_row())
     }
 
-    _ = run.play(wild_toss(run, edit rng))
+    _ = run.play(random_match_toss(run, edit rng))
   }
 }

@@ -70,6 +70,15 @@ pub fn played_on(take run: Run, then: [Marker] = []) -> Run {
   run
 }
 
+// Each player's lane and row, score, misses, and tosses made and left.
+pub fn cards(run: Run) -> List<Text> {
+  run.players.map(it => {
+    tosses = "{it.tosses.size} made, {it.tosses_left()} left"
+    "{it.child.lane},{it.child.row} {it.score()} cm, {it.misses()} missed, {tosses}"
+  })
+}
+
+// Each player's place, name and score, the winner first.
 pub fn standings(run: Run) -> List<Text> {
   expect run.is_over()
   ranked(run.players).map(it => "{place_among(run.players, it)} {it.friend.name} {it.score()}")

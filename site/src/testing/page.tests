@@ -170,6 +170,12 @@ pub fn enter_names(tab: BrowserTab, names: [Str]) {
   tab.click("Start the match")
 }
 
+// A summary's parts move until it has popped up to its full width, in a window that's this wide.
+pub fn wait_for_summary(tab: BrowserTab, window_width: Int = 1280) {
+  full_width = F64(min(window_width - 16, 704))
+  expect becomes_true(60s, () => tab.bounding_box(css(".summary")).width >= full_width)
+}
+
 // A match's summary: its heading, and then each row of its ranking.
 pub fn results(tab: BrowserTab) -> List<Text> {
   tab.texts(css(".summary h2")) + tab.texts(css(".summary td")).chunks(4).map(row => row.join(" "))

@@ -7,19 +7,42 @@ import ../marker { Kind, Marker }
 import ../route { reachable_squares }
 import ../run { Run }
 
+pub fn any_kind(edit rng: Rng) -> Kind { Kind.all[rng.below(3)] }
+
+fn anywhere_ahead(run: Run, edit rng: Rng) -> Point {
+  Point { x: rng.between(-500, 3000), y: run.player().child.center().y + rng.below(3500) }
+}
+
+// Her toss at this target, with no sway and middling luck.
+pub fn steady_toss(run: Run, kind: Kind, target: Point) -> Marker {
+  child = run.player().child
+  launch(kind, child, within_range(kind, child, target), 0).marker
+}
+
+// The same, with any sway and any luck.
+fn shaky_toss(run: Run, kind: Kind, target: Point, edit rng: Rng) -> Marker {
+  (child, tosses_made) = (run.player().child, run.player().tosses.size)
+  aim = swayed(kind, child, within_range(kind, child, target), tosses_made, 300.0 * rng.float())
+  launch(kind, child, aim, rng.between(-100, 100)).marker
+}
+
+pub fn random_toss(run: Run, edit rng: Rng) -> Marker {
+  kind = any_kind(edit rng)
+  target = anywhere_ahead(run, edit rng)
+  shaky_toss(run, kind, target, edit rng)
+}
+
 // She often aims at another child, and mostly thinks better of a toss that would miss.
-pub fn wild_toss(run: Run, edit rng: Rng) -> Marker {
+pub fn random_match_toss(run: Run, edit rng: Rng) -> Marker {
   loop {
-    (kind, child) = (Kind.all[rng.below(3)], run.player().child)
+    kind = any_kind(edit rng)
     target = if rng.chance(0.25) {
       run.players[rng.below(run.players.size)].child.center()
     } else {
-      Point { x: rng.between(-500, 3000), y: child.center().y + rng.below(3500) }
+      anywhere_ahead(run, edit rng)
     }
 
-    aim = within_range(kind, child, target)
-    swaying = swayed(kind, child, aim, run.player().tosses.size, 300.0 * rng.float())
-    marker = launch(kind, child, swaying, rng.between(-100, 100)).marker
+    marker = shaky_toss(run, kind, target, edit rng)
     if run.preview(marker) is not :unreachable or rng.chance(0.4) { return marker }
   }
 }
@@ -85,19 +108,19 @@ pub fn long_match(names: [Text], times: Int) -> Run {
       could_toss(it, child, 0) and run.preview(it) is :reached(_) and leaves_a_way(run, it)
     })
 
-    _ = run.play(marker else toss_at_the_verge(child))
+    _ = run.play(marker else toss_at_the_verge(run))
   }
 
   run
 }
 
-fn toss_at_the_verge(child: Cell) -> Marker {
-  launch(:cap, child, within_range(:cap, child, Point { x: 2760, y: Int.max_value() }), 0).marker
+fn toss_at_the_verge(run: Run) -> Marker {
+  steady_toss(run, :cap, Point { x: 2760, y: Int.max_value() })
 }
 
 // The same run, with tosses at the verge until it ends.
 pub fn thrown_away(take run: Run) -> Run {
-  while not run.is_over() { _ = run.play(toss_at_the_verge(run.player().child)) }
+  while not run.is_over() { _ = run.play(toss_at_the_verge(run)) }
   run
 }
 
