@@ -4,10 +4,11 @@ import ./sway { Sway }
 import ./testing/course_7 { a, b, both_go_in, c, m, n, q }
 import ./testing/page {
   SteadyStart, announcement, best_shown, claimed, enter_names, finish_turn, is_aiming,
-  kept_match_text, kept_text, open_course_7, resume_course_7, resume_match, scoreboard, stands_on,
-  take_turn, throw_to, wait_for_summary,
+  open_course_7, resume_course_7, resume_match, scoreboard, stands_on, take_turn, throw_to,
+  wait_for_summary,
 }
 import ./testing/sketch { at, beanbag_at }
+import ./testing/stored { forged_text, kept_match_text, kept_text }
 
 with test_tabs, Sway = SteadyStart {}
 
@@ -96,7 +97,7 @@ test "Replace it asks again if the match has changed, before the names are given
 test "if its run has been forgotten or damaged, a page carries on and keeps the whole run" {
   set_time_limit(120s)
   (other, tab) = (resume_course_7([a]), resume_course_7([a]))
-  damage: Text? = each(none, some("\{"), some(kept_text([a, beanbag_at(1250, 100_250)])))
+  damage: Text? = each(none, some("\{"), some(forged_text([a, beanbag_at(1250, 100_250)])))
   other.click("New course")
   other.click("Leave it")
   if damage is some(text) { other.store(:local, "run/7", text) }

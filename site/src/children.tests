@@ -3,12 +3,13 @@ import test_tabs { BrowserTab, css, wait }
 import ./sway { Sway }
 import ./testing/course_7 { a, ann_goes_in, n, p, shared_detour }
 import ./testing/page {
-  SteadyStart, aim_at, child_in, drawn_at, has_a_spot_on, kept_match_text, resume_match, square,
+  SteadyStart, aim_at, child_in, drawn_at, has_a_spot_on, resume_match, resume_run, square,
   take_turn, throw_to,
 }
 import ./testing/robots { lopsided_match }
 import ./testing/ruler { desktop, numbers_in, phone, ruler_at }
 import ./testing/sketch { at, beanbag_at }
+import ./testing/stored { kept_match_text }
 
 with test_tabs, Sway = SteadyStart {}
 
@@ -90,6 +91,6 @@ test "a child leaves the course after her third miss, and the others stay" {
 }
 
 test "a child who's beyond the horizon isn't drawn" {
-  tab = resume_match(lopsided_match().tossed())
+  tab = resume_run(lopsided_match())
   expect tab.count(css(".child")) == 1 and has_a_spot_on(tab, "blue", 2, 0)
 }

@@ -2,11 +2,12 @@ import test_tabs { BrowserTab, css, wait }
 import ./sway { Sway }
 import ./testing/course_7 { a, c, d, m, r, solo_detour }
 import ./testing/page {
-  SteadyStart, aim_at, announcement, best_shown, claimed, finish_turn, is_aiming, kept_text,
-  open_course_7, resume_course_7, square, stands_on, throw_to, toss_beanbag,
+  SteadyStart, aim_at, announcement, best_shown, claimed, finish_turn, is_aiming, open_course_7,
+  resume_course_7, resume_run, square, stands_on, throw_to, toss_beanbag,
 }
 import ./testing/robots { run_with_detour }
 import ./testing/sketch { at, beanbag_at }
+import ./testing/stored { forged_text, kept_text }
 import ./wording { meters }
 
 with test_tabs, Sway = SteadyStart {}
@@ -113,10 +114,10 @@ test "a kept run that can't be read or played is dropped, and the best stays" {
   whole = kept_text(solo_detour)
   damaged = each(
     "{whole.first_bytes(whole.size / 2)}",
-    kept_text([m, m, m, a]),
-    kept_text([beanbag_at(1250, 250)]),
-    kept_text([beanbag_at(1250, 100_250)]),
-    kept_text([a, r, beanbag_at(Int.min_value(), Int.max_value())]),
+    forged_text([m, m, m, a]),
+    forged_text([beanbag_at(1250, 250)]),
+    forged_text([beanbag_at(1250, 100_250)]),
+    forged_text([a, r, beanbag_at(Int.min_value(), Int.max_value())]),
     whole.replace("beanbag", "brick"),
   )
   tab = open_course_7()
@@ -198,7 +199,7 @@ test "an address with no course passes over runs that are finished, forgotten or
   expect tab.address() == "/?course=8"
   tab.click("New course")
   tab.click("Leave it")
-  tab.store(:local, "run/6", kept_text([beanbag_at(1250, 250)]))
+  tab.store(:local, "run/6", forged_text([beanbag_at(1250, 250)]))
   tab.visit(address)
   expect tab.address() == "/?course=5" and tab.attribute(css("progress"), "value") == "38"
 }
@@ -208,7 +209,7 @@ test "an address with no course finds a run if the order is lost, but never a fi
   tab.store(:local, "tossed_on", "[7")
   tab.visit("/")
   expect tab.address() == "/?course=7"
-  tab.store(:local, "run/7", kept_text([m, m, m]))
+  tab.store(:local, "run/7", each(kept_text([m, m, m]), forged_text([m, m, m])))
   tab.visit("/")
   expect tab.address() != "/?course=7" and is_fresh(tab)
 }
@@ -216,7 +217,7 @@ test "an address with no course finds a run if the order is lost, but never a fi
 test "a run of over 160 tosses and 300 m comes back with its detour, ready for a toss" {
   set_time_limit(240s)
   run = run_with_detour(160)
-  tab = resume_course_7(run.course.markers)
+  tab = resume_run(run)
   expect claimed(tab) == meters(run.player().score()) and tab.count(css(".miss.used")) == 1
   expect stands_on(tab, run.player().child.lane, run.player().child.row)
     and tab.count(css(".fresh")) == run.detour.size

@@ -2,13 +2,14 @@ import test_tabs { BrowserTab, css, wait }
 import ./sway { Sway }
 import ./testing/course_7 {
   a, ann_carries_on, ann_goes_in, both_go_in, five_rounds, m, p, q, shared_detour, ten_rounds,
+  two_names,
 }
 import ./testing/page {
   SteadyStart, announcement, best_shown, claimed, enter_names, has_a_spot_on, is_aiming,
-  kept_match_text, kept_text, open_course_7, resume_match, scoreboard, take_turn, throw_to,
-  toss_beanbag,
+  open_course_7, resume_match, scoreboard, take_turn, throw_to, toss_beanbag,
 }
 import ./testing/sketch { at, beanbag_at }
+import ./testing/stored { forged_text, kept_match_text, kept_text }
 
 with test_tabs, Sway = SteadyStart {}
 
@@ -34,7 +35,8 @@ test "an address with no course opens whichever unfinished run or match was last
     expect tab.address() == address
   }
 
-  tab.store(:local, "match/7", kept_match_text(ann_goes_in))
+  finished = each(kept_match_text(ann_goes_in), forged_text(ann_goes_in, names: two_names))
+  tab.store(:local, "match/7", finished)
   tab.visit("/")
   expect tab.address() == "/?course=8"
 }
@@ -89,13 +91,13 @@ test "a kept match that can't be read or played is dropped, and the solo run and
     "{whole.first_bytes(whole.size / 2)}",
     kept_match_text([a], names: ["Ann", "Ben", "Cy", "Di"])
       .replace(`"violet"}`, `"violet"},{"name":"Eve","color":"blue"}`),
-    kept_match_text(ann_goes_in + [m]),
-    kept_match_text([a, beanbag_at(1250, 2750)]),
-    kept_match_text([a], played_on_after: [1]),
-    kept_match_text(ten_rounds(m, q) + five_rounds + [a], played_on_after: [20]),
-    kept_match_text([a], names: ["Ann"]),
-    kept_match_text([], names: []),
-    kept_match_text([a], names: ["Ann", "ann"]),
+    forged_text(ann_goes_in + [m], names: two_names),
+    forged_text([a, beanbag_at(1250, 2750)], names: two_names),
+    forged_text([a], names: two_names, played_on_after: [1]),
+    forged_text(ten_rounds(m, q) + five_rounds + [a], names: two_names, played_on_after: [20]),
+    forged_text([a], names: some(["Ann"])),
+    forged_text([], names: some([])),
+    forged_text([a], names: some(["Ann", "ann"])),
     kept_text([a]),
   )
   tab = open_course_7()
@@ -117,7 +119,7 @@ test "a match that has played on comes back, and is kept with that at each toss"
 
 test "a kept solo run that played on is dropped" {
   tab = open_course_7()
-  tab.store(:local, "run/7", kept_text([m, m, m]).replace("],", `],"played_on_after":[3],`))
+  tab.store(:local, "run/7", forged_text([m, m, m], played_on_after: [3]))
   tab.reload()
   expect tab.stored(:local, "run/7") is none and tab.count(css(".marker")) == 0
 }

@@ -3,12 +3,13 @@ import ./camera { Camera }
 import ./grid { Point }
 import ./run { Run }
 import ./sway { Sway }
-import ./testing/course_7 { a, m, match_after, p, shared_detour }
+import ./testing/course_7 { a, m, match_after, p, played_on, shared_detour }
 import ./testing/page {
-  SteadyStart, announcement, enter_names, kept_match_text, kept_text, open_course_7,
-  resume_course_7, resume_match, toss_beanbag, wait_for_summary,
+  SteadyStart, announcement, enter_names, open_course_7, resume_course_7, resume_match, resume_run,
+  store_run, toss_beanbag, wait_for_summary,
 }
 import ./testing/robots { long_match, run_with_detour, thrown_away }
+import ./testing/stored { kept_text }
 
 with test_tabs, Sway = SteadyStart {}
 
@@ -91,11 +92,7 @@ test "they still fit when a match plays on with a score of over 100 m" {
   set_time_limit(300s)
   run = long_match(long_names, 7)
   expect run.players.any(player => player.score() > 10_000)
-  tab = resume_match(
-    run.tossed(),
-    names: long_names,
-    played_on_after: run.played_on_after + [run.tosses.size],
-  )
+  tab = resume_run(played_on(run))
   expect announcement(tab)[0] == "The match plays on"
   expect_a_match_to_fit(tab)
 }
@@ -137,7 +134,7 @@ test "a match's three buttons are in sight without scrolling, however long its m
   set_time_limit(300s)
   run = each(match_after(List.filled(12, m), names: long_names), long_match(long_names, 7))
   (width, height) = each((360, 640), (568, 300), (844, 390), (1280, 800))
-  tab = resume_match(run.tossed(), names: long_names, played_on_after: run.played_on_after)
+  tab = resume_run(run)
   tab.resize(width, height)
   wait_for_summary(tab, window_width: width)
   summary = tab.bounding_box(css(".summary"))
@@ -172,13 +169,7 @@ test "the shortest solo run's distance and buttons are in sight without scrollin
 // The page catches up with it, since the news of that makes a summary its tallest.
 fn show_summary_of(run: Run) -> BrowserTab {
   tab = if run.is_match() { resume_match([a]) } else { resume_course_7([a]) }
-  if run.is_match() {
-    text = kept_match_text(run.tossed(), names: long_names, played_on_after: run.played_on_after)
-    tab.store(:local, "match/7", text)
-  } else {
-    tab.store(:local, "run/7", kept_text(run.tossed()))
-  }
-
+  store_run(tab, run)
   tab.press("space")
   wait_for_summary(tab)
   tab

@@ -5,10 +5,11 @@ import ./testing/course_7 {
   a, ann_carries_on, ann_goes_in, both_go_in, five_rounds, m, n, q, ten_rounds, three_names,
 }
 import ./testing/page {
-  SteadyStart, announcement, best_shown, has_a_spot_on, is_aiming, kept_match_text, results,
-  resume_course_7, resume_match, scoreboard, square, take_turn, wait_for_summary,
+  SteadyStart, announcement, best_shown, has_a_spot_on, is_aiming, results, resume_course_7,
+  resume_match, scoreboard, square, take_turn, wait_for_summary,
 }
 import ./testing/sketch { at, beanbag_at }
+import ./testing/stored { kept_match_text }
 
 with test_tabs, Sway = SteadyStart {}
 
@@ -90,11 +91,7 @@ test "a finished match that was kept before this button existed plays on, which 
   set_time_limit(240s)
   tab = resume_match([])
   tab.store(:local, "best", `{"centimeters":120}`)
-  tab.store(
-    :local,
-    "match/7",
-    kept_match_text(both_go_in).replace(`"is_over":false`, `"is_over":true`),
-  )
+  tab.store(:local, "match/7", kept_match_text(both_go_in))
   tab.reload()
   tab.press_in("Play on", "enter")
   tab.reload()

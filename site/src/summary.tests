@@ -2,10 +2,10 @@ import test_tabs { css }
 import ./sway { Sway }
 import ./testing/course_7 { a, ann_goes_in, m, n, p, q, ten_rounds, three_names }
 import ./testing/page {
-  SteadyStart, aim_at, has_a_spot_on, is_aiming, kept_match_text, kept_text, results, resume_match,
-  scoreboard, take_turn,
+  SteadyStart, aim_at, has_a_spot_on, is_aiming, results, resume_match, scoreboard, take_turn,
 }
 import ./testing/sketch { at }
+import ./testing/stored { kept_match_text, kept_text }
 
 with test_tabs, Sway = SteadyStart {}
 

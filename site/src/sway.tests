@@ -2,7 +2,7 @@
 import test_tabs { BrowserTab, css, wait }
 import ./flight { launch, swayed }
 import ./grid { Point }
-import ./testing/page { drawn_at, finish_turn, first_camera, open_course_7, resume_course_7 }
+import ./testing/page { drawn_at, finish_turn, first_camera, open_course_7, resume_run }
 import ./testing/robots { perfect_run }
 import ./testing/sketch { at }
 
@@ -93,7 +93,7 @@ test "once she's tired, a stone that's tossed at once strays by about 200 mm, ev
 
 test "a reload neither rests her arm nor gives the same sway again" {
   set_time_limit(120s)
-  tab = resume_course_7(perfect_run(it => it.tosses.size == 40).course.markers)
+  tab = resume_run(perfect_run(it => it.tosses.size == 40))
   strays = List.filled_by(20, _ => {
     tab.reload()
     first_camera.point_at(drawn_at(tab, ".bounce")).x - 1250

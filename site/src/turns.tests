@@ -5,7 +5,7 @@ import ./sway { Sway }
 import ./testing/course_7 { a, ann_goes_in, m, p, q, shared_detour, three_names }
 import ./testing/page {
   SteadyStart, aim_at, announcement, finish_turn, is_aiming, point_at_ground, resume_match,
-  scoreboard, square, take_turn, throw_to,
+  resume_run, scoreboard, square, take_turn, throw_to,
 }
 import ./testing/robots { lopsided_match }
 import ./testing/ruler { desktop, ruler_at }
@@ -50,7 +50,7 @@ fn try_to_toss(tab: BrowserTab) {
 test "the view stays on the result, goes 15 m to the next child, and takes no toss on the way" {
   set_time_limit(240s)
   var run = lopsided_match()
-  tab = resume_match(run.tossed())
+  tab = resume_run(run)
   for seat in [1, 0] {
     expect is_in_view(tab, run, seat) and is_aiming(tab)
     child = run.player().child
@@ -79,7 +79,7 @@ test "when a match plays on, the view is at once on the first child, 15 m from t
     _ = run.play(beside_her)
   }
 
-  tab = resume_match(run.tossed())
+  tab = resume_run(run)
   expect run.turn == 1 and not is_in_view(tab, run, 0)
   tab.press_in("Play on", "enter")
   expect is_in_view(tab, run, 0) and is_aiming(tab)

@@ -2,9 +2,10 @@ import test_tabs { css, role, wait }
 import ./sway { Sway }
 import ./testing/course_7 { a, shared_detour }
 import ./testing/page {
-  SteadyStart, claimed, enter_names, is_aiming, kept_match_text, open_course_7, resume_course_7,
-  resume_match, scoreboard,
+  SteadyStart, claimed, enter_names, is_aiming, open_course_7, resume_course_7, resume_match,
+  scoreboard,
 }
+import ./testing/stored { kept_match_text }
 
 with test_tabs, Sway = SteadyStart {}
 

@@ -34,6 +34,7 @@ pub const r = beanbag_at(2250, 2250)  // Lane 4, row 4
 pub const m = beanbag_at(-260, 1750)
 pub const n = beanbag_at(-260, 2750)
 
+pub const two_names: List<Text> = ["Ann", "Ben"]
 pub const three_names: List<Text> = ["Ann", "Ben", "Cy"]
 
 // In a solo run, A and R close both branches, and C is then a miss that earns a detour.
@@ -58,15 +59,29 @@ pub const ann_carries_on: List<Marker> = [a, p, b]
 
 pub const five_rounds: List<Marker> = [a, q, a, q, a, q, a, q, a, q]
 
-pub fn match_after(markers: [Marker], names: List<Text> = ["Ann", "Ben"]) -> Run {
+pub fn run_after(markers: [Marker]) -> Run { after_tosses(Run(7), markers) }
+
+pub fn match_after(
+  markers: [Marker],
+  names: List<Text> = two_names,
+  played_on_after: List<Int> = [],
+) -> Run {
   var run = Run(7, friends: line_up(names))
-  for marker in markers { _ = run.play(marker) }
+  for marker in markers {
+    _ = run.play(marker)
+    if played_on_after.has(run.tosses.size) { run.play_on() }
+  }
+
   run
 }
 
 pub fn played_on(take run: Run, then: [Marker] = []) -> Run {
   run.play_on()
-  for marker in then { _ = run.play(marker) }
+  after_tosses(run, then)
+}
+
+pub fn after_tosses(take run: Run, markers: [Marker]) -> Run {
+  for marker in markers { _ = run.play(marker) }
   run
 }
 

@@ -1,14 +1,14 @@
 // Helpers with which page tests play the game, and read the picture back.
-import json
 import test_tabs { BrowserTab, becomes_true, css, open_blank_tab }
 import ../camera { Camera, Pixel }
 import ../grid { Cell, Point }
-import ../lineup { line_up }
 import ../marker { Marker }
+import ../run { Run }
 import ../sway { Sway }
-import ./course_7 { c }
+import ./course_7 { c, match_after, run_after, two_names }
 import ./ruler { Lens, numbers_in }
 import ./sketch { beanbag_at }
+import ./stored { text_of }
 
 // With this, a toss that's made at once flies just where it was pointed.
 pub data SteadyStart {}
@@ -26,6 +26,28 @@ pub fn open_course_7() -> BrowserTab {
   tab.store(:local, "muted", "true")
   tab.visit("/?course=7")
   tab
+}
+
+pub fn store_run(tab: BrowserTab, run: Run, course: Int = 7) {
+  tab.store(:local, if run.is_match() { "match/{course}" } else { "run/{course}" }, text_of(run))
+}
+
+// A tab that has opened this run or match from what's kept.
+pub fn resume_run(run: Run, course: Int = 7) -> BrowserTab {
+  tab = open_course_7()
+  store_run(tab, run, course: course)
+  tab.visit(if run.is_match() { "/?match={course}" } else { "/?course={course}" })
+  tab
+}
+
+pub fn resume_course_7(markers: [Marker]) -> BrowserTab { resume_run(run_after(markers)) }
+
+pub fn resume_match(
+  markers: [Marker],
+  names: List<Text> = two_names,
+  played_on_after: List<Int> = [],
+) -> BrowserTab {
+  resume_run(match_after(markers, names: names, played_on_after: played_on_after))
 }
 
 pub const first_camera = Camera { width: 1280.0, height: 800.0, focus: 250 }
@@ -87,54 +109,6 @@ pub fn throw_to(tab: BrowserTab, from: Cell, rest: Point) {
   tab.press("1")
   point_at_ground(tab, start.x + flown[0], 250 + flown[1])
   tab.press("space")
-}
-
-// What the browser keeps for an unfinished run with these markers, which has beaten the best.
-pub fn kept_text(markers: [Marker]) -> Text {
-  `{"markers":` + listed(markers) + `,"has_beaten_best":true,"is_over":false}`
-}
-
-pub fn kept_match_text(
-  markers: [Marker],
-  names: List<Text> = ["Ann", "Ben"],
-  played_on_after: List<Int> = [],
-) -> Text {
-  players = line_up(names).map(it => json.fill(`{"name":?,"color":?}`, it.name, it.color.name))
-  var tosses = `"markers":` + listed(markers)
-  if not played_on_after.is_empty() {
-    tosses += `,"played_on_after":` + json.encode(played_on_after)
-  }
-
-  `{"players":[` + players.join(",") + "],{tosses}" + `,"has_beaten_best":false,"is_over":false}`
-}
-
-fn listed(markers: [Marker]) -> Text {
-  tosses = markers.map(
-    it => json.fill(`{"kind":?,"center":{"x":?,"y":?}}`, it.kind.name, it.center.x, it.center.y)
-  )
-  "[{tosses.join(",")}]"
-}
-
-pub fn resume_course_7(markers: [Marker]) -> BrowserTab {
-  tab = open_course_7()
-  tab.store(:local, "run/7", kept_text(markers))
-  tab.reload()
-  tab
-}
-
-pub fn resume_match(
-  markers: [Marker],
-  names: List<Text> = ["Ann", "Ben"],
-  played_on_after: List<Int> = [],
-) -> BrowserTab {
-  tab = open_course_7()
-  tab.store(
-    :local,
-    "match/7",
-    kept_match_text(markers, names: names, played_on_after: played_on_after),
-  )
-  tab.visit("/?match=7")
-  tab
 }
 
 // Each player's name, score, misses and tosses left. Whoever's turn it is has a star.
