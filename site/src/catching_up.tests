@@ -3,7 +3,7 @@ import test_tabs { BrowserTab, becomes_true, css, wait }
 import ./sway { Sway }
 import ./testing/course_7 { a, b, both_go_in, c, m, n, q }
 import ./testing/page {
-  SteadyStart, announcement, best_shown, claimed, enter_names, finish_turn, is_aiming,
+  SteadyStart, announcement, best_shown, claimed, enter_names, finish_turn, is_aiming, is_fresh,
   open_course_7, resume_course_7, resume_match, scoreboard, stands_on, take_turn, throw_to,
   wait_for_summary,
 }
@@ -58,6 +58,37 @@ test "Play on or Rematch in a second tab catches up with the first, and erases n
   expect announcement(second)[0] == went_on
   second.reload()
   expect scoreboard(second) == board
+}
+
+test "a page catches up with a match of other players that has replaced its own" {
+  set_time_limit(120s)
+  (tab, other) = (resume_match([a]), resume_match([a]))
+  for button in ["Play alone", "Play with friends", "Replace it"] { other.click(button) }
+  enter_names(other, ["Cy", "Di", "Eve"])
+  take_turn(other, at(2, 0), q)
+  come_back_to(tab)
+  expect tab.count(css(".child")) == 3 and markers_shown(tab) == 1
+  expect scoreboard(tab) == [
+    "Cy 1.75 m, 0 missed, 9 left",
+    "*Di 0.00 m, 0 missed, 10 left",
+    "Eve 0.00 m, 0 missed, 10 left",
+  ]
+  expect announcement(tab) == [went_on, "Cy's toss: +1.75 m", "A clean landing.", "Di's turn."]
+}
+
+fn picked(tab: BrowserTab) -> List<Text> { tab.texts(css(".pocket [aria-pressed=true] strong")) }
+
+test "the marker that's picked outlasts catching up and a new course, but not a reload" {
+  set_time_limit(120s)
+  (tab, other) = (resume_course_7([a]), resume_course_7([a]))
+  tab.click("Bottle cap")
+  take_turn(other, at(1, 2), b)
+  come_back_to(tab)
+  expect claimed(tab) == "2.25 m" and picked(tab) == ["Bottle cap"]
+  for button in ["New course", "Leave it"] { tab.click(button) }
+  expect is_fresh(tab) and picked(tab) == ["Bottle cap"]
+  tab.reload()
+  expect picked(tab) == ["Stone"]
 }
 
 // Ann has tossed A when the question appears, and then another tab makes two more tosses.

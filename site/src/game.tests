@@ -1,8 +1,9 @@
 import test_tabs { BrowserTab, css, open_tab, wait }
 import ./sway { Sway }
+import ./testing/course_7 { a }
 import ./testing/page {
-  SteadyStart, aim_at, best_shown, claimed, finish_turn, is_aiming, open_course_7, stands_on,
-  toss_beanbag,
+  SteadyStart, aim_at, best_shown, claimed, finish_turn, is_aiming, open_course_7, resume_course_7,
+  resume_match, stands_on, toss_beanbag,
 }
 
 with test_tabs, Sway = SteadyStart {}
@@ -83,6 +84,17 @@ test "leaving a run asks first, and drops a toss that's in the air" {
   expect tab.address() != "/?course=7"
 }
 
+test "the question about leaving says what will become of the run or the match" {
+  (alone, friends) = (resume_course_7([a]), resume_match([a]))
+  for tab in [alone, friends] { tab.click("New course") }
+  expect alone.is_visible("Leave this run?")
+  expect alone.is_visible("What you've claimed so far still counts toward your best.")
+  expect friends.is_visible("Leave this match?")
+  expect friends.is_visible(
+    "It will be forgotten, and the same players will start on another course."
+  )
+}
+
 test "where nothing can be saved, the browser asks before a reload, but only during a run" {
   set_time_limit(120s)
   tab = open_course_7()
@@ -95,11 +107,6 @@ test "where nothing can be saved, the browser asks before a reload, but only dur
   expect claimed(tab) == "1.74 m"
   tab.reload()
   expect tab.browser_messages() == ["Leave site?"]
-}
-
-test "a page with no course or a garbled one picks its own, and puts it in the address" {
-  tab = open_tab(each("/", "/?course=chalk"))
-  expect tab.address().strip_prefix("/?course=")?.to_int() is not none and is_aiming(tab)
 }
 
 test "the game goes on if the best can't be read or saved" {

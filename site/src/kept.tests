@@ -1,9 +1,9 @@
-import test_tabs { BrowserTab, css, wait }
+import test_tabs { css, wait }
 import ./sway { Sway }
 import ./testing/course_7 { a, c, d, m, r, solo_detour }
 import ./testing/page {
-  SteadyStart, aim_at, announcement, best_shown, claimed, finish_turn, is_aiming, open_course_7,
-  resume_course_7, resume_run, square, stands_on, throw_to, toss_beanbag,
+  SteadyStart, aim_at, announcement, best_shown, claimed, finish_turn, is_aiming, is_fresh,
+  open_course_7, resume_course_7, resume_run, square, stands_on, take_turn, throw_to, toss_beanbag,
 }
 import ./testing/robots { run_with_detour }
 import ./testing/sketch { at, beanbag_at }
@@ -11,13 +11,6 @@ import ./testing/stored { forged_text, kept_text }
 import ./wording { meters }
 
 with test_tabs, Sway = SteadyStart {}
-
-fn is_fresh(tab: BrowserTab) -> Bool {
-  claimed(tab) == "0.00 m"
-    and tab.count(css(".marker, .miss.used")) == 0
-    and stands_on(tab, 2, 0)
-    and is_aiming(tab)
-}
 
 test "a reload brings a run back, detour and all, and it plays on" {
   set_time_limit(240s)
@@ -94,6 +87,16 @@ test "a finished run comes back as its summary, until either of its buttons forg
   tab.press_in(each("Replay course 7", "Try a new course"), "enter")
   tab.visit("/?course=7")
   expect is_fresh(tab)
+}
+
+test "three misses are kept as a run that's over, and that hasn't beaten the best" {
+  set_time_limit(120s)
+  tab = open_course_7()
+  for _ in 0..3 { take_turn(tab, at(2, 0), m) }
+  markers = List.filled(3, `{"kind":"beanbag","center":{"x":-260,"y":1750}}`).join(",")
+  stored = `{"markers":[` + markers + `],"has_beaten_best":false,"is_over":true}`
+  expect tab.stored(:local, "run/7") == stored and kept_text([m, m, m]) == stored
+  expect tab.stored(:local, "tossed_on") == `["run/7"]`
 }
 
 test "a run that beat the best is still a new best after reloads" {

@@ -13,6 +13,21 @@ import ./testing/stored { kept_text }
 
 with test_tabs, Sway = SteadyStart {}
 
+test "only a wide window has the hopping rules, and words on New course" {
+  (width, height, is_wide) = each(
+    (980, 560, true),
+    (1000, 999, true),
+    (979, 560, false),
+    (980, 559, false),
+    (1000, 1000, false),
+  )
+  tab = open_course_7()
+  tab.resize(width, height)
+  expect tab.is_visible(css(".legend")) == is_wide
+  expect tab.is_visible(css("[aria-label='New course'] span")) == is_wide
+  expect tab.is_visible(css("[aria-label='New course'] svg"))
+}
+
 test "no panel hides her in an outer lane of a window that's nearly square" {
   set_time_limit(120s)
   tab = open_course_7()

@@ -1,9 +1,9 @@
 import test_tabs { css, role, wait }
 import ./sway { Sway }
-import ./testing/course_7 { a, shared_detour }
+import ./testing/course_7 { a, both_go_in, shared_detour }
 import ./testing/page {
-  SteadyStart, claimed, enter_names, is_aiming, open_course_7, resume_course_7, resume_match,
-  scoreboard,
+  SteadyStart, claimed, enter_names, is_aiming, open_course_7, results, resume_course_7,
+  resume_match, scoreboard,
 }
 import ./testing/stored { kept_match_text }
 
@@ -79,4 +79,14 @@ test "Play alone keeps a toss that's in the air, and none of that turn plays on 
   expect claimed(tab) == "0.00 m" and tab.count(css(".marker")) == 0 and is_aiming(tab)
   tab.visit("/?match=7")
   expect scoreboard(tab)[0].ends_with("9 left") and scoreboard(tab)[1].starts_with("*Ben")
+}
+
+test "a kept match that has ended is called finished, and continues as its summary" {
+  tab = resume_match(both_go_in)
+  for button in ["Play alone", "Play with friends"] { tab.click(button) }
+  expect tab.texts(css(".who-plays :is(h2, p)"))
+    == ["Course 7 has a finished match", "Ann has 1.75 m. Ben has 0.00 m."]
+  tab.click("Continue it")
+  expect tab.address() == "/?match=7" and results(tab)[0] == "Ann wins!"
+  expect tab.texts(css(".summary button")) == ["Rematch", "Try a new course", "Play on"]
 }

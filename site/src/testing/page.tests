@@ -99,6 +99,14 @@ pub fn announcement(tab: BrowserTab) -> List<Text> { tab.texts(css(".announcemen
 
 pub fn claimed(tab: BrowserTab) -> Text { tab.texts(css(".claimed dd"))[0] }
 
+// Whether it shows a solo run that's waiting for its first toss.
+pub fn is_fresh(tab: BrowserTab) -> Bool {
+  claimed(tab) == "0.00 m"
+    and tab.count(css(".marker, .miss.used")) == 0
+    and stands_on(tab, 2, 0)
+    and is_aiming(tab)
+}
+
 pub fn best_shown(tab: BrowserTab) -> Text { tab.texts(css(".best dd"))[0] }
 
 // Points so that a beanbag will stop exactly here, and lets it go. The turn is left to play out.
