@@ -4,12 +4,12 @@ import ./best
 import ./camera { Camera }
 import ./flight { Flight }
 import ./frames { animate, each_frame }
-import ./kept { Attempt, Moves }
+import ./kept { Attempt }
 import ./lineup { Friend, first_moved_to_last }
 import ./marker { Kind, Marker }
 import ./motion { Pose, Tumble }
 import ./route { Step, reachable_squares, step_on }
-import ./run { Run }
+import ./run { Moves, Run }
 import ./sound
 import ./wording { verdict_on_last_toss }
 
@@ -30,7 +30,7 @@ pub var phase = Phase.waiting
 var just_landed: Marker? = none
 
 // The moves that this page last kept or brought back, and whether it has made any others since.
-pub var kept_moves = @attempt.moves()
+pub var kept_moves = @attempt.run.moves()
 var is_unsaved = false
 
 // This is true from when the page catches up until its next toss.
@@ -85,11 +85,11 @@ fn in_own_spot(seat: Int, pose: Pose) -> Pose {
 
 fn first_attempt() -> Attempt {
   if linked("match") is some(number) {
-    return kept.resume(:shared(number)) else kept.resume_or_start(number)
+    return kept.bring_back_or_drop(:for_match(number)) else kept.solo_run_on(number)
   }
 
-  if linked("course") is some(number) { return kept.resume_or_start(number) }
-  kept.resume_latest() else kept.resume_or_start(any_course())
+  if linked("course") is some(number) { return kept.solo_run_on(number) }
+  kept.latest_unfinished() else kept.solo_run_on(any_course())
 }
 
 fn linked(name: Str) -> Int? { (try router.query(name)).to_int() }
@@ -101,7 +101,7 @@ pub fn start_another_course(leaving: Moves) {
   kept.forget(@attempt.slot(), leaving)
 
   // Another course may have a kept run, which a new one would replace.
-  if not @is_match { return open(kept.resume_or_start(any_course())) }
+  if not @is_match { return open(kept.solo_run_on(any_course())) }
 
   // These players mustn't be given another match, or replace it.
   number = kept.course_free_for_a_match(any_course(), kept.slots_in_use() + [@attempt.slot()])
@@ -137,11 +137,11 @@ pub fn stop_choosing_players() {
 }
 
 pub fn start_match(friends: List<Friend>, replacing: Attempt? = none) {
-  if replacing is some(old_match) { kept.forget(old_match.slot(), old_match.moves()) }
+  if replacing is some(old_match) { kept.forget(old_match.slot(), old_match.run.moves()) }
   open(Attempt(@course_number, friends: friends))
 }
 
-pub fn play_alone() { open(kept.resume_or_start(@course_number)) }
+pub fn play_alone() { open(kept.solo_run_on(@course_number)) }
 
 // This forgets nothing, since even a toss that's in the air has been kept.
 pub fn open(take next: Attempt) {
@@ -159,14 +159,14 @@ fn catch_up() -> Bool {
 }
 
 fn take_up(take next: Attempt) {
-  @kept_moves = next.moves()
+  @kept_moves = next.run.moves()
   @is_unsaved = false
   show(next)
 }
 
 fn keep(next: Attempt) {
   @is_unsaved = not kept.keep(next, @kept_moves)
-  if not @is_unsaved { @kept_moves = next.moves() }
+  if not @is_unsaved { @kept_moves = next.run.moves() }
 }
 
 fn show(take next: Attempt) {

@@ -3,10 +3,17 @@ import json { Json }
 import ./lineup { Friend, could_play, loner }
 import ./marker { Marker }
 import ./replay { replay }
-import ./run { Run }
+import ./run { Moves, Run }
 
-pub type Slot = solo(course_number: Int) | shared(course_number: Int)
+pub type Slot = for_run(course_number: Int) | for_match(course_number: Int)
 
+pub fn Slot.course_number(self) -> Int {
+  match self {
+    :for_run(number) | :for_match(number) => number
+  }
+}
+
+// A run or a match, with what the page has to know about it that the rules don't.
 pub data Attempt { course_number: Int, run: Run, has_beaten_best: Bool = false }
 
 pub fn Attempt.new(course_number: Int, friends: List<Friend> = [loner]) -> Attempt {
@@ -14,21 +21,11 @@ pub fn Attempt.new(course_number: Int, friends: List<Friend> = [loner]) -> Attem
 }
 
 pub fn Attempt.slot(self) -> Slot {
-  if @run.is_match() { :shared(@course_number) } else { :solo(@course_number) }
+  if @run.is_match() { :for_match(@course_number) } else { :for_run(@course_number) }
 }
 
-// All that has been done in a run, and in a match who did it. It tells one page's from another's.
-pub data Moves { players: List<Friend>?, markers: List<Marker>, played_on_after: List<Int> }
-
-pub fn Attempt.moves(self) -> Moves {
-  Moves {
-    players: players_to_store(@run),
-    markers: @run.tossed(),
-    played_on_after: @run.played_on_after,
-  }
-}
-
-// A run is stored whole at each toss, so two tabs on one course can't mix their tosses.
+// How an attempt is spelled in JSON. Browsers hold this text, so its fields can't change. It's
+// stored whole at each toss, so two tabs on one course can't mix their tosses.
 data Stored {
   // Only a match has these.
   players: List<Friend>? = none,
@@ -42,16 +39,24 @@ data Stored {
 
 Stored is Json { is_saved = true }
 
-fn Stored.moves(self, slot: Slot) -> Moves {
-  Moves {
-    players: if slot is :shared(_) { @players } else { none },
-    markers: @markers,
-    played_on_after: @played_on_after else [],
+fn Stored.new(attempt: Attempt) -> Stored {
+  Moves { friends, markers, played_on_after } = attempt.run.moves()
+  Stored {
+    players: if attempt.run.is_match() { friends } else { none },
+    markers,
+    played_on_after: if played_on_after.is_empty() { none } else { played_on_after },
+    has_beaten_best: attempt.has_beaten_best,
+    is_over: attempt.run.is_over(),
   }
 }
 
-fn players_to_store(run: Run) -> List<Friend>? {
-  if run.is_match() { run.friends() } else { none }
+// It's the slot that says whether this is a match, whatever the text has.
+fn Stored.moves(self, slot: Slot) -> Moves {
+  Moves {
+    friends: if slot is :for_match(_) { @players else [] } else { [loner] },
+    markers: @markers,
+    played_on_after: @played_on_after else [],
+  }
 }
 
 // The keys of the slots that have been tossed in, the latest last.
@@ -59,15 +64,15 @@ const order_key = "tossed_on"
 
 fn key_of(slot: Slot) -> Text {
   match slot {
-    :solo(number) => "run/{number}"
-    :shared(number) => "match/{number}"
+    :for_run(number) => "run/{number}"
+    :for_match(number) => "match/{number}"
   }
 }
 
 fn slot_with_key(key: Str) -> Slot? {
   match key.cut('/') {
-    ("run", some(number)) => :solo(try number.to_int())
-    ("match", some(number)) => :shared(try number.to_int())
+    ("run", some(number)) => :for_run(try number.to_int())
+    ("match", some(number)) => :for_match(try number.to_int())
     else => none
   }
 }
@@ -83,7 +88,7 @@ fn read_order() -> List<Text> {
 
   // Before there were matches, this was a list of courses' numbers.
   if json.try_decode<List<Int>>(text) is some(numbers) {
-    return numbers.map(number => key_of(:solo(number)))
+    return numbers.map(number => key_of(:for_run(number)))
   }
 
   json.try_decode<List<Text>>(text) else []
@@ -98,58 +103,42 @@ pub fn keep(attempt: Attempt, seen: Moves) -> Bool {
     last read_stored(slot) returned found
       and (found is none
         or (found is some(stored) and stored.moves(slot) == seen)
-        or last play_back(slot) returned none)
+        or last bring_back(slot) returned none)
   }
 
   if unseen(attempt.slot(), seen) is not none { return false }
-  (run, key) = (attempt.run, key_of(attempt.slot()))
-  stored = Stored {
-    players: players_to_store(run),
-    markers: run.tossed(),
-    played_on_after: if run.played_on_after.is_empty() { none } else { run.played_on_after },
-    has_beaten_best: attempt.has_beaten_best,
-    is_over: run.is_over(),
-  }
-
-  is_kept = Storage.set(:local, key, json.encode(stored))
+  key = key_of(attempt.slot())
+  is_kept = Storage.set(:local, key, json.encode(Stored(attempt)))
   order = read_order().filter(other => other != key) + [key]
   _ = Storage.set(:local, order_key, json.encode(order))
   is_kept
 }
 
-// Whatever is stored in this slot is dropped, if it isn't a run that could have been played there.
-pub fn resume(slot: Slot) -> Attempt? {
-  attempt = play_back(slot)
-  if attempt is none { erase(slot) }
-  attempt
+// Returns none if what's stored isn't a run that could have been played in this slot.
+fn bring_back(slot: Slot) -> Attempt? {
+  stored = try read_stored(slot)
+  (course_number, moves) = (slot.course_number(), stored.moves(slot))
+  if slot is :for_match(_) and not could_play(moves.friends) { return none }
+  run = try replay(course_number, moves)
+  Attempt { course_number, run, has_beaten_best: stored.has_beaten_best and not run.is_match() }
 }
 
-fn play_back(slot: Slot) -> Attempt? {
-  stored = try read_stored(slot)
-  Moves { players, markers, played_on_after } = stored.moves(slot)
-  match slot {
-    :solo(course_number) => Attempt {
-      course_number,
-      run: try replay(course_number, markers, played_on_after: played_on_after),
-      has_beaten_best: stored.has_beaten_best,
-    }
-    :shared(course_number) => {
-      friends = try players
-      if not could_play(friends) { return none }
-      run = try replay(course_number, markers, friends: friends, played_on_after: played_on_after)
-      Attempt { course_number, run }
-    }
-  }
+// The same, but it also erases whatever can't be brought back.
+pub fn bring_back_or_drop(slot: Slot) -> Attempt? {
+  attempt = bring_back(slot)
+  if attempt is none { erase(slot) }
+  attempt
 }
 
 // What's kept in this slot, if it can be brought back and isn't what this page has seen.
 pub fn unseen(slot: Slot, seen: read Moves?) -> Attempt? {
   stored = try read_stored(slot)
-  if stored.moves(slot) == seen { none } else { play_back(slot) }
+  if stored.moves(slot) == seen { none } else { bring_back(slot) }
 }
 
-pub fn resume_or_start(course_number: Int) -> Attempt {
-  resume(:solo(course_number)) else Attempt(course_number)
+// The course's kept run, or else a fresh one.
+pub fn solo_run_on(course_number: Int) -> Attempt {
+  bring_back_or_drop(:for_run(course_number)) else Attempt(course_number)
 }
 
 pub fn slots_in_use() -> List<Slot> { Storage.keys(:local).filter_map(key => slot_with_key(key)) }
@@ -157,19 +146,19 @@ pub fn slots_in_use() -> List<Slot> { Storage.keys(:local).filter_map(key => slo
 // The first course, from this number on, whose slot for a match isn't among those.
 pub fn course_free_for_a_match(from: Int, taken: [Slot]) -> Int {
   var number = from
-  while taken.has(:shared(number)) { number += 1 }
+  while taken.has(:for_match(number)) { number += 1 }
   number
 }
 
-expect course_free_for_a_match(5, [:shared(6), :solo(7), :shared(5), :shared(8)]) == 7
+expect course_free_for_a_match(5, [:for_match(6), :for_run(7), :for_match(5), :for_match(8)]) == 7
 
 // The unfinished run or match that was last tossed in. One that's missing from the order counts as
 // the oldest.
-pub fn resume_latest() -> Attempt? {
+pub fn latest_unfinished() -> Attempt? {
   order = read_order()
   for slot in reverse slots_in_use().sorted_by(it => order.find(key_of(it)) else -1) {
     if read_stored(slot) is some(stored) and stored.is_over { continue }
-    if resume(slot) is some(attempt) and not attempt.run.is_over() { return attempt }
+    if bring_back_or_drop(slot) is some(attempt) and not attempt.run.is_over() { return attempt }
   }
 
   none

@@ -1,33 +1,27 @@
-// Brings a run back from its course's number, its players, the markers that they tossed and when
-// they played on, which decide all the rest of it. The rules judge each of those again, so nothing
-// that was stored can get around them.
+// Brings a run back from its course's number and its moves. The rules judge each move again, so
+// nothing that was stored can get around them.
 import ./chalker { home }
 import ./course { is_open }
 import ./flight { Luck, could_toss, launch, swayed, tosses_have_a_limit, within_range }
 import ./grid { Point }
-import ./lineup { Friend, loner }
 import ./marker { Kind, Marker, marks }
-import ./run { Refusal, Run }
+import ./run { Moves, Refusal, Run }
 
 // Returns none if there's a toss that its player couldn't have made, or if it played on anywhere
 // but at the end of a match.
-pub fn replay(
-  course_number: Int,
-  markers: [Marker],
-  friends: List<Friend> = [loner],
-  played_on_after: [Int] = [],
-) -> Run? {
-  require not friends.is_empty()
-  spec start = Run(course_number, friends: friends)
+pub fn replay(course_number: Int, moves: Moves) -> Run? {
+  require not moves.friends.is_empty()
+  spec start = Run(course_number, friends: moves.friends)
   claim terminates
   claim never panics
-  claim identical(result, brought_back(start, markers, played_on_after))
+  claim identical(result, brought_back(start, moves.markers, moves.played_on_after))
   claim if result is some(run) {
-    run.tossed() == markers and run.played_on_after == played_on_after
+    run.tossed() == moves.markers and run.played_on_after == moves.played_on_after
   }
 
   claim if result is some(run) { is_open(run.course, home) }
 
+  Moves { friends, markers, played_on_after } = moves
   var run = Run(course_number, friends: friends)
   for i, marker in markers {
     invariant identical(some(run), played(start, markers[..i], played_on_after))

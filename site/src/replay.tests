@@ -2,13 +2,14 @@ import random
 import ./lineup { line_up }
 import ./testing/course_7 {
   a, ann_carries_on, ann_goes_in, both_go_in, five_rounds, m, p, q, r, solo_detour, ten_rounds,
+  two_names,
 }
 import ./testing/robots { any_kind, random_match_toss, random_toss, steady_toss, unnamed_match }
 import ./testing/sketch { at, beanbag_at }
 
 // testing/course_7.tests has a map of course 7.
 test "a run's markers bring back its score, its miss, its detour and her place" {
-  run = replay(7, solo_detour) else panic("it was dropped")
+  run = replay(7, Moves { markers: solo_detour }) else panic("it was dropped")
   expect run.player().score() == 225 and run.player().misses() == 1
   expect run.player().child == at(4, 3) and run.detour == [at(1, 4)]
 }
@@ -19,21 +20,21 @@ test "a run comes back just as it was, however wildly she tossed" (seed: u16) {
     if not run.is_over() { _ = run.play(random_toss(run, edit rng)) }
   }
 
-  back = replay(seed, run.course.markers) else panic("it was dropped")
+  back = replay(seed, Moves { markers: run.course.markers }) else panic("it was dropped")
   expect back.course == run.course and back.tosses == run.tosses and back.detour == run.detour
   expect back.player().child == run.player().child
     and back.player().frontier == run.player().frontier
 }
 
 test "a run doesn't come back if she couldn't have made one of its tosses" {
-  expect replay(7, [m, m, m]) is some(run) and run.is_over()
-  expect replay(7, [m, m, m, a]) is none
-  expect replay(7, [beanbag_at(1250, 250)]) is none
-  expect replay(7, [beanbag_at(1250, 100_250)]) is none
+  expect replay(7, Moves { markers: [m, m, m] }) is some(run) and run.is_over()
+  expect replay(7, Moves { markers: [m, m, m, a] }) is none
+  expect replay(7, Moves { markers: [beanbag_at(1250, 250)] }) is none
+  expect replay(7, Moves { markers: [beanbag_at(1250, 100_250)] }) is none
 
   // Each toss is judged from where she then stood.
-  expect replay(7, [r]) is none
-  expect replay(7, [a, beanbag_at(750, 750)]) is none
+  expect replay(7, Moves { markers: [r] }) is none
+  expect replay(7, Moves { markers: [a, beanbag_at(750, 750)] }) is none
 }
 
 test "a match comes back just as it was, catches and all, with the same player to toss" (
@@ -44,7 +45,7 @@ test "a match comes back just as it was, catches and all, with the same player t
     if not run.is_over() { _ = run.play(random_match_toss(run, edit rng)) }
   }
 
-  back = replay(seed, run.tossed(), friends: run.friends()) else panic("it was dropped")
+  back = replay(seed, run.moves()) else panic("it was dropped")
   expect back.course == run.course and back.tosses == run.tosses and back.detour == run.detour
   expect back.players == run.players and back.turn == run.turn
 }
@@ -56,15 +57,14 @@ test "a match comes back just as it was, however often it has played on" (seed: 
     if run.is_over() { run.play_on() } else { _ = run.play(random_match_toss(run, edit rng)) }
   }
 
-  back = replay(seed, run.tossed(), friends: run.friends(), played_on_after: run.played_on_after)
-    else panic("it was dropped")
+  back = replay(seed, run.moves()) else panic("it was dropped")
   expect back.course == run.course and back.tosses == run.tosses and back.detour == run.detour
   expect back.players == run.players and back.turn == run.turn
   expect back.played_on_after == run.played_on_after
 }
 
 fn is_a_match(markers: [Marker], played_on_after: [Int] = []) -> Bool {
-  replay(7, markers, friends: line_up(["Ann", "Ben"]), played_on_after: played_on_after) is not none
+  replay(7, Moves { friends: line_up(two_names), markers, played_on_after }) is not none
 }
 
 test "a match doesn't come back if it played on anywhere but at its end" {
@@ -73,7 +73,7 @@ test "a match doesn't come back if it played on anywhere but at its end" {
   expect is_a_match(markers, played_on_after: [7]) and is_a_match(both_go_in, played_on_after: [7])
   wrong: List<List<Int>> = [[], [6], [8], [7, 7], [0, 7], [-1, 7], [7, 10], [7, 11]]
   for counts in wrong { expect not is_a_match(markers, played_on_after: counts) }
-  expect replay(7, [m, m, m], played_on_after: [3]) is none
+  expect replay(7, Moves { markers: [m, m, m], played_on_after: [3] }) is none
 }
 
 test "a toss after a match's second end needs it to have played on again" {
@@ -132,7 +132,10 @@ fn outline(run: Run) -> Text {
 
 // A player's kept run is altered or dropped by any change that alters these.
 test "runs come back as they did before there were matches" {
-  outlines = List.filled_by(8, seed => outline(replay(seed, wander(seed)) else panic("dropped")))
+  outlines = List.filled_by(8, seed => {
+    outline(replay(seed, Moves { markers: wander(seed) }) else panic("it was dropped"))
+  })
+
   expect outlines == [
     "15 36 1891 3 38 2,36 53371", "16 291 1944 3 37 1,37 53984",
     "18 248 1493 3 38 3,28 42211", "12 318 1635 3 33 2,31 44192",

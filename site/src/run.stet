@@ -17,6 +17,13 @@ const rows_ahead = 30
 
 pub type Refusal = run_is_over | lands_on_child | not_a_finished_match
 
+// All that has been done in a run, and who did it. On a given course, these decide all the rest.
+pub data Moves {
+  friends: List<Friend> = [loner],
+  markers: List<Marker>,
+  played_on_after: List<Int> = [],
+}
+
 pub type Run {
   pub readonly course: Course,
   // They're in the order of play. Once the run is over, the turn stays with whoever tossed last.
@@ -95,6 +102,10 @@ pub fn Run.name_of(self, seat: Int) -> Str { @players[seat].friend.name }
 
 // Every marker that has been tossed, including those that were caught.
 pub fn Run.tossed(self) -> List<Marker> { @tosses.map(toss => toss.marker) }
+
+pub fn Run.moves(self) -> Moves {
+  Moves { friends: @friends(), markers: @tossed(), played_on_after: @played_on_after }
+}
 
 pub fn Run.has_just_played_on(self) -> Bool { @played_on_after.last() == @tosses.size }
 

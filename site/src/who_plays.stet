@@ -9,14 +9,14 @@ import ./run { Run }
 import ./wording { meters, news_from_elsewhere }
 
 pub view WhoPlays() {
-  var kept_match = kept.resume(:shared(game.course_number))
+  var kept_match = kept.bring_back_or_drop(:for_match(game.course_number))
   var is_replacing = false
   var went_on_elsewhere = false
 
   // Returns whether the kept match has changed. If so, the question is now about it as it stands.
   fn catch_up() -> Bool {
-    slot = kept.Slot.shared(game.course_number)
-    @kept_match = kept.unseen(slot, @kept_match.map(it => it.moves())) else return false
+    slot = kept.Slot.for_match(game.course_number)
+    @kept_match = kept.unseen(slot, @kept_match.map(it => it.run.moves())) else return false
     @is_replacing = false
     @went_on_elsewhere = true
     true
