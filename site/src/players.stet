@@ -35,8 +35,8 @@ pub type Player {
   pub readonly tosses: List<Toss> = [],
   // Centimeters from the start to the farthest marker that she has reached.
   pub readonly frontier: Int = 0,
-  // In a match, she has no toss left once she has made this many in all.
-  pub readonly toss_limit: Int = tosses_in_a_match,
+  // How many tosses she may make in all. A solo player has no limit.
+  pub readonly toss_limit: Int?,
   // The misses that she made before the match last played on.
   pub readonly forgiven_misses: Int = 0,
 }
@@ -51,7 +51,7 @@ pub spec fn is_fairly_scored(toss: Toss) -> Bool {
   toss.score == 0 or (toss.score > 0 and toss.lie == :clean and toss.outcome is :reached(_))
 }
 
-pub fn Player.new(friend: Friend) -> Player { Player { friend } }
+pub fn Player.new(friend: Friend, toss_limit: Int?) -> Player { Player { friend, toss_limit } }
 
 pub fn Player.score(self) -> Int {
   claim result <= @frontier and (result == 0 or not @tosses.is_empty())
@@ -69,17 +69,21 @@ pub fn Player.is_out(self) -> Bool {
   @misses() >= misses_allowed
 }
 
-pub fn Player.has_a_toss(self, is_match: Bool) -> Bool {
-  claim result == (@misses() < 3 and not (is_match and @tosses.size >= @toss_limit))
+pub fn Player.has_a_toss(self) -> Bool {
+  claim result == (@misses() < 3 and not (@toss_limit is some(limit) and @tosses.size >= limit))
 
-  not @is_out() and (not is_match or @tosses.size < @toss_limit)
+  if @is_out() { return false }
+  limit = @toss_limit else return true
+  @tosses.size < limit
 }
 
-// This is in a match, since a solo run has no limit.
-pub fn Player.tosses_left(self) -> Int {
-  claim (result > 0) == @has_a_toss(true)
+// This is none if she has no limit.
+pub fn Player.tosses_left(self) -> Int? {
+  claim (result is none) == (@toss_limit is none)
+  claim if result is some(left) { (left > 0) == @has_a_toss() }
 
-  if @is_out() { 0 } else { @toss_limit - @tosses.size }
+  limit = try @toss_limit
+  if @is_out() { 0 } else { limit - @tosses.size }
 }
 
 // The centimeters by which this marker is past any that she has reached.
@@ -128,22 +132,21 @@ pub spec fn has_hopped_on(tosses: [Toss], cell: Cell) -> Bool {
 pub fn next_turn(players: [Player], turn: Int) -> Int {
   proved require 0 <= turn < players.size
   claim 0 <= result < players.size
-  claim if not players[result].has_a_toss(players.size > 1) {
-    result == turn and every player in players { not player.has_a_toss(players.size > 1) }
+  claim if not players[result].has_a_toss() {
+    result == turn and every player in players { not player.has_a_toss() }
   }
 
   // Nobody who could toss is passed over.
   claim every seat, player in players {
     is_between = if turn < result { turn < seat < result } else { seat > turn or seat < result }
-    if is_between { not player.has_a_toss(players.size > 1) }
+    if is_between { not player.has_a_toss() }
   }
 
-  is_match = players.size > 1
   for seat in turn + 1..players.size {
-    if players[seat].has_a_toss(is_match) { return seat }
+    if players[seat].has_a_toss() { return seat }
   }
 
-  players.find_where(player => player.has_a_toss(is_match)) else turn
+  players.find_where(player => player.has_a_toss()) else turn
 }
 
 fn centimeters_to(marker: Marker) -> Int { marker.center.y / 10 }

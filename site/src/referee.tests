@@ -106,7 +106,7 @@ fn Referee.expect_to_agree_with(self, run: Run) {
     score: it.score(),
     misses: it.misses(),
     tosses: it.tosses.size,
-    tosses_left: it.tosses_left(),
+    tosses_left: it.tosses_left() else panic("a match limits the tosses"),
     stood_on: it.trail().map(step => step.cell),
   })
 }

@@ -9,6 +9,7 @@ import ./lineup { Friend, loner }
 import ./marker { Marker, marks }
 import ./players {
   Outcome, Player, Toss, has_hopped_on, is_fairly_scored, misses_allowed, next_turn,
+  tosses_in_a_match,
 }
 import ./route { Step, find_route, is_closed, leads_to }
 
@@ -41,17 +42,21 @@ pub type Run {
   claim every toss in @tosses { 0 <= toss.by < @players.size }
   claim every seat, player in @players { player.tosses == @tosses.filter(toss => toss.by == seat) }
   claim every toss in @tosses { is_fairly_scored(toss) }
-  // Only a match plays on. Until it does, each player has ten tosses, and every miss counts.
+  // Only a match limits the tosses, and only a match plays on. Until it does, each player has ten
+  // tosses, and every miss counts.
+  claim every player in @players { (player.toss_limit is none) == (@players.size == 1) }
   claim every count in @played_on_after { @players.size > 1 and 0 < count <= @tosses.size }
   claim every player in @players {
-    if @played_on_after.is_empty() { player.toss_limit == 10 and player.forgiven_misses == 0 }
+    if @played_on_after.is_empty() {
+      player.toss_limit is none | some(10) and player.forgiven_misses == 0
+    }
   }
   // Nobody makes more tosses than she was given, and it's never stuck on a player who can't toss.
   claim every player in @players {
-    @players.size == 1 or player.tosses.size <= player.toss_limit
+    if player.toss_limit is some(limit) { player.tosses.size <= limit }
   }
   claim every player in @players {
-    if player.has_a_toss(@players.size > 1) { @players[@turn].has_a_toss(@players.size > 1) }
+    if player.has_a_toss() { @players[@turn].has_a_toss() }
   }
   // Until she goes in, each child is on a square that no marker touches.
   claim every seat, player in @players {
@@ -88,7 +93,8 @@ pub fn Run.new(seed: Int, friends: List<Friend> = [loner]) -> Run {
   var course = Course(), chalker = Chalker(seed)
   course.chalk(home, :both)
   chalker.draw_to(edit course, rows_ahead)
-  Run { course, players: friends.map(friend => Player(friend)), chalker }
+  toss_limit = if friends.size > 1 { some(tosses_in_a_match) } else { none }
+  Run { course, players: friends.map(friend => Player(friend, toss_limit)), chalker }
 }
 
 // The player whose turn it is.
@@ -118,10 +124,10 @@ pub fn Run.last_row(self) -> Int { @chalker.last_row() }
 
 pub fn Run.is_over(self) -> Bool {
   claim result == every player in @players {
-    player.misses() == 3 or (@players.size > 1 and player.tosses.size == player.toss_limit)
+    player.misses() == 3 or (@players.size > 1 and player.toss_limit == player.tosses.size)
   }
 
-  not @player().has_a_toss(@is_match())
+  not @player().has_a_toss()
 }
 
 // Says what would come of a marker that stopped here, without changing the run.
@@ -203,7 +209,7 @@ pub fn Run.preview(self, marker: Marker) -> Outcome {
 // Whether another miss would earn a detour that opens the course, if its marker kept out of the
 // way. That's no use to her on her last toss.
 pub fn Run.would_miss_reopen(self) -> Bool {
-  if @is_match() and @player().tosses_left() <= 1 { return false }
+  if @player().tosses_left() is some(left) and left <= 1 { return false }
   @player().misses() + 1 < misses_allowed and can_reopen(@course, @player().child, @last_row())
 }
 

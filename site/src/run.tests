@@ -1,4 +1,5 @@
 import ./lineup { line_up }
+import ./testing/course_7 { a, match_after, run_after }
 import ./testing/sketch { at, sketch, stone_at, stone_on }
 
 // A run on a sketch whose bottom line has the child's square in its third place. Its chalker has
@@ -6,7 +7,7 @@ import ./testing/sketch { at, sketch, stone_at, stone_on }
 fn run_on(lines: [Str], friends: List<Friend> = [loner]) -> Run {
   var chalker = Chalker(0), elsewhere = Course()
   chalker.draw_to(edit elsewhere, 100)
-  Run { course: sketch(lines), players: friends.map(friend => Player(friend)), chalker }
+  Run { course: sketch(lines), players: Run(0, friends: friends).players, chalker }
 }
 
 const two_lanes = ["..BB", "..LR", "..LR", "..BB", "..LR", "..LR", "..B."]
@@ -46,6 +47,11 @@ test "a marker can close the course, and the third unreachable toss ends the run
   expect run.play(stone_on(2, 41)).is_miss() and run.detour.is_empty()
   expect run.is_over() and run.player().score() == 125 and run.player().child == at(2, 1)
   expect run.play(stone_on(2, 3)) fails Refusal.run_is_over
+}
+
+test "only a match limits her tosses" {
+  expect Run(7).player().tosses_left() is none and match_after([]).player().tosses_left() == 10
+  expect not run_after(List.filled(11, a)).is_over()
 }
 
 test "a marker can't land on her own square" {

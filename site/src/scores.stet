@@ -14,9 +14,9 @@ pub view MatchScoreboard() {
           <span class="sr-only">"Misses: "</span>
           <Misses count={player.misses()}/>
         </span>
-        <span class="tosses-left">
-          "{player.tosses_left()} "<span class="sr-only">"tosses "</span>"left"
-        </span>
+        if player.tosses_left() is some(left) {
+          <span class="tosses-left">"{left} "<span class="sr-only">"tosses "</span>"left"</span>
+        }
       </li>
     }
   </ol>

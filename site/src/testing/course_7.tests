@@ -88,7 +88,8 @@ pub fn after_tosses(take run: Run, markers: [Marker]) -> Run {
 // Each player's lane and row, score, misses, and tosses made and left.
 pub fn cards(run: Run) -> List<Text> {
   run.players.map(it => {
-    tosses = "{it.tosses.size} made, {it.tosses_left()} left"
+    left = it.tosses_left() else panic("only a match has cards")
+    tosses = "{it.tosses.size} made, {left} left"
     "{it.child.lane},{it.child.row} {it.score()} cm, {it.misses()} missed, {tosses}"
   })
 }
