@@ -1,7 +1,5 @@
 // Brings a run back from its course's number and its moves. The rules judge each move again, so
 // nothing that was stored can get around them.
-import ./chalker { home }
-import ./course { is_open }
 import ./flight { Luck, could_toss, launch, swayed, tosses_have_a_limit, within_range }
 import ./grid { Point }
 import ./marker { Kind, Marker, marks }
@@ -18,8 +16,6 @@ pub fn replay(course_number: Int, moves: Moves) -> Run? {
   claim if result is some(run) {
     run.tossed() == moves.markers and run.played_on_after == moves.played_on_after
   }
-
-  claim if result is some(run) { is_open(run.course, home) }
 
   Moves { friends, markers, played_on_after } = moves
   var run = Run(course_number, friends: friends)
@@ -43,17 +39,12 @@ fn after_toss(take run: Run, marker: Marker) -> Run? {
       or marks(marker, run.player().child)
       or not could_toss(marker, run.player().child, run.player().tosses.size))
   claim if result is some(next) { next.tossed() == run.tossed() + [marker] }
-  claim if result is some(next) and is_open(run.course, home) { is_open(next.course, home) }
 
   if not could_toss(marker, run.player().child, run.player().tosses.size) { return none }
   with_toss(run, marker)
 }
 
 fn with_toss(take run: Run, marker: Marker) -> Run? {
-  claim if result is some(next) and is_open(run.course, home) and not marks(marker, home) {
-    is_open(next.course, home)
-  }
-
   _ = run.play(marker) catch Refusal(_) { return none }
   run
 }
@@ -67,9 +58,6 @@ fn after_playing_on(take run: Run) -> Run? {
 // play on after each of those that are counted.
 spec fn played(start: Run, markers: [Marker], played_on_after: [Int]) -> Run? {
   claim if result is some(run) { run.tossed() == start.tossed() + markers }
-
-  // The starting square stays free, so a child whose square is marked has somewhere to go back to.
-  claim if result is some(run) and is_open(start.course, home) { is_open(run.course, home) }
 
   last = markers.last() else return start
   run = try after_toss(try played(start, markers[..markers.size - 1], played_on_after), last)

@@ -16,7 +16,7 @@ import ./route { Step, find_route, is_closed, leads_to }
 // The course is drawn far enough ahead to reach the horizon even after the longest toss.
 const rows_ahead = 30
 
-pub type Refusal = run_is_over | lands_on_child | not_a_finished_match
+pub type Refusal = run_is_over | lands_on_child | lands_on_start | not_a_finished_match
 
 // All that has been done in a run, and who did it. On a given course, these decide all the rest.
 pub data Moves {
@@ -65,6 +65,8 @@ pub type Run {
   // One who has gone in left from a drawn square, which can't be marked before the next toss.
   claim every player in @players { @course.squares.has(player.child) }
   claim if @tosses.last() is some(last) { is_open(@course, @players[last.by].child) }
+  // No toss can touch the starting square, so a child always has one to come back out on.
+  claim is_open(@course, home)
   // Every marker that wasn't caught stays where it fell.
   claim @course.markers == @tosses.filter(toss => toss.stays()).map(toss => toss.marker)
   claim @players.size > 1 or every toss in @tosses { toss.stays() }
@@ -136,7 +138,7 @@ pub fn Run.judge(self, marker: Marker) -> Toss {
   spec child = @player().child
   claim terminates
   claim never panics
-  claim fails == (@is_over() or marks(marker, child))
+  claim fails == (@is_over() or marks(marker, child) or marks(marker, home))
   claim if succeeds { result.marker == marker and result.by == @turn }
 
   // She never steps on a marked square, this marker's included, or uses the wrong foot.
@@ -181,7 +183,10 @@ pub fn Run.judge(self, marker: Marker) -> Toss {
   }
 
   if @is_over() { fail Refusal.run_is_over }
+
+  // No toss stops in either of these places, as `launch` claims.
   if marker.touches(@player().child) { fail Refusal.lands_on_child }
+  if marker.touches(home) { fail Refusal.lands_on_start }
   (lie, outcome) = (@course.lie_of(marker), @outcome_of(marker))
   score = if lie == :clean and outcome is :reached(_) { @player().new_ground(marker) } else { 0 }
   Toss { by: @turn, marker, lie, outcome, score }
@@ -220,7 +225,7 @@ pub fn Run.play(edit self, marker: Marker) -> Toss {
   spec tosser = old @turn
   claim terminates
   claim never panics
-  claim fails == (old @is_over() or marks(marker, before.child))
+  claim fails == (old @is_over() or marks(marker, before.child) or marks(marker, home))
   claim if fails { identical(self, old self) }
   claim if succeeds {
     result == (old self).judge(marker) and @tosses == old @tosses + [result]
@@ -255,9 +260,6 @@ pub fn Run.play(edit self, marker: Marker) -> Toss {
   claim @players.size == old @players.size and @players[tosser].friend == before.friend
   claim every seat, player in old @players { seat == tosser or @players[seat] == player }
   claim if succeeds { @turn == next_turn(@players, tosser) }
-
-  // No marker but this one is added.
-  claim every lying in @course.markers { lying == marker or (old @course).markers.has(lying) }
 
   // A square that has been drawn never changes.
   claim every cell, foot in old @course.squares { @course.squares.get(cell) == foot }
@@ -359,10 +361,9 @@ pub fn Run.play_on(edit self) {
     if is_open(@course, before.child) { @players[seat].child == before.child }
   }
 
-  // One who has to be moved goes to a square that she has been on, and never forward. replay.stet
-  // shows that no toss marks the starting square.
+  // One who has to be moved goes to a square that she has been on, and never forward.
   claim every seat, before in old @players {
-    if is_open(@course, home) { is_where_she_was_or_behind(before, @players[seat].child) }
+    is_where_she_was_or_behind(before, @players[seat].child)
   }
 
   if not (@is_match() and @is_over()) { fail Refusal.not_a_finished_match }
@@ -382,15 +383,9 @@ fn Run.square_to_carry_on_from(self, player: Player) -> Cell {
   proved require @players.has(player)
   claim is_open(@course, result) and @last_row() >= result.row + rows_ahead
   claim if is_open(@course, player.child) { result == player.child }
-  claim if is_open(@course, home) { is_where_she_was_or_behind(player, result) }
+  claim is_where_she_was_or_behind(player, result)
 
   if @course.is_free(player.child) { return player.child }
-  squares = [home] + player.trail().map(step => step.cell)
-  way_back = squares.filter(it => it.row <= player.child.row and @course.is_free(it))
-  prove squares[0] == home and home.row <= player.child.row
-  prove if is_open(@course, home) { way_back.has(home) }
-
-  // No child can toss a marker onto the starting square. If one has been put there by hand, and
-  // nothing else is free, she joins the child who tossed last.
-  way_back.last() else @player().child
+  trail = player.trail().map(step => step.cell)
+  trail.last_where(it => it.row <= player.child.row and @course.is_free(it)) else home
 }

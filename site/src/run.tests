@@ -54,9 +54,11 @@ test "only a match limits her tosses" {
   expect not run_after(List.filled(11, a)).is_over()
 }
 
-test "a marker can't land on her own square" {
+test "a marker can't land on her own square, or on the start once she has left it" {
   var run = run_on(two_lanes)
   expect run.play(stone_at(1250, 560)) fails Refusal.lands_on_child
+  _ = run.play(stone_on(2, 5))
+  expect run.play(stone_at(1250, 560)) fails Refusal.lands_on_start
 }
 
 test "a marker is judged however far away it is" {
