@@ -7,9 +7,7 @@ import ./hand
 import ./marker { Kind }
 import ./marker_art { MarkerArt }
 import ./players { misses_allowed }
-import ./wording {
-  meters, news_from_elsewhere, news_of_the_way_ahead, verdict_on_last_toss, whose_toss_it_was,
-}
+import ./wording { meters, news_from_elsewhere, news_of }
 
 pub view Scoreboard() {
   <dl class="panel scoreboard">
@@ -44,18 +42,18 @@ pub view Misses(count: Int) {
 }
 
 pub view Announcement() {
-  live verdict = verdict_on_last_toss(game.run)
+  live news = news_of(game.run, game.is_walled_in)
 
   <div class="announcement" class.of-match={game.is_match} role="status">
     if game.is_between_tosses {
-      <p class="panel tone-{@verdict.tone.name}">
+      <p class="panel tone-{@news.verdict.tone.name}">
         if game.went_on_elsewhere { <b>{news_from_elsewhere}</b> }
         <strong>
-          if whose_toss_it_was(game.run) is some(whose) { <span class="whose">{whose}</span> }
-          {@verdict.headline}
+          if @news.whose_toss is some(whose) { <span class="whose">{whose}</span> }
+          {@news.verdict.headline}
         </strong>
-        <span>{@verdict.detail}</span>
-        if news_of_the_way_ahead(game.run, game.is_walled_in) is some(news) { <em>{news}</em> }
+        <span>{@news.verdict.detail}</span>
+        if @news.way_ahead is some(way_ahead) { <em>{way_ahead}</em> }
       </p>
     }
   </div>

@@ -67,7 +67,7 @@ pub fn verdict_on_last_toss(run: Run) -> Verdict {
     headline = if run.detour.is_empty() { "Unreachable!" } else { "She was stuck!" }
     detail =
       "No hopping route got there. That's miss {run.players[toss.by].misses()} of {misses_allowed}."
-    return Verdict { tone: :bad, headline, detail: detail + after_a_miss(run, toss.by) }
+    return Verdict { tone: :bad, headline, detail }
   }
 
   match toss.lie {
@@ -82,43 +82,52 @@ pub fn verdict_on_last_toss(run: Run) -> Verdict {
   }
 }
 
-// A match's news is for the next player, so the verdict has to say what became of this one.
-fn after_a_miss(run: Run, seat: Int) -> Str {
-  if not run.is_match() { return "" }
-  if run.players[seat].is_out() { return " She goes in for dinner." }
-  if run.detour.is_empty() { "" } else { " She chalked a detour." }
-}
-
-pub fn whose_toss_it_was(run: Run) -> Text? {
-  if not run.is_match() { return none }
-  "{run.name_of((try run.latest_toss()).by)}'s toss: "
-}
-
 fn no_score(headline: Str, reason: Str) -> Verdict {
   Verdict { tone: :poor, headline, detail: "{reason}, so it scores nothing." }
 }
 
-pub fn news_of_the_way_ahead(run: Run, is_walled_in: Bool) -> Text? {
-  if run.is_over() { return none }
-  if run.is_match() {
-    turn = "{run.name_of(run.turn)}'s turn."
-    return if is_walled_in { "{turn} {news_of_a_closed_way(run)}" } else { turn }
+// All that's said between tosses. The way ahead is that of the child who's about to toss.
+pub data News { whose_toss: Text? = none, verdict: Verdict, way_ahead: Text? }
+
+pub fn news_of(run: Run, is_walled_in: Bool) -> News {
+  claim result.verdict.headline == verdict_on_last_toss(run).headline
+    and result.verdict.tone == verdict_on_last_toss(run).tone
+
+  var verdict = verdict_on_last_toss(run)
+  sequel = sequel_to_a_miss(run, is_walled_in)
+  if not run.is_match() {
+    return News { verdict, way_ahead: sequel else closed_way(run, is_walled_in) }
   }
 
-  has_detour = not run.detour.is_empty()
-  if not is_walled_in {
-    return if has_detour { "So she has chalked a detour." } else { none }
+  // The way ahead is another child's, so what became of this one goes with the verdict.
+  if sequel is some(sentence) { verdict.detail += " {sentence}" }
+  var turn = "{run.name_of(run.turn)}'s turn."
+  if closed_way(run, is_walled_in) is some(warning) { turn += " {warning}" }
+  News {
+    whose_toss: run.latest_toss().map(toss => "{run.name_of(toss.by)}'s toss: "),
+    verdict,
+    way_ahead: if run.is_over() { none } else { turn },
   }
-
-  if has_detour {
-    return "She has chalked a detour, but the way is still closed."
-  }
-
-  if run.tosses.last() is some(toss) and toss.is_miss() { return "She has no room for a detour." }
-  news_of_a_closed_way(run)
 }
 
-fn news_of_a_closed_way(run: Run) -> Str {
+// What became of the child who tossed last, if she missed.
+fn sequel_to_a_miss(run: Run, is_walled_in: Bool) -> Text? {
+  toss = try run.latest_toss()
+  if not toss.is_miss() { return none }
+  sequel_for(run.is_match(), run.players[toss.by].is_out(), not run.detour.is_empty(), is_walled_in)
+}
+
+table sequel_for(is_match: Bool, is_out: Bool, has_detour: Bool, is_walled_in: Bool) -> Text? {
+  true  | true  | _     | _     => "She goes in for dinner."
+  true  | false | true  | _     => "She chalked a detour."
+  false | false | true  | false => "So she has chalked a detour."
+  false | false | true  | true  => "She has chalked a detour, but the way is still closed."
+  false | false | false | true  => "She has no room for a detour."
+  _     | _     | _     | _     => none
+}
+
+fn closed_way(run: Run, is_walled_in: Bool) -> Text? {
+  if run.is_over() or not is_walled_in { return none }
   if run.would_miss_reopen() {
     return "The way ahead is closed. A detour will cost you a miss."
   }

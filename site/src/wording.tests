@@ -1,7 +1,8 @@
 import random
 import ./route { reachable_squares }
 import ./testing/course_7 {
-  a, ann_goes_in, both_go_in, m, match_after, p, played_on, q, shared_detour, ten_rounds,
+  a, ann_goes_in, both_go_in, m, match_after, p, played_on, q, r, run_after, shared_detour,
+  solo_detour, ten_rounds,
 }
 import ./testing/robots { random_match_toss, unnamed_match }
 import ./testing/sketch { stone_at, stone_on }
@@ -30,13 +31,22 @@ test "a miss behind two whole rows of markers gets no detour, and says so" {
   // Each of these lies on a corner, and so touches two lanes of rows 1 and 2.
   for x in [500, 1500, 2000] { expect not run.play(stone_at(x, 1000)).is_miss() }
   expect run.play(stone_on(2, 5)).is_miss()
-  expect news_of_the_way_ahead(run, is_walled_in: true) == "She has no room for a detour."
+  expect news_of(run, is_walled_in: true).way_ahead == "She has no room for a detour."
+}
+
+test "a solo run tells of a detour apart from the verdict, and whether it opened the way" {
+  run = run_after(solo_detour)
+  expect news_of(run, is_walled_in: false).verdict.detail.ends_with("That's miss 1 of 3.")
+  expect news_of(run, is_walled_in: false).way_ahead == "So she has chalked a detour."
+  expect news_of(run, is_walled_in: true).way_ahead
+    == "She has chalked a detour, but the way is still closed."
+  expect news_of(run_after([a, r, m, m, m]), is_walled_in: true).way_ahead is none
 }
 
 test "the page doesn't offer a detour that she has no room for" {
   var run = Run(7)
   for x in [500, 1500, 2000] { _ = run.play(stone_at(x, 1000)) }
-  news = news_of_the_way_ahead(run, is_walled_in: true)
+  news = news_of(run, is_walled_in: true).way_ahead
   expect news == "The way ahead is closed. Claim what's left!"
 }
 
@@ -52,7 +62,7 @@ test "the news is true of the way ahead, and of what a miss would buy" (seed: u3
       stone_at(500 * rng.between(1, 4), 500 * (run.player().child.row + rng.between(2, 4)))
     )
     if run.is_over() { break }
-    news = news_of_the_way_ahead(run, is_shut(run)) else ""
+    news = news_of(run, is_shut(run)).way_ahead else ""
     expect (news.contains("closed") or news.contains("no room")) == is_shut(run)
     if not news.starts_with("The way ahead is closed") { continue }
 
@@ -63,9 +73,8 @@ test "the news is true of the way ahead, and of what a miss would buy" (seed: u3
 }
 
 fn all_that_is_said(run: Run) -> List<Text> {
-  verdict = verdict_on_last_toss(run)
-  news = news_of_the_way_ahead(run, is_shut(run)) else ""
-  [(whose_toss_it_was(run) else "") + verdict.headline, verdict.detail, news]
+  News { whose_toss, verdict, way_ahead } = news_of(run, is_shut(run))
+  [(whose_toss else "") + verdict.headline, verdict.detail, way_ahead else ""]
 }
 
 test "in a match, the verdict is on the last player's toss, and the news is for the next" {
