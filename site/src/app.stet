@@ -32,9 +32,9 @@ view Page() {
     if game.has_ended {
       // The key starts it afresh if the page catches up with another ending.
       if game.is_match {
-        <MatchSummary key={game.kept_moves}/>
+        <MatchSummary key={game.run.moves()}/>
       } else {
-        <Summary key={game.kept_moves}/>
+        <Summary key={game.run.moves()}/>
       }
     }
     if game.is_choosing_players { <WhoPlays/> }

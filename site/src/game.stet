@@ -1,6 +1,7 @@
 // The run that's being played, and the turn that plays out after each toss.
 import router
 import ./best
+import ./bookmark { Bookmark }
 import ./camera { Camera }
 import ./flight { Flight }
 import ./frames { animate, each_frame }
@@ -9,7 +10,7 @@ import ./lineup { Friend, first_moved_to_last }
 import ./marker { Kind, Marker }
 import ./motion { Pose, Tumble }
 import ./route { Step, reachable_squares, step_on }
-import ./run { Moves, Run }
+import ./run { Run }
 import ./sound
 import ./wording { verdict_on_last_toss }
 
@@ -29,12 +30,8 @@ pub var phase = Phase.waiting
 // The run only takes in a toss when the turn ends, but its marker is drawn as soon as it stops.
 var just_landed: Marker? = none
 
-// The moves that this page last kept or brought back, and whether it has made any others since.
-pub var kept_moves = @attempt.run.moves()
-var is_unsaved = false
-
-// This is true from when the page catches up until its next toss.
-pub var went_on_elsewhere = false
+var bookmark = Bookmark(@attempt.slot(), @attempt)
+pub live went_on_elsewhere = @bookmark.went_on_elsewhere
 
 // While a match's address asks who's playing, the course's solo run waits behind the question.
 pub var is_choosing_players = linked("match") is not none and not @is_match
@@ -46,7 +43,7 @@ pub live can_toss = @phase is :waiting and not @run.is_over()
 pub live is_between_tosses = @phase is :waiting | :lingering | :moving_on
 pub live has_ended = @phase is :waiting and @run.is_over()
 pub live is_under_way = not @run.tosses.is_empty() and not @run.is_over()
-pub live could_be_lost = @is_unsaved and not @run.is_over()
+pub live could_be_lost = @bookmark.is_unsaved and not @run.is_over()
 pub live is_new_best = @attempt.has_beaten_best and @player.score() >= best.centimeters
 
 pub live leaving_question: Text = if @is_match { "Leave this match?" } else { "Leave this run?" }
@@ -96,9 +93,16 @@ fn linked(name: Str) -> Int? { (try router.query(name)).to_int() }
 
 fn any_course() -> Int { 1 + Random.below(9999) }
 
-// Leaves this run for good, and forgets it if what's kept is still `leaving`.
-pub fn start_another_course(leaving: Moves) {
-  kept.forget(@attempt.slot(), leaving)
+pub fn start_another_course() { leave_for_another_course(@bookmark) }
+
+// The page may catch up behind the question, and the answer isn't about those tosses.
+pub fn start_another_course_if(agrees: fn() -> Bool) {
+  asked_about = copy @bookmark
+  if await agrees() { leave_for_another_course(asked_about) }
+}
+
+fn leave_for_another_course(leaving: Bookmark) {
+  leaving.forget()
 
   // Another course may have a kept run, which a new one would replace.
   if not @is_match { return open(kept.solo_run_on(any_course())) }
@@ -111,7 +115,7 @@ pub fn start_another_course(leaving: Moves) {
 // This is a replay, or a rematch.
 pub fn start_afresh() {
   if catch_up() { return }
-  kept.forget(@attempt.slot(), @kept_moves)
+  @bookmark.forget()
   open(Attempt(@course_number, friends: first_moved_to_last(@run.friends())))
 }
 
@@ -119,13 +123,13 @@ pub fn play_on() {
   if catch_up() { return }
   var next = @attempt
   next.run.play_on()
-  keep(next)
+  @bookmark.keep(next)
   show(next)
 }
 
 pub fn toss(flight: Flight) {
   if catch_up() { return }
-  @went_on_elsewhere = false
+  @bookmark.drop_news()
   play_turn(flight)
 }
 
@@ -136,37 +140,22 @@ pub fn stop_choosing_players() {
   Window.focus("scene")
 }
 
-pub fn start_match(friends: List<Friend>, replacing: Attempt? = none) {
-  if replacing is some(old_match) { kept.forget(old_match.slot(), old_match.run.moves()) }
-  open(Attempt(@course_number, friends: friends))
-}
+pub fn start_match(friends: List<Friend>) { open(Attempt(@course_number, friends: friends)) }
 
 pub fn play_alone() { open(kept.solo_run_on(@course_number)) }
 
 // This forgets nothing, since even a toss that's in the air has been kept.
 pub fn open(take next: Attempt) {
   @is_choosing_players = false
-  @went_on_elsewhere = false
-  take_up(next)
+  @bookmark = Bookmark(next.slot(), next)
+  show(next)
 }
 
 // Returns whether this page was behind. If so, it now shows what's kept.
 fn catch_up() -> Bool {
-  take_up(kept.unseen(@attempt.slot(), @kept_moves) else return false)
-  @went_on_elsewhere = true
+  show(@bookmark.catch_up() else return false)
   count_toward_best()
   true
-}
-
-fn take_up(take next: Attempt) {
-  @kept_moves = next.run.moves()
-  @is_unsaved = false
-  show(next)
-}
-
-fn keep(next: Attempt) {
-  @is_unsaved = not kept.keep(next, @kept_moves)
-  if not @is_unsaved { @kept_moves = next.run.moves() }
 }
 
 fn show(take next: Attempt) {
@@ -236,7 +225,7 @@ action play_turn(flight: Flight) {
   var next = @attempt
   toss = next.run.play(flight.marker)
   if beats_best(next.run) { next.has_beaten_best = true }
-  keep(next)
+  @bookmark.keep(next)
   sound.wake()
   await fly(flight)
   if toss.stays() { @just_landed = flight.marker }

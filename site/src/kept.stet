@@ -95,7 +95,7 @@ fn read_order() -> List<Text> {
 }
 
 // `seen` is what this page last kept or brought back. Returns false if it wasn't stored.
-pub fn keep(attempt: Attempt, seen: Moves) -> Bool {
+pub fn keep(attempt: Attempt, seen: read Moves?) -> Bool {
   spec slot = attempt.slot()
 
   // It only ever replaces nothing, what this page has seen, or what can't be brought back.

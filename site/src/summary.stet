@@ -34,9 +34,7 @@ pub view Summary() {
     </dl>
     <small>"Send this page's address to a friend, and they'll get the same course."</small>
     <footer class="row">
-      <button class="primary" on.click={game.start_another_course(game.kept_moves)}>
-        "Try a new course"
-      </button>
+      <button class="primary" on.click={game.start_another_course()}>"Try a new course"</button>
       <button on.click={start_afresh(event)}>"Replay course {game.course_number}"</button>
     </footer>
   </section>
@@ -83,7 +81,7 @@ pub view MatchSummary() {
     <Journey run={game.run}/>
     <footer class="row">
       <button class="primary" on.click={start_afresh(event)}>"Rematch"</button>
-      <button on.click={game.start_another_course(game.kept_moves)}>"Try a new course"</button>
+      <button on.click={game.start_another_course()}>"Try a new course"</button>
       <button on.click={game.play_on()}>"Play on"</button>
     </footer>
   </section>

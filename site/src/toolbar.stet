@@ -54,10 +54,7 @@ fn start_over() {
     "What you've claimed so far still counts toward your best."
   }
 
-  // The page may catch up behind the question, and the answer isn't about those tosses.
-  asked_about = copy game.kept_moves
-  if game.is_under_way and not await agrees_to_leave(detail) { return }
-  game.start_another_course(asked_about)
+  await game.start_another_course_if(() => not game.is_under_way or await agrees_to_leave(detail))
 }
 
 fn change_company() {

@@ -1,7 +1,8 @@
 // The dialog that starts a match, or continues the one that's kept on this course.
 import widgets/dialog
+import ./bookmark { Bookmark }
 import ./game
-import ./kept
+import ./kept { Attempt }
 import ./lineup {
   Color, Friend, fewest_players, line_up, most_players, name_for_seat, objection_to,
 }
@@ -10,26 +11,29 @@ import ./wording { meters, news_from_elsewhere }
 
 pub view WhoPlays() {
   var kept_match = kept.bring_back_or_drop(:for_match(game.course_number))
+  var bookmark = Bookmark(:for_match(game.course_number), @kept_match)
   var is_replacing = false
-  var went_on_elsewhere = false
-
-  // Returns whether the kept match has changed. If so, the question is now about it as it stands.
-  fn catch_up() -> Bool {
-    slot = kept.Slot.for_match(game.course_number)
-    @kept_match = kept.unseen(slot, @kept_match.map(it => it.run.moves())) else return false
-    @is_replacing = false
-    @went_on_elsewhere = true
-    true
-  }
 
   fn continue_match() {
-    _ = catch_up()
-    game.open(@kept_match else panic("only a kept match is offered"))
+    game.open(@bookmark.catch_up() else @kept_match else panic("only a kept match is offered"))
   }
 
   // If the first half of a double click asks again, the second isn't an answer.
   fn replace_match(click: PointerEvent) {
-    if click.click_count <= 1 and not catch_up() { @is_replacing = true }
+    if click.click_count > 1 { return }
+    if @bookmark.catch_up() is some(later) { return ask_again_about(later) }
+    @is_replacing = true
+  }
+
+  fn start_match(friends: List<Friend>) {
+    if @bookmark.catch_up() is some(later) { return ask_again_about(later) }
+    @bookmark.forget()
+    game.start_match(friends)
+  }
+
+  fn ask_again_about(later: Attempt) {
+    @kept_match = later
+    @is_replacing = false
   }
 
   <dialog.Dialog
@@ -40,12 +44,12 @@ pub view WhoPlays() {
     if @kept_match is some(attempt) and not @is_replacing {
       <KeptMatch
         run={attempt.run}
-        went_on_elsewhere={@went_on_elsewhere}
+        went_on_elsewhere={@bookmark.went_on_elsewhere}
         on.resume={continue_match()}
         on.replace={replace_match(value)}
       />
     } else {
-      <Names on.start={if not catch_up() { game.start_match(value, replacing: @kept_match) }}/>
+      <Names on.start={start_match(value)}/>
     }
   </dialog.Dialog>
 }
