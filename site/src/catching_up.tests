@@ -1,11 +1,11 @@
 // A page that's behind what's kept, on course 7. testing/course_7.tests has a map of it.
 import test_tabs { BrowserTab, becomes_true, css, wait }
 import ./sway { Sway }
-import ./testing/course_7 { a, b, both_go_in, c, m, n, q }
+import ./testing/course_7 { a, b, both_go_in, c, m, match_after, n, q }
 import ./testing/page {
   SteadyStart, announcement, best_shown, claimed, enter_names, finish_turn, is_aiming, is_fresh,
-  open_course_7, resume_course_7, resume_match, scoreboard, stands_on, take_turn, throw_to,
-  wait_for_summary,
+  open_course_7, resume_course_7, resume_match, scoreboard, stands_on, store_run, take_turn,
+  throw_to, wait_for_summary,
 }
 import ./testing/sketch { at, beanbag_at }
 import ./testing/stored { forged_text, kept_match_text, kept_text }
@@ -183,6 +183,16 @@ test "a double click on Replay catches up, and doesn't forget the run that it br
   tab.double_click("Replay course 7")
   expect tab.texts(css(".total")) == ["1.75 m"]
   expect tab.stored(:local, "run/7") == kept_text([a, n, n, n])
+}
+
+test "a double click on Replace it asks again, and isn't taken as the answer" {
+  set_time_limit(120s)
+  tab = open_course_7()
+  store_run(tab, match_after([a]))
+  tab.click("Play with friends")
+  store_run(tab, match_after([a, q]))
+  tab.double_click("Replace it")
+  expect tab.is_visible("Ann has 1.75 m. Ben has 1.75 m.") and tab.is_visible(went_on)
 }
 
 test "a summary that catches up with another starts from its top, as after a reload" {

@@ -2,6 +2,7 @@
 import fields
 import extra/data_table
 import ./best
+import ./clicks { once_only }
 import ./game
 import ./journey { Journey }
 import ./lineup { Color }
@@ -35,7 +36,9 @@ pub view Summary() {
     <small>"Send this page's address to a friend, and they'll get the same course."</small>
     <footer class="row">
       <button class="primary" on.click={game.start_another_course()}>"Try a new course"</button>
-      <button on.click={start_afresh(event)}>"Replay course {game.course_number}"</button>
+      <button on.click={once_only(event, () => game.start_afresh())}>
+        "Replay course {game.course_number}"
+      </button>
     </footer>
   </section>
 }
@@ -80,7 +83,9 @@ pub view MatchSummary() {
     </data_table.Table>
     <Journey run={game.run}/>
     <footer class="row">
-      <button class="primary" on.click={start_afresh(event)}>"Rematch"</button>
+      <button class="primary" on.click={once_only(event, () => game.start_afresh())}>
+        "Rematch"
+      </button>
       <button on.click={game.start_another_course()}>"Try a new course"</button>
       <button on.click={game.play_on()}>"Play on"</button>
     </footer>
@@ -90,9 +95,4 @@ pub view MatchSummary() {
 // A summary can cover the news, so it says this too.
 view NewsFromElsewhere() {
   if game.went_on_elsewhere { <p class="elsewhere">{news_from_elsewhere}</p> }
-}
-
-// If the first half of a double click catches up, the second mustn't forget what that brought.
-fn start_afresh(click: PointerEvent) {
-  if click.click_count <= 1 { game.start_afresh() }
 }

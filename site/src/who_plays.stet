@@ -1,6 +1,7 @@
 // The dialog that starts a match, or continues the one that's kept on this course.
 import widgets/dialog
 import ./bookmark { Bookmark }
+import ./clicks { once_only }
 import ./game
 import ./kept { Attempt }
 import ./lineup {
@@ -18,9 +19,7 @@ pub view WhoPlays() {
     game.open(@bookmark.catch_up() else @kept_match else panic("only a kept match is offered"))
   }
 
-  // If the first half of a double click asks again, the second isn't an answer.
-  fn replace_match(click: PointerEvent) {
-    if click.click_count > 1 { return }
+  fn replace_match() {
     if @bookmark.catch_up() is some(later) { return ask_again_about(later) }
     @is_replacing = true
   }
@@ -46,7 +45,7 @@ pub view WhoPlays() {
         run={attempt.run}
         went_on_elsewhere={@bookmark.went_on_elsewhere}
         on.resume={continue_match()}
-        on.replace={replace_match(value)}
+        on.replace={replace_match()}
       />
     } else {
       <Names on.start={start_match(value)}/>
@@ -54,14 +53,14 @@ pub view WhoPlays() {
   </dialog.Dialog>
 }
 
-view KeptMatch(run: Run, went_on_elsewhere: Bool, on.resume, on.replace: PointerEvent) {
+view KeptMatch(run: Run, went_on_elsewhere: Bool, on.resume, on.replace) {
   <div class="stack">
     <h2>"Course {game.course_number} has a {if run.is_over() { "finished " } else { "" }}match"</h2>
     if went_on_elsewhere { <p role="alert">{news_from_elsewhere}</p> }
     <p>{run.players.map(it => "{it.friend.name} has {meters(it.score())}.").join(" ")}</p>
     <footer class="row">
       <button class="primary" autofocus on.click={on.resume()}>"Continue it"</button>
-      <button on.click={on.replace(event)}>"Replace it"</button>
+      <button on.click={once_only(event, () => on.replace())}>"Replace it"</button>
       <button on.click={game.stop_choosing_players()}>"Cancel"</button>
     </footer>
   </div>
