@@ -1,5 +1,6 @@
 // The run that's being played, and the turn that plays out after each toss.
 import router
+import ./address
 import ./best
 import ./bookmark { Bookmark }
 import ./camera { Camera }
@@ -10,7 +11,6 @@ import ./lineup { Friend, first_moved_to_last }
 import ./marker { Kind, Marker }
 import ./motion { Pose, Tumble }
 import ./route { Step, reachable_squares, step_on }
-import ./run { Run }
 import ./sound
 import ./wording { verdict_on_last_toss }
 
@@ -20,7 +20,7 @@ pub type Phase = waiting | flying(Kind, Tumble) | hopping(Pose) | stumped | ling
 const flight_seconds = 0.6
 const lingering_time = 1500ms
 
-var attempt = first_attempt()
+var attempt = address.attempt_asked_for()
 pub live course_number = @attempt.course_number
 pub live run = @attempt.run
 pub live player = @run.player()
@@ -34,7 +34,7 @@ var bookmark = Bookmark(@attempt.slot(), @attempt)
 pub live went_on_elsewhere = @bookmark.went_on_elsewhere
 
 // While a match's address asks who's playing, the course's solo run waits behind the question.
-pub var is_choosing_players = linked("match") is not none and not @is_match
+pub var is_choosing_players = address.asks_for_a_match() and not @is_match
 
 var window_size = Window.size()
 var focus = @player.child.center().y
@@ -80,19 +80,6 @@ fn in_own_spot(seat: Int, pose: Pose) -> Pose {
   Pose { ..pose, point: motion.own_spot(pose.point, seat, @run.players.size) }
 }
 
-fn first_attempt() -> Attempt {
-  if linked("match") is some(number) {
-    return kept.bring_back_or_drop(:for_match(number)) else kept.solo_run_on(number)
-  }
-
-  if linked("course") is some(number) { return kept.solo_run_on(number) }
-  kept.latest_unfinished() else kept.solo_run_on(any_course())
-}
-
-fn linked(name: Str) -> Int? { (try router.query(name)).to_int() }
-
-fn any_course() -> Int { 1 + Random.below(9999) }
-
 pub fn start_another_course() { leave_for_another_course(@bookmark) }
 
 // The page may catch up behind the question, and the answer isn't about those tosses.
@@ -105,10 +92,10 @@ fn leave_for_another_course(leaving: Bookmark) {
   leaving.forget()
 
   // Another course may have a kept run, which a new one would replace.
-  if not @is_match { return open(kept.solo_run_on(any_course())) }
+  if not @is_match { return open(kept.solo_run_on(kept.any_course())) }
 
   // These players mustn't be given another match, or replace it.
-  number = kept.course_free_for_a_match(any_course(), kept.slots_in_use() + [@attempt.slot()])
+  number = kept.course_free_for_a_match(kept.any_course(), kept.slots_in_use() + [@attempt.slot()])
   open(Attempt(number, friends: @run.friends()))
 }
 
@@ -154,7 +141,7 @@ pub fn open(take next: Attempt) {
 // Returns whether this page was behind. If so, it now shows what's kept.
 fn catch_up() -> Bool {
   show(@bookmark.catch_up() else return false)
-  count_toward_best()
+  best.count(@run)
   true
 }
 
@@ -167,23 +154,15 @@ fn show(take next: Attempt) {
   Window.focus(if @has_ended { "summary" } else { "scene" })
 }
 
-task keep_course_in_address {
+// A solo run that only waits behind the question of who's playing hasn't been opened yet.
+task note_what_is_open {
   run while not @is_choosing_players
   restart on @course_number, @is_match
 
-  if @is_match {
-    router.replace("?match={@course_number}")
-  } else {
-    router.replace("?course={@course_number}")
-  }
-}
+  address.point_to(@attempt.slot())
 
-// The page may have gone before the turn ended, so a run that comes back may not have counted yet.
-task count_kept_run {
-  run while not @is_choosing_players
-  restart on @course_number, @is_match
-
-  count_toward_best()
+  // The page may have gone before a turn ended, so a run that comes back may not have counted yet.
+  best.count(@run)
 }
 
 // A page that Back returns to has been frozen, and heard nothing of what was kept meanwhile.
@@ -224,7 +203,7 @@ action play_turn(flight: Flight) {
 
   var next = @attempt
   toss = next.run.play(flight.marker)
-  if beats_best(next.run) { next.has_beaten_best = true }
+  if best.is_beaten_by(next.run) { next.has_beaten_best = true }
   @bookmark.keep(next)
   sound.wake()
   await fly(flight)
@@ -267,7 +246,7 @@ fn end_turn(take next: Attempt) {
   @just_landed = none
   @phase = :waiting
   sound.play_verdict(verdict_on_last_toss(@run).tone)
-  count_toward_best()
+  best.count(@run)
 }
 
 fn hand_over() {
@@ -277,12 +256,4 @@ fn hand_over() {
   (from, to) = (@focus, @player.child.center().y)
   await animate(motion.pan_seconds(from, to), share => @focus = motion.mid_pan(from, to, share))
   @phase = :waiting
-}
-
-fn count_toward_best() {
-  if beats_best(@run) { best.raise_to(@player.score()) }
-}
-
-fn beats_best(run: Run) -> Bool {
-  not run.is_match() and run.player().score() > best.centimeters
 }

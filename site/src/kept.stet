@@ -143,6 +143,8 @@ pub fn solo_run_on(course_number: Int) -> Attempt {
 
 pub fn slots_in_use() -> List<Slot> { Storage.keys(:local).filter_map(key => slot_with_key(key)) }
 
+pub fn any_course() -> Int { 1 + Random.below(9999) }
+
 // The first course, from this number on, whose slot for a match isn't among those.
 pub fn course_free_for_a_match(from: Int, taken: [Slot]) -> Int {
   var number = from
