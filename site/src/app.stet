@@ -7,11 +7,13 @@ import ./keys
 import ./panels { Announcement, Pocket, Scoreboard }
 import ./scene { Scene }
 import ./scores { MatchScoreboard }
+import ./session
 import ./sky { hour_at }
 import ./summary { MatchSummary, Summary }
 import ./sway { RandomSway, Sway }
 import ./title { Title }
 import ./toolbar { Toolbar }
+import ./turn
 import ./who_plays { WhoPlays }
 
 with Sway = RandomSway {}
@@ -29,7 +31,7 @@ view Page() {
       <Toolbar/>
       <Legend/>
     </div>
-    if game.has_ended {
+    if turn.shows_summary {
       // The key starts it afresh if the page catches up with another ending.
       if game.is_match {
         <MatchSummary key={game.run.moves()}/>
@@ -37,7 +39,7 @@ view Page() {
         <Summary key={game.run.moves()}/>
       }
     }
-    if game.is_choosing_players { <WhoPlays/> }
+    if session.is_choosing_players { <WhoPlays/> }
     <dialog.ConfirmDialog/>
     <tooltips.Tooltips/>
   </main>

@@ -5,7 +5,10 @@ import ./frames { each_frame }
 import ./game
 import ./grid { Point }
 import ./marker { Kind, Marker }
+import ./session
 import ./sway { Sway }
+import ./turn
+import ./viewpoint
 
 // A finger aims this many pixels above itself, so that it doesn't hide the spot.
 const finger_clearance = 56.0
@@ -39,11 +42,11 @@ pub live preview = game.run.preview(Marker { kind: @kind, center: @goal.center()
 
 // It's drawn from where she stands, which in a match is off the middle that it's judged from.
 fn flight_with(luck: Luck) -> Flight {
-  Flight { ..launch(@kind, game.player.child, @swaying_aim, luck), start: game.pose.point }
+  Flight { ..launch(@kind, game.player.child, @swaying_aim, luck), start: turn.pose.point }
 }
 
 task sway {
-  run while game.can_toss
+  run while turn.can_toss
   restart on game.course_number, game.is_match
 
   @seconds_swaying = Sway.starting_seconds()
@@ -81,8 +84,8 @@ pub fn nudge(across: Int, along: Int) {
 }
 
 pub fn toss() {
-  if not game.can_toss { return }
-  game.toss(flight_with(Random.below(201) - 100))
+  if not turn.can_toss { return }
+  session.toss(flight_with(Random.below(201) - 100))
 }
 
 pub fn press(event: PointerEvent) {
@@ -93,19 +96,19 @@ pub fn press(event: PointerEvent) {
 
 pub fn follow(event: PointerEvent) {
   if is_second_pointer(event) { return }
-  point = game.camera.point_at(Pixel {
+  point = viewpoint.camera.point_at(Pixel {
     x: event.x,
     y: event.y - (if event.touch { finger_clearance } else { 0.0 }),
   })
 
-  @target = Point { ..point, y: point.y - game.camera.focus }
+  @target = Point { ..point, y: point.y - viewpoint.camera.focus }
 }
 
 // Letting go over the sky is the way to change your mind.
 pub fn release(event: PointerEvent) {
   if @pressed_pointer != event.id { return }
   @pressed_pointer = none
-  if event.y > game.camera.horizon() { toss() }
+  if event.y > viewpoint.camera.horizon() { toss() }
 }
 
 pub fn cancel(event: PointerEvent) {

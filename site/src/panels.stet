@@ -7,6 +7,8 @@ import ./hand
 import ./marker { Kind }
 import ./marker_art { MarkerArt }
 import ./players { misses_allowed }
+import ./session
+import ./turn
 import ./wording { meters, news_from_elsewhere, news_of }
 
 pub view Scoreboard() {
@@ -42,12 +44,12 @@ pub view Misses(count: Int) {
 }
 
 pub view Announcement() {
-  live news = news_of(game.run, game.is_walled_in)
+  live news = news_of(game.run, turn.is_walled_in)
 
   <div class="announcement" class.of-match={game.is_match} role="status">
-    if game.is_between_tosses {
+    if turn.is_between_tosses {
       <p class="panel tone-{@news.verdict.tone.name}">
-        if game.went_on_elsewhere { <b>{news_from_elsewhere}</b> }
+        if session.went_on_elsewhere { <b>{news_from_elsewhere}</b> }
         <strong>
           if @news.whose_toss is some(whose) { <span class="whose">{whose}</span> }
           {@news.verdict.headline}

@@ -11,6 +11,8 @@ import ./motion { Pose, Tumble }
 import ./sky { Sky }
 import ./squares { FreshChalk, Squares }
 import ./street { Gardens, overhang }
+import ./turn
+import ./viewpoint
 import ./wording { verdict_on_last_toss }
 
 pub view Scene() {
@@ -25,25 +27,31 @@ pub view Scene() {
     on.pointerup={hand.release(event)}
     on.pointercancel={hand.cancel(event)}
   >
-    <Street camera={game.camera}/>
-    <Squares camera={game.camera} course={game.course} reachable={game.reachable}/>
-    <Grain camera={game.camera}/>
-    if game.can_toss {
-      <RouteGuide camera={game.camera} goal={hand.goal} outcome={hand.preview}/>
+    <Street camera={viewpoint.camera}/>
+    <Squares camera={viewpoint.camera} course={turn.course} reachable={turn.reachable}/>
+    <Grain camera={viewpoint.camera}/>
+    if turn.can_toss {
+      <RouteGuide camera={viewpoint.camera} goal={hand.goal} outcome={hand.preview}/>
     }
     for cell in game.run.detour key (cell.lane, cell.row) {
-      <FreshChalk camera={game.camera} cell={cell}/>
+      <FreshChalk camera={viewpoint.camera} cell={cell}/>
     }
     <Pieces/>
-    if game.can_toss and hand.preview is :caught(catcher) {
-      <CatchGuide camera={game.camera} goal={hand.goal} catcher={game.run.name_of(catcher)}/>
+    if turn.can_toss and hand.preview is :caught(catcher) {
+      <CatchGuide camera={viewpoint.camera} goal={hand.goal} catcher={game.run.name_of(catcher)}/>
     }
-    if game.can_toss { <AimGuide camera={game.camera} flight={hand.expected}/> }
-    if game.phase is :stumped { <Puzzlement camera={game.camera} pose={game.pose}/> }
-    if game.is_between_tosses
+    if turn.can_toss {
+      <AimGuide camera={viewpoint.camera} flight={hand.expected}/>
+    }
+    if turn.phase is :stumped { <Puzzlement camera={viewpoint.camera} pose={turn.pose}/> }
+    if turn.is_between_tosses
         and game.run.latest_toss() is some(toss)
-        and game.camera.shows(toss.marker.center) {
-      <Callout camera={game.camera} marker={toss.marker} verdict={verdict_on_last_toss(game.run)}/>
+        and viewpoint.camera.shows(toss.marker.center) {
+      <Callout
+        camera={viewpoint.camera}
+        marker={toss.marker}
+        verdict={verdict_on_last_toss(game.run)}
+      />
     }
   </svg>
 }
@@ -57,21 +65,21 @@ view Street(camera: Camera) {
 
 // While she waits in front of a marker, she fades and the markers are drawn over her.
 view Pieces() {
-  live is_in_the_way = game.is_between_tosses and hides_a_marker(game.pose)
+  live is_in_the_way = turn.is_between_tosses and hides_a_marker(turn.pose)
 
   <OtherChildren/>
   if not @is_in_the_way { <Markers/> }
-  if game.phase is :flying(kind, tumble) {
-    <PlacedMarker camera={game.camera} kind={kind} tumble={tumble}/>
+  if turn.phase is :flying(kind, tumble) {
+    <PlacedMarker camera={viewpoint.camera} kind={kind} tumble={tumble}/>
   }
-  if not (game.is_match and game.player.is_out()) and game.camera.shows(game.pose.point) {
+  if not (game.is_match and game.player.is_out()) and viewpoint.camera.shows(turn.pose.point) {
     <Child
       key={game.run.turn}
-      camera={game.camera}
-      pose={game.pose}
+      camera={viewpoint.camera}
+      pose={turn.pose}
       color={game.player.friend.color}
       seats={game.run.players.size}
-      holding={if game.can_toss { hand.kind } else { caught_by(game.run.turn) }}
+      holding={if turn.can_toss { hand.kind } else { caught_by(game.run.turn) }}
       is_see_through={@is_in_the_way}
     />
   }
@@ -83,35 +91,39 @@ view OtherChildren() {
   live others = List
     .filled_by(game.run.players.size, seat => seat)
     .filter(seat => seat != game.run.turn and not game.run.players[seat].is_out())
-    .sorted_by(seat => -game.waiting_pose(seat).point.y)
+    .sorted_by(seat => -turn.waiting_pose(seat).point.y)
 
   for seat in @others {
-    pose = game.waiting_pose(seat)
-    if not game.camera.shows(pose.point) { continue }
+    pose = turn.waiting_pose(seat)
+    if not viewpoint.camera.shows(pose.point) { continue }
     <Child
-      camera={game.camera}
+      camera={viewpoint.camera}
       pose={pose}
       color={game.run.players[seat].friend.color}
       seats={game.run.players.size}
       holding={caught_by(seat)}
       is_see_through={
-        hides_a_marker(pose) or (game.can_toss and would_hide(pose, hand.expected.marker))
+        hides_a_marker(pose) or (turn.can_toss and would_hide(pose, hand.expected.marker))
       }
     />
   }
 }
 
-fn hides_a_marker(pose: Pose) -> Bool { game.course.markers.any(it => would_hide(pose, it)) }
+fn hides_a_marker(pose: Pose) -> Bool { turn.course.markers.any(it => would_hide(pose, it)) }
 
 // She holds up what she has caught, until the view moves on.
 fn caught_by(seat: Int) -> Kind? {
   toss = try game.run.tosses.last()
-  if game.phase is :lingering and toss.outcome == :caught(seat) { toss.marker.kind } else { none }
+  if turn.phase is :lingering and toss.outcome == :caught(seat) { toss.marker.kind } else { none }
 }
 
 view Markers() {
-  for i, marker in game.course.markers key i {
-    if not game.camera.shows(marker.center) { continue }
-    <PlacedMarker camera={game.camera} kind={marker.kind} tumble={Tumble { point: marker.center }}/>
+  for i, marker in turn.course.markers key i {
+    if not viewpoint.camera.shows(marker.center) { continue }
+    <PlacedMarker
+      camera={viewpoint.camera}
+      kind={marker.kind}
+      tumble={Tumble { point: marker.center }}
+    />
   }
 }

@@ -7,6 +7,7 @@ import ./game
 import ./journey { Journey }
 import ./lineup { Color }
 import ./players { place_among, ranked }
+import ./session
 import ./wording { meters, news_from_elsewhere, who_won }
 
 pub view Summary() {
@@ -35,8 +36,8 @@ pub view Summary() {
     </dl>
     <small>"Send this page's address to a friend, and they'll get the same course."</small>
     <footer class="row">
-      <button class="primary" on.click={game.start_another_course()}>"Try a new course"</button>
-      <button on.click={once_only(event, () => game.start_afresh())}>
+      <button class="primary" on.click={session.start_another_course()}>"Try a new course"</button>
+      <button on.click={once_only(event, () => session.start_afresh())}>
         "Replay course {game.course_number}"
       </button>
     </footer>
@@ -83,16 +84,16 @@ pub view MatchSummary() {
     </data_table.Table>
     <Journey run={game.run}/>
     <footer class="row">
-      <button class="primary" on.click={once_only(event, () => game.start_afresh())}>
+      <button class="primary" on.click={once_only(event, () => session.start_afresh())}>
         "Rematch"
       </button>
-      <button on.click={game.start_another_course()}>"Try a new course"</button>
-      <button on.click={game.play_on()}>"Play on"</button>
+      <button on.click={session.start_another_course()}>"Try a new course"</button>
+      <button on.click={session.play_on()}>"Play on"</button>
     </footer>
   </section>
 }
 
 // A summary can cover the news, so it says this too.
 view NewsFromElsewhere() {
-  if game.went_on_elsewhere { <p class="elsewhere">{news_from_elsewhere}</p> }
+  if session.went_on_elsewhere { <p class="elsewhere">{news_from_elsewhere}</p> }
 }

@@ -3,6 +3,7 @@ import icons { Icon }
 import widgets/dialog
 import ./game
 import ./help { Help }
+import ./session
 import ./sound
 
 pub view Toolbar() {
@@ -54,18 +55,20 @@ fn start_over() {
     "What you've claimed so far still counts toward your best."
   }
 
-  await game.start_another_course_if(() => not game.is_under_way or await agrees_to_leave(detail))
+  await session.start_another_course_if(
+    () => not game.is_under_way or await agrees_to_leave(detail)
+  )
 }
 
 fn change_company() {
   detail = "This browser couldn't save its last toss, so it won't come back as it is now."
-  if game.could_be_lost and not await agrees_to_leave(detail) { return }
-  if game.is_match { game.play_alone() } else { game.choose_players() }
+  if session.could_be_lost and not await agrees_to_leave(detail) { return }
+  if game.is_match { session.play_alone() } else { session.choose_players() }
 }
 
 fn agrees_to_leave(detail: Str) -> Bool {
   agrees = await dialog.confirm(
-    game.leaving_question,
+    session.leaving_question,
     detail: detail,
     accept: "Leave it",
     decline: "Keep hopping",

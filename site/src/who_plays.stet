@@ -8,6 +8,7 @@ import ./lineup {
   Color, Friend, fewest_players, line_up, most_players, name_for_seat, objection_to,
 }
 import ./run { Run }
+import ./session
 import ./wording { meters, news_from_elsewhere }
 
 pub view WhoPlays() {
@@ -16,7 +17,7 @@ pub view WhoPlays() {
   var is_replacing = false
 
   fn continue_match() {
-    game.open(@bookmark.catch_up() else @kept_match else panic("only a kept match is offered"))
+    session.open(@bookmark.catch_up() else @kept_match else panic("only a kept match is offered"))
   }
 
   fn replace_match() {
@@ -27,7 +28,7 @@ pub view WhoPlays() {
   fn start_match(friends: List<Friend>) {
     if @bookmark.catch_up() is some(later) { return ask_again_about(later) }
     @bookmark.forget()
-    game.start_match(friends)
+    session.start_match(friends)
   }
 
   fn ask_again_about(later: Attempt) {
@@ -38,7 +39,7 @@ pub view WhoPlays() {
   <dialog.Dialog
     class="who-plays"
     aria-label="Play with friends"
-    on.close={game.stop_choosing_players()}
+    on.close={session.stop_choosing_players()}
   >
     if @kept_match is some(attempt) and not @is_replacing {
       <KeptMatch
@@ -61,7 +62,7 @@ view KeptMatch(run: Run, went_on_elsewhere: Bool, on.resume, on.replace) {
     <footer class="row">
       <button class="primary" autofocus on.click={on.resume()}>"Continue it"</button>
       <button on.click={once_only(event, () => on.replace())}>"Replace it"</button>
-      <button on.click={game.stop_choosing_players()}>"Cancel"</button>
+      <button on.click={session.stop_choosing_players()}>"Cancel"</button>
     </footer>
   </div>
 }
@@ -97,7 +98,7 @@ view Names(on.start: List<Friend>) {
     if @has_tried and @objection is some(reason) { <p role="alert">{reason}</p> }
     <footer class="row">
       <button class="primary">"Start the match"</button>
-      <button type="button" on.click={game.stop_choosing_players()}>"Cancel"</button>
+      <button type="button" on.click={session.stop_choosing_players()}>"Cancel"</button>
     </footer>
   </form>
 }
