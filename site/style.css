@@ -1,4 +1,5 @@
 @import "stet/look";
+@import "./layout.css";
 
 @palette { color: #ffd95e; gray: cool }
 
@@ -8,18 +9,12 @@
   --both-feet: #ffe98a;
   --dusk: #1b1c4a;
   --slate: #262838;
+  --cream: #fffaf0;
   --faint-chalk: #c6c9d8;
   --alarm: #ff8f85;
   --notice: #ffc48a;
   --font-size: 1rem;
   --font-heading: "Chalkboard SE", ui-rounded, "Comic Sans MS", var(--font-sans);
-
-  /* The panels are measured in rems, and fit any window when that's 16px. So a rem follows the
-     browser's text size only up to --room, which is the most that each layout below can take. Here
-     a side is 15.5rem wide, the course is 87vh wide, and the left side is 35rem high. */
-  --room: min((100vw - 87vh) / 31, 100vh / 35, 100vw / 61);
-
-  font-size: min(1rem, max(16px, var(--room)));
   color-scheme: dark;
 }
 
@@ -106,26 +101,11 @@ main {
   user-select: none;
 }
 
-/* The street can be aimed at through the gaps between the panels. */
-.panels {
-  position: absolute;
-  inset: 1rem;
-  display: grid;
-  grid-template:
-    "title news tools" auto
-    "title news company" auto
-    "score news legend" 1fr
-    "pocket . legend" auto
-    / 14.5rem 1fr 14.5rem;
-  gap: 0.45rem 1rem;
-  pointer-events: none;
-}
-
 .panel {
   padding: 0.75rem 1rem;
   border-radius: 0.9rem;
   background: var(--slate);
-  color: #fffaf0;
+  color: var(--cream);
   box-shadow: 0 3px 12px #0000002a;
   pointer-events: auto;
 }
@@ -138,48 +118,3 @@ dialog, dialog::backdrop { pointer-events: auto }
 dialog { background: var(--slate); font-size: clamp(1rem, 4.4vmin, var(--chosen-size)) }
 
 @keyframes pop { from { opacity: 0; scale: 0.7 } }
-
-@media (width < 980px) or (height < 560px) {
-  :root { --room: min(100vw / 41, 100vh / 22.5) }
-
-  .panels {
-    inset: 0.5rem;
-    grid-template:
-      "title company score score" auto
-      "pocket . . news" 1fr
-      "pocket . . tools" auto
-      / auto auto 1fr 25%;
-    gap: 0.35rem;
-  }
-
-  /* The title gives up its room to the players. */
-  .panels.for-match {
-    grid-template:
-      "company news score" auto
-      "pocket news score" 1fr
-      "pocket . tools" auto
-      / auto 1fr auto;
-  }
-}
-
-@media (orientation: portrait) {
-  :root { --room: min(100vw / 22.5, 100vh / 40) }
-
-  .panels {
-    grid-template:
-      "title company tools" auto
-      "score score score" auto
-      "news news news" auto
-      "pocket pocket pocket" 1fr
-      / 1fr auto auto;
-  }
-
-  .panels.for-match {
-    grid-template:
-      "company tools" auto
-      "score score" auto
-      "news news" auto
-      "pocket pocket" 1fr
-      / 1fr auto;
-  }
-}

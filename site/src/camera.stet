@@ -40,7 +40,7 @@ fn Camera.drop(self) -> F64 {
   @height - below_focus - @horizon()
 }
 
-// The pixels of width that the panels leave for the course. style.css keeps them within this, and
+// The pixels of width that the panels leave for the course. layout.css keeps them within this, and
 // lets larger text widen them only where `scale` leaves the course narrower.
 fn Camera.clear_width(self) -> F64 {
   if @is_upright() { @width } else { @width - 2.0 * min(250.0, 0.28 * @width) }

@@ -21,3 +21,16 @@ test "pointing at where a point is drawn finds that point" (x: u16, y: u16) {
 test "pointing at the sky finds the horizon" {
   expect camera.point_at(Pixel { x: 600.0, y: 0.0 }) == Point { x: 1250, y: 7750 }
 }
+
+// If either of these fails, layout.css has to change with the camera.
+test "layout.css's --course-width is the most that the course takes, to the next whole vh" {
+  height = each(560.0, 800.0, 2160.0)
+  course_width = 2700.0 * Camera { width: 9000.0, height, focus: 250 }.scale(250)
+  expect 0.86 * height < course_width <= 0.87 * height
+}
+
+test "layout.css's --below-her-row is what an upright window has there, to a pixel" {
+  height = each(640.0, 1200.0, 1920.0)
+  near_edge = Camera { width: 360.0, height, focus: 250 }.pixel(Point { x: 0, y: 0 }).y
+  expect ((height - near_edge) - (171.0 - 0.046 * height)).abs() < 1.0
+}

@@ -11,10 +11,6 @@ h2 { outline: none }
 /* This is meant to scroll, so its text has room in any window. */
 .help { display: grid; gap: 0.9rem; font-size: var(--chosen-size) }
 
-@media (width < 980px) or (height < 560px) or (orientation: portrait) {
-  .legend { display: none }
-}
-
 /* Chalk needs a dark ground, whatever the theme. */
 @media (forced-colors: active) {
   .example :global(svg) { forced-color-adjust: none; background: var(--slate) }

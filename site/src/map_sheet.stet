@@ -5,6 +5,9 @@ import ./run { Run }
 
 const fewest_rows = 24
 
+// A map gets a second strip when it has more rows than this.
+const most_rows_on_one_strip = 36
+
 // A long run wraps onto several strips, as lines of text do. Their length is in millimeters.
 pub data Sheet { strips: Int, strip_length: Int }
 
@@ -26,7 +29,10 @@ pub fn sheet_for(run: Run) -> Sheet {
   last_marker_row = run.course.markers.map(marker => marker.center.cell().row).max() else 0
   last_hop_row = run.players.map(player => farthest_row_of(player)).max() else 0
   rows = max(max(last_marker_row, last_hop_row) + 2, fewest_rows)
-  strips = (F64(rows) / 36.0).sqrt().ceil().to_int_clamped()
+
+  // To keep the map's shape, its strips get longer as they get more. Two of them are twice as tall
+  // as one, and so may each be twice as long, and hold four times the rows.
+  strips = (F64(rows) / F64(most_rows_on_one_strip)).sqrt().ceil().to_int_clamped()
   Sheet { strips, strip_length: rows.ceil_div(strips) * square_size }
 }
 

@@ -19,7 +19,8 @@ dd { display: flex; align-items: center; gap: 0.2rem; min-height: 1.5rem; margin
 progress { width: 100%; min-width: 2.5rem; background: #ffffff1c; contain: inline-size }
 .best dd { font-size: 0.9rem }
 
-/* The news has the sky to itself, and so can grow further than the other panels. */
+/* The news has the sky to itself, and so can grow further than the other panels. In a wide window,
+   the side panels and their gaps take 33rem of the width. */
 .announcement {
   grid-area: news;
   justify-self: center;
@@ -30,7 +31,7 @@ progress { width: 100%; min-width: 2.5rem; background: #ffffff1c; contain: inlin
 
 .announcement p { display: grid; margin: 0; padding: 0.55rem 1.3rem; font-size: 0.92em; pointer-events: none; animation: pop 0.3s }
 .announcement strong { font: 700 1.36em / 1.35 var(--font-heading); color: var(--tone) }
-.announcement .whose { color: #fffaf0 }
+.announcement .whose { color: var(--cream) }
 .announcement :is(b, em) { font-style: normal; font-weight: 700; color: var(--notice) }
 
 .pocket { grid-area: pocket; display: grid; gap: 0.45rem; align-self: end }
@@ -44,41 +45,9 @@ progress { width: 100%; min-width: 2.5rem; background: #ffffff1c; contain: inlin
   text-align: start;
 }
 
-.pocket button[aria-pressed="true"] { background: #fffaf0; color: var(--slate); box-shadow: 0 0 0 3px var(--slate) }
+.pocket button[aria-pressed="true"] { background: var(--cream); color: var(--slate); box-shadow: 0 0 0 3px var(--slate) }
 .pocket svg { grid-row: span 2; width: 100%; height: auto }
 .pocket small { color: inherit; opacity: 0.8 }
-
-@media (width < 980px) or (height < 560px) or (orientation: portrait) {
-  .scoreboard { display: flex; gap: 0.9rem; justify-self: end; padding: 0.4rem 0.8rem }
-  .claimed dd { font-size: 1.3rem }
-  .announcement { justify-self: end }
-  .announcement p { padding: 0.35rem 0.8rem; font-size: 0.8rem }
-  .announcement strong { font-size: 1rem }
-  .announcement.of-match { justify-self: center }
-  .announcement.of-match p { padding: 0.3rem 0.5rem; font-size: 0.75rem; line-height: 1.2 }
-  .announcement.of-match strong { font-size: 0.9rem; line-height: 1.2 }
-  .pocket { justify-self: start }
-  .pocket button { grid-template-columns: 1.65em 1fr; gap: 0.18em 0.41em; align-content: start; padding: 0.59em; font-size: 0.85em }
-  .pocket svg { grid-row: auto }
-  .pocket small { grid-column: span 2; font-size: 0.85em; line-height: 1.2 }
-}
-
-@media (orientation: portrait) {
-  .scoreboard { justify-content: space-between; justify-self: start; width: min(100%, 27rem) }
-  .announcement { justify-self: center }
-  .pocket { grid-template-columns: repeat(3, minmax(0, 11rem)); justify-self: center }
-
-  /* It needs 5em below her row, and the camera leaves less there as the window gets taller. */
-  .pocket { font-size: min(1rem, max(16px, (171px - 4.6vh) / 5)) }
-}
-
-@media (height < 360px) {
-  .announcement.of-match p { padding: 0.2rem 0.4rem; font-size: 0.7rem; line-height: 1.15 }
-  .announcement.of-match strong { font-size: 0.8rem; line-height: 1.15 }
-
-  /* The verdict's detail makes way for the news that the game went on elsewhere. */
-  .announcement b ~ span { display: none }
-}
 
 /* Forced colors would replace the backgrounds that these are shown by. */
 @media (forced-colors: active) {

@@ -14,24 +14,13 @@ li {
   line-height: 1.25;
 }
 
-li[aria-current="true"] { background: #fffaf0; color: var(--slate) }
+li[aria-current="true"] { background: var(--cream); color: var(--slate) }
 li :global(svg) { width: 80%; height: 80% }
 
 .name { grid-column: 1 / -1; font-size: 0.9rem; overflow-wrap: anywhere }
 .score { font-family: var(--font-heading); white-space: nowrap }
 .strikes { display: flex; gap: 0.1rem }
 .tosses-left { min-width: 2.8em; font-size: 0.8rem; text-align: end; white-space: nowrap }
-
-@media (width < 980px) or (height < 560px) or (orientation: portrait) {
-  .players { gap: 0.1rem; width: 10.5rem; padding: 0.25rem; border-radius: 0.7rem }
-  li { --miss-size: 0.8rem; gap: 0 0.25rem; padding: 0.1rem 0.25rem; border-left-width: 0.3rem; line-height: 1.15 }
-  .name, .score { font-size: 0.78rem }
-  .tosses-left { font-size: 0.75rem }
-}
-
-@media (orientation: portrait) {
-  .players { grid-template-columns: 1fr 1fr; justify-self: center; width: min(100%, 27rem) }
-}
 
 /* A player's own color stays, and all else is in the theme's. */
 @media (forced-colors: active) {

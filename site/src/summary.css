@@ -8,7 +8,6 @@
   grid-auto-rows: max-content;
   grid-template-columns: minmax(0, 1fr);
   gap: 0.5rem;
-  max-width: 44rem;
   height: fit-content;
   max-height: calc(100% - 4rem);
   margin: auto;
@@ -43,11 +42,6 @@ button:not(.primary) { background: #ffffff24 }
 .standings :global(:is(th, td)) { height: auto; padding: 0.25rem 0.4rem }
 .standings :global(:is(th, td):first-child) { width: 3.5rem }
 .player { padding-left: 0.4rem; border-left: 0.4rem solid var(--paint); font-weight: 700; white-space: normal; overflow-wrap: anywhere }
-
-/* In the wide layout, "Play with friends" is lower down, and so has to show beside it. */
-@media (width >= 980px) and (height >= 560px) and (orientation: landscape) {
-  .summary { max-width: min(44rem, 100vw - 26rem) }
-}
 
 /* Forced colors take away the shadow that sets it apart from the panels behind it. */
 @media (forced-colors: active) {

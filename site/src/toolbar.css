@@ -12,9 +12,3 @@ button {
   padding: 0 0.7rem;
   font-size: 0.9rem;
 }
-
-@media (width < 980px) or (height < 560px) or (orientation: portrait) {
-  span { display: none }
-  .company.in-match { justify-self: start }
-  .company.in-match span { display: inline }
-}
