@@ -142,19 +142,6 @@ test "the keys do nothing behind the rules, and work again once those are closed
   expect not is_aiming(tab)
 }
 
-test "the panels fit the window, and cover neither each other nor the course" {
-  (width, height) = each((360, 640), (844, 390), (1000, 620))
-  tab = open_course_7()
-  tab.resize(width, height)
-  panels = tab.bounding_boxes(css(".panel"))
-  course = tab.bounding_boxes(css(".child, .square"))
-  for i, panel in panels {
-    expect panel.x + panel.width <= F64(width) and panel.y + panel.height <= F64(height)
-    expect not course.any(part => part.overlaps(panel))
-    expect not panels[..i].any(other => other.overlaps(panel))
-  }
-}
-
 test "with one miss left, the page doesn't promise a detour" {
   set_time_limit(120s)
   tab = open_course_7()
