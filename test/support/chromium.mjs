@@ -87,7 +87,7 @@ class Tab {
     await this.visit(kept.players ? "/?match=7" : "/?course=7");
   }
 
-  // The page isn't told of this.
+  // The page isn't told of this. No script looks at the two flags, so they're always false.
   async keep(kept) {
     const text = JSON.stringify({ ...kept, has_beaten_best: false, is_over: false });
     await this.run((...entry) => localStorage.setItem(...entry), kept.players ? "match/7" : "run/7", text);
